@@ -1,0 +1,106 @@
+// The arithmetic that a series' coefficients need, and two fields that are ready to use.
+
+pub module
+
+// A field's values and arithmetic. The field is a value of its own, so that it can hold something
+// that's chosen at run time, such as a modulus. Each member has to give the same result whenever
+// it's given the same arguments.
+pub trait Field: Owned {
+  type Value: Owned + Copy
+
+  zero(self) -> Self.Value
+  one(self) -> Self.Value
+  is_zero(self, a: Self.Value) -> Bool
+  add(self, a: Self.Value, b: Self.Value) -> Self.Value
+  negate(self, a: Self.Value) -> Self.Value
+  multiply(self, a: Self.Value, b: Self.Value) -> Self.Value
+
+  // A workspace never passes this a value for which is_zero is true.
+  invert(self, a: Self.Value) -> Self.Value
+
+  // Returns the sum of n ones.
+  from_int(self, n: Int) -> Self.Value {
+    var total = @zero(), step = if n < 0 { @negate(@one()) } else { @one() }, rest = n
+    while rest != 0 {
+      if rest % 2 != 0 { total = @add(total, step) }
+      step = @add(step, step)
+      rest /= 2
+    }
+
+    total
+  }
+}
+
+// Floating-point numbers. They round, so identities only hold approximately, and only an exact 0
+// counts as zero.
+pub data Floats {}
+
+pub Floats is Field {
+  Value = F64
+
+  fn zero(self) -> F64 { 0.0 }
+  fn one(self) -> F64 { 1.0 }
+  fn is_zero(self, a: F64) -> Bool { a == 0.0 }
+  fn add(self, a: F64, b: F64) -> F64 { a + b }
+  fn negate(self, a: F64) -> F64 { -a }
+  fn multiply(self, a: F64, b: F64) -> F64 { a * b }
+  fn invert(self, a: F64) -> F64 { 1.0 / a }
+  fn from_int(self, n: Int) -> F64 { F64(n) }
+}
+
+// The integers modulo a prime.
+pub type Residues { pub readonly prime: u32 } where prime >= 2
+
+// A number from 0 up to, but not including, the prime of the Residues that made it.
+pub type Residue { pub readonly value: u32 }
+
+pub Residue is Equal
+
+pub Residue is Shown {
+  fn text(self) -> Text { "{@value}" }
+}
+
+pub data NotPrime { modulus: u32 }
+
+NotPrime is Shown {
+  fn text(self) -> LogLine {
+    "the integers modulo {@modulus} aren't a field, as it isn't prime"
+  }
+}
+
+pub fn Residues.new(prime: u32) -> Residues fails NotPrime {
+  if prime < 2 { fail NotPrime { modulus: prime } }
+  for divisor in 2..=Int(prime).isqrt() {
+    if Int(prime) % divisor == 0 { fail NotPrime { modulus: prime } }
+  }
+
+  Residues { prime }
+}
+
+fn Residues.reduce(self, n: u64) -> Residue { Residue { value: u32(n % u64(@prime)) } }
+
+pub Residues is Field {
+  Value = Residue
+
+  fn zero(self) -> Residue { Residue { value: 0 } }
+  fn one(self) -> Residue { Residue { value: 1 } }
+  fn is_zero(self, a: Residue) -> Bool { a.value == 0 }
+  fn add(self, a: Residue, b: Residue) -> Residue { @reduce(u64(a.value) + u64(b.value)) }
+  fn negate(self, a: Residue) -> Residue { @from_int(-Int(a.value)) }
+  fn multiply(self, a: Residue, b: Residue) -> Residue { @reduce(u64(a.value) * u64(b.value)) }
+  fn from_int(self, n: Int) -> Residue { Residue { value: u32(n.floor_mod(Int(@prime))) } }
+
+  // By Fermat's little theorem, the inverse is a to the power prime - 2.
+  fn invert(self, a: Residue) -> Residue {
+    if a.value == 0 { panic("zero has no inverse") }
+
+    var inverse = @one(), square = a, exponent = @prime - 2
+    while exponent > 0 {
+      if exponent % 2 == 1 { inverse = @multiply(inverse, square) }
+      square = @multiply(square, square)
+      exponent /= 2
+    }
+
+    inverse
+  }
+}
