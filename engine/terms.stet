@@ -1,0 +1,59 @@
+// The cache of one series: its first few coefficients, in order.
+
+import ../fields { Field }
+
+// A zero is held as none. Those before the first nonzero coefficient and after the last take no
+// room, so that a polynomial stays small however far it's read.
+pub type Terms<V: Owned + Copy> {
+  // How many coefficients are known.
+  pub readonly size: Size = 0,
+  pub readonly leading_zeros: Size = 0,
+  span: List<V?> = [],
+}
+  claim if @span.is_empty() { @leading_zeros == @size } else { @end() <= @size }
+  claim @span.is_empty() or @span[0] is not none
+
+pub fn Terms.new() -> Terms<V> { Terms {} }
+
+// Every known coefficient from this index on is zero.
+pub fn Terms.end(self) -> Int { @leading_zeros + @span.size }
+
+pub fn Terms.has(self, index: Int) -> Bool { index < @size }
+
+// Returns a known coefficient, or none if it's zero.
+pub fn Terms.nonzero(self, index: Int) -> read V? {
+  require 0 <= index < @size
+
+  if @leading_zeros <= index < @end() { try @span[index - @leading_zeros] } else { none }
+}
+
+// Adds the next coefficient, which is none if it's zero.
+pub fn Terms.push(edit self, take value: V?) {
+  claim @size == old @size + 1 and identical(@nonzero(old @size), old value)
+  claim @extends(old self)
+
+  if value is not none {
+    @span.grow_to(@size - @leading_zeros, none)
+    @span.push(value)
+  } else if @span.is_empty() {
+    @leading_zeros += 1
+  }
+
+  @size += 1
+}
+
+// Whether this has all the coefficients that `earlier` has, with the same values.
+pub spec fn Terms.extends(self, earlier: Terms<V>) -> Bool {
+  @size >= earlier.size
+    and every i in 0..earlier.size { identical(@nonzero(i), earlier.nonzero(i)) }
+}
+
+// Returns a value in the form that Terms holds it.
+pub fn unless_zero<F: Field>(field: F, take value: F.Value) -> F.Value? {
+  if field.is_zero(value) { none } else { value }
+}
+
+// Returns a known coefficient, whether or not it's zero.
+pub fn value_at<F: Field>(field: F, terms: Terms<F.Value>, index: Int) -> F.Value {
+  terms.nonzero(index) else field.zero()
+}
