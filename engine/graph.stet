@@ -1,0 +1,28 @@
+// Every series of a workspace, as a definition and the coefficients that are known so far.
+
+import ./terms { Terms }
+
+// A series' position in its graph.
+pub type Id = Size
+
+pub type Definition =
+  // Its given coefficients are known from the start, and the rest are zero.
+  | polynomial
+  | sum(Id, Id)
+  | negation(Id)
+
+pub data Node<V: Owned + Copy> { definition: Definition, terms: Terms<V> }
+
+pub type Graph<V: Owned + Copy> { pub readonly nodes: List<Node<V>> = [] }
+
+pub fn Graph.new() -> Graph<V> { Graph {} }
+
+pub fn Graph.add(edit self, definition: Definition) -> Id {
+  @nodes.push(Node { definition, terms: Terms.new() })
+  @nodes.size - 1
+}
+
+pub fn Graph.terms(self, id: Id) -> read Terms<V> { @nodes[id].terms }
+
+// Stores a series' next coefficient, which is none if it's zero.
+pub fn Graph.record(edit self, id: Id, take value: V?) { @nodes[id].terms.push(value) }

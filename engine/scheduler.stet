@@ -1,0 +1,21 @@
+// Chooses the order in which coefficients are computed. It keeps a stack of its own, so that
+// definitions can nest to any depth.
+
+import ../fields { Field }
+import ./demand { next_need }
+import ./graph { Graph, Id }
+import ./recurrences { compute_next }
+
+// Computes the goal's next coefficient, after whatever that needs.
+pub fn advance<F: Field>(field: F, edit graph: Graph<F.Value>, goal: Id) {
+  var stack: List<Id> = [goal]
+  while stack.last() is some(id) {
+    match next_need(graph, id) {
+      :ready => {
+        compute_next(field, edit graph, id)
+        _ = stack.pop()
+      }
+      :operand(operand) => stack.push(operand)
+    }
+  }
+}

@@ -1,0 +1,9 @@
+import series { Series, Workspace }
+import ../rationals { Rationals }
+
+pub fn exact_workspace() -> Workspace<Rationals> { Workspace.new(Rationals {}) }
+
+// Returns a series' first coefficients, with a space between each two.
+pub fn shown(edit space: Workspace<Rationals>, series: Series, count: Size) -> Text {
+  space.coefficients(series, count).map(value => "{value}").join(" ")
+}

@@ -1,0 +1,38 @@
+import ./helpers { exact_workspace, shown }
+
+test "a polynomial's coefficients are followed by zeros" {
+  var space = exact_workspace()
+  expect shown(edit space, space.int_polynomial([0, 3, 0, -1]), 6) == "0 3 0 -1 0 0"
+  expect shown(edit space, space.int_polynomial([]), 2) == "0 0"
+  expect shown(edit space, space.one(), 3) == "1 0 0"
+  expect shown(edit space, space.x(), 3) == "0 1 0"
+  expect shown(edit space, space.x(), 0) == ""
+}
+
+test "sums and differences go term by term" {
+  var space = exact_workspace()
+  a = space.int_polynomial([1, 2, 3])
+  b = space.int_polynomial([5, -2])
+  expect shown(edit space, space.sum(a, b), 4) == "6 0 3 0"
+  expect shown(edit space, space.difference(a, b), 4) == "-4 4 3 0"
+  expect shown(edit space, space.difference(a, a), 4) == "0 0 0 0"
+}
+
+test "nothing is computed until it's needed" {
+  var space = exact_workspace()
+  inner = space.sum(space.one(), space.x())
+  outer = space.negation(inner)
+  unused = space.negation(inner)
+  expect space.known_count(inner) == 0
+
+  expect "{space.coefficient(outer, 1)}" == "-1"
+  expect [inner, outer, unused].map(series => space.known_count(series)) == [2, 2, 0]
+}
+
+test "definitions can nest deeper than the call stack" {
+  var space = exact_workspace()
+  x = space.x()
+  var total = x
+  for _ in 1..100_000 { total = space.sum(total, x) }
+  expect shown(edit space, total, 2) == "0 100000"
+}
