@@ -44,6 +44,12 @@ pub fn Workspace.negation(edit self, a: Series) -> Series { @add(:negation(@id_o
 
 pub fn Workspace.difference(edit self, a: Series, b: Series) -> Series { @sum(a, @negation(b)) }
 
+// A factor whose first k coefficients are zero, such as x for k = 1, delays the demand on the other
+// factor: coefficient n of the product only needs it up to coefficient n - k.
+pub fn Workspace.product(edit self, a: Series, b: Series) -> Series {
+  @add(:product(@id_of(a), @id_of(b)))
+}
+
 // Returns the coefficient of x to the power `index`. It works out the earlier ones first.
 pub fn Workspace.coefficient(edit self, series: Series, index: Size) -> F.Value {
   id = @id_of(series)

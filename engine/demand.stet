@@ -2,11 +2,15 @@
 // costs little.
 
 import ./graph { Graph, Id }
+import ./product
 
 pub type Need =
   | ready
   // The next coefficient of this operand.
   | operand(Id)
+  // The next coefficient of one of two factors, where it can't yet be told which. The one that's
+  // further behind comes first.
+  | either(Id, Id)
 
 pub fn next_need<V: Owned + Copy>(graph: Graph<V>, id: Id) -> Need {
   n = graph.terms(id).size
@@ -14,6 +18,20 @@ pub fn next_need<V: Owned + Copy>(graph: Graph<V>, id: Id) -> Need {
     :polynomial => :ready
     :sum(a, b) => lacking(graph, a, n) else lacking(graph, b, n) else :ready
     :negation(a) => lacking(graph, a, n) else :ready
+    :product(a, b) => product_need(graph, a, b, n)
+  }
+}
+
+fn product_need<V: Owned + Copy>(graph: Graph<V>, a: Id, b: Id, n: Size) -> Need {
+  shortfall = product.shortfall(graph.terms(a), graph.terms(b), n) else return :ready
+  match shortfall {
+    :left => :operand(a)
+    :right => :operand(b)
+    :either => if graph.terms(a).size <= graph.terms(b).size {
+      :either(a, b)
+    } else {
+      :either(b, a)
+    }
   }
 }
 

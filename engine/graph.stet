@@ -10,6 +10,7 @@ pub type Definition =
   | polynomial
   | sum(Id, Id)
   | negation(Id)
+  | product(Id, Id)
 
 pub data Node<V: Owned + Copy> { definition: Definition, terms: Terms<V> }
 

@@ -2,6 +2,7 @@
 
 import ../fields { Field }
 import ./graph { Graph, Id }
+import ./product { convolve }
 import ./terms { unless_zero, value_at }
 
 // Works out a series' next coefficient and stores it. Its need has to be :ready.
@@ -11,6 +12,7 @@ pub fn compute_next<F: Field>(field: F, edit graph: Graph<F.Value>, id: Id) {
     :polynomial => field.zero()
     :sum(a, b) => field.add(value_at(field, graph.terms(a), n), value_at(field, graph.terms(b), n))
     :negation(a) => field.negate(value_at(field, graph.terms(a), n))
+    :product(a, b) => convolve(field, graph.terms(a), graph.terms(b), n)
   }
 
   graph.record(id, unless_zero(field, value))

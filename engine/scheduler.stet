@@ -15,7 +15,7 @@ pub fn advance<F: Field>(field: F, edit graph: Graph<F.Value>, goal: Id) {
         compute_next(field, edit graph, id)
         _ = stack.pop()
       }
-      :operand(operand) => stack.push(operand)
+      :operand(operand) | :either(operand, _) => stack.push(operand)
     }
   }
 }

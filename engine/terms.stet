@@ -18,6 +18,8 @@ pub fn Terms.new() -> Terms<V> { Terms {} }
 // Every known coefficient from this index on is zero.
 pub fn Terms.end(self) -> Int { @leading_zeros + @span.size }
 
+pub fn Terms.is_all_zeros(self) -> Bool { @leading_zeros == @size }
+
 pub fn Terms.has(self, index: Int) -> Bool { index < @size }
 
 // Returns a known coefficient, or none if it's zero.

@@ -1,0 +1,47 @@
+// One coefficient of a product: what it needs of the two factors, and its value.
+
+import ../fields { Field }
+import ./terms { Terms }
+
+// The factor that has to be worked out further.
+pub type Shortfall = left | right | either
+
+// Returns none if coefficient n of the product can be computed from what's known. Each leading zero
+// of one factor delays the demand on the other by one, which is what lets T = 1 + xT² work.
+pub fn shortfall<V: Owned + Copy>(left: Terms<V>, right: Terms<V>, n: Size) -> Shortfall? {
+  if left.leading_zeros + right.leading_zeros > n { return none }
+
+  // A factor that's all zeros so far comes first, since one more zero may spare the other.
+  if left.is_all_zeros() {
+    return if right.is_all_zeros() { :either } else { :left }
+  }
+
+  if right.is_all_zeros() { return :right }
+
+  if not left.has(n - right.leading_zeros) { return :left }
+  if not right.has(n - left.leading_zeros) { return :right }
+  none
+}
+
+// Returns the sum of left[i]·right[n - i], over the terms whose factors are both known. If there's
+// no shortfall, that's coefficient n of the product.
+//
+// A term with a zero factor is left out, and the rest are added in order of i. So even with
+// rounding or infinities, the result doesn't depend on how much more happens to be known.
+pub fn convolve<F: Field>(
+  field: F,
+  left: Terms<F.Value>,
+  right: Terms<F.Value>,
+  n: Size,
+) -> F.Value {
+  first = max(left.leading_zeros, n + 1 - right.end())
+  end = min(left.end(), n + 1 - right.leading_zeros)
+  var total = field.zero()
+  for i in first..end {
+    if left.nonzero(i) is some(a) and right.nonzero(n - i) is some(b) {
+      total = field.add(total, field.multiply(a, b))
+    }
+  }
+
+  total
+}
