@@ -5,6 +5,7 @@
 
 pub module
 
+import ./engine/demand
 import ./engine/graph { Definition, Graph, Id }
 import ./engine/scheduler
 import ./engine/terms { unless_zero, value_at }
@@ -15,6 +16,16 @@ import ./fields { Field }
 pub type Series { id: Id }
 
 pub Series is Equal
+
+pub type Reason = demand.Reason
+
+// Why a coefficient has no value. The series is the one at fault, which may be deep inside the one
+// that was asked for.
+pub data Problem { reason: Reason, series: Series }
+
+Problem is Shown {
+  fn text(self) -> Text { @reason.explanation }
+}
 
 pub type Workspace<F: Field> { pub readonly field: F, graph: Graph<F.Value> }
 
@@ -50,15 +61,19 @@ pub fn Workspace.product(edit self, a: Series, b: Series) -> Series {
   @add(:product(@id_of(a), @id_of(b)))
 }
 
+// 1/a. The constant term of a mustn't be zero.
+pub fn Workspace.reciprocal(edit self, a: Series) -> Series { @add(:reciprocal(@id_of(a))) }
+
 // Returns the coefficient of x to the power `index`. It works out the earlier ones first.
-pub fn Workspace.coefficient(edit self, series: Series, index: Size) -> F.Value {
+pub fn Workspace.coefficient(edit self, series: Series, index: Size) -> F.Value fails Problem {
   id = @id_of(series)
   @work_out(id, index + 1)
   value_at(@field, @graph.terms(id), index)
 }
 
 // Returns the first `count` coefficients, starting with the constant term.
-pub fn Workspace.coefficients(edit self, series: Series, count: Size) -> List<F.Value> {
+pub fn Workspace.coefficients(edit self, series: Series, count: Size) -> List<F.Value>
+    fails Problem {
   id = @id_of(series)
   @work_out(id, count)
   List.filled_by(count, index => value_at(@field, @graph.terms(id), index))
@@ -68,7 +83,11 @@ pub fn Workspace.coefficients(edit self, series: Series, count: Size) -> List<F.
 pub fn Workspace.known_count(self, series: Series) -> Size { @graph.terms(@id_of(series)).size }
 
 fn Workspace.work_out(edit self, id: Id, count: Int) {
-  while @graph.terms(id).size < count { scheduler.advance(@field, edit @graph, id) }
+  while @graph.terms(id).size < count {
+    scheduler.advance(@field, edit @graph, id) catch fault {
+      fail Problem { reason: fault.reason, series: Series { id: fault.id } }
+    }
+  }
 }
 
 fn Workspace.add(edit self, definition: Definition) -> Series {

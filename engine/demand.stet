@@ -3,6 +3,12 @@
 
 import ./graph { Graph, Id }
 import ./product
+import ./terms { Terms }
+
+// Why a series has no next coefficient.
+pub table Reason     | explanation: Str {
+  zero_constant_term | "a reciprocal's operand has a zero constant term"
+}
 
 pub type Need =
   | ready
@@ -11,6 +17,7 @@ pub type Need =
   // The next coefficient of one of two factors, where it can't yet be told which. The one that's
   // further behind comes first.
   | either(Id, Id)
+  | refused(Reason)
 
 pub fn next_need<V: Owned + Copy>(graph: Graph<V>, id: Id) -> Need {
   n = graph.terms(id).size
@@ -19,7 +26,12 @@ pub fn next_need<V: Owned + Copy>(graph: Graph<V>, id: Id) -> Need {
     :sum(a, b) => lacking(graph, a, n) else lacking(graph, b, n) else :ready
     :negation(a) => lacking(graph, a, n) else :ready
     :product(a, b) => product_need(graph, a, b, n)
+    :reciprocal(a) => lacking(graph, a, n) else reciprocal_need(graph.terms(a))
   }
+}
+
+fn reciprocal_need<V: Owned + Copy>(operand: Terms<V>) -> Need {
+  if operand.nonzero(0) is none { :refused(:zero_constant_term) } else { :ready }
 }
 
 fn product_need<V: Owned + Copy>(graph: Graph<V>, a: Id, b: Id, n: Size) -> Need {

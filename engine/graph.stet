@@ -11,6 +11,7 @@ pub type Definition =
   | sum(Id, Id)
   | negation(Id)
   | product(Id, Id)
+  | reciprocal(Id)
 
 pub data Node<V: Owned + Copy> { definition: Definition, terms: Terms<V> }
 

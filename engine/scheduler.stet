@@ -2,9 +2,12 @@
 // definitions can nest to any depth.
 
 import ../fields { Field }
-import ./demand { next_need }
+import ./demand { Reason, next_need }
 import ./graph { Graph, Id }
 import ./recurrences { compute_next }
+
+// What keeps a coefficient from being computed, and the series where that lies.
+pub data Fault { reason: Reason, id: Id }
 
 // Computes the goal's next coefficient, after whatever that needs.
 pub fn advance<F: Field>(field: F, edit graph: Graph<F.Value>, goal: Id) {
@@ -16,6 +19,7 @@ pub fn advance<F: Field>(field: F, edit graph: Graph<F.Value>, goal: Id) {
         _ = stack.pop()
       }
       :operand(operand) | :either(operand, _) => stack.push(operand)
+      :refused(reason) => fail Fault { reason, id }
     }
   }
 }
