@@ -20,16 +20,27 @@ pub Series is Equal
 pub type Reason = demand.Reason
 
 // Why a coefficient has no value. The series is the one at fault, which may be deep inside the one
-// that was asked for.
-pub data Problem { reason: Reason, series: Series }
+// that was asked for. If the reason is :circular or :undefined, it's a declared series, and has a
+// name.
+pub data Problem { reason: Reason, series: Series, name: Text? = none }
 
 Problem is Shown {
-  fn text(self) -> Text { @reason.explanation }
+  fn text(self) -> Text {
+    if @name is some(name) { "{name}: {@reason.explanation}" } else { @reason.explanation }
+  }
 }
 
-pub type Workspace<F: Field> { pub readonly field: F, graph: Graph<F.Value> }
+pub data AlreadyDefined { series: Series }
 
-pub fn Workspace.new(take field: F) -> Workspace<F> { Workspace { field, graph: Graph.new() } }
+AlreadyDefined is Shown {
+  fn text(self) -> LogLine { "the series already has a definition" }
+}
+
+pub type Workspace<F: Field> { pub readonly field: F, graph: Graph<F.Value>, names: Map<Id, Text> }
+
+pub fn Workspace.new(take field: F) -> Workspace<F> {
+  Workspace { field, graph: Graph.new(), names: Map() }
+}
 
 // The coefficients start with the constant term.
 pub fn Workspace.polynomial(edit self, coefficients: [F.Value]) -> Series {
@@ -64,6 +75,20 @@ pub fn Workspace.product(edit self, a: Series, b: Series) -> Series {
 // 1/a. The constant term of a mustn't be zero.
 pub fn Workspace.reciprocal(edit self, a: Series) -> Series { @add(:reciprocal(@id_of(a))) }
 
+// Returns a series that can be used at once and defined later, so that its definition can refer to
+// it. The name is only a label for errors.
+pub fn Workspace.declare(edit self, name: Str) -> Series {
+  series = @add(:named(none))
+  @names[series.id] = name
+  series
+}
+
+// Gives a declared series its definition. That can't be replaced, since coefficients may already
+// have been computed from it.
+pub fn Workspace.define(edit self, series: Series, body: Series) fails AlreadyDefined {
+  if not @graph.define(@id_of(series), @id_of(body)) { fail AlreadyDefined { series } }
+}
+
 // Returns the coefficient of x to the power `index`. It works out the earlier ones first.
 pub fn Workspace.coefficient(edit self, series: Series, index: Size) -> F.Value fails Problem {
   id = @id_of(series)
@@ -85,7 +110,11 @@ pub fn Workspace.known_count(self, series: Series) -> Size { @graph.terms(@id_of
 fn Workspace.work_out(edit self, id: Id, count: Int) {
   while @graph.terms(id).size < count {
     scheduler.advance(@field, edit @graph, id) catch fault {
-      fail Problem { reason: fault.reason, series: Series { id: fault.id } }
+      fail Problem {
+        reason: fault.reason,
+        series: Series { id: fault.id },
+        name: @names.get(fault.id),
+      }
     }
   }
 }

@@ -7,6 +7,8 @@ import ./terms { Terms }
 
 // Why a series has no next coefficient.
 pub table Reason     | explanation: Str {
+  circular           | "a coefficient needs its own value"
+  undefined          | "a series was declared but hasn't been defined"
   zero_constant_term | "a reciprocal's operand has a zero constant term"
 }
 
@@ -19,6 +21,14 @@ pub type Need =
   | either(Id, Id)
   | refused(Reason)
 
+pub fn Need.operands(self) -> List<Id> {
+  match self {
+    :operand(a) => [a]
+    :either(a, b) => [a, b]
+    :ready | :refused(_) => []
+  }
+}
+
 pub fn next_need<V: Owned + Copy>(graph: Graph<V>, id: Id) -> Need {
   n = graph.terms(id).size
   match graph.nodes[id].definition {
@@ -27,6 +37,8 @@ pub fn next_need<V: Owned + Copy>(graph: Graph<V>, id: Id) -> Need {
     :negation(a) => lacking(graph, a, n) else :ready
     :product(a, b) => product_need(graph, a, b, n)
     :reciprocal(a) => lacking(graph, a, n) else reciprocal_need(graph.terms(a))
+    :named(some(body)) => lacking(graph, body, n) else :ready
+    :named(none) => :refused(:undefined)
   }
 }
 

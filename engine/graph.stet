@@ -12,6 +12,8 @@ pub type Definition =
   | negation(Id)
   | product(Id, Id)
   | reciprocal(Id)
+  // It has the coefficients of the series that it's defined as, once it has been.
+  | named(Id?)
 
 pub data Node<V: Owned + Copy> { definition: Definition, terms: Terms<V> }
 
@@ -22,6 +24,13 @@ pub fn Graph.new() -> Graph<V> { Graph {} }
 pub fn Graph.add(edit self, definition: Definition) -> Id {
   @nodes.push(Node { definition, terms: Terms.new() })
   @nodes.size - 1
+}
+
+// Returns false, and changes nothing, unless the series is named and has no definition yet.
+pub fn Graph.define(edit self, id: Id, body: Id) -> Bool {
+  if @nodes[id].definition is not :named(none) { return false }
+  @nodes[id].definition = :named(body)
+  true
 }
 
 pub fn Graph.terms(self, id: Id) -> read Terms<V> { @nodes[id].terms }

@@ -14,6 +14,8 @@ pub fn compute_next<F: Field>(field: F, edit graph: Graph<F.Value>, id: Id) {
     :negation(a) => field.negate(value_at(field, graph.terms(a), n))
     :product(a, b) => convolve(field, graph.terms(a), graph.terms(b), n)
     :reciprocal(a) => next_of_reciprocal(field, graph.terms(a), graph.terms(id))
+    :named(some(body)) => value_at(field, graph.terms(body), n)
+    :named(none) => panic("a series with no definition is never ready")
   }
 
   graph.record(id, unless_zero(field, value))

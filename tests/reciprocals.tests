@@ -29,6 +29,7 @@ test "a zero constant term is reported, with the reciprocal that has it" {
     expect space.coefficient(outer, index) fails Problem {
       reason: :zero_constant_term,
       series: bad,
+      name: none,
     }
   }
 }
