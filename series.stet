@@ -7,6 +7,7 @@ pub module
 
 import ./engine/demand
 import ./engine/graph { Definition, Graph, Id }
+import ./engine/recurrences { PowerTables }
 import ./engine/scheduler
 import ./engine/terms { unless_zero, value_at }
 import ./fields { Field }
@@ -36,10 +37,15 @@ AlreadyDefined is Shown {
   fn text(self) -> LogLine { "the series already has a definition" }
 }
 
-pub type Workspace<F: Field> { pub readonly field: F, graph: Graph<F.Value>, names: Map<Id, Text> }
+pub type Workspace<F: Field> {
+  pub readonly field: F,
+  graph: Graph<F.Value>,
+  tables: PowerTables<F.Value>,
+  names: Map<Id, Text>,
+}
 
 pub fn Workspace.new(take field: F) -> Workspace<F> {
-  Workspace { field, graph: Graph.new(), names: Map() }
+  Workspace { field, graph: Graph.new(), tables: Map(), names: Map() }
 }
 
 // The coefficients start with the constant term.
@@ -75,6 +81,11 @@ pub fn Workspace.product(edit self, a: Series, b: Series) -> Series {
 // 1/a. The constant term of a mustn't be zero.
 pub fn Workspace.reciprocal(edit self, a: Series) -> Series { @add(:reciprocal(@id_of(a))) }
 
+// outer(inner(x)). The constant term of inner has to be zero.
+pub fn Workspace.composition(edit self, outer: Series, inner: Series) -> Series {
+  @add(:composition(@id_of(outer), @id_of(inner)))
+}
+
 // Returns a series that can be used at once and defined later, so that its definition can refer to
 // it. The name is only a label for errors.
 pub fn Workspace.declare(edit self, name: Str) -> Series {
@@ -109,7 +120,7 @@ pub fn Workspace.known_count(self, series: Series) -> Size { @graph.terms(@id_of
 
 fn Workspace.work_out(edit self, id: Id, count: Int) {
   while @graph.terms(id).size < count {
-    scheduler.advance(@field, edit @graph, id) catch fault {
+    scheduler.advance(@field, edit @graph, edit @tables, id) catch fault {
       fail Problem {
         reason: fault.reason,
         series: Series { id: fault.id },

@@ -6,10 +6,11 @@ import ./product
 import ./terms { Terms }
 
 // Why a series has no next coefficient.
-pub table Reason     | explanation: Str {
-  circular           | "a coefficient needs its own value"
-  undefined          | "a series was declared but hasn't been defined"
-  zero_constant_term | "a reciprocal's operand has a zero constant term"
+pub table Reason        | explanation: Str {
+  circular              | "a coefficient needs its own value"
+  undefined             | "a series was declared but hasn't been defined"
+  zero_constant_term    | "a reciprocal's operand has a zero constant term"
+  nonzero_constant_term | "a series that's substituted into another has a nonzero constant term"
 }
 
 pub type Need =
@@ -37,6 +38,7 @@ pub fn next_need<V: Owned + Copy>(graph: Graph<V>, id: Id) -> Need {
     :negation(a) => lacking(graph, a, n) else :ready
     :product(a, b) => product_need(graph, a, b, n)
     :reciprocal(a) => lacking(graph, a, n) else reciprocal_need(graph.terms(a))
+    :composition(outer, inner) => lacking(graph, inner, n) else outer_need(graph, outer, inner, n)
     :named(some(body)) => lacking(graph, body, n) else :ready
     :named(none) => :refused(:undefined)
   }
@@ -57,6 +59,13 @@ fn product_need<V: Owned + Copy>(graph: Graph<V>, a: Id, b: Id, n: Size) -> Need
       :either(b, a)
     }
   }
+}
+
+// If the inner series starts at x^v, its powers beyond n / v add nothing to coefficient n.
+fn outer_need<V: Owned + Copy>(graph: Graph<V>, outer: Id, inner: Id, n: Size) -> Need {
+  zeros = graph.terms(inner).leading_zeros
+  if zeros == 0 { return :refused(:nonzero_constant_term) }
+  lacking(graph, outer, n / zeros) else :ready
 }
 
 fn lacking<V: Owned + Copy>(graph: Graph<V>, operand: Id, index: Int) -> Need? {

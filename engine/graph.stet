@@ -12,6 +12,8 @@ pub type Definition =
   | negation(Id)
   | product(Id, Id)
   | reciprocal(Id)
+  // The outer series, and then the inner one.
+  | composition(Id, Id)
   // It has the coefficients of the series that it's defined as, once it has been.
   | named(Id?)
 

@@ -2,11 +2,20 @@
 
 import ../fields { Field }
 import ./graph { Graph, Id }
+import ./powers { Powers, nonlinear_part }
 import ./product { convolve }
 import ./terms { Terms, unless_zero, value_at }
 
+// The powers that each composition keeps between its coefficients.
+pub type PowerTables<V: Owned + Copy> = Map<Id, Powers<V>>
+
 // Works out a series' next coefficient and stores it. Its need has to be :ready.
-pub fn compute_next<F: Field>(field: F, edit graph: Graph<F.Value>, id: Id) {
+pub fn compute_next<F: Field>(
+  field: F,
+  edit graph: Graph<F.Value>,
+  edit tables: PowerTables<F.Value>,
+  id: Id,
+) {
   n = graph.terms(id).size
   value = match graph.nodes[id].definition {
     :polynomial => field.zero()
@@ -14,6 +23,10 @@ pub fn compute_next<F: Field>(field: F, edit graph: Graph<F.Value>, id: Id) {
     :negation(a) => field.negate(value_at(field, graph.terms(a), n))
     :product(a, b) => convolve(field, graph.terms(a), graph.terms(b), n)
     :reciprocal(a) => next_of_reciprocal(field, graph.terms(a), graph.terms(id))
+    :composition(outer, inner) => {
+      edit powers = tables.get_or_insert(id, Powers.new())
+      next_of_composition(field, edit powers, graph.terms(outer), graph.terms(inner), n)
+    }
     :named(some(body)) => value_at(field, graph.terms(body), n)
     :named(none) => panic("a series with no definition is never ready")
   }
@@ -25,4 +38,21 @@ pub fn compute_next<F: Field>(field: F, edit graph: Graph<F.Value>, id: Id) {
 fn next_of_reciprocal<F: Field>(field: F, a: Terms<F.Value>, r: Terms<F.Value>) -> F.Value {
   if r.size == 0 { return field.invert(value_at(field, a, 0)) }
   field.negate(field.multiply(convolve(field, a, r, r.size), value_at(field, r, 0)))
+}
+
+fn next_of_composition<F: Field>(
+  field: F,
+  edit powers: Powers<F.Value>,
+  outer: Terms<F.Value>,
+  inner: Terms<F.Value>,
+  n: Size,
+) -> F.Value {
+  if n == 0 { return value_at(field, outer, 0) }
+
+  rest = nonlinear_part(field, edit powers, outer, inner, n)
+  if inner.nonzero(n) is some(b) and outer.nonzero(1) is some(a) {
+    field.add(field.multiply(a, b), rest)
+  } else {
+    rest
+  }
 }

@@ -10,20 +10,25 @@ import ../fields { Field }
 import ./demand { next_need }
 import ./diagnosis { Fault, find_fault }
 import ./graph { Graph, Id }
-import ./recurrences { compute_next }
+import ./recurrences { PowerTables, compute_next }
 
 // The series whose next coefficient has been asked for and not yet computed. Each is a key of
 // `waiters`, and is either on the stack or parked.
 type Agenda { stack: List<Id> = [], parked: Set<Id> = Set(), waiters: Map<Id, List<Id>> = Map() }
 
 // Computes the goal's next coefficient, after whatever that needs.
-pub fn advance<F: Field>(field: F, edit graph: Graph<F.Value>, goal: Id) fails Fault {
+pub fn advance<F: Field>(
+  field: F,
+  edit graph: Graph<F.Value>,
+  edit tables: PowerTables<F.Value>,
+  goal: Id,
+) fails Fault {
   var agenda = Agenda {}
   agenda.start(goal)
   while agenda.stack.pop() is some(id) {
     need = next_need(graph, id)
     if need is :ready {
-      compute_next(field, edit graph, id)
+      compute_next(field, edit graph, edit tables, id)
       if id == goal { return }
       agenda.finish(id)
     } else {
