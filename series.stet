@@ -86,6 +86,10 @@ pub fn Workspace.composition(edit self, outer: Series, inner: Series) -> Series 
   @add(:composition(@id_of(outer), @id_of(inner)))
 }
 
+// The series r for which a(r(x)) = r(a(x)) = x. The constant term of a has to be zero, and its
+// coefficient of x mustn't be. A zero there is reported from coefficient 1 on.
+pub fn Workspace.reversion(edit self, a: Series) -> Series { @add(:reversion(@id_of(a))) }
+
 // Returns a series that can be used at once and defined later, so that its definition can refer to
 // it. The name is only a label for errors.
 pub fn Workspace.declare(edit self, name: Str) -> Series {

@@ -10,7 +10,8 @@ pub table Reason        | explanation: Str {
   circular              | "a coefficient needs its own value"
   undefined             | "a series was declared but hasn't been defined"
   zero_constant_term    | "a reciprocal's operand has a zero constant term"
-  nonzero_constant_term | "a series that's substituted into another has a nonzero constant term"
+  nonzero_constant_term | "a reverted or substituted series has a nonzero constant term"
+  zero_linear_term      | "a reverted series has a zero coefficient of x"
 }
 
 pub type Need =
@@ -39,6 +40,7 @@ pub fn next_need<V: Owned + Copy>(graph: Graph<V>, id: Id) -> Need {
     :product(a, b) => product_need(graph, a, b, n)
     :reciprocal(a) => lacking(graph, a, n) else reciprocal_need(graph.terms(a))
     :composition(outer, inner) => lacking(graph, inner, n) else outer_need(graph, outer, inner, n)
+    :reversion(a) => lacking(graph, a, n) else reversion_need(graph.terms(a), n)
     :named(some(body)) => lacking(graph, body, n) else :ready
     :named(none) => :refused(:undefined)
   }
@@ -66,6 +68,14 @@ fn outer_need<V: Owned + Copy>(graph: Graph<V>, outer: Id, inner: Id, n: Size) -
   zeros = graph.terms(inner).leading_zeros
   if zeros == 0 { return :refused(:nonzero_constant_term) }
   lacking(graph, outer, n / zeros) else :ready
+}
+
+// Coefficient 0 doesn't wait for the linear term, which may depend on it, as in
+// F = x + x·reversion(F).
+fn reversion_need<V: Owned + Copy>(operand: Terms<V>, n: Size) -> Need {
+  if operand.nonzero(0) is not none { return :refused(:nonzero_constant_term) }
+  if n >= 1 and operand.nonzero(1) is none { return :refused(:zero_linear_term) }
+  :ready
 }
 
 fn lacking<V: Owned + Copy>(graph: Graph<V>, operand: Id, index: Int) -> Need? {

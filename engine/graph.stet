@@ -14,6 +14,7 @@ pub type Definition =
   | reciprocal(Id)
   // The outer series, and then the inner one.
   | composition(Id, Id)
+  | reversion(Id)
   // It has the coefficients of the series that it's defined as, once it has been.
   | named(Id?)
 

@@ -6,7 +6,7 @@ import ./powers { Powers, nonlinear_part }
 import ./product { convolve }
 import ./terms { Terms, unless_zero, value_at }
 
-// The powers that each composition keeps between its coefficients.
+// The powers that each composition or reversion keeps between its coefficients.
 pub type PowerTables<V: Owned + Copy> = Map<Id, Powers<V>>
 
 // Works out a series' next coefficient and stores it. Its need has to be :ready.
@@ -26,6 +26,10 @@ pub fn compute_next<F: Field>(
     :composition(outer, inner) => {
       edit powers = tables.get_or_insert(id, Powers.new())
       next_of_composition(field, edit powers, graph.terms(outer), graph.terms(inner), n)
+    }
+    :reversion(a) => {
+      edit powers = tables.get_or_insert(id, Powers.new())
+      next_of_reversion(field, edit powers, graph.terms(a), graph.terms(id))
     }
     :named(some(body)) => value_at(field, graph.terms(body), n)
     :named(none) => panic("a series with no definition is never ready")
@@ -55,4 +59,19 @@ fn next_of_composition<F: Field>(
   } else {
     rest
   }
+}
+
+// Solves a(r) = x for r[n], which only the term a[1]·r[n] involves. Lagrange's formula would divide
+// by n, and so wouldn't work in a field where n is zero.
+fn next_of_reversion<F: Field>(
+  field: F,
+  edit powers: Powers<F.Value>,
+  a: Terms<F.Value>,
+  r: Terms<F.Value>,
+) -> F.Value {
+  if r.size == 0 { return field.zero() }
+  if r.size == 1 { return field.invert(value_at(field, a, 1)) }
+
+  rest = nonlinear_part(field, edit powers, a, r, r.size)
+  field.negate(field.multiply(rest, value_at(field, r, 1)))
 }
