@@ -1,0 +1,83 @@
+// A slow, plain account of what each coefficient is, modulo a small prime. It uses nothing from the
+// package. Whatever can be deduced is, over and over, and what's left at the end has no value.
+
+pub const prime = 5
+pub const length = 7
+
+// Operands are positions in a list of formulas. A name may refer to a later one.
+pub type Formula =
+  | polynomial(List<Int>)
+  | name(Int?)
+  | sum(Int, Int)
+  | difference(Int, Int)
+  | product(Int, Int)
+  | reciprocal(Int)
+  | composition(Int, Int)
+  | reversion(Int)
+
+// Returns each formula's coefficients, up to `length` of them or the first that has no value.
+pub fn solve(formulas: [Formula]) -> List<List<Int>> {
+  var known = List.filled(formulas.size, List<Int>())
+  loop {
+    before = known.sum(row => row.size)
+    for at, formula in formulas {
+      if known[at].size < length and deduce(formula, known[at], known) is some(value) {
+        known[at].push(value.floor_mod(prime))
+      }
+    }
+
+    if known.sum(row => row.size) == before { return known }
+  }
+}
+
+fn deduce(formula: Formula, own: [Int], known: [List<Int>]) -> Int? {
+  n = own.size
+  match formula {
+    :polynomial(given) => given.get(n) else 0
+    :name(body) => known[try body].get(n)
+    :sum(a, b) => (try known[a].get(n)) + (try known[b].get(n))
+    :difference(a, b) => (try known[a].get(n)) - (try known[b].get(n))
+    :product(a, b) => product_at(known[a], known[b], n)
+    :reciprocal(a) => {
+      if known[a].size <= n { return none }
+      search(own, guess => product_at(known[a], guess, n) == Int(n == 0))
+    }
+    :composition(outer, inner) => composition_at(known[outer], known[inner], n)
+    :reversion(a) => {
+      if known[a].size <= n { return none }
+      search(own, guess => composition_at(known[a], guess, n) == Int(n == 1))
+    }
+  }
+}
+
+// Tries every value for the next coefficient.
+fn search(own: [Int], fits: fn([Int]) -> Bool) -> Int? {
+  for value in 0..prime {
+    if fits(own + [value]) { return value }
+  }
+
+  none
+}
+
+// Zero times anything is zero, even if that has no value.
+fn product_at(a: [Int], b: [Int], n: Int) -> Int? {
+  var total = 0
+  for i in 0..=n {
+    if a.get(i) != 0 and b.get(n - i) != 0 { total += (try a.get(i)) * (try b.get(n - i)) }
+  }
+
+  total % prime
+}
+
+fn composition_at(outer: [Int], inner: [Int], n: Int) -> Int? {
+  if inner.size <= n or inner[0] != 0 { return none }
+
+  var total = 0, power = List.filled_by(n + 1, i => Int(i == 0))
+  for k in 0..=n {
+    if power.all(value => value == 0) { break }
+    total += (try outer.get(k)) * power[n]
+    power = List.filled_by(n + 1, i => product_at(power, inner, i) else panic("both are known"))
+  }
+
+  total % prime
+}

@@ -1,0 +1,120 @@
+// Random systems of equations, which refer to themselves and are often faulty.
+
+import random
+import series { Problem, Series, Workspace }
+import ../fields { Field, Floats, Residues }
+import ./model { Formula, length, prime }
+
+const systems_per_seed = 10
+const name_count = 3
+const formula_count = 16
+
+// The names come first, and then x.
+fn random_system(edit rng: random.Rng) -> List<Formula> {
+  var formulas = List<Formula>()
+  for _ in 0..name_count {
+    formulas.push(:name(if rng.below(10) == 0 { none } else { rng.below(formula_count) }))
+  }
+
+  formulas.push(:polynomial([0, 1]))
+  for at in formulas.size..formula_count {
+    (a, b) = (rng.below(at), rng.below(at))
+    formulas.push(match rng.below(12) {
+      0 | 1 => :polynomial(List.filled_by(rng.below(5), _ => rng.below(prime) - 2))
+      2 | 3 => :sum(a, b)
+      4 => :difference(a, b)
+      5 | 6 => :product(a, b)
+      7 => :product(name_count, a)
+      8 => :product(a, name_count)
+      9 => :reciprocal(a)
+      10 => :composition(a, b)
+      else => :reversion(a)
+    })
+  }
+
+  formulas
+}
+
+fn build<F: Field>(edit space: Workspace<F>, formulas: [Formula]) -> List<Series> {
+  var built = List<Series>()
+  for formula in formulas {
+    built.push(match formula {
+      :polynomial(given) => space.int_polynomial(given)
+      :name(_) => space.declare("S{built.size}")
+      :sum(a, b) => space.sum(built[a], built[b])
+      :difference(a, b) => space.difference(built[a], built[b])
+      :product(a, b) => space.product(built[a], built[b])
+      :reciprocal(a) => space.reciprocal(built[a])
+      :composition(a, b) => space.composition(built[a], built[b])
+      :reversion(a) => space.reversion(built[a])
+    })
+  }
+
+  for at, formula in formulas {
+    if formula is :name(some(body)) { space.define(built[at], built[body]) }
+  }
+
+  built
+}
+
+fn shuffled_requests(edit rng: random.Rng) -> List<(Int, Int)> {
+  var requests = List.filled_by(formula_count * length, i => (i / length, i % length))
+  rng.shuffle(edit requests)
+  requests
+}
+
+// Whether the model agrees that the series that's blamed has the fault that it's blamed for.
+fn is_justified(problem: Problem, blamed: Int, formulas: [Formula], known: [List<Int>]) -> Bool {
+  match (problem.reason, formulas[blamed]) {
+    (:circular, :name(some(_))) | (:undefined, :name(none)) => known[blamed].is_empty()
+    (:zero_constant_term, :reciprocal(a)) => known[a].get(0) == 0
+    (:nonzero_constant_term, :composition(_, a) | :reversion(a)) => known[a].get(0) is some(1..=4)
+    (:zero_linear_term, :reversion(a)) => known[a].get(1) == 0
+    else => false
+  }
+}
+
+test "requests in any order get the model's values, and fail just where it has none" (seed: u32) {
+  var rng = random.new(seed)
+  for _ in 0..systems_per_seed {
+    formulas = random_system(edit rng)
+    known = model.solve(formulas)
+    var space = Workspace.new(Residues.new(prime))
+    built = build(edit space, formulas)
+    for (at, index) in shuffled_requests(edit rng) {
+      found = space.coefficient(built[at], index) catch problem {
+        blamed = built.find(problem.series) else panic("a hidden series is never at fault")
+        expect known[at].size <= index and is_justified(problem, blamed, formulas, known)
+        continue
+      }
+
+      expect known[at].get(index) == Int(found.value)
+    }
+  }
+}
+
+type Answer = bits(u64) | problem(Problem)
+
+fn ask(edit space: Workspace<Floats>, series: Series, index: Size) -> Answer {
+  value = space.coefficient(series, index) catch problem { return :problem(problem) }
+  :bits(value.bits())
+}
+
+test "earlier requests change neither an error nor a float's last bit" (seed: u32) {
+  var rng = random.new(seed)
+  for _ in 0..systems_per_seed {
+    formulas = random_system(edit rng).map(formula => match formula {
+      // Dividing by these rounds, where dividing by 1 or 2 wouldn't.
+      :polynomial(given) => Formula.polynomial(given.map(n => n * 7))
+      else => formula
+    })
+
+    var space = Workspace.new(Floats {})
+    built = build(edit space, formulas)
+    untouched = copy space
+    for (at, index) in shuffled_requests(edit rng) {
+      var fresh = copy untouched
+      expect ask(edit space, built[at], index) == ask(edit fresh, built[at], index)
+    }
+  }
+}
