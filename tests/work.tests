@@ -1,0 +1,109 @@
+// Counts the arithmetic that requests cost.
+
+import series { Series, Workspace }
+import ../fields { Field, Residue, Residues }
+
+port Meter {
+  tick()
+  reading() -> Int
+}
+
+type Counter { ticks: Int = 0 }
+
+Counter is Meter {
+  fn tick(edit self) { @ticks += 1 }
+  fn reading(self) -> Int { @ticks }
+}
+
+with Meter = Counter {}
+
+// A prime field that ticks the meter for each operation.
+data Metered { inner: Residues }
+
+Metered is Field {
+  Value = Residue
+
+  fn zero(self) -> Residue { @inner.zero() }
+  fn one(self) -> Residue { @inner.one() }
+  fn from_int(self, n: Int) -> Residue { @inner.from_int(n) }
+  fn is_zero(self, a: Residue) -> Bool { @inner.is_zero(a) }
+  fn add(self, a: Residue, b: Residue) -> Residue { ticked(@inner.add(a, b)) }
+  fn negate(self, a: Residue) -> Residue { ticked(@inner.negate(a)) }
+  fn multiply(self, a: Residue, b: Residue) -> Residue { ticked(@inner.multiply(a, b)) }
+  fn invert(self, a: Residue) -> Residue { ticked(@inner.invert(a)) }
+}
+
+fn ticked(value: Residue) -> Residue {
+  Meter.tick()
+  value
+}
+
+type Job = product | times_x | reciprocal | trees | composition | cubic_of | reversion
+
+// Returns the operations that it takes to answer these requests, in a new workspace.
+fn cost(job: Job, indexes: [Size]) -> Int {
+  var space = Workspace.new(Metered { inner: Residues.new(1_000_003) })
+  series = build(edit space, job)
+  before = Meter.reading()
+  for index in indexes { _ = space.coefficient(series, index) }
+  Meter.reading() - before
+}
+
+// The operands are long polynomials, which cost nothing themselves.
+fn build(edit space: Workspace<Metered>, job: Job) -> Series {
+  f = space.int_polynomial(List.filled_by(100, i => i * i + 3))
+  g = space.int_polynomial(List.filled_by(100, i => i * i * i))
+  match job {
+    :product => space.product(f, f)
+    :times_x => space.product(f, space.x())
+    :reciprocal => space.reciprocal(f)
+    :trees => {
+      t = space.declare("T")
+      space.define(t, space.sum(space.one(), space.product(t, space.product(space.x(), t))))
+      t
+    }
+    :composition => space.composition(f, g)
+    :cubic_of => space.composition(space.int_polynomial([1, 1, 1, 1]), g)
+    :reversion => space.reversion(g)
+  }
+}
+
+test "each term of a product is multiplied and added exactly once" {
+  expect cost(:product, [19, 3, 19, 20]) == 2 * (21 * 22 / 2)
+}
+
+test "repeated and reordered requests cost no more than one for the last coefficient" {
+  job = each(Job.all)
+  upward = List.filled_by(12, i => Size(i))
+  expect cost(job, each(upward, upward.reversed(), upward + upward)) == cost(job, [11])
+}
+
+test "work grows no faster than promised" {
+  job = each(Job.all)
+  n = each(24, 48)
+  limit = match job {
+    :times_x => 2 * n
+    :product | :reciprocal | :trees => n * n + 4 * n
+    :cubic_of => 2 * n * n + 4 * n
+    :composition | :reversion => n * n * n / 3 + n * n
+  }
+
+  expect limit / 2 <= cost(job, [n - 1]) <= limit
+}
+
+test "a series that's used many times is computed once" {
+  var space = Workspace.new(Metered { inner: Residues.new(1_000_003) })
+  var doubled = space.one()
+  for _ in 0..60 { doubled = space.sum(doubled, doubled) }
+  _ = space.coefficients(doubled, 3)
+  expect Meter.reading() == 60 * 3
+}
+
+test "work that was done before a failure isn't done again" {
+  var space = Workspace.new(Metered { inner: Residues.new(1_000_003) })
+  later = space.declare("later")
+  total = space.sum(space.negation(space.one()), later)
+  for _ in 0..3 { expect space.coefficient(total, 0) fails _ }
+  space.define(later, space.one())
+  expect space.coefficient(total, 0).value == 0 and Meter.reading() == 2
+}
