@@ -43,6 +43,8 @@ pub type Workspace<F: Field> {
   tables: PowerTables<F.Value>,
   names: Map<Id, Text>,
 }
+  // No call loses or changes a known coefficient or a definition, even if it fails.
+  claim every pub method { @graph.extends((old self).graph) }
 
 pub fn Workspace.new(take field: F) -> Workspace<F> {
   Workspace { field, graph: Graph.new(), tables: Map(), names: Map() }
@@ -106,6 +108,10 @@ pub fn Workspace.define(edit self, series: Series, body: Series) fails AlreadyDe
 
 // Returns the coefficient of x to the power `index`. It works out the earlier ones first.
 pub fn Workspace.coefficient(edit self, series: Series, index: Size) -> F.Value fails Problem {
+  // The answer is remembered, and asking for one that's remembered computes nothing.
+  claim if succeeds { @remembers(series, index, result) }
+  claim if index < (old self).known_count(series) { succeeds and identical(self, old self) }
+
   id = @id_of(series)
   @work_out(id, index + 1)
   value_at(@field, @graph.terms(id), index)
@@ -114,6 +120,12 @@ pub fn Workspace.coefficient(edit self, series: Series, index: Size) -> F.Value 
 // Returns the first `count` coefficients, starting with the constant term.
 pub fn Workspace.coefficients(edit self, series: Series, count: Size) -> List<F.Value>
     fails Problem {
+  claim if succeeds {
+    result.size == count and every index, value in result { @remembers(series, index, value) }
+  }
+
+  claim if count <= (old self).known_count(series) { succeeds and identical(self, old self) }
+
   id = @id_of(series)
   @work_out(id, count)
   List.filled_by(count, index => value_at(@field, @graph.terms(id), index))
@@ -124,6 +136,9 @@ pub fn Workspace.known_count(self, series: Series) -> Size { @graph.terms(@id_of
 
 fn Workspace.work_out(edit self, id: Id, count: Int) {
   while @graph.terms(id).size < count {
+    invariant @graph.extends(old @graph)
+    invariant (old @graph).terms(id).size < count or identical(self, old self)
+
     scheduler.advance(@field, edit @graph, edit @tables, id) catch fault {
       fail Problem {
         reason: fault.reason,
@@ -141,4 +156,11 @@ fn Workspace.add(edit self, definition: Definition) -> Series {
 fn Workspace.id_of(self, series: Series) -> Id {
   if series.id >= @graph.nodes.size { panic("this series is from another workspace") }
   series.id
+}
+
+// Whether a series' coefficient is known, and has this value.
+pub spec fn Workspace.remembers(self, series: Series, index: Int, value: F.Value) -> Bool {
+  series.id < @graph.nodes.size
+    and 0 <= index < @graph.terms(series.id).size
+    and identical(value, value_at(@field, @graph.terms(series.id), index))
 }

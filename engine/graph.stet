@@ -21,6 +21,7 @@ pub type Definition =
 pub data Node<V: Owned + Copy> { definition: Definition, terms: Terms<V> }
 
 pub type Graph<V: Owned + Copy> { pub readonly nodes: List<Node<V>> = [] }
+  claim every method { @extends(old self) }
 
 pub fn Graph.new() -> Graph<V> { Graph {} }
 
@@ -40,3 +41,11 @@ pub fn Graph.terms(self, id: Id) -> read Terms<V> { @nodes[id].terms }
 
 // Stores a series' next coefficient, which is none if it's zero.
 pub fn Graph.record(edit self, id: Id, take value: V?) { @nodes[id].terms.push(value) }
+
+// Whether this has every series, definition and coefficient that `earlier` has.
+pub spec fn Graph.extends(self, earlier: Graph<V>) -> Bool {
+  @nodes.size >= earlier.nodes.size and every id, node in earlier.nodes {
+    @nodes[id].terms.extends(node.terms)
+      and (node.definition is :named(none) or @nodes[id].definition == node.definition)
+  }
+}

@@ -23,9 +23,15 @@ pub fn advance<F: Field>(
   edit tables: PowerTables<F.Value>,
   goal: Id,
 ) fails Fault {
+  claim graph.extends(old graph)
+  claim graph.terms(goal).size == (old graph).terms(goal).size + Int(succeeds)
+
   var agenda = Agenda {}
   agenda.start(goal)
   while agenda.stack.pop() is some(id) {
+    invariant graph.extends(old graph)
+    invariant graph.terms(goal).size == (old graph).terms(goal).size
+
     need = next_need(graph, id)
     if need is :ready {
       compute_next(field, edit graph, edit tables, id)
