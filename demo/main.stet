@@ -1,0 +1,50 @@
+// A program that uses the package: it counts trees exactly, finds a queue's probabilities with
+// floats, and shows what a faulty definition reports.
+
+import series { Workspace }
+import series/fields { Floats }
+import series/rationals { Rationals }
+
+fn count_trees() {
+  var space = Workspace.new(Rationals {})
+
+  // A binary tree is empty, or is a node with two subtrees: T = 1 + xT².
+  trees = space.declare("T")
+  space.define(trees, space.sum(space.one(), space.product(space.x(), space.product(trees, trees))))
+  Console.print("Binary trees by nodes: {space.coefficients(trees, 10)}")
+  Console.print("With 50 nodes: {space.coefficient(trees, 50)}")
+
+  // If a node has up to two children, M = x(1 + M + M²), so M is the reversion of x/(1 + x + x²).
+  shape = space.product(space.x(), space.reciprocal(space.int_polynomial([1, 1, 1])))
+  Console.print("Unary-binary trees by nodes: {space.coefficients(space.reversion(shape), 10)}")
+}
+
+// In a queue with one server, each customer who arrives during a service starts a busy period of
+// their own. So if A counts those arrivals, the customers of a busy period are counted by B =
+// xA(B).
+fn model_queue(load: F64) {
+  var space = Workspace.new(Floats {})
+  arrivals = space.reciprocal(space.polynomial([1.0 + load, -load]))
+  busy = space.declare("B")
+  space.define(busy, space.product(space.x(), space.composition(arrivals, busy)))
+
+  Console.print("The chance that a busy period serves n customers, at a load of {load}:")
+  for n in 1..=4 {
+    Console.print("  {n}: {space.coefficient(busy, n).to_fixed(4)}")
+  }
+}
+
+fn show_fault() {
+  var space = Workspace.new(Rationals {})
+  endless = space.declare("S")
+  space.define(endless, space.sum(space.one(), endless))
+  _ = space.coefficient(endless, 0) catch problem {
+    Console.print("S = 1 + S fails with {problem}")
+  }
+}
+
+fn main() {
+  count_trees()
+  model_queue(0.5)
+  show_fault()
+}

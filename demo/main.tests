@@ -1,0 +1,18 @@
+import system { FakeLog, FakeStdout }
+
+test "the demo prints the known counts and probabilities" {
+  var stdout = FakeStdout.new()
+  code = with Console = edit stdout, Log = FakeLog.new() { main() }
+  expect code == 0
+  expect stdout.out.utf8_lossy().trim_end() == """
+    Binary trees by nodes: [1, 1, 2, 5, 14, 42, 132, 429, 1430, 4862]
+    With 50 nodes: 1978261657756160653623774456
+    Unary-binary trees by nodes: [0, 1, 1, 2, 4, 9, 21, 51, 127, 323]
+    The chance that a busy period serves n customers, at a load of 0.5:
+      1: 0.6667
+      2: 0.1481
+      3: 0.0658
+      4: 0.0366
+    S = 1 + S fails with S: a coefficient needs its own value
+    """
+}
