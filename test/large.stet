@@ -1,0 +1,44 @@
+// Works out long series in a built program, and checks them against a closed form and an identity.
+
+import series { Workspace }
+import series/fields { Residue, Residues }
+
+const prime: u32 = 998_244_353
+const quadratic_terms = 10_000
+const cubic_terms = 500
+
+data Mismatch { job: Text }
+
+// C(n + 1) = C(n)·(4n + 2)/(n + 2)
+fn catalan_numbers(field: Residues, count: Size) -> List<Residue> {
+  var numbers = List<Residue>(), next = field.one()
+  for n in 0..count {
+    numbers.push(next)
+    ratio = field.multiply(field.from_int(4 * n + 2), field.invert(field.from_int(n + 2)))
+    next = field.multiply(next, ratio)
+  }
+
+  numbers
+}
+
+fn main() {
+  field = Residues.new(prime)
+  var space = Workspace.new(field)
+
+  t = space.declare("T")
+  space.define(t, space.sum(space.one(), space.product(space.x(), space.product(t, t))))
+  if space.coefficients(t, quadratic_terms) != catalan_numbers(field, quadratic_terms) {
+    fail Mismatch { job: "trees" }
+  }
+
+  one = space.product(t, space.reciprocal(t))
+  if space.coefficients(one, quadratic_terms) != space.coefficients(space.one(), quadratic_terms) {
+    fail Mismatch { job: "reciprocal" }
+  }
+
+  dense = space.difference(t, space.one())
+  x = space.composition(dense, space.reversion(dense))
+  if space.coefficients(x, cubic_terms) != space.coefficients(space.x(), cubic_terms) {
+    fail Mismatch { job: "reversion" }
+  }
+}
