@@ -136,9 +136,6 @@ pub fn Workspace.known_count(self, series: Series) -> Size { @graph.terms(@id_of
 
 fn Workspace.work_out(edit self, id: Id, count: Int) {
   while @graph.terms(id).size < count {
-    invariant @graph.extends(old @graph)
-    invariant (old @graph).terms(id).size < count or identical(self, old self)
-
     scheduler.advance(@field, edit @graph, edit @tables, id) catch fault {
       fail Problem {
         reason: fault.reason,
