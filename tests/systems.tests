@@ -3,6 +3,7 @@
 import random
 import series { Problem, Series, Workspace }
 import ../fields { Field, Floats, Residues }
+import ./blame { Flaw, Verdict }
 import ./model { Formula, length, prime }
 
 const systems_per_seed = 10
@@ -63,32 +64,34 @@ fn shuffled_requests(edit rng: random.Rng) -> List<(Int, Int)> {
   requests
 }
 
-// Whether the model agrees that the series that's blamed has the fault that it's blamed for.
-fn is_justified(problem: Problem, blamed: Int, formulas: [Formula], known: [List<Int>]) -> Bool {
-  match (problem.reason, formulas[blamed]) {
-    (:circular, :name(some(_))) | (:undefined, :name(none)) => known[blamed].is_empty()
-    (:zero_constant_term, :reciprocal(a)) => known[a].get(0) == 0
-    (:nonzero_constant_term, :composition(_, a) | :reversion(a)) => known[a].get(0) is some(1..=4)
-    (:zero_linear_term, :reversion(a)) => known[a].get(1) == 0
-    else => false
+// Makes a request, and expects the model's value, or else a problem that the model agrees with.
+fn check_request(
+  edit space: Workspace<Residues>,
+  built: [Series],
+  verdict: Verdict,
+  at: Int,
+  index: Size,
+) {
+  found = space.coefficient(built[at], index) catch problem {
+    blamed = built.find(problem.series) else panic("a hidden series is never at fault")
+    flaw = Flaw.from_name(problem.reason.name) else panic("the model has every reason")
+    expect verdict.known[at].size <= index and verdict.may_blame(at, blamed, flaw)
+    expect problem.name == if flaw is :circular | :undefined { "S{blamed}" } else { none }
+    return
   }
+
+  expect verdict.known[at].get(index) == Int(found.value)
 }
 
 test "requests in any order get the model's values, and fail just where it has none" (seed: u32) {
   var rng = random.new(seed)
   for _ in 0..systems_per_seed {
     formulas = random_system(edit rng)
-    known = model.solve(formulas)
+    verdict = Verdict.of(formulas)
     var space = Workspace.new(Residues.new(prime))
     built = build(edit space, formulas)
     for (at, index) in shuffled_requests(edit rng) {
-      found = space.coefficient(built[at], index) catch problem {
-        blamed = built.find(problem.series) else panic("a hidden series is never at fault")
-        expect known[at].size <= index and is_justified(problem, blamed, formulas, known)
-        continue
-      }
-
-      expect known[at].get(index) == Int(found.value)
+      check_request(edit space, built, verdict, at, index)
     }
   }
 }
