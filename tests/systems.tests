@@ -7,6 +7,7 @@ import ./blame { Flaw, Verdict }
 import ./model { Formula, length, prime }
 
 const systems_per_seed = 10
+const staged_systems_per_seed = 3
 const name_count = 3
 const formula_count = 16
 
@@ -36,26 +37,63 @@ fn random_system(edit rng: random.Rng) -> List<Formula> {
   formulas
 }
 
+// Adds the series for the next formula. A name is left undefined.
+fn add_series<F: Field>(edit space: Workspace<F>, edit built: List<Series>, formula: Formula) {
+  built.push(match formula {
+    :polynomial(given) => space.int_polynomial(given)
+    :name(_) => space.declare("S{built.size}")
+    :sum(a, b) => space.sum(built[a], built[b])
+    :difference(a, b) => space.difference(built[a], built[b])
+    :product(a, b) => space.product(built[a], built[b])
+    :reciprocal(a) => space.reciprocal(built[a])
+    :composition(a, b) => space.composition(built[a], built[b])
+    :reversion(a) => space.reversion(built[a])
+  })
+}
+
 fn build<F: Field>(edit space: Workspace<F>, formulas: [Formula]) -> List<Series> {
   var built = List<Series>()
-  for formula in formulas {
-    built.push(match formula {
-      :polynomial(given) => space.int_polynomial(given)
-      :name(_) => space.declare("S{built.size}")
-      :sum(a, b) => space.sum(built[a], built[b])
-      :difference(a, b) => space.difference(built[a], built[b])
-      :product(a, b) => space.product(built[a], built[b])
-      :reciprocal(a) => space.reciprocal(built[a])
-      :composition(a, b) => space.composition(built[a], built[b])
-      :reversion(a) => space.reversion(built[a])
-    })
-  }
-
+  for formula in formulas { add_series(edit space, edit built, formula) }
   for at, formula in formulas {
     if formula is :name(some(body)) { space.define(built[at], built[body]) }
   }
 
   built
+}
+
+// Returns a system as it stands after each step of building it. Each name is defined at a random
+// time after its body has been added.
+fn random_stages(edit rng: random.Rng, formulas: [Formula]) -> List<List<Formula>> {
+  var stages = List<List<Formula>>(), stage = List<Formula>()
+  while stage != formulas {
+    at = rng.below(2 * name_count)
+    if at < stage.size and stage[at] != formulas[at] {
+      if formulas[at] is :name(some(body)) and body >= stage.size { continue }
+      stage[at] = formulas[at]
+    } else {
+      next = formulas.get(stage.size) else continue
+      stage.push(if next is :name(_) { :name(none) } else { next })
+    }
+
+    stages.push(stage)
+  }
+
+  stages
+}
+
+// Takes the one step that leads from a stage to the next.
+fn take_step<F: Field>(
+  edit space: Workspace<F>,
+  edit built: List<Series>,
+  before: [Formula],
+  after: [Formula],
+) {
+  if after.size > before.size { add_series(edit space, edit built, after[before.size]) }
+  for at, formula in before {
+    if formula != after[at] and after[at] is :name(some(body)) {
+      space.define(built[at], built[body])
+    }
+  }
 }
 
 fn shuffled_requests(edit rng: random.Rng) -> List<(Int, Int)> {
@@ -96,6 +134,27 @@ test "requests in any order get the model's values, and fail just where it has n
   }
 }
 
+test "requests between definitions get what the model makes of the system so far" (seed: u32) {
+  var rng = random.new(seed)
+  for _ in 0..staged_systems_per_seed {
+    var space = Workspace.new(Residues.new(prime)), built = List<Series>(), before = List<Formula>()
+    for stage in random_stages(edit rng, random_system(edit rng)) {
+      take_step(edit space, edit built, before, stage)
+      verdict = Verdict.of(stage)
+      for _ in 0..rng.below(stage.size + 1) {
+        check_request(edit space, built, verdict, rng.below(stage.size), rng.below(length))
+      }
+
+      before = stage
+    }
+
+    verdict = Verdict.of(before)
+    for (at, index) in shuffled_requests(edit rng) {
+      check_request(edit space, built, verdict, at, index)
+    }
+  }
+}
+
 type Answer = bits(u64) | problem(Problem)
 
 fn ask(edit space: Workspace<Floats>, series: Series, index: Size) -> Answer {
@@ -103,21 +162,41 @@ fn ask(edit space: Workspace<Floats>, series: Series, index: Size) -> Answer {
   :bits(value.bits())
 }
 
+// Dividing by these coefficients rounds, where dividing by 1 or 2 wouldn't.
+fn rounding_system(edit rng: random.Rng) -> List<Formula> {
+  random_system(edit rng).map(formula => match formula {
+    :polynomial(given) => Formula.polynomial(given.map(n => n * 7))
+    else => formula
+  })
+}
+
 test "earlier requests change neither an error nor a float's last bit" (seed: u32) {
   var rng = random.new(seed)
   for _ in 0..systems_per_seed {
-    formulas = random_system(edit rng).map(formula => match formula {
-      // Dividing by these rounds, where dividing by 1 or 2 wouldn't.
-      :polynomial(given) => Formula.polynomial(given.map(n => n * 7))
-      else => formula
-    })
-
     var space = Workspace.new(Floats {})
-    built = build(edit space, formulas)
+    built = build(edit space, rounding_system(edit rng))
     untouched = copy space
     for (at, index) in shuffled_requests(edit rng) {
       var fresh = copy untouched
       expect ask(edit space, built[at], index) == ask(edit fresh, built[at], index)
+    }
+  }
+}
+
+test "requests that came before a definition leave no trace in later answers" (seed: u32) {
+  var rng = random.new(seed)
+  for _ in 0..systems_per_seed {
+    var space = Workspace.new(Floats {}), built = List<Series>(), before = List<Formula>()
+    for stage in random_stages(edit rng, rounding_system(edit rng)) {
+      take_step(edit space, edit built, before, stage)
+      for _ in 0..rng.below(stage.size + 1) {
+        (at, index) = (rng.below(stage.size), rng.below(length))
+        var fresh = Workspace.new(Floats {})
+        rebuilt = build(edit fresh, stage)
+        expect ask(edit space, built[at], index) == ask(edit fresh, rebuilt[at], index)
+      }
+
+      before = stage
     }
   }
 }
