@@ -7,14 +7,11 @@
 // difference.
 
 import ../fields { Field }
+import ./agenda { Agenda }
 import ./demand { next_need }
 import ./diagnosis { Fault, find_fault }
 import ./graph { Graph, Id }
 import ./recurrences { PowerTables, compute_next }
-
-// The series whose next coefficient has been asked for and not yet computed. Each is a key of
-// `waiters`, and is either on the stack or parked.
-type Agenda { stack: List<Id> = [], parked: Set<Id> = Set(), waiters: Map<Id, List<Id>> = Map() }
 
 // Computes the goal's next coefficient, after whatever that needs.
 pub fn advance<F: Field>(
@@ -26,9 +23,9 @@ pub fn advance<F: Field>(
   claim graph.extends(old graph)
   claim graph.terms(goal).size == (old graph).terms(goal).size + Int(succeeds)
 
-  var agenda = Agenda {}
+  var agenda = Agenda.new()
   agenda.start(goal)
-  while agenda.stack.pop() is some(id) {
+  while agenda.top() is some(id) {
     invariant graph.extends(old graph)
     invariant graph.terms(goal).size == (old graph).terms(goal).size
 
@@ -38,33 +35,20 @@ pub fn advance<F: Field>(
       if id == goal { return }
       agenda.finish(id)
     } else {
-      agenda.postpone(id, need.operands())
+      postpone(edit agenda, id, need.operands())
     }
   }
 
   fail find_fault(graph, goal)
 }
 
-fn Agenda.start(edit self, id: Id) {
-  @waiters[id] = []
-  @stack.push(id)
-}
+// Comes back to the top series once one of these operands has been tried, or has made progress.
+fn postpone(edit agenda: Agenda, id: Id, operands: [Id]) {
+  proved require agenda.top() == id
 
-// Comes back to a series once one of these operands has been tried, or has made progress.
-fn Agenda.postpone(edit self, id: Id, operands: [Id]) {
-  if operands.first_where(operand => not @waiters.has(operand)) is some(untried) {
-    @stack.push(id)
-    @start(untried)
+  if operands.first_where(operand => not agenda.has(operand)) is some(untried) {
+    agenda.start(untried)
   } else {
-    @parked.add(id)
-    for operand in operands { @waiters[operand].push(id) }
-  }
-}
-
-fn Agenda.finish(edit self, id: Id) {
-  waiters = @waiters.swap_remove(id) else panic("a series is started before it's finished")
-  for waiter in waiters {
-    // One that waited for either of two operands may have been woken by the other.
-    if @parked.swap_remove(waiter) { @stack.push(waiter) }
+    agenda.park(id, operands)
   }
 }
