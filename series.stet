@@ -5,11 +5,15 @@
 
 pub module
 
+// An importer's build checks this line for its own fields, without most of the claims. So a check
+// that only a claim rules out is written as a `panic`, which proved.stet shows is never reached.
+must only panic explicitly
+
 import ./engine/demand
 import ./engine/graph { Definition, Graph, Id }
 import ./engine/recurrences { PowerTables }
 import ./engine/scheduler
-import ./engine/terms { unless_zero, value_at }
+import ./engine/terms { Terms, unless_zero, value_at }
 import ./fields { Field }
 
 // A handle for a series. Nothing ties it to one workspace, so use it only with the one that made
@@ -52,9 +56,9 @@ pub fn Workspace.new(take field: F) -> Workspace<F> {
 
 // The coefficients start with the constant term.
 pub fn Workspace.polynomial(edit self, coefficients: [F.Value]) -> Series {
-  id = @graph.add(:polynomial)
-  for value in coefficients { @graph.record(id, unless_zero(@field, value)) }
-  Series { id }
+  var terms = Terms<F.Value>.new()
+  for value in coefficients { terms.push(unless_zero(@field, value)) }
+  Series { id: @graph.add_polynomial(terms) }
 }
 
 // The coefficients start with the constant term, so [1, 0, -1] is 1 - x².
@@ -135,6 +139,8 @@ pub fn Workspace.coefficients(edit self, series: Series, count: Size) -> List<F.
 pub fn Workspace.known_count(self, series: Series) -> Size { @graph.terms(@id_of(series)).size }
 
 fn Workspace.work_out(edit self, id: Id, count: Int) {
+  require @graph.has(id)
+
   while @graph.terms(id).size < count {
     scheduler.advance(@field, edit @graph, edit @tables, id) catch fault {
       fail Problem {
@@ -147,11 +153,13 @@ fn Workspace.work_out(edit self, id: Id, count: Int) {
 }
 
 fn Workspace.add(edit self, definition: Definition) -> Series {
+  require definition.fits(@graph.nodes.size, @graph.nodes.size)
+
   Series { id: @graph.add(definition) }
 }
 
 fn Workspace.id_of(self, series: Series) -> Id {
-  if series.id >= @graph.nodes.size { panic("this series is from another workspace") }
+  if not @graph.has(series.id) { panic("this series is from another workspace") }
   series.id
 }
 

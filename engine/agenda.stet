@@ -16,14 +16,14 @@ pub type Agenda {
     every i in 0..j { @stack[i] != @stack[j] }
   }
 
-pub fn Agenda.new() -> Agenda { Agenda {} }
+internal fn Agenda.new() -> Agenda { Agenda {} }
 
-pub fn Agenda.has(self, id: Id) -> Bool { @waiters.has(id) }
+internal fn Agenda.has(self, id: Id) -> Bool { @waiters.has(id) }
 
 // The series to try next.
-pub fn Agenda.top(self) -> Id? { @stack.last() }
+internal fn Agenda.top(self) -> Id? { @stack.last() }
 
-pub fn Agenda.start(edit self, id: Id) {
+internal fn Agenda.start(edit self, id: Id) {
   proved require not @has(id)
   claim @waiters.size == old @waiters.size + 1 and identical(@parked, old @parked)
   claim every other: Id { @has(other) == (other == id or (old self).has(other)) }
@@ -36,7 +36,7 @@ pub fn Agenda.start(edit self, id: Id) {
 }
 
 // Sets the top series aside, until one of these operands makes progress.
-pub fn Agenda.park(edit self, id: Id, operands: [Id]) {
+internal fn Agenda.park(edit self, id: Id, operands: [Id]) {
   proved require @top() == id, every operand in operands { @has(operand) }
   claim @stack.size == old @stack.size - 1 and @waiters.size == old @waiters.size
   claim every other: Id { @has(other) == (old self).has(other) }
@@ -55,7 +55,7 @@ pub fn Agenda.park(edit self, id: Id, operands: [Id]) {
 }
 
 // Removes the top series, which has made progress, and wakes those that were waiting for it.
-pub fn Agenda.finish(edit self, id: Id) {
+internal fn Agenda.finish(edit self, id: Id) {
   proved require @top() == id
   claim every other: Id { @has(other) == (other != id and (old self).has(other)) }
   claim every waiter in @parked {

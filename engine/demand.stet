@@ -2,7 +2,7 @@
 // costs little.
 
 import ./graph { Graph, Id }
-import ./product
+import ./product { are_settled }
 import ./terms { Terms }
 
 // Why a series has no next coefficient.
@@ -23,7 +23,17 @@ pub type Need =
   | either(Id, Id)
   | refused(Reason)
 
+pub spec fn Need.waits_for(self, id: Id) -> Bool {
+  match self {
+    :operand(a) => id == a
+    :either(a, b) => id == a or id == b
+    :ready | :refused(_) => false
+  }
+}
+
 pub fn Need.operands(self) -> List<Id> {
+  claim every id: Id { result.has(id) == @waits_for(id) }
+
   match self {
     :operand(a) => [a]
     :either(a, b) => [a, b]
@@ -31,9 +41,58 @@ pub fn Need.operands(self) -> List<Id> {
   }
 }
 
-pub fn next_need<V: Owned + Copy>(graph: Graph<V>, id: Id) -> Need {
+// Whether the operands are suitable, and known far enough, to decide a series' coefficient n.
+pub spec fn is_ready<V: Owned + Copy>(graph: Graph<V>, id: Id, n: Int) -> Bool {
+  require graph.has(id)
+
+  match graph.definition(id) {
+    :polynomial => true
+    :sum(a, b) => n < graph.terms(a).size and n < graph.terms(b).size
+    :negation(a) | :named(some(a)) => n < graph.terms(a).size
+    :product(a, b) => are_settled(graph.terms(a), graph.terms(b), n)
+    :reciprocal(a) => n < graph.terms(a).size and graph.terms(a).at(0) is not none
+    :composition(outer, inner) => can_substitute(graph.terms(outer), graph.terms(inner), n)
+    :reversion(a) => n < graph.terms(a).size
+      and graph.terms(a).at(0) is none
+      and (n == 0 or graph.terms(a).at(1) is not none)
+    :named(none) => false
+  }
+}
+
+// The first power of the inner series that has no known coefficient in `outer` starts after x^n.
+pub spec fn can_substitute<V: Owned + Copy>(outer: Terms<V>, inner: Terms<V>, n: Int) -> Bool {
+  n < inner.size and inner.at(0) is none and n < outer.size * inner.leading_zeros
+}
+
+// Whether a series has this fault by itself, whatever else is missing.
+pub spec fn has_flaw<V: Owned + Copy>(graph: Graph<V>, id: Id, reason: Reason) -> Bool {
+  require graph.has(id)
+
+  match (reason, graph.definition(id)) {
+    (:undefined, :named(none)) => true
+    (:zero_constant_term, :reciprocal(a)) => graph.terms(a).has_zero_at(0)
+    (:nonzero_constant_term, :composition(_, a) | :reversion(a)) => graph.terms(a).at(0) is not none
+    (:zero_linear_term, :reversion(a)) => graph.terms(a).has_zero_at(1)
+    else => false
+  }
+}
+
+internal fn next_need<V: Owned + Copy>(graph: Graph<V>, id: Id) -> Need {
+  proved require graph.has(id)
+  claim (result is :ready) == is_ready(graph, id, graph.terms(id).size)
+  claim if result is :refused(reason) { has_flaw(graph, id, reason) }
+
+  // It only waits for an operand, and never for a later coefficient than its own.
+  claim every operand: Id {
+    if result.waits_for(operand) {
+      graph.has(operand)
+        and (operand < id or graph.definition(id) is :named(_))
+        and graph.terms(operand).size <= graph.terms(id).size
+    }
+  }
+
   n = graph.terms(id).size
-  match graph.nodes[id].definition {
+  match graph.definition(id) {
     :polynomial => :ready
     :sum(a, b) => lacking(graph, a, n) else lacking(graph, b, n) else :ready
     :negation(a) => lacking(graph, a, n) else :ready

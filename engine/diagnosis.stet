@@ -8,14 +8,20 @@ import ./graph { Graph, Id }
 pub data Fault { reason: Reason, id: Id }
 
 // A cycle is blamed last, since mending a refused factor may give the zero that breaks it.
-pub fn find_fault<V: Owned + Copy>(graph: Graph<V>, goal: Id) -> Fault {
+internal fn find_fault<V: Owned + Copy>(graph: Graph<V>, goal: Id) -> Fault {
+  proved require graph.has(goal)
+
   find_refusal(graph, goal) else Fault { reason: :circular, id: named_in_cycle(graph, goal) }
 }
 
 fn find_refusal<V: Owned + Copy>(graph: Graph<V>, goal: Id) -> Fault? {
+  proved require graph.has(goal)
+
   var seen = Set<Id>(), queue = Deque<Id>()
   queue.push_back(goal)
   while queue.pop_front() is some(id) {
+    invariant every queued in queue { graph.has(queued) }
+
     if seen.has(id) { continue }
     seen.add(id)
 
@@ -30,9 +36,13 @@ fn find_refusal<V: Owned + Copy>(graph: Graph<V>, goal: Id) -> Fault? {
 // Follows what each series waits for, until it meets a named one for the second time. Every cycle
 // has one, as any other series is built from older ones.
 fn named_in_cycle<V: Owned + Copy>(graph: Graph<V>, goal: Id) -> Id {
+  proved require graph.has(goal)
+
   var seen = Set<Id>(), id = goal
   while not seen.has(id) {
-    if graph.nodes[id].definition is :named(_) { seen.add(id) }
+    invariant graph.has(id)
+
+    if graph.definition(id) is :named(_) { seen.add(id) }
     id = next_need(graph, id).operands().first() else panic("a stuck series waits for another")
   }
 

@@ -18,29 +18,75 @@ pub type Definition =
   // It has the coefficients of the series that it's defined as, once it has been.
   | named(Id?)
 
+// Whether a definition may be that of series `id`, in a graph of this many. Only a name can refer
+// to itself or to a newer series.
+pub fn Definition.fits(self, id: Id, count: Size) -> Bool {
+  match self {
+    :polynomial | :named(none) => true
+    :negation(a) | :reciprocal(a) | :reversion(a) => a < id
+    :sum(a, b) | :product(a, b) | :composition(a, b) => a < id and b < id
+    :named(some(body)) => body < count
+  }
+}
+
 pub data Node<V: Owned + Copy> { definition: Definition, terms: Terms<V> }
 
 pub type Graph<V: Owned + Copy> { pub readonly nodes: List<Node<V>> = [] }
+  claim every id, node in @nodes { node.definition.fits(id, @nodes.size) }
+  claim every node in @nodes {
+    node.definition is not :reversion(_) or node.terms.at(0) is none
+  }
   claim every method { @extends(old self) }
 
 pub fn Graph.new() -> Graph<V> { Graph {} }
 
 pub fn Graph.add(edit self, definition: Definition) -> Id {
+  require definition.fits(@nodes.size, @nodes.size)
+
   @nodes.push(Node { definition, terms: Terms.new() })
+  @nodes.size - 1
+}
+
+pub fn Graph.add_polynomial(edit self, take given: Terms<V>) -> Id {
+  @nodes.push(Node { definition: :polynomial, terms: given })
   @nodes.size - 1
 }
 
 // Returns false, and changes nothing, unless the series is named and has no definition yet.
 pub fn Graph.define(edit self, id: Id, body: Id) -> Bool {
+  require @has(id), @has(body)
+
   if @nodes[id].definition is not :named(none) { return false }
   @nodes[id].definition = :named(body)
   true
 }
 
-pub fn Graph.terms(self, id: Id) -> read Terms<V> { @nodes[id].terms }
+pub fn Graph.has(self, id: Id) -> Bool { id < @nodes.size }
+
+pub fn Graph.definition(self, id: Id) -> Definition { @node(id).definition }
+
+pub fn Graph.terms(self, id: Id) -> read Terms<V> {
+  claim @has(id)
+
+  @node(id).terms
+}
+
+fn Graph.node(self, id: Id) -> read Node<V> {
+  @nodes.get(id) else panic("an Id comes from its graph")
+}
 
 // Stores a series' next coefficient, which is none if it's zero.
-pub fn Graph.record(edit self, id: Id, take value: V?) { @nodes[id].terms.push(value) }
+internal fn Graph.record(edit self, id: Id, take value: V?) {
+  require @has(id)
+  proved require if @nodes[id].definition is :reversion(_) and @terms(id).size == 0 {
+    value is none
+  }
+
+  claim @is_one_step_after(old self, id)
+    and identical(@terms(id).at((old self).terms(id).size), old value)
+
+  @nodes[id].terms.push(value)
+}
 
 // Whether this has every series, definition and coefficient that `earlier` has.
 pub spec fn Graph.extends(self, earlier: Graph<V>) -> Bool {
@@ -48,4 +94,14 @@ pub spec fn Graph.extends(self, earlier: Graph<V>) -> Bool {
     @nodes[id].terms.extends(node.terms)
       and (node.definition is :named(none) or @nodes[id].definition == node.definition)
   }
+}
+
+// Whether this differs from `earlier` only in that one series has one more coefficient.
+pub spec fn Graph.is_one_step_after(self, earlier: Graph<V>, id: Id) -> Bool {
+  earlier.has(id)
+    and @nodes.size == earlier.nodes.size
+    and @nodes[id].definition == earlier.nodes[id].definition
+    and @terms(id).size == earlier.terms(id).size + 1
+    and @terms(id).extends(earlier.terms(id))
+    and every other, node in earlier.nodes { other == id or identical(@nodes[other], node) }
 }

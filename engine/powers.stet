@@ -13,15 +13,16 @@ pub fn Powers.new() -> Powers<V> { Powers {} }
 // Returns coefficient n of the sum of outer[k]·inner^k, for k from 2 up. As inner starts with a
 // zero, that doesn't involve inner[n], which a reversion has yet to find. Every call with the same
 // powers has to be for the same inner series.
-pub fn nonlinear_part<F: Field>(
+internal fn nonlinear_part<F: Field>(
   field: F,
   edit powers: Powers<F.Value>,
   outer: Terms<F.Value>,
   inner: Terms<F.Value>,
   n: Size,
 ) -> F.Value {
-  require inner.leading_zeros >= 1, inner.has(n - 1), outer.has(n / inner.leading_zeros)
+  proved require inner.leading_zeros >= 1, inner.has(n - 1), outer.has(n / inner.leading_zeros)
 
+  if inner.leading_zeros == 0 { panic("an inner series starts with a zero") }
   var total = field.zero()
   for k in 2..min(outer.end(), n / inner.leading_zeros + 1) {
     extend_power(field, edit powers.rows, inner, k, n)
@@ -41,6 +42,9 @@ fn extend_power<F: Field>(
   k: Int,
   n: Size,
 ) {
+  require 2 <= k <= rows.size + 2
+  claim k - 2 < rows.size and rows[k - 2].has(n)
+
   if rows.size == k - 2 { rows.push(Terms.new()) }
   for index in rows[k - 2].size..=n {
     value = if k == 2 {

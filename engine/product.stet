@@ -10,13 +10,13 @@ pub type Shortfall = left | right | either
 // of one factor delays the demand on the other by one, which is what lets T = 1 + xT² work.
 pub fn shortfall<V: Owned + Copy>(left: Terms<V>, right: Terms<V>, n: Size) -> Shortfall? {
   // It never goes ahead on a guess, and never waits for what it doesn't need.
-  claim (result is none) == every i in 0..=n { is_settled(left, i, right, n - i) }
+  claim (result is none) == are_settled(left, right, n)
   claim if result is some(:left | :either) { left.size <= n - right.leading_zeros }
   claim if result is some(:right | :either) { right.size <= n - left.leading_zeros }
 
   // If any term is unsettled, one of these is.
   spec (i, j) = (left.leading_zeros, right.leading_zeros)
-  prove if i + j <= n and (every k in 0..=n { is_settled(left, k, right, n - k) }) {
+  prove if i + j <= n and are_settled(left, right, n) {
     is_settled(left, i, right, n - i) and is_settled(left, n - j, right, j)
   }
 
@@ -34,13 +34,14 @@ pub fn shortfall<V: Owned + Copy>(left: Terms<V>, right: Terms<V>, n: Size) -> S
   none
 }
 
-// Whether left[i]·right[j] has both of its factors known, or one that's known to be zero.
-spec fn is_settled<V: Owned + Copy>(left: Terms<V>, i: Int, right: Terms<V>, j: Int) -> Bool {
-  (left.has(i) and right.has(j)) or is_known_zero(left, i) or is_known_zero(right, j)
+// Whether what's known of two factors decides coefficient n of their product.
+pub spec fn are_settled<V: Owned + Copy>(left: Terms<V>, right: Terms<V>, n: Int) -> Bool {
+  every i in 0..=n { is_settled(left, i, right, n - i) }
 }
 
-spec fn is_known_zero<V: Owned + Copy>(terms: Terms<V>, index: Int) -> Bool {
-  0 <= index < terms.size and terms.nonzero(index) is none
+// Whether left[i]·right[j] has both of its factors known, or one that's known to be zero.
+spec fn is_settled<V: Owned + Copy>(left: Terms<V>, i: Int, right: Terms<V>, j: Int) -> Bool {
+  (left.has(i) and right.has(j)) or left.has_zero_at(i) or right.has_zero_at(j)
 }
 
 // Returns the sum of left[i]·right[n - i], over the terms whose factors are both known. If there's

@@ -1,6 +1,7 @@
 // The formula for each kind of series' next coefficient.
 
 import ../fields { Field }
+import ./demand { can_substitute, is_ready }
 import ./graph { Graph, Id }
 import ./powers { Powers, nonlinear_part }
 import ./product { convolve }
@@ -9,15 +10,19 @@ import ./terms { Terms, unless_zero, value_at }
 // The powers that each composition or reversion keeps between its coefficients.
 pub type PowerTables<V: Owned + Copy> = Map<Id, Powers<V>>
 
-// Works out a series' next coefficient and stores it. Its need has to be :ready.
-pub fn compute_next<F: Field>(
+// Works out a series' next coefficient and stores it.
+internal fn compute_next<F: Field>(
   field: F,
   edit graph: Graph<F.Value>,
   edit tables: PowerTables<F.Value>,
   id: Id,
 ) {
+  proved require graph.has(id)
+  proved require is_ready(graph, id, graph.terms(id).size)
+  claim graph.is_one_step_after(old graph, id)
+
   n = graph.terms(id).size
-  value = match graph.nodes[id].definition {
+  value = match graph.definition(id) {
     :polynomial => field.zero()
     :sum(a, b) => field.add(value_at(field, graph.terms(a), n), value_at(field, graph.terms(b), n))
     :negation(a) => field.negate(value_at(field, graph.terms(a), n))
@@ -26,6 +31,11 @@ pub fn compute_next<F: Field>(
     :composition(outer, inner) => {
       edit powers = tables.get_or_insert(id, Powers.new())
       next_of_composition(field, edit powers, graph.terms(outer), graph.terms(inner), n)
+    }
+    // The later coefficients rely on this zero, so it isn't left to the field's is_zero.
+    :reversion(_) if n == 0 => {
+      graph.record(id, none)
+      return
     }
     :reversion(a) => {
       edit powers = tables.get_or_insert(id, Powers.new())
@@ -51,6 +61,8 @@ fn next_of_composition<F: Field>(
   inner: Terms<F.Value>,
   n: Size,
 ) -> F.Value {
+  proved require can_substitute(outer, inner, n)
+
   if n == 0 { return value_at(field, outer, 0) }
 
   rest = nonlinear_part(field, edit powers, outer, inner, n)
@@ -69,7 +81,8 @@ fn next_of_reversion<F: Field>(
   a: Terms<F.Value>,
   r: Terms<F.Value>,
 ) -> F.Value {
-  if r.size == 0 { return field.zero() }
+  proved require a.has(r.size), r.has_zero_at(0)
+
   if r.size == 1 { return field.invert(value_at(field, a, 1)) }
 
   rest = nonlinear_part(field, edit powers, a, r, r.size)

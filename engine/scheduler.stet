@@ -20,6 +20,7 @@ pub fn advance<F: Field>(
   edit tables: PowerTables<F.Value>,
   goal: Id,
 ) fails Fault {
+  require graph.has(goal)
   claim graph.extends(old graph)
   claim graph.terms(goal).size == (old graph).terms(goal).size + Int(succeeds)
 
@@ -27,6 +28,7 @@ pub fn advance<F: Field>(
   agenda.start(goal)
   while agenda.top() is some(id) {
     invariant graph.extends(old graph)
+    invariant every asked, _ in agenda.waiters { graph.has(asked) }
     invariant graph.terms(goal).size == (old graph).terms(goal).size
 
     need = next_need(graph, id)

@@ -24,14 +24,15 @@ pub fn Terms.has(self, index: Int) -> Bool { index < @size }
 
 // Returns a known coefficient, or none if it's zero.
 pub fn Terms.nonzero(self, index: Int) -> read V? {
-  require 0 <= index < @size
+  claim 0 <= index < @size and identical(result, @at(index))
 
+  if not 0 <= index < @size { panic("a coefficient is known before it's read") }
   if @leading_zeros <= index < @end() { try @span[index - @leading_zeros] } else { none }
 }
 
 // Adds the next coefficient, which is none if it's zero.
 pub fn Terms.push(edit self, take value: V?) {
-  claim @size == old @size + 1 and identical(@nonzero(old @size), old value)
+  claim @size == old @size + 1 and identical(@at(old @size), old value)
   claim @extends(old self)
 
   if value is not none {
@@ -44,10 +45,22 @@ pub fn Terms.push(edit self, take value: V?) {
   @size += 1
 }
 
+// Returns a coefficient, or none if it's zero or isn't known.
+pub spec fn Terms.at(self, index: Int) -> V? {
+  if @leading_zeros <= index < @leading_zeros + @span.size {
+    @span[index - @leading_zeros]
+  } else {
+    none
+  }
+}
+
+pub spec fn Terms.has_zero_at(self, index: Int) -> Bool {
+  0 <= index < @size and @at(index) is none
+}
+
 // Whether this has all the coefficients that `earlier` has, with the same values.
 pub spec fn Terms.extends(self, earlier: Terms<V>) -> Bool {
-  @size >= earlier.size
-    and every i in 0..earlier.size { identical(@nonzero(i), earlier.nonzero(i)) }
+  @size >= earlier.size and every i in 0..earlier.size { identical(@at(i), earlier.at(i)) }
 }
 
 // Returns a value in the form that Terms holds it.
