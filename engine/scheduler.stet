@@ -12,6 +12,7 @@ import ./demand { next_need }
 import ./diagnosis { Fault, find_fault }
 import ./graph { Graph, Id }
 import ./recurrences { PowerTables, compute_next }
+import ./waiting { is_closed, is_stuck, need_remains, waits, waits_within }
 
 // Computes the goal's next coefficient, after whatever that needs.
 pub fn advance<F: Field>(
@@ -24,33 +25,75 @@ pub fn advance<F: Field>(
   claim graph.extends(old graph)
   claim graph.terms(goal).size == (old graph).terms(goal).size + Int(succeeds)
 
+  // It only gives up when there's nothing left to try.
+  claim if fails { is_stuck(graph, goal) }
+
+  spec n = graph.terms(goal).size
   var agenda = Agenda.new()
   agenda.start(goal)
   while agenda.top() is some(id) {
     invariant graph.extends(old graph)
-    invariant every asked, _ in agenda.waiters { graph.has(asked) }
-    invariant graph.terms(goal).size == (old graph).terms(goal).size
+    invariant agenda.has(goal) and graph.terms(goal).size == n
+    invariant asks_up_to(agenda, graph, n)
+    invariant parks_rightly(agenda, graph)
+    invariant agenda.waiters.size <= graph.nodes.size
+    decreases (missing_up_to(graph, n), graph.nodes.size - agenda.waiters.size, agenda.stack.size)
 
+    spec (graph_before, agenda_before) = (graph, agenda)
     need = next_need(graph, id)
     if need is :ready {
       compute_next(field, edit graph, edit tables, id)
       if id == goal { return }
       agenda.finish(id)
+      proof fewer_are_missing(graph_before, graph, id, n)
+      prove every waiter in agenda.parked {
+        next_need(graph, waiter) == next_need(graph_before, waiter)
+      } by {
+        need_remains(graph_before, graph, waiter)
+      }
     } else {
-      postpone(edit agenda, id, need.operands())
+      // Comes back to it once one of these has been tried, or has made progress.
+      operands = need.operands()
+      if operands.first_where(operand => not agenda.has(operand)) is some(untried) {
+        agenda.start(untried)
+      } else {
+        agenda.park(id, operands)
+      }
     }
+
+    proof pigeonhole_in_range(agenda.waiters.keys(), asked => asked, 0, graph.nodes.size)
   }
 
+  prove is_closed(graph, agenda.parked) and waits_within(graph, goal, agenda.parked)
   fail find_fault(graph, goal)
 }
 
-// Comes back to the top series once one of these operands has been tried, or has made progress.
-fn postpone(edit agenda: Agenda, id: Id, operands: [Id]) {
-  proved require agenda.top() == id
-
-  if operands.first_where(operand => not agenda.has(operand)) is some(untried) {
-    agenda.start(untried)
-  } else {
-    agenda.park(id, operands)
+// No series is asked for a coefficient after the nth.
+spec fn asks_up_to<V: Owned + Copy>(agenda: Agenda, graph: Graph<V>, n: Int) -> Bool {
+  every id: Id {
+    if agenda.has(id) { graph.has(id) and graph.terms(id).size <= n }
   }
+}
+
+// A parked series isn't ready, and will be woken by any operand that it waits for.
+spec fn parks_rightly<V: Owned + Copy>(agenda: Agenda, graph: Graph<V>) -> Bool {
+  every id in agenda.parked {
+    graph.has(id) and next_need(graph, id) is not :ready and every operand: Id {
+      if waits(graph, id, operand) { agenda.wakes(operand, id) }
+    }
+  }
+}
+
+// How many coefficients, of any series, up to the nth, aren't known.
+spec fn missing_up_to<V: Owned + Copy>(graph: Graph<V>, n: Int) -> Int {
+  claim result >= 0
+
+  graph.nodes.sum(node => max(n + 1 - node.terms.size, 0))
+}
+
+proof fn fewer_are_missing<V: Owned + Copy>(graph: Graph<V>, later: Graph<V>, id: Id, n: Int) {
+  require later.is_one_step_after(graph, id), graph.terms(id).size <= n
+  claim missing_up_to(later, n) < missing_up_to(graph, n)
+
+  prove identical(later.nodes, graph.nodes.with_item_at(id, later.nodes[id]))
 }

@@ -63,6 +63,15 @@ pub spec fn Terms.extends(self, earlier: Terms<V>) -> Bool {
   @size >= earlier.size and every i in 0..earlier.size { identical(@at(i), earlier.at(i)) }
 }
 
+pub proof fn keeps_leading_zeros<V: Owned + Copy>(earlier: Terms<V>, later: Terms<V>) {
+  require later.extends(earlier)
+  claim later.leading_zeros >= earlier.leading_zeros
+  claim earlier.is_all_zeros() or later.leading_zeros == earlier.leading_zeros
+
+  prove later.is_all_zeros() or later.at(later.leading_zeros) is not none
+  prove earlier.is_all_zeros() or earlier.at(earlier.leading_zeros) is not none
+}
+
 // Returns a value in the form that Terms holds it.
 pub fn unless_zero<F: Field>(field: F, take value: F.Value) -> F.Value? {
   if field.is_zero(value) { none } else { value }
