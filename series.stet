@@ -10,10 +10,12 @@ pub module
 must only panic explicitly
 
 import ./engine/demand
+import ./engine/diagnosis { is_to_blame }
 import ./engine/graph { Definition, Graph, Id }
 import ./engine/recurrences { PowerTables }
 import ./engine/scheduler
 import ./engine/terms { Terms, unless_zero, value_at }
+import ./engine/waiting { is_stuck }
 import ./fields { Field }
 
 // A handle for a series. Nothing ties it to one workspace, so use it only with the one that made
@@ -114,6 +116,10 @@ pub fn Workspace.define(edit self, series: Series, body: Series) fails AlreadyDe
 pub fn Workspace.coefficient(edit self, series: Series, index: Size) -> F.Value fails Problem {
   // The answer is remembered, and asking for one that's remembered computes nothing.
   claim if succeeds { @remembers(series, index, result) }
+  claim if fails problem {
+    @known_count(series) <= index and @is_held_up(series, problem)
+  }
+
   claim if index < (old self).known_count(series) { succeeds and identical(self, old self) }
 
   id = @id_of(series)
@@ -128,6 +134,10 @@ pub fn Workspace.coefficients(edit self, series: Series, count: Size) -> List<F.
     result.size == count and every index, value in result { @remembers(series, index, value) }
   }
 
+  claim if fails problem {
+    @known_count(series) < count and @is_held_up(series, problem)
+  }
+
   claim if count <= (old self).known_count(series) { succeeds and identical(self, old self) }
 
   id = @id_of(series)
@@ -138,10 +148,16 @@ pub fn Workspace.coefficients(edit self, series: Series, count: Size) -> List<F.
 // Returns how many of a series' coefficients are known, and so cost no more arithmetic.
 pub fn Workspace.known_count(self, series: Series) -> Size { @graph.terms(@id_of(series)).size }
 
-fn Workspace.work_out(edit self, id: Id, count: Int) {
+fn Workspace.work_out(edit self, id: Id, count: Int) fails Problem {
   require @graph.has(id)
+  claim @graph.extends((old self).graph)
+  claim succeeds == (@graph.terms(id).size >= count)
+  claim if fails problem { @is_held_up(Series { id }, problem) }
+  claim if count <= (old self).graph.terms(id).size { identical(self, old self) }
 
   while @graph.terms(id).size < count {
+    decreases count - @graph.terms(id).size
+
     scheduler.advance(@field, edit @graph, edit @tables, id) catch fault {
       fail Problem {
         reason: fault.reason,
@@ -168,4 +184,9 @@ pub spec fn Workspace.remembers(self, series: Series, index: Int, value: F.Value
   series.id < @graph.nodes.size
     and 0 <= index < @graph.terms(series.id).size
     and identical(value, value_at(@field, @graph.terms(series.id), index))
+}
+
+// Whether no more work could give a series its next coefficient, and this problem is a true reason.
+pub spec fn Workspace.is_held_up(self, series: Series, problem: Problem) -> Bool {
+  is_stuck(@graph, series.id) and is_to_blame(@graph, series.id, problem.series.id, problem.reason)
 }

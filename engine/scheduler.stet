@@ -9,7 +9,7 @@
 import ../fields { Field }
 import ./agenda { Agenda }
 import ./demand { next_need }
-import ./diagnosis { Fault, find_fault }
+import ./diagnosis { Fault, find_fault, is_to_blame }
 import ./graph { Graph, Id }
 import ./recurrences { PowerTables, compute_next }
 import ./waiting { is_closed, is_stuck, need_remains, waits, waits_within }
@@ -26,7 +26,9 @@ pub fn advance<F: Field>(
   claim graph.terms(goal).size == (old graph).terms(goal).size + Int(succeeds)
 
   // It only gives up when there's nothing left to try.
-  claim if fails { is_stuck(graph, goal) }
+  claim if fails fault {
+    is_stuck(graph, goal) and is_to_blame(graph, goal, fault.id, fault.reason)
+  }
 
   spec n = graph.terms(goal).size
   var agenda = Agenda.new()

@@ -57,3 +57,23 @@ pub proof fn need_remains<V: Owned + Copy>(graph: Graph<V>, later: Graph<V>, id:
     keeps_leading_zeros(graph.terms(b), later.terms(b))
   }
 }
+
+// No other order of work would help a stuck series. However far the rest of the graph is worked
+// out, none of the series that it waits for becomes ready, and so none can be the first to go on.
+pub proof fn stays_stuck<V: Owned + Copy>(graph: Graph<V>, later: Graph<V>, goal: Id, id: Id) {
+  require is_stuck(graph, goal), leads_to(graph, goal, id), later.extends(graph)
+  require every other: Id {
+    if leads_to(graph, goal, other) {
+      later.definition(other) == graph.definition(other)
+        and later.terms(other).size == graph.terms(other).size
+    }
+  }
+
+  claim not is_ready(later, id, later.terms(id).size)
+
+  prove every operand: Id {
+    if waits(graph, id, operand) { leads_to(graph, goal, operand) }
+  }
+
+  need_remains(graph, later, id)
+}
