@@ -1,7 +1,8 @@
 // This file is only here for its proofs, and the package's users can't import it.
 
-import ./fields { Residue, Residues }
-import ./series { Series, Workspace }
+import ./engine/terms { Terms }
+import ./fields { Field, Residue, Residues }
+import ./series { AlreadyDefined, Problem, Series, Workspace }
 
 // A coefficient comes out the same after any other requests, whether or not those fail.
 pub fn ask_again(
@@ -20,4 +21,52 @@ pub fn ask_again(
   }
 
   (first, space.coefficient(series, index))
+}
+
+// Each thing that a caller can do with a workspace.
+pub type Call<V: Owned + Copy> =
+  | polynomial(List<V>)
+  | int_polynomial(List<Int>)
+  | constant(V)
+  | one
+  | x
+  | sum(Series, Series)
+  | negation(Series)
+  | difference(Series, Series)
+  | product(Series, Series)
+  | reciprocal(Series)
+  | composition(Series, Series)
+  | reversion(Series)
+  | declare(Text)
+  | define(Series, Series)
+  | coefficient(Series, Size)
+  | coefficients(Series, Size)
+  | known_count(Series)
+
+// No call hangs or crashes, over any field whose own arithmetic doesn't. The exceptions are for a
+// handle from another workspace, and for the count of a series with over 2^56 coefficients.
+pub fn make_call<F: Field>(edit space: Workspace<F>, call: Call<F.Value>)
+    fails Problem | AlreadyDefined {
+  claim terminates
+  claim never panics except [Workspace.id_of, Terms.push]
+
+  match call {
+    :polynomial(values) => _ = space.polynomial(values)
+    :int_polynomial(ints) => _ = space.int_polynomial(ints)
+    :constant(value) => _ = space.constant(value)
+    :one => _ = space.one()
+    :x => _ = space.x()
+    :sum(a, b) => _ = space.sum(a, b)
+    :negation(a) => _ = space.negation(a)
+    :difference(a, b) => _ = space.difference(a, b)
+    :product(a, b) => _ = space.product(a, b)
+    :reciprocal(a) => _ = space.reciprocal(a)
+    :composition(outer, inner) => _ = space.composition(outer, inner)
+    :reversion(a) => _ = space.reversion(a)
+    :declare(name) => _ = space.declare(name)
+    :define(series, body) => space.define(series, body)
+    :coefficient(series, index) => _ = space.coefficient(series, index)
+    :coefficients(series, count) => _ = space.coefficients(series, count)
+    :known_count(series) => _ = space.known_count(series)
+  }
 }

@@ -14,7 +14,7 @@ import ./engine/diagnosis { is_to_blame }
 import ./engine/graph { Definition, Graph, Id }
 import ./engine/recurrences { PowerTables }
 import ./engine/scheduler
-import ./engine/terms { Terms, unless_zero, value_at }
+import ./engine/terms { Terms, unless_zero }
 import ./engine/waiting { is_stuck }
 import ./fields { Field }
 
@@ -124,7 +124,7 @@ pub fn Workspace.coefficient(edit self, series: Series, index: Size) -> F.Value 
 
   id = @id_of(series)
   @work_out(id, index + 1)
-  value_at(@field, @graph.terms(id), index)
+  @known_value(id, index)
 }
 
 // Returns the first `count` coefficients, starting with the constant term.
@@ -142,21 +142,21 @@ pub fn Workspace.coefficients(edit self, series: Series, count: Size) -> List<F.
 
   id = @id_of(series)
   @work_out(id, count)
-  List.filled_by(count, index => value_at(@field, @graph.terms(id), index))
+  List.filled_by(count, index => @known_value(id, index))
 }
 
 // Returns how many of a series' coefficients are known, and so cost no more arithmetic.
-pub fn Workspace.known_count(self, series: Series) -> Size { @graph.terms(@id_of(series)).size }
+pub fn Workspace.known_count(self, series: Series) -> Size { @terms(@id_of(series)).size }
 
 fn Workspace.work_out(edit self, id: Id, count: Int) fails Problem {
   require @graph.has(id)
   claim @graph.extends((old self).graph)
-  claim succeeds == (@graph.terms(id).size >= count)
+  claim succeeds == (@terms(id).size >= count)
   claim if fails problem { @is_held_up(Series { id }, problem) }
-  claim if count <= (old self).graph.terms(id).size { identical(self, old self) }
+  claim if count <= (old self).terms(id).size { identical(self, old self) }
 
-  while @graph.terms(id).size < count {
-    decreases count - @graph.terms(id).size
+  for known in @terms(id).size..count {
+    invariant @graph.extends((old self).graph) and @terms(id).size == known
 
     scheduler.advance(@field, edit @graph, edit @tables, id) catch fault {
       fail Problem {
@@ -174,6 +174,18 @@ fn Workspace.add(edit self, definition: Definition) -> Series {
   Series { id: @graph.add(definition) }
 }
 
+fn Workspace.terms(self, id: Id) -> read Terms<F.Value> {
+  require @graph.has(id)
+
+  @graph.nodes[id].terms
+}
+
+fn Workspace.known_value(self, id: Id, index: Int) -> F.Value {
+  require @graph.has(id)
+
+  @terms(id).get(index) else @field.zero()
+}
+
 fn Workspace.id_of(self, series: Series) -> Id {
   if not @graph.has(series.id) { panic("this series is from another workspace") }
   series.id
@@ -182,8 +194,8 @@ fn Workspace.id_of(self, series: Series) -> Id {
 // Whether a series' coefficient is known, and has this value.
 pub spec fn Workspace.remembers(self, series: Series, index: Int, value: F.Value) -> Bool {
   series.id < @graph.nodes.size
-    and 0 <= index < @graph.terms(series.id).size
-    and identical(value, value_at(@field, @graph.terms(series.id), index))
+    and 0 <= index < @terms(series.id).size
+    and identical(value, @terms(series.id).at(index) else @field.zero())
 }
 
 // Whether no more work could give a series its next coefficient, and this problem is a true reason.

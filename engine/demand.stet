@@ -79,6 +79,7 @@ pub spec fn has_flaw<V: Owned + Copy>(graph: Graph<V>, id: Id, reason: Reason) -
 
 internal fn next_need<V: Owned + Copy>(graph: Graph<V>, id: Id) -> Need {
   proved require graph.has(id)
+  claim never panics
   claim (result is :ready) == is_ready(graph, id, graph.terms(id).size)
   claim if result is :refused(reason) { has_flaw(graph, id, reason) }
 
@@ -106,10 +107,14 @@ internal fn next_need<V: Owned + Copy>(graph: Graph<V>, id: Id) -> Need {
 }
 
 fn reciprocal_need<V: Owned + Copy>(operand: Terms<V>) -> Need {
+  proved require operand.has(0)
+
   if operand.nonzero(0) is none { :refused(:zero_constant_term) } else { :ready }
 }
 
 fn product_need<V: Owned + Copy>(graph: Graph<V>, a: Id, b: Id, n: Size) -> Need {
+  proved require graph.has(a), graph.has(b)
+
   shortfall = product.shortfall(graph.terms(a), graph.terms(b), n) else return :ready
   match shortfall {
     :left => :operand(a)
@@ -124,6 +129,8 @@ fn product_need<V: Owned + Copy>(graph: Graph<V>, a: Id, b: Id, n: Size) -> Need
 
 // If the inner series starts at x^v, its powers beyond n / v add nothing to coefficient n.
 fn outer_need<V: Owned + Copy>(graph: Graph<V>, outer: Id, inner: Id, n: Size) -> Need {
+  proved require graph.has(outer), graph.has(inner)
+
   zeros = graph.terms(inner).leading_zeros
   if zeros == 0 { return :refused(:nonzero_constant_term) }
   lacking(graph, outer, n / zeros) else :ready
@@ -132,11 +139,15 @@ fn outer_need<V: Owned + Copy>(graph: Graph<V>, outer: Id, inner: Id, n: Size) -
 // Coefficient 0 doesn't wait for the linear term, which may depend on it, as in
 // F = x + x·reversion(F).
 fn reversion_need<V: Owned + Copy>(operand: Terms<V>, n: Size) -> Need {
+  proved require operand.has(n)
+
   if operand.nonzero(0) is not none { return :refused(:nonzero_constant_term) }
   if n >= 1 and operand.nonzero(1) is none { return :refused(:zero_linear_term) }
   :ready
 }
 
 fn lacking<V: Owned + Copy>(graph: Graph<V>, operand: Id, index: Int) -> Need? {
+  proved require graph.has(operand)
+
   if graph.terms(operand).has(index) { none } else { :operand(operand) }
 }

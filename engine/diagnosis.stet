@@ -36,6 +36,7 @@ spec fn meets_no_refusal<V: Owned + Copy>(graph: Graph<V>, goal: Id) -> Bool {
 // A cycle is blamed last, since mending a refused factor may give the zero that breaks it.
 internal fn find_fault<V: Owned + Copy>(graph: Graph<V>, goal: Id) -> Fault {
   proved require is_stuck(graph, goal)
+  claim never panics
   claim is_to_blame(graph, goal, result.id, result.reason)
 
   find_refusal(graph, goal) else Fault { reason: :circular, id: named_in_cycle(graph, goal) }

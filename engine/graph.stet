@@ -63,15 +63,21 @@ pub fn Graph.define(edit self, id: Id, body: Id) -> Bool {
 
 pub fn Graph.has(self, id: Id) -> Bool { id < @nodes.size }
 
-pub fn Graph.definition(self, id: Id) -> Definition { @node(id).definition }
+internal fn Graph.definition(self, id: Id) -> Definition {
+  proved require @has(id)
 
-pub fn Graph.terms(self, id: Id) -> read Terms<V> {
-  claim @has(id)
+  @node(id).definition
+}
+
+internal fn Graph.terms(self, id: Id) -> read Terms<V> {
+  proved require @has(id)
 
   @node(id).terms
 }
 
 fn Graph.node(self, id: Id) -> read Node<V> {
+  claim @has(id)
+
   @nodes.get(id) else panic("an Id comes from its graph")
 }
 

@@ -50,6 +50,8 @@ internal fn compute_next<F: Field>(
 
 // Solves a·r = 1 for r[n]. That isn't known yet, so the convolution has every term but a[0]·r[n].
 fn next_of_reciprocal<F: Field>(field: F, a: Terms<F.Value>, r: Terms<F.Value>) -> F.Value {
+  proved require a.has(0)
+
   if r.size == 0 { return field.invert(value_at(field, a, 0)) }
   field.negate(field.multiply(convolve(field, a, r, r.size), value_at(field, r, 0)))
 }

@@ -22,12 +22,19 @@ pub fn Terms.is_all_zeros(self) -> Bool { @leading_zeros == @size }
 
 pub fn Terms.has(self, index: Int) -> Bool { index < @size }
 
-// Returns a known coefficient, or none if it's zero.
-pub fn Terms.nonzero(self, index: Int) -> read V? {
-  claim 0 <= index < @size and identical(result, @at(index))
+// Returns a coefficient, or none if it's zero or isn't known.
+pub fn Terms.get(self, index: Int) -> read V? {
+  claim identical(result, @at(index))
 
-  if not 0 <= index < @size { panic("a coefficient is known before it's read") }
   if @leading_zeros <= index < @end() { try @span[index - @leading_zeros] } else { none }
+}
+
+// Returns a known coefficient, or none if it's zero. The engine reads them this way, so that it
+// can't take one that isn't known for a zero.
+internal fn Terms.nonzero(self, index: Int) -> read V? {
+  proved require 0 <= index < @size
+
+  @get(index)
 }
 
 // Adds the next coefficient, which is none if it's zero.
@@ -45,7 +52,7 @@ pub fn Terms.push(edit self, take value: V?) {
   @size += 1
 }
 
-// Returns a coefficient, or none if it's zero or isn't known.
+// What `get` returns, for claims.
 pub spec fn Terms.at(self, index: Int) -> V? {
   if @leading_zeros <= index < @leading_zeros + @span.size {
     @span[index - @leading_zeros]
@@ -78,6 +85,8 @@ pub fn unless_zero<F: Field>(field: F, take value: F.Value) -> F.Value? {
 }
 
 // Returns a known coefficient, whether or not it's zero.
-pub fn value_at<F: Field>(field: F, terms: Terms<F.Value>, index: Int) -> F.Value {
+internal fn value_at<F: Field>(field: F, terms: Terms<F.Value>, index: Int) -> F.Value {
+  proved require 0 <= index < terms.size
+
   terms.nonzero(index) else field.zero()
 }

@@ -63,7 +63,7 @@ pub proof fn need_remains<V: Owned + Copy>(graph: Graph<V>, later: Graph<V>, id:
 pub proof fn stays_stuck<V: Owned + Copy>(graph: Graph<V>, later: Graph<V>, goal: Id, id: Id) {
   require is_stuck(graph, goal), leads_to(graph, goal, id), later.extends(graph)
   require every other: Id {
-    if leads_to(graph, goal, other) {
+    if graph.has(other) and leads_to(graph, goal, other) {
       later.definition(other) == graph.definition(other)
         and later.terms(other).size == graph.terms(other).size
     }
