@@ -3,12 +3,22 @@
 
 import ../fields { Field }
 import ./product { convolve }
+import ./sums { knows_zero, nonlinear_sum, nonlinear_sum_trims, power_at, power_sum_is_product }
 import ./terms { Terms, unless_zero }
 
 // rows[k - 2] is the inner series to the power k.
 pub type Powers<V: Owned + Copy> { rows: List<Terms<V>> = [] }
 
 pub fn Powers.new() -> Powers<V> { Powers {} }
+
+// Whether these are powers of this series, and rest only on its coefficients that are known.
+pub spec fn are_powers_of<F: Field>(
+  field: F,
+  powers: Powers<F.Value>,
+  inner: Terms<F.Value>,
+) -> Bool {
+  are_powers(field, powers.rows, inner)
+}
 
 // Returns coefficient n of the sum of outer[k]·inner^k, for k from 2 up. As inner starts with a
 // zero, that doesn't involve inner[n], which a reversion has yet to find. Every call with the same
@@ -21,16 +31,29 @@ internal fn nonlinear_part<F: Field>(
   n: Size,
 ) -> F.Value {
   proved require inner.leading_zeros >= 1, inner.has(n - 1), outer.has(n / inner.leading_zeros)
+  spec was_right = knows_zero(field) and are_powers_of(field, old powers, inner)
+  claim if was_right {
+    are_powers_of(field, powers, inner)
+      and identical(result, nonlinear_sum(field, outer, inner, n, n + 1))
+  }
 
   if inner.leading_zeros == 0 { panic("an inner series starts with a zero") }
   var total = field.zero()
-  for k in 2..min(outer.end(), n / inner.leading_zeros + 1) {
+  end = min(outer.end(), n / inner.leading_zeros + 1)
+  for k in 2..end {
+    invariant k == 2 or (k - 3 < powers.rows.size and powers.rows[k - 3].has(n))
+    invariant if was_right {
+      are_powers(field, powers.rows, inner)
+        and identical(total, nonlinear_sum(field, outer, inner, n, k))
+    }
+
     extend_power(field, edit powers.rows, inner, k, n)
     if outer.nonzero(k) is some(a) and powers.rows[k - 2].nonzero(n) is some(b) {
       total = field.add(total, field.multiply(a, b))
     }
   }
 
+  proof if was_right { nonlinear_sum_trims(field, outer, inner, n, end, n + 1) }
   total
 }
 
@@ -43,16 +66,40 @@ fn extend_power<F: Field>(
   n: Size,
 ) {
   require 2 <= k <= rows.size + 2
+  proved require inner.has(n - 1), k == 2 or rows[k - 3].has(n)
   claim k - 2 < rows.size and rows[k - 2].has(n)
+  spec was_right = are_powers(field, old rows, inner)
+  claim if was_right { are_powers(field, rows, inner) }
 
   if rows.size == k - 2 { rows.push(Terms.new()) }
   for index in rows[k - 2].size..=n {
+    invariant k - 2 < rows.size and rows[k - 2].size == index and (k == 2 or rows[k - 3].has(n))
+    invariant if was_right { are_powers(field, rows, inner) }
+
     value = if k == 2 {
       convolve(field, inner, inner, index)
     } else {
       convolve(field, rows[k - 3], inner, index)
     }
 
+    proof if was_right {
+      power_sum_is_product(
+        field,
+        if k == 2 { inner } else { rows[k - 3] },
+        inner,
+        k,
+        index,
+        index + 1,
+      )
+    }
+
     rows[k - 2].push(unless_zero(field, value))
+  }
+}
+
+spec fn are_powers<F: Field>(field: F, rows: [Terms<F.Value>], inner: Terms<F.Value>) -> Bool {
+  every at, row in rows {
+    row.size <= inner.size + 1
+      and every i in 0..row.size { identical(row.at(i), power_at(field, inner, at + 2, i)) }
   }
 }

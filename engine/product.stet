@@ -1,6 +1,7 @@
 // One coefficient of a product: what it needs of the two factors, and its value.
 
 import ../fields { Field }
+import ./sums { product_sum, product_sum_trims }
 import ./terms { Terms }
 
 // The factor that has to be worked out further.
@@ -55,14 +56,19 @@ pub fn convolve<F: Field>(
   right: Terms<F.Value>,
   n: Size,
 ) -> F.Value {
+  claim identical(result, product_sum(field, left, right, n, 0, n + 1))
+
   first = max(left.leading_zeros, n + 1 - right.end())
   end = min(left.end(), n + 1 - right.leading_zeros)
   var total = field.zero()
   for i in first..end {
+    invariant identical(total, product_sum(field, left, right, n, first, i))
+
     if left.nonzero(i) is some(a) and right.nonzero(n - i) is some(b) {
       total = field.add(total, field.multiply(a, b))
     }
   }
 
+  proof product_sum_trims(field, left, right, n, first, end, n + 1)
   total
 }

@@ -1,0 +1,166 @@
+// The sums that coefficients are made of, written plainly for claims, and lemmas about them.
+//
+// They use only the field's own arithmetic, in a fixed order, so they hold of floats too. A term
+// is left out if it has a factor that's zero or isn't known.
+
+import ../fields { Field }
+import ./terms { Terms }
+
+// The one law that the formulas need of a field.
+pub spec fn knows_zero<F: Field>(field: F) -> Bool { field.is_zero(field.zero()) }
+
+// A value in the form that Terms holds it.
+pub spec fn held<F: Field>(field: F, value: F.Value) -> F.Value? {
+  if field.is_zero(value) { none } else { value }
+}
+
+// total + a·b
+pub spec fn plus_term<F: Field>(field: F, total: F.Value, a: F.Value?, b: F.Value?) -> F.Value {
+  if a is some(x) and b is some(y) { field.add(total, field.multiply(x, y)) } else { total }
+}
+
+// The sum of a[i]·b[n - i], for i in from..to.
+pub spec fn product_sum<F: Field>(
+  field: F,
+  a: Terms<F.Value>,
+  b: Terms<F.Value>,
+  n: Int,
+  from: Int,
+  to: Int,
+) -> F.Value {
+  decreases to - from
+
+  if to <= from { return field.zero() }
+  i = to - 1
+  plus_term(field, product_sum(field, a, b, n, from, i), a.at(i), b.at(n - i))
+}
+
+// Coefficient n of inner^k, for k from 1 up.
+pub spec fn power_at<F: Field>(field: F, inner: Terms<F.Value>, k: Int, n: Int) -> F.Value? {
+  decreases (k, 1, 0)
+
+  if k <= 1 { inner.at(n) } else { held(field, power_sum(field, inner, k, n, n + 1)) }
+}
+
+// The sum of inner^(k - 1)[i]·inner[n - i], for i in 0..to.
+pub spec fn power_sum<F: Field>(
+  field: F,
+  inner: Terms<F.Value>,
+  k: Int,
+  n: Int,
+  to: Int,
+) -> F.Value {
+  decreases (k, 0, to)
+
+  if to <= 0 or k <= 1 { return field.zero() }
+  i = to - 1
+  plus_term(
+    field,
+    power_sum(field, inner, k, n, i),
+    power_at(field, inner, k - 1, i),
+    inner.at(n - i),
+  )
+}
+
+// The sum of outer[k]·inner^k[n], for k in 2..to.
+pub spec fn nonlinear_sum<F: Field>(
+  field: F,
+  outer: Terms<F.Value>,
+  inner: Terms<F.Value>,
+  n: Int,
+  to: Int,
+) -> F.Value {
+  if to <= 2 { return field.zero() }
+  k = to - 1
+  plus_term(
+    field,
+    nonlinear_sum(field, outer, inner, n, k),
+    outer.at(k),
+    power_at(field, inner, k, n),
+  )
+}
+
+// Terms that are zero can be left off either end of a product's sum.
+pub proof fn product_sum_trims<F: Field>(
+  field: F,
+  a: Terms<F.Value>,
+  b: Terms<F.Value>,
+  n: Int,
+  from: Int,
+  to: Int,
+  count: Int,
+) {
+  require from >= 0
+  require every i in 0..count { from <= i < to or a.at(i) is none or b.at(n - i) is none }
+  claim identical(
+    product_sum(field, a, b, n, 0, count),
+    product_sum(field, a, b, n, from, min(to, count)),
+  )
+
+  if count > 0 { product_sum_trims(field, a, b, n, from, to, count - 1) }
+}
+
+// A power's sum is a product's, if `lower` has the power before it.
+pub proof fn power_sum_is_product<F: Field>(
+  field: F,
+  lower: Terms<F.Value>,
+  inner: Terms<F.Value>,
+  k: Int,
+  n: Int,
+  to: Int,
+) {
+  require k >= 2, every i in 0..to { identical(lower.at(i), power_at(field, inner, k - 1, i)) }
+  claim identical(power_sum(field, inner, k, n, to), product_sum(field, lower, inner, n, 0, to))
+
+  if to > 0 { power_sum_is_product(field, lower, inner, k, n, to - 1) }
+}
+
+// If a series starts with z zeros, its kth power starts with k·z.
+pub proof fn power_starts_late<F: Field>(field: F, inner: Terms<F.Value>, k: Int, n: Int) {
+  require knows_zero(field), k >= 1, n < k * inner.leading_zeros
+  claim power_at(field, inner, k, n) is none
+  decreases k
+
+  if k >= 2 {
+    prove every i in 0..=n {
+      power_at(field, inner, k - 1, i) is none or inner.at(n - i) is none
+    } by {
+      if n - i >= inner.leading_zeros { power_starts_late(field, inner, k - 1, i) }
+    }
+
+    power_sum_is_zero(field, inner, k, n, n + 1)
+  }
+}
+
+proof fn power_sum_is_zero<F: Field>(field: F, inner: Terms<F.Value>, k: Int, n: Int, to: Int) {
+  require every i in 0..to {
+    power_at(field, inner, k - 1, i) is none or inner.at(n - i) is none
+  }
+
+  claim identical(power_sum(field, inner, k, n, to), field.zero())
+
+  if to > 0 { power_sum_is_zero(field, inner, k, n, to - 1) }
+}
+
+// Terms that are zero can be left off the end of a composition's sum.
+pub proof fn nonlinear_sum_trims<F: Field>(
+  field: F,
+  outer: Terms<F.Value>,
+  inner: Terms<F.Value>,
+  n: Int,
+  to: Int,
+  count: Int,
+) {
+  require knows_zero(field), to <= count
+  require every k in to..count { outer.at(k) is none or n < k * inner.leading_zeros }
+  claim identical(
+    nonlinear_sum(field, outer, inner, n, count),
+    nonlinear_sum(field, outer, inner, n, to),
+  )
+  decreases count - to
+
+  if to < count and count > 2 {
+    nonlinear_sum_trims(field, outer, inner, n, to, count - 1)
+    if outer.at(count - 1) is not none { power_starts_late(field, inner, count - 1, n) }
+  }
+}
