@@ -169,7 +169,7 @@ fn Workspace.work_out(edit self, id: Id, count: Int) fails Problem {
 }
 
 fn Workspace.add(edit self, definition: Definition) -> Series {
-  require definition.fits(@graph.nodes.size, @graph.nodes.size)
+  require definition.fits(@graph.nodes.size, @graph.nodes.size), definition is not :polynomial(_)
 
   Series { id: @graph.add(definition) }
 }

@@ -46,7 +46,7 @@ pub spec fn is_ready<V: Owned + Copy>(graph: Graph<V>, id: Id, n: Int) -> Bool {
   require graph.has(id)
 
   match graph.definition(id) {
-    :polynomial => true
+    :polynomial(_) => true
     :sum(a, b) => n < graph.terms(a).size and n < graph.terms(b).size
     :negation(a) | :named(some(a)) => n < graph.terms(a).size
     :product(a, b) => are_settled(graph.terms(a), graph.terms(b), n)
@@ -94,7 +94,7 @@ internal fn next_need<V: Owned + Copy>(graph: Graph<V>, id: Id) -> Need {
 
   n = graph.terms(id).size
   match graph.definition(id) {
-    :polynomial => :ready
+    :polynomial(_) => :ready
     :sum(a, b) => lacking(graph, a, n) else lacking(graph, b, n) else :ready
     :negation(a) => lacking(graph, a, n) else :ready
     :product(a, b) => product_need(graph, a, b, n)

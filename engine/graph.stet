@@ -6,8 +6,8 @@ import ./terms { Terms }
 pub type Id = Size
 
 pub type Definition =
-  // Its given coefficients are known from the start, and the rest are zero.
-  | polynomial
+  // This many coefficients are given from the start, and the rest are zero.
+  | polynomial(Size)
   | sum(Id, Id)
   | negation(Id)
   | product(Id, Id)
@@ -22,7 +22,7 @@ pub type Definition =
 // to itself or to a newer series.
 pub fn Definition.fits(self, id: Id, count: Size) -> Bool {
   match self {
-    :polynomial | :named(none) => true
+    :polynomial(_) | :named(none) => true
     :negation(a) | :reciprocal(a) | :reversion(a) => a < id
     :sum(a, b) | :product(a, b) | :composition(a, b) => a < id and b < id
     :named(some(body)) => body < count
@@ -36,19 +36,22 @@ pub type Graph<V: Owned + Copy> { pub readonly nodes: List<Node<V>> = [] }
   claim every node in @nodes {
     node.definition is not :reversion(_) or node.terms.at(0) is none
   }
+  claim every node in @nodes {
+    if node.definition is :polynomial(given) { node.terms.size >= given }
+  }
   claim every method { @extends(old self) }
 
 pub fn Graph.new() -> Graph<V> { Graph {} }
 
 pub fn Graph.add(edit self, definition: Definition) -> Id {
-  require definition.fits(@nodes.size, @nodes.size)
+  require definition.fits(@nodes.size, @nodes.size), definition is not :polynomial(_)
 
   @nodes.push(Node { definition, terms: Terms.new() })
   @nodes.size - 1
 }
 
 pub fn Graph.add_polynomial(edit self, take given: Terms<V>) -> Id {
-  @nodes.push(Node { definition: :polynomial, terms: given })
+  @nodes.push(Node { definition: :polynomial(given.size), terms: given })
   @nodes.size - 1
 }
 
@@ -99,6 +102,13 @@ pub spec fn Graph.extends(self, earlier: Graph<V>) -> Bool {
   @nodes.size >= earlier.nodes.size and every id, node in earlier.nodes {
     @nodes[id].terms.extends(node.terms)
       and (node.definition is :named(none) or @nodes[id].definition == node.definition)
+  }
+}
+
+// Whether the coefficients that both graphs know are the same.
+pub spec fn Graph.agrees(self, other: Graph<V>) -> Bool {
+  every id in 0..min(@nodes.size, other.nodes.size) {
+    @nodes[id].terms.agrees(other.nodes[id].terms)
   }
 }
 

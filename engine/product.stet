@@ -1,7 +1,7 @@
 // One coefficient of a product: what it needs of the two factors, and its value.
 
 import ../fields { Field }
-import ./sums { product_sum, product_sum_trims }
+import ./sums { is_settled, product_sum, product_sum_trims }
 import ./terms { Terms }
 
 // The factor that has to be worked out further.
@@ -38,11 +38,6 @@ pub fn shortfall<V: Owned + Copy>(left: Terms<V>, right: Terms<V>, n: Size) -> S
 // Whether what's known of two factors decides coefficient n of their product.
 pub spec fn are_settled<V: Owned + Copy>(left: Terms<V>, right: Terms<V>, n: Int) -> Bool {
   every i in 0..=n { is_settled(left, i, right, n - i) }
-}
-
-// Whether left[i]·right[j] has both of its factors known, or one that's known to be zero.
-spec fn is_settled<V: Owned + Copy>(left: Terms<V>, i: Int, right: Terms<V>, j: Int) -> Bool {
-  (left.has(i) and right.has(j)) or left.has_zero_at(i) or right.has_zero_at(j)
 }
 
 // Returns the sum of left[i]·right[n - i], over the terms whose factors are both known. If there's

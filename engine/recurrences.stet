@@ -23,7 +23,7 @@ internal fn compute_next<F: Field>(
 
   n = graph.terms(id).size
   value = match graph.definition(id) {
-    :polynomial => field.zero()
+    :polynomial(_) => field.zero()
     :sum(a, b) => field.add(value_at(field, graph.terms(a), n), value_at(field, graph.terms(b), n))
     :negation(a) => field.negate(value_at(field, graph.terms(a), n))
     :product(a, b) => convolve(field, graph.terms(a), graph.terms(b), n)

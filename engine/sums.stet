@@ -14,6 +14,11 @@ pub spec fn held<F: Field>(field: F, value: F.Value) -> F.Value? {
   if field.is_zero(value) { none } else { value }
 }
 
+// Whether left[i]·right[j] has both of its factors known, or one that's known to be zero.
+pub spec fn is_settled<V: Owned + Copy>(left: Terms<V>, i: Int, right: Terms<V>, j: Int) -> Bool {
+  (0 <= i < left.size and 0 <= j < right.size) or left.has_zero_at(i) or right.has_zero_at(j)
+}
+
 // total + a·b
 pub spec fn plus_term<F: Field>(field: F, total: F.Value, a: F.Value?, b: F.Value?) -> F.Value {
   if a is some(x) and b is some(y) { field.add(total, field.multiply(x, y)) } else { total }
@@ -162,5 +167,104 @@ pub proof fn nonlinear_sum_trims<F: Field>(
   if to < count and count > 2 {
     nonlinear_sum_trims(field, outer, inner, n, to, count - 1)
     if outer.at(count - 1) is not none { power_starts_late(field, inner, count - 1, n) }
+  }
+}
+
+// Two products' sums are the same if each term is, or is left out of both.
+pub proof fn product_sums_agree<F: Field>(
+  field: F,
+  a: Terms<F.Value>,
+  b: Terms<F.Value>,
+  other_a: Terms<F.Value>,
+  other_b: Terms<F.Value>,
+  n: Int,
+  from: Int,
+  to: Int,
+) {
+  require a.agrees(other_a), b.agrees(other_b)
+  require every i in from..to {
+    is_settled(a, i, b, n - i) and is_settled(other_a, i, other_b, n - i)
+  }
+
+  claim identical(
+    product_sum(field, a, b, n, from, to),
+    product_sum(field, other_a, other_b, n, from, to),
+  )
+  decreases to - from
+
+  if from < to {
+    product_sums_agree(field, a, b, other_a, other_b, n, from, to - 1)
+  }
+}
+
+// If a series starts with a zero, coefficient n of a higher power only rests on those before n.
+pub proof fn powers_agree<F: Field>(
+  field: F,
+  inner: Terms<F.Value>,
+  other: Terms<F.Value>,
+  k: Int,
+  n: Int,
+) {
+  require knows_zero(field), inner.has_zero_at(0), other.has_zero_at(0), inner.agrees(other)
+  require k >= 2, inner.has(n - 1), other.has(n - 1)
+  claim identical(power_at(field, inner, k, n), power_at(field, other, k, n))
+  decreases k
+
+  prove every i in 1..n {
+    identical(power_at(field, inner, k - 1, i), power_at(field, other, k - 1, i))
+  } by {
+    if k > 2 { powers_agree(field, inner, other, k - 1, i) }
+  }
+
+  power_starts_late(field, inner, k - 1, 0)
+  power_starts_late(field, other, k - 1, 0)
+  power_sums_agree(field, inner, other, k, n, n + 1)
+}
+
+proof fn power_sums_agree<F: Field>(
+  field: F,
+  inner: Terms<F.Value>,
+  other: Terms<F.Value>,
+  k: Int,
+  n: Int,
+  to: Int,
+) {
+  require inner.at(0) is none, other.at(0) is none, to <= n + 1
+  require power_at(field, inner, k - 1, 0) is none, power_at(field, other, k - 1, 0) is none
+  require every i in 1..n {
+    identical(power_at(field, inner, k - 1, i), power_at(field, other, k - 1, i))
+      and identical(inner.at(n - i), other.at(n - i))
+  }
+
+  claim identical(power_sum(field, inner, k, n, to), power_sum(field, other, k, n, to))
+
+  if to > 0 { power_sums_agree(field, inner, other, k, n, to - 1) }
+}
+
+pub proof fn nonlinear_sums_agree<F: Field>(
+  field: F,
+  outer: Terms<F.Value>,
+  inner: Terms<F.Value>,
+  other_outer: Terms<F.Value>,
+  other_inner: Terms<F.Value>,
+  n: Int,
+  to: Int,
+) {
+  require knows_zero(field), outer.agrees(other_outer), inner.agrees(other_inner)
+  require inner.has_zero_at(0), inner.has(n - 1), n < outer.size * inner.leading_zeros
+  require other_inner.has_zero_at(0),
+    other_inner.has(n - 1),
+    n < other_outer.size * other_inner.leading_zeros
+  claim identical(
+    nonlinear_sum(field, outer, inner, n, to),
+    nonlinear_sum(field, other_outer, other_inner, n, to),
+  )
+
+  if to > 2 {
+    k = to - 1
+    nonlinear_sums_agree(field, outer, inner, other_outer, other_inner, n, k)
+    powers_agree(field, inner, other_inner, k, n)
+    if k >= outer.size { power_starts_late(field, inner, k, n) }
+    if k >= other_outer.size { power_starts_late(field, other_inner, k, n) }
   }
 }

@@ -70,6 +70,11 @@ pub spec fn Terms.extends(self, earlier: Terms<V>) -> Bool {
   @size >= earlier.size and every i in 0..earlier.size { identical(@at(i), earlier.at(i)) }
 }
 
+// Whether the coefficients that both know are the same.
+pub spec fn Terms.agrees(self, other: Terms<V>) -> Bool {
+  every i in 0..min(@size, other.size) { identical(@at(i), other.at(i)) }
+}
+
 pub proof fn keeps_leading_zeros<V: Owned + Copy>(earlier: Terms<V>, later: Terms<V>) {
   require later.extends(earlier)
   claim later.leading_zeros >= earlier.leading_zeros

@@ -1,0 +1,159 @@
+// What it means for a coefficient to be right, and why it stays so as more become known.
+
+import ../fields { Field }
+import ./demand { is_ready }
+import ./graph { Graph, Id }
+import ./sums {
+  held, knows_zero, nonlinear_sum, nonlinear_sums_agree, plus_term, product_sum, product_sums_agree,
+}
+import ./terms { Terms, keeps_leading_zeros }
+
+pub spec fn value<F: Field>(field: F, terms: Terms<F.Value>, n: Int) -> F.Value {
+  terms.at(n) else field.zero()
+}
+
+// A series' coefficient n, in terms of its operands and its own earlier coefficients.
+pub spec fn formula<F: Field>(field: F, graph: Graph<F.Value>, id: Id, n: Int) -> F.Value {
+  require graph.has(id)
+
+  own = graph.terms(id)
+  match graph.definition(id) {
+    :polynomial(_) | :named(none) => field.zero()
+    :sum(a, b) => field.add(value(field, graph.terms(a), n), value(field, graph.terms(b), n))
+    :negation(a) => field.negate(value(field, graph.terms(a), n))
+    :product(a, b) => product_sum(field, graph.terms(a), graph.terms(b), n, 0, n + 1)
+    :reciprocal(a) => reciprocal_formula(field, graph.terms(a), own, n)
+    :composition(outer, inner) =>
+      composition_formula(field, graph.terms(outer), graph.terms(inner), n)
+    :reversion(a) => reversion_formula(field, graph.terms(a), own, n)
+    :named(some(body)) => value(field, graph.terms(body), n)
+  }
+}
+
+// r[0] = 1/a[0], and r[n] = -(a[1]·r[n - 1] + … + a[n]·r[0])·r[0].
+pub spec fn reciprocal_formula<F: Field>(
+  field: F,
+  a: Terms<F.Value>,
+  r: Terms<F.Value>,
+  n: Int,
+) -> F.Value {
+  if n == 0 { return field.invert(value(field, a, 0)) }
+  field.negate(field.multiply(product_sum(field, a, r, n, 1, n + 1), value(field, r, 0)))
+}
+
+// Coefficient n of outer[0] + outer[1]·inner + outer[2]·inner² + …
+pub spec fn composition_formula<F: Field>(
+  field: F,
+  outer: Terms<F.Value>,
+  inner: Terms<F.Value>,
+  n: Int,
+) -> F.Value {
+  if n == 0 { return value(field, outer, 0) }
+  rest = nonlinear_sum(field, outer, inner, n, n + 1)
+  if outer.at(1) is some(a) and inner.at(n) is some(b) {
+    field.add(field.multiply(a, b), rest)
+  } else {
+    rest
+  }
+}
+
+// r[0] = 0, r[1] = 1/a[1], and r[n] = -(a[2]·r²[n] + … + a[n]·rⁿ[n])·r[1].
+pub spec fn reversion_formula<F: Field>(
+  field: F,
+  a: Terms<F.Value>,
+  r: Terms<F.Value>,
+  n: Int,
+) -> F.Value {
+  if n == 0 { return field.zero() }
+  if n == 1 { return field.invert(value(field, a, 1)) }
+  field.negate(field.multiply(nonlinear_sum(field, a, r, n, n + 1), value(field, r, 1)))
+}
+
+// Whether a coefficient was given, or else has all that its formula needs, and is that formula.
+pub spec fn is_right<F: Field>(field: F, graph: Graph<F.Value>, id: Id, n: Int) -> Bool {
+  require graph.has(id)
+
+  if graph.definition(id) is :polynomial(given) and n < given {
+    not (graph.terms(id).at(n) is some(nonzero) and field.is_zero(nonzero))
+  } else {
+    is_ready(graph, id, n)
+      and identical(graph.terms(id).at(n), held(field, formula(field, graph, id, n)))
+  }
+}
+
+pub spec fn are_right<F: Field>(field: F, graph: Graph<F.Value>) -> Bool {
+  opaque
+  every id: Id, n: Int {
+    if graph.has(id) and 0 <= n < graph.terms(id).size { is_right(field, graph, id, n) }
+  }
+}
+
+// Once a coefficient is ready, its formula doesn't depend on how much more is known.
+pub proof fn formulas_agree<F: Field>(
+  field: F,
+  graph: Graph<F.Value>,
+  other: Graph<F.Value>,
+  id: Id,
+  n: Int,
+) {
+  require knows_zero(field), graph.has(id), other.has(id), graph.agrees(other)
+  require graph.definition(id) == other.definition(id)
+  require is_ready(graph, id, n), 0 <= n <= graph.terms(id).size
+  require is_ready(other, id, n), n <= other.terms(id).size
+  claim identical(formula(field, graph, id, n), formula(field, other, id, n))
+
+  (own, other_own) = (graph.terms(id), other.terms(id))
+  if graph.definition(id) is :product(a, b) {
+    product_sums_agree(
+      field,
+      graph.terms(a),
+      graph.terms(b),
+      other.terms(a),
+      other.terms(b),
+      n,
+      0,
+      n + 1,
+    )
+  } else if graph.definition(id) is :reciprocal(a) {
+    product_sums_agree(field, graph.terms(a), own, other.terms(a), other_own, n, 1, n + 1)
+  } else if graph.definition(id) is :composition(a, b) {
+    nonlinear_sums_agree(
+      field,
+      graph.terms(a),
+      graph.terms(b),
+      other.terms(a),
+      other.terms(b),
+      n,
+      n + 1,
+    )
+    prove graph.terms(a).has(0) and other.terms(a).has(0)
+    prove graph.terms(b).at(n) is none or (graph.terms(a).has(1) and other.terms(a).has(1))
+  } else if graph.definition(id) is :reversion(a) and n >= 2 {
+    nonlinear_sums_agree(field, graph.terms(a), own, other.terms(a), other_own, n, n + 1)
+  }
+}
+
+pub proof fn stays_ready<V: Owned + Copy>(graph: Graph<V>, later: Graph<V>, id: Id, n: Int) {
+  require graph.has(id), later.extends(graph), n >= 0, is_ready(graph, id, n)
+  claim is_ready(later, id, n)
+
+  if graph.definition(id) is :composition(_, inner) {
+    keeps_leading_zeros(graph.terms(inner), later.terms(inner))
+  }
+}
+
+// A coefficient that's right stays so, whatever is added to the graph.
+pub proof fn stays_right<F: Field>(
+  field: F,
+  graph: Graph<F.Value>,
+  later: Graph<F.Value>,
+  id: Id,
+  n: Int,
+) {
+  require knows_zero(field), later.extends(graph), graph.has(id), 0 <= n < graph.terms(id).size
+  require is_right(field, graph, id, n)
+  claim is_right(field, later, id, n)
+
+  stays_ready(graph, later, id, n)
+  formulas_agree(field, graph, later, id, n)
+}
