@@ -12,8 +12,10 @@ must only panic explicitly
 import ./engine/demand
 import ./engine/diagnosis { is_to_blame }
 import ./engine/graph { Definition, Graph, Id }
-import ./engine/recurrences { PowerTables }
+import ./engine/powers { PowerTables }
 import ./engine/scheduler
+import ./engine/soundness { is_sound, starts_sound, stays_sound }
+import ./engine/sums { held }
 import ./engine/terms { Terms, unless_zero }
 import ./engine/waiting { is_stuck }
 import ./fields { Field }
@@ -49,18 +51,29 @@ pub type Workspace<F: Field> {
   tables: PowerTables<F.Value>,
   names: Map<Id, Text>,
 }
+  // Every known coefficient is what its series' formula gives.
+  claim is_sound(@field, @graph, @tables)
   // No call loses or changes a known coefficient or a definition, even if it fails.
   claim every pub method { @graph.extends((old self).graph) }
 
 pub fn Workspace.new(take field: F) -> Workspace<F> {
+  proof starts_sound(field, Graph<F.Value>.new(), Map())
   Workspace { field, graph: Graph.new(), tables: Map(), names: Map() }
 }
 
 // The coefficients start with the constant term.
 pub fn Workspace.polynomial(edit self, coefficients: [F.Value]) -> Series {
   var terms = Terms<F.Value>.new()
-  for value in coefficients { terms.push(unless_zero(@field, value)) }
-  Series { id: @graph.add_polynomial(terms) }
+  for at, value in coefficients {
+    invariant terms.size == at
+      and every i in 0..at { identical(terms.at(i), held(@field, coefficients[i])) }
+
+    terms.push(unless_zero(@field, value))
+  }
+
+  id = @graph.add_polynomial(terms)
+  proof stays_sound(@field, (old self).graph, @graph, @tables)
+  Series { id }
 }
 
 // The coefficients start with the constant term, so [1, 0, -1] is 1 - x².
@@ -110,6 +123,7 @@ pub fn Workspace.declare(edit self, name: Str) -> Series {
 // have been computed from it.
 pub fn Workspace.define(edit self, series: Series, body: Series) fails AlreadyDefined {
   if not @graph.define(@id_of(series), @id_of(body)) { fail AlreadyDefined { series } }
+  proof stays_sound(@field, (old self).graph, @graph, @tables)
 }
 
 // Returns the coefficient of x to the power `index`. It works out the earlier ones first.
@@ -156,6 +170,7 @@ fn Workspace.work_out(edit self, id: Id, count: Int) fails Problem {
   claim if count <= (old self).terms(id).size { identical(self, old self) }
 
   for known in @terms(id).size..count {
+    invariant is_sound(@field, @graph, @tables)
     invariant @graph.extends((old self).graph) and @terms(id).size == known
 
     scheduler.advance(@field, edit @graph, edit @tables, id) catch fault {
@@ -171,7 +186,9 @@ fn Workspace.work_out(edit self, id: Id, count: Int) fails Problem {
 fn Workspace.add(edit self, definition: Definition) -> Series {
   require definition.fits(@graph.nodes.size, @graph.nodes.size), definition is not :polynomial(_)
 
-  Series { id: @graph.add(definition) }
+  id = @graph.add(definition)
+  proof stays_sound(@field, (old self).graph, @graph, @tables)
+  Series { id }
 }
 
 fn Workspace.terms(self, id: Id) -> read Terms<F.Value> {

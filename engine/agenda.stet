@@ -57,14 +57,7 @@ internal fn Agenda.park(edit self, id: Id, operands: [Id]) {
 // Removes the top series, which has made progress, and wakes those that were waiting for it.
 internal fn Agenda.finish(edit self, id: Id) {
   proved require @top() == id
-  claim every other: Id { @has(other) == (other != id and (old self).has(other)) }
-  claim every waiter in @parked {
-    (old @parked).has(waiter) and not (old self).wakes(id, waiter)
-  }
-
-  claim every operand: Id, waiter: Id {
-    if operand != id and (old self).wakes(operand, waiter) { @wakes(operand, waiter) }
-  }
+  claim @has_finished(old self, id)
 
   _ = @stack.pop()
   waiters = @waiters.swap_remove(id) else never
@@ -77,4 +70,13 @@ internal fn Agenda.finish(edit self, id: Id) {
 // Whether an operand's progress would wake this series, if it were parked.
 pub spec fn Agenda.wakes(self, operand: Id, waiter: Id) -> Bool {
   @waiters.get(operand) is some(waiters) and waiters.has(waiter)
+}
+
+// Whether this is `earlier` without one series, and with all that waited for it woken.
+pub spec fn Agenda.has_finished(self, earlier: Agenda, id: Id) -> Bool {
+  (every other: Id { @has(other) == (other != id and earlier.has(other)) })
+    and (every waiter in @parked { earlier.parked.has(waiter) and not earlier.wakes(id, waiter) })
+    and every operand: Id, waiter: Id {
+      if operand != id and earlier.wakes(operand, waiter) { @wakes(operand, waiter) }
+    }
 }

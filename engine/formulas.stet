@@ -82,9 +82,8 @@ pub spec fn is_right<F: Field>(field: F, graph: Graph<F.Value>, id: Id, n: Int) 
 }
 
 pub spec fn are_right<F: Field>(field: F, graph: Graph<F.Value>) -> Bool {
-  opaque
   every id: Id, n: Int {
-    if graph.has(id) and 0 <= n < graph.terms(id).size { is_right(field, graph, id, n) }
+    if graph.knows(id, n) { is_right(field, graph, id, n) }
   }
 }
 
@@ -150,7 +149,7 @@ pub proof fn stays_right<F: Field>(
   id: Id,
   n: Int,
 ) {
-  require knows_zero(field), later.extends(graph), graph.has(id), 0 <= n < graph.terms(id).size
+  require knows_zero(field), later.extends(graph), graph.knows(id, n)
   require is_right(field, graph, id, n)
   claim is_right(field, later, id, n)
 

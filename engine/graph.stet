@@ -97,6 +97,8 @@ internal fn Graph.record(edit self, id: Id, take value: V?) {
   @nodes[id].terms.push(value)
 }
 
+pub spec fn Graph.knows(self, id: Id, n: Int) -> Bool { @has(id) and 0 <= n < @terms(id).size }
+
 // Whether this has every series, definition and coefficient that `earlier` has.
 pub spec fn Graph.extends(self, earlier: Graph<V>) -> Bool {
   @nodes.size >= earlier.nodes.size and every id, node in earlier.nodes {

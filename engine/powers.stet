@@ -2,12 +2,18 @@
 // n terms cost about n³/6 products, where working them out afresh would be quartic.
 
 import ../fields { Field }
+import ./graph { Id }
 import ./product { convolve }
-import ./sums { knows_zero, nonlinear_sum, nonlinear_sum_trims, power_at, power_sum_is_product }
+import ./sums {
+  knows_zero, nonlinear_sum, nonlinear_sum_trims, power_at, power_sum_is_product, powers_agree,
+}
 import ./terms { Terms, unless_zero }
 
 // rows[k - 2] is the inner series to the power k.
 pub type Powers<V: Owned + Copy> { rows: List<Terms<V>> = [] }
+
+// The powers that each composition or reversion keeps between its coefficients.
+pub type PowerTables<V: Owned + Copy> = Map<Id, Powers<V>>
 
 pub fn Powers.new() -> Powers<V> { Powers {} }
 
@@ -101,5 +107,26 @@ spec fn are_powers<F: Field>(field: F, rows: [Terms<F.Value>], inner: Terms<F.Va
   every at, row in rows {
     row.size <= inner.size + 1
       and every i in 0..row.size { identical(row.at(i), power_at(field, inner, at + 2, i)) }
+  }
+}
+
+pub proof fn powers_remain<F: Field>(
+  field: F,
+  powers: Powers<F.Value>,
+  inner: Terms<F.Value>,
+  later: Terms<F.Value>,
+) {
+  require knows_zero(field),
+    inner.has_zero_at(0),
+    later.extends(inner),
+    are_powers_of(field, powers, inner)
+  claim are_powers_of(field, powers, later)
+
+  prove every k: Int, i: Int {
+    if k >= 2 and i <= inner.size {
+      identical(power_at(field, inner, k, i), power_at(field, later, k, i))
+    }
+  } by {
+    powers_agree(field, inner, later, k, i)
   }
 }

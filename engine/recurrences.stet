@@ -2,13 +2,13 @@
 
 import ../fields { Field }
 import ./demand { can_substitute, is_ready }
+import ./formulas { composition_formula, formula, reciprocal_formula, reversion_formula }
 import ./graph { Graph, Id }
-import ./powers { Powers, nonlinear_part }
+import ./powers { PowerTables, Powers, are_powers_of, nonlinear_part }
 import ./product { convolve }
+import ./soundness { is_sound, step_is_sound, tables_are_right }
+import ./sums { held, knows_zero, product_sum_trims }
 import ./terms { Terms, unless_zero, value_at }
-
-// The powers that each composition or reversion keeps between its coefficients.
-pub type PowerTables<V: Owned + Copy> = Map<Id, Powers<V>>
 
 // Works out a series' next coefficient and stores it.
 internal fn compute_next<F: Field>(
@@ -17,9 +17,31 @@ internal fn compute_next<F: Field>(
   edit tables: PowerTables<F.Value>,
   id: Id,
 ) {
-  proved require graph.has(id)
+  require graph.has(id)
   proved require is_ready(graph, id, graph.terms(id).size)
   claim graph.is_one_step_after(old graph, id)
+  spec was_sound = is_sound(field, old graph, old tables)
+  claim if was_sound { is_sound(field, graph, tables) }
+
+  spec before = graph
+  graph.record(id, next_value(field, graph, edit tables, id))
+  proof if was_sound { step_is_sound(field, before, graph, tables, id) }
+}
+
+// Returns none if it's zero.
+fn next_value<F: Field>(
+  field: F,
+  graph: Graph<F.Value>,
+  edit tables: PowerTables<F.Value>,
+  id: Id,
+) -> F.Value? {
+  proved require graph.has(id)
+  proved require is_ready(graph, id, graph.terms(id).size)
+  claim if graph.definition(id) is :reversion(_) and graph.terms(id).size == 0 { result is none }
+  claim if knows_zero(field) and tables_are_right(field, graph, old tables) {
+    tables_are_right(field, graph, tables)
+      and identical(result, held(field, formula(field, graph, id, graph.terms(id).size)))
+  }
 
   n = graph.terms(id).size
   value = match graph.definition(id) {
@@ -33,10 +55,7 @@ internal fn compute_next<F: Field>(
       next_of_composition(field, edit powers, graph.terms(outer), graph.terms(inner), n)
     }
     // The later coefficients rely on this zero, so it isn't left to the field's is_zero.
-    :reversion(_) if n == 0 => {
-      graph.record(id, none)
-      return
-    }
+    :reversion(_) if n == 0 => return none
     :reversion(a) => {
       edit powers = tables.get_or_insert(id, Powers.new())
       next_of_reversion(field, edit powers, graph.terms(a), graph.terms(id))
@@ -45,14 +64,16 @@ internal fn compute_next<F: Field>(
     :named(none) => panic("a series with no definition is never ready")
   }
 
-  graph.record(id, unless_zero(field, value))
+  unless_zero(field, value)
 }
 
 // Solves a·r = 1 for r[n]. That isn't known yet, so the convolution has every term but a[0]·r[n].
 fn next_of_reciprocal<F: Field>(field: F, a: Terms<F.Value>, r: Terms<F.Value>) -> F.Value {
   proved require a.has(0)
+  claim identical(result, reciprocal_formula(field, a, r, r.size))
 
   if r.size == 0 { return field.invert(value_at(field, a, 0)) }
+  proof product_sum_trims(field, a, r, r.size, 1, r.size + 1, r.size + 1)
   field.negate(field.multiply(convolve(field, a, r, r.size), value_at(field, r, 0)))
 }
 
@@ -64,6 +85,10 @@ fn next_of_composition<F: Field>(
   n: Size,
 ) -> F.Value {
   proved require can_substitute(outer, inner, n)
+  claim if knows_zero(field) and are_powers_of(field, old powers, inner) {
+    are_powers_of(field, powers, inner)
+      and identical(result, composition_formula(field, outer, inner, n))
+  }
 
   if n == 0 { return value_at(field, outer, 0) }
 
@@ -84,6 +109,9 @@ fn next_of_reversion<F: Field>(
   r: Terms<F.Value>,
 ) -> F.Value {
   proved require a.has(r.size), r.has_zero_at(0)
+  claim if knows_zero(field) and are_powers_of(field, old powers, r) {
+    are_powers_of(field, powers, r) and identical(result, reversion_formula(field, a, r, r.size))
+  }
 
   if r.size == 1 { return field.invert(value_at(field, a, 1)) }
 

@@ -8,10 +8,12 @@
 
 import ../fields { Field }
 import ./agenda { Agenda }
-import ./demand { next_need }
+import ./demand { Need, next_need }
 import ./diagnosis { Fault, find_fault, is_to_blame }
 import ./graph { Graph, Id }
-import ./recurrences { PowerTables, compute_next }
+import ./powers { PowerTables }
+import ./recurrences { compute_next }
+import ./soundness { is_sound }
 import ./waiting { is_closed, is_stuck, need_remains, waits, waits_within }
 
 // Computes the goal's next coefficient, after whatever that needs.
@@ -22,6 +24,8 @@ pub fn advance<F: Field>(
   goal: Id,
 ) fails Fault {
   require graph.has(goal)
+  spec was_sound = is_sound(field, old graph, old tables)
+  claim if was_sound { is_sound(field, graph, tables) }
   claim graph.extends(old graph)
   claim graph.terms(goal).size == (old graph).terms(goal).size + Int(succeeds)
 
@@ -31,59 +35,120 @@ pub fn advance<F: Field>(
   }
 
   spec n = graph.terms(goal).size
-  var agenda = Agenda.new()
-  agenda.start(goal)
+  var agenda = agenda_for(goal, graph)
   while agenda.top() is some(id) {
-    invariant graph.extends(old graph)
-    invariant agenda.has(goal) and graph.terms(goal).size == n
-    invariant asks_up_to(agenda, graph, n)
-    invariant parks_rightly(agenda, graph)
-    invariant agenda.waiters.size <= graph.nodes.size
+    invariant if was_sound { is_sound(field, graph, tables) }
+    invariant graph.extends(old graph) and graph.terms(goal).size == n
+    invariant is_in_order(agenda, graph, goal)
     decreases (missing_up_to(graph, n), graph.nodes.size - agenda.waiters.size, agenda.stack.size)
 
-    spec (graph_before, agenda_before) = (graph, agenda)
+    proof top_is_in_reach(agenda, graph, goal, id)
     need = next_need(graph, id)
     if need is :ready {
+      spec (agenda_before, graph_before) = (agenda, graph)
       compute_next(field, edit graph, edit tables, id)
       if id == goal { return }
       agenda.finish(id)
       proof fewer_are_missing(graph_before, graph, id, n)
-      prove every waiter in agenda.parked {
-        next_need(graph, waiter) == next_need(graph_before, waiter)
-      } by {
-        need_remains(graph_before, graph, waiter)
-      }
+      proof finish_keeps_order(agenda_before, agenda, graph_before, graph, goal, id)
     } else {
-      // Comes back to it once one of these has been tried, or has made progress.
-      operands = need.operands()
-      if operands.first_where(operand => not agenda.has(operand)) is some(untried) {
-        agenda.start(untried)
-      } else {
-        agenda.park(id, operands)
-      }
+      postpone(edit agenda, id, need, graph, goal)
     }
-
-    proof pigeonhole_in_range(agenda.waiters.keys(), asked => asked, 0, graph.nodes.size)
   }
 
-  prove is_closed(graph, agenda.parked) and waits_within(graph, goal, agenda.parked)
+  proof ends_stuck(agenda, graph, goal)
   fail find_fault(graph, goal)
 }
 
-// No series is asked for a coefficient after the nth.
-spec fn asks_up_to<V: Owned + Copy>(agenda: Agenda, graph: Graph<V>, n: Int) -> Bool {
-  every id: Id {
-    if agenda.has(id) { graph.has(id) and graph.terms(id).size <= n }
+fn agenda_for<V: Owned + Copy>(goal: Id, _graph: Graph<V>) -> Agenda {
+  proved require _graph.has(goal)
+  claim is_in_order(result, _graph, goal)
+
+  var agenda = Agenda.new()
+  agenda.start(goal)
+  proof unfold is_in_order(agenda, _graph, goal)
+  agenda
+}
+
+// Comes back to the top series once an operand that it needs has been tried, or has made progress.
+fn postpone<V: Owned + Copy>(edit agenda: Agenda, id: Id, need: Need, _graph: Graph<V>, _goal: Id) {
+  proved require is_in_order(agenda, _graph, _goal), agenda.top() == id, _graph.has(id)
+  proved require need == next_need(_graph, id), need is not :ready
+  claim is_in_order(agenda, _graph, _goal)
+  claim agenda.waiters.size > old agenda.waiters.size
+    or (agenda.waiters.size == old agenda.waiters.size
+      and agenda.stack.size < old agenda.stack.size)
+
+  proof unfold is_in_order(agenda, _graph, _goal)
+  operands = need.operands()
+  if operands.first_where(operand => not agenda.has(operand)) is some(untried) {
+    prove need.waits_for(untried)
+    agenda.start(untried)
+  } else {
+    agenda.park(id, operands)
+  }
+
+  proof unfold is_in_order(agenda, _graph, _goal)
+}
+
+// The goal is on the agenda, and nothing there is asked for a later coefficient than the goal is. A
+// parked series isn't ready, and will be woken by any operand that it waits for.
+spec fn is_in_order<V: Owned + Copy>(agenda: Agenda, graph: Graph<V>, goal: Id) -> Bool {
+  opaque
+  graph.has(goal)
+    and agenda.has(goal)
+    and (every id: Id {
+      if agenda.has(id) {
+        graph.has(id) and graph.terms(id).size <= graph.terms(goal).size
+      }
+    })
+    and (every id in agenda.parked { graph.has(id) and next_need(graph, id) is not :ready })
+    and every id: Id, operand: Id {
+      if agenda.parked.has(id) and waits(graph, id, operand) { agenda.wakes(operand, id) }
+    }
+}
+
+proof fn top_is_in_reach<V: Owned + Copy>(agenda: Agenda, graph: Graph<V>, goal: Id, id: Id) {
+  require is_in_order(agenda, graph, goal), agenda.top() == id
+  claim graph.has(goal) and graph.has(id) and graph.terms(id).size <= graph.terms(goal).size
+  claim agenda.waiters.size <= graph.nodes.size
+
+  unfold is_in_order(agenda, graph, goal)
+  pigeonhole_in_range(agenda.waiters.keys(), asked => asked, 0, graph.nodes.size)
+}
+
+proof fn finish_keeps_order<V: Owned + Copy>(
+  agenda: Agenda,
+  later_agenda: Agenda,
+  graph: Graph<V>,
+  later: Graph<V>,
+  goal: Id,
+  id: Id,
+) {
+  require is_in_order(agenda, graph, goal), agenda.top() == id, id != goal
+  require later_agenda.has_finished(agenda, id), later.is_one_step_after(graph, id)
+  claim is_in_order(later_agenda, later, goal)
+
+  unfold is_in_order(agenda, graph, goal)
+  unfold is_in_order(later_agenda, later, goal)
+  prove every waiter in later_agenda.parked {
+    next_need(later, waiter) == next_need(graph, waiter)
+  } by {
+    prove waiter != id and not waits(graph, waiter, id)
+    need_remains(graph, later, waiter)
   }
 }
 
-// A parked series isn't ready, and will be woken by any operand that it waits for.
-spec fn parks_rightly<V: Owned + Copy>(agenda: Agenda, graph: Graph<V>) -> Bool {
-  every id in agenda.parked {
-    graph.has(id) and next_need(graph, id) is not :ready and every operand: Id {
-      if waits(graph, id, operand) { agenda.wakes(operand, id) }
-    }
+proof fn ends_stuck<V: Owned + Copy>(agenda: Agenda, graph: Graph<V>, goal: Id) {
+  require is_in_order(agenda, graph, goal), agenda.top() is none
+  claim is_stuck(graph, goal)
+
+  unfold is_in_order(agenda, graph, goal)
+  prove every id: Id {
+    if agenda.has(id) { agenda.parked.has(id) }
   }
+
+  prove is_closed(graph, agenda.parked) and waits_within(graph, goal, agenda.parked)
 }
 
 // How many coefficients, of any series, up to the nth, aren't known.

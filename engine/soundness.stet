@@ -1,0 +1,103 @@
+// The rule that a workspace keeps about all that it remembers, and how each change keeps it.
+
+import ../fields { Field }
+import ./demand { is_ready }
+import ./formulas { are_right, formula, formulas_agree, is_right, stays_ready, stays_right }
+import ./graph { Graph, Id }
+import ./powers { PowerTables, are_powers_of, powers_remain }
+import ./sums { held, knows_zero }
+
+// Whether every known coefficient and every stored power is right. It asks nothing of a field whose
+// is_zero denies its own zero.
+pub spec fn is_sound<F: Field>(
+  field: F,
+  graph: Graph<F.Value>,
+  tables: PowerTables<F.Value>,
+) -> Bool {
+  opaque
+  not knows_zero(field) or (are_right(field, graph) and tables_are_right(field, graph, tables))
+}
+
+pub spec fn tables_are_right<F: Field>(
+  field: F,
+  graph: Graph<F.Value>,
+  tables: PowerTables<F.Value>,
+) -> Bool {
+  every id, powers in tables {
+    substituted(graph, id) is some(inner)
+      and graph.terms(inner).has_zero_at(0)
+      and are_powers_of(field, powers, graph.terms(inner))
+  }
+}
+
+// The series whose powers this one keeps.
+spec fn substituted<V: Owned + Copy>(graph: Graph<V>, id: Id) -> Id? {
+  if not graph.has(id) { return none }
+  match graph.definition(id) {
+    :composition(_, inner) => inner
+    :reversion(_) => id
+    else => none
+  }
+}
+
+pub proof fn starts_sound<F: Field>(field: F, graph: Graph<F.Value>, tables: PowerTables<F.Value>) {
+  require graph.nodes.is_empty(), tables.is_empty()
+  claim is_sound(field, graph, tables)
+}
+
+// Only the coefficients that a change adds have to be looked at.
+pub proof fn stays_sound<F: Field>(
+  field: F,
+  graph: Graph<F.Value>,
+  later: Graph<F.Value>,
+  tables: PowerTables<F.Value>,
+) {
+  require is_sound(field, graph, tables), later.extends(graph)
+  require every id: Id, n: Int {
+    if knows_zero(field) and later.knows(id, n) and not graph.knows(id, n) {
+      is_right(field, later, id, n)
+    }
+  }
+
+  claim is_sound(field, later, tables)
+
+  unfold is_sound(field, graph, tables)
+  unfold is_sound(field, later, tables)
+  if knows_zero(field) {
+    prove every id: Id, n: Int {
+      if graph.knows(id, n) { is_right(field, later, id, n) }
+    } by {
+      stays_right(field, graph, later, id, n)
+    }
+
+    prove every id, powers in tables {
+      if substituted(graph, id) is some(inner) { are_powers_of(field, powers, later.terms(inner)) }
+    } by {
+      if substituted(graph, id) is some(inner) {
+        powers_remain(field, powers, graph.terms(inner), later.terms(inner))
+      }
+    }
+  }
+}
+
+pub proof fn step_is_sound<F: Field>(
+  field: F,
+  graph: Graph<F.Value>,
+  later: Graph<F.Value>,
+  tables: PowerTables<F.Value>,
+  id: Id,
+) {
+  require later.is_one_step_after(graph, id), is_sound(field, graph, tables)
+
+  spec n = graph.terms(id).size
+
+  require is_ready(graph, id, n)
+  require not knows_zero(field)
+    or identical(later.terms(id).at(n), held(field, formula(field, graph, id, n)))
+
+  claim is_sound(field, later, tables)
+
+  stays_ready(graph, later, id, n)
+  if knows_zero(field) { formulas_agree(field, graph, later, id, n) }
+  stays_sound(field, graph, later, tables)
+}
