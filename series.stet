@@ -11,7 +11,7 @@ must only panic explicitly
 
 import ./engine/demand
 import ./engine/diagnosis { is_to_blame }
-import ./engine/graph { Definition, Graph, Id }
+import ./engine/graph { Graph, Id }
 import ./engine/powers { PowerTables }
 import ./engine/scheduler
 import ./engine/soundness { is_sound, starts_sound, stays_sound }
@@ -19,6 +19,8 @@ import ./engine/sums { held }
 import ./engine/terms { Terms, unless_zero }
 import ./engine/waiting { is_stuck }
 import ./fields { Field }
+
+pub type Definition = graph.Definition
 
 // A handle for a series. Nothing ties it to one workspace, so use it only with the one that made
 // it, or with a later copy of that.
@@ -63,6 +65,9 @@ pub fn Workspace.new(take field: F) -> Workspace<F> {
 
 // The coefficients start with the constant term.
 pub fn Workspace.polynomial(edit self, coefficients: [F.Value]) -> Series {
+  claim @defines(result, :polynomial(coefficients.size))
+  claim every i, value in coefficients { identical(@terms(result.id).at(i), held(@field, value)) }
+
   var terms = Terms<F.Value>.new()
   for at, value in coefficients {
     invariant terms.size == at
@@ -87,33 +92,62 @@ pub fn Workspace.one(edit self) -> Series { @constant(@field.one()) }
 
 pub fn Workspace.x(edit self) -> Series { @polynomial([@field.zero(), @field.one()]) }
 
-pub fn Workspace.sum(edit self, a: Series, b: Series) -> Series { @add(:sum(@id_of(a), @id_of(b))) }
+pub fn Workspace.sum(edit self, a: Series, b: Series) -> Series {
+  claim @defines(result, :sum(a.id, b.id))
 
-pub fn Workspace.negation(edit self, a: Series) -> Series { @add(:negation(@id_of(a))) }
+  @add(:sum(@id_of(a), @id_of(b)))
+}
 
-pub fn Workspace.difference(edit self, a: Series, b: Series) -> Series { @sum(a, @negation(b)) }
+pub fn Workspace.negation(edit self, a: Series) -> Series {
+  claim @defines(result, :negation(a.id))
+
+  @add(:negation(@id_of(a)))
+}
+
+pub fn Workspace.difference(edit self, a: Series, b: Series) -> Series {
+  claim @graph.has(result.id)
+    and @graph.nodes[result.id].definition is :sum(first, negated)
+    and first == a.id
+    and @defines(Series { id: negated }, :negation(b.id))
+
+  @sum(a, @negation(b))
+}
 
 // A factor whose first k coefficients are zero, such as x for k = 1, delays the demand on the other
 // factor: coefficient n of the product only needs it up to coefficient n - k.
 pub fn Workspace.product(edit self, a: Series, b: Series) -> Series {
+  claim @defines(result, :product(a.id, b.id))
+
   @add(:product(@id_of(a), @id_of(b)))
 }
 
 // 1/a. The constant term of a mustn't be zero.
-pub fn Workspace.reciprocal(edit self, a: Series) -> Series { @add(:reciprocal(@id_of(a))) }
+pub fn Workspace.reciprocal(edit self, a: Series) -> Series {
+  claim @defines(result, :reciprocal(a.id))
+
+  @add(:reciprocal(@id_of(a)))
+}
 
 // outer(inner(x)). The constant term of inner has to be zero.
 pub fn Workspace.composition(edit self, outer: Series, inner: Series) -> Series {
+  claim @defines(result, :composition(outer.id, inner.id))
+
   @add(:composition(@id_of(outer), @id_of(inner)))
 }
 
 // The series r for which a(r(x)) = r(a(x)) = x. The constant term of a has to be zero, and its
 // coefficient of x mustn't be. A zero there is reported from coefficient 1 on.
-pub fn Workspace.reversion(edit self, a: Series) -> Series { @add(:reversion(@id_of(a))) }
+pub fn Workspace.reversion(edit self, a: Series) -> Series {
+  claim @defines(result, :reversion(a.id))
+
+  @add(:reversion(@id_of(a)))
+}
 
 // Returns a series that can be used at once and defined later, so that its definition can refer to
 // it. The name is only a label for errors.
 pub fn Workspace.declare(edit self, name: Str) -> Series {
+  claim @defines(result, :named(none))
+
   series = @add(:named(none))
   @names[series.id] = name
   series
@@ -122,6 +156,9 @@ pub fn Workspace.declare(edit self, name: Str) -> Series {
 // Gives a declared series its definition. That can't be replaced, since coefficients may already
 // have been computed from it.
 pub fn Workspace.define(edit self, series: Series, body: Series) fails AlreadyDefined {
+  claim succeeds == (old self).defines(series, :named(none))
+  claim if succeeds { @defines(series, :named(body.id)) } else { identical(self, old self) }
+
   if not @graph.define(@id_of(series), @id_of(body)) { fail AlreadyDefined { series } }
   proof stays_sound(@field, (old self).graph, @graph, @tables)
 }
@@ -206,6 +243,10 @@ fn Workspace.known_value(self, id: Id, index: Int) -> F.Value {
 fn Workspace.id_of(self, series: Series) -> Id {
   if not @graph.has(series.id) { panic("this series is from another workspace") }
   series.id
+}
+
+pub spec fn Workspace.defines(self, series: Series, definition: Definition) -> Bool {
+  @graph.has(series.id) and @graph.nodes[series.id].definition == definition
 }
 
 // Whether a series' coefficient is known, and has this value.

@@ -69,10 +69,10 @@ fn next_value<F: Field>(
 
 // Solves a·r = 1 for r[n]. That isn't known yet, so the convolution has every term but a[0]·r[n].
 fn next_of_reciprocal<F: Field>(field: F, a: Terms<F.Value>, r: Terms<F.Value>) -> F.Value {
-  proved require a.has(0)
+  proved require a.at(0) is not none
   claim identical(result, reciprocal_formula(field, a, r, r.size))
 
-  if r.size == 0 { return field.invert(value_at(field, a, 0)) }
+  if r.size == 0 { return inverse_at(field, a, 0) }
   proof product_sum_trims(field, a, r, r.size, 1, r.size + 1, r.size + 1)
   field.negate(field.multiply(convolve(field, a, r, r.size), value_at(field, r, 0)))
 }
@@ -108,13 +108,20 @@ fn next_of_reversion<F: Field>(
   a: Terms<F.Value>,
   r: Terms<F.Value>,
 ) -> F.Value {
-  proved require a.has(r.size), r.has_zero_at(0)
+  proved require a.has(r.size), a.at(1) is not none, r.has_zero_at(0)
   claim if knows_zero(field) and are_powers_of(field, old powers, r) {
     are_powers_of(field, powers, r) and identical(result, reversion_formula(field, a, r, r.size))
   }
 
-  if r.size == 1 { return field.invert(value_at(field, a, 1)) }
+  if r.size == 1 { return inverse_at(field, a, 1) }
 
   rest = nonlinear_part(field, edit powers, a, r, r.size)
   field.negate(field.multiply(rest, value_at(field, r, 1)))
+}
+
+// Nothing else inverts a value, so a field is never asked to invert zero.
+fn inverse_at<F: Field>(field: F, terms: Terms<F.Value>, index: Int) -> F.Value {
+  proved require terms.at(index) is not none
+
+  field.invert(value_at(field, terms, index))
 }
