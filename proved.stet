@@ -1,5 +1,8 @@
 // This file is only here for its proofs, and the package's users can't import it.
 
+import ./engine/identities { monomial, of_reversion_is_x, times_reciprocal_is_one }
+import ./engine/laws { is_exact, zero_is_zero }
+import ./engine/soundness { sound_is_right }
 import ./engine/terms { Terms }
 import ./fields { Field, Residue, Residues }
 import ./series { AlreadyDefined, Problem, Series, Workspace }
@@ -21,6 +24,45 @@ pub fn ask_again(
   }
 
   (first, space.coefficient(series, index))
+}
+
+// With exact arithmetic, a series that has a reciprocal, times that reciprocal, is one.
+pub fn times_reciprocal<F: Field>(
+  edit space: Workspace<F>,
+  a: Series,
+  is_swapped: Bool,
+  index: Size,
+) -> F.Value fails Problem {
+  claim if succeeds and is_exact(space.field) { identical(result, monomial(space.field, 0, index)) }
+
+  r = space.reciprocal(a)
+  _ = space.coefficient(r, 0)
+  product = if is_swapped { space.product(r, a) } else { space.product(a, r) }
+  found = space.coefficient(product, index)
+  proof if is_exact(space.field) {
+    zero_is_zero(space.field)
+    sound_is_right(space.field, space.graph, space.tables)
+    times_reciprocal_is_one(space.field, space.graph, a.id, r.id, product.id, index)
+  }
+
+  found
+}
+
+// With exact arithmetic, a series composed with its reversion is x.
+pub fn of_reversion<F: Field>(edit space: Workspace<F>, a: Series, index: Size) -> F.Value
+    fails Problem {
+  claim if succeeds and is_exact(space.field) { identical(result, monomial(space.field, 1, index)) }
+
+  r = space.reversion(a)
+  composition = space.composition(a, r)
+  found = space.coefficient(composition, index)
+  proof if is_exact(space.field) {
+    zero_is_zero(space.field)
+    sound_is_right(space.field, space.graph, space.tables)
+    of_reversion_is_x(space.field, space.graph, a.id, r.id, composition.id, index)
+  }
+
+  found
 }
 
 // Each thing that a caller can do with a workspace.

@@ -24,7 +24,7 @@ pub type Definition = graph.Definition
 
 // A handle for a series. Nothing ties it to one workspace, so use it only with the one that made
 // it, or with a later copy of that.
-pub type Series { id: Id }
+pub type Series { internal readonly id: Id }
 
 pub Series is Equal
 
@@ -49,8 +49,8 @@ AlreadyDefined is Shown {
 
 pub type Workspace<F: Field> {
   pub readonly field: F,
-  graph: Graph<F.Value>,
-  tables: PowerTables<F.Value>,
+  internal readonly graph: Graph<F.Value>,
+  internal readonly tables: PowerTables<F.Value>,
   names: Map<Id, Text>,
 }
   // Every known coefficient is what its series' formula gives.

@@ -40,6 +40,17 @@ spec fn substituted<V: Owned + Copy>(graph: Graph<V>, id: Id) -> Id? {
   }
 }
 
+pub proof fn sound_is_right<F: Field>(
+  field: F,
+  graph: Graph<F.Value>,
+  tables: PowerTables<F.Value>,
+) {
+  require is_sound(field, graph, tables), knows_zero(field)
+  claim are_right(field, graph)
+
+  unfold is_sound(field, graph, tables)
+}
+
 pub proof fn starts_sound<F: Field>(field: F, graph: Graph<F.Value>, tables: PowerTables<F.Value>) {
   require graph.nodes.is_empty(), tables.is_empty()
   claim is_sound(field, graph, tables)

@@ -1,0 +1,146 @@
+// The spec's two identities follow from the formulas, in any field that's exact.
+
+import ../fields { Field }
+import ./formulas { are_right, is_right, value }
+import ./graph { Graph, Id }
+import ./laws { inverse_is_nonzero, is_exact, laws, solution_cancels, zero_is_zero }
+import ./sums { is_settled, nonlinear_sum, plus_term, product_sum }
+import ./terms { Terms }
+
+// Coefficient n of x to this power.
+pub spec fn monomial<F: Field>(field: F, power: Int, n: Int) -> F.Value {
+  if n == power { field.one() } else { field.zero() }
+}
+
+// The reciprocal has to have a constant term, since x·(1/x) starts with a zero and then fails.
+pub proof fn times_reciprocal_is_one<F: Field>(
+  field: F,
+  graph: Graph<F.Value>,
+  a: Id,
+  r: Id,
+  product: Id,
+  n: Int,
+) {
+  require is_exact(field), are_right(field, graph), graph.knows(r, 0), graph.knows(product, n)
+  require graph.definition(r) == :reciprocal(a)
+  require graph.definition(product) == :product(a, r) or graph.definition(product) == :product(r, a)
+  claim identical(value(field, graph.terms(product), n), monomial(field, 0, n))
+
+  (operand, own) = (graph.terms(a), graph.terms(r))
+  constant = value(field, operand, 0)
+  zero_is_zero(field)
+  prove is_right(field, graph, product, n)
+    and is_right(field, graph, r, 0)
+    and is_right(field, graph, a, 0)
+  inverse_is_nonzero(field, constant)
+  prove is_settled(operand, 0, own, n) by {
+    prove is_settled(operand, 0, own, n) or not is_settled(own, n, operand, 0)
+  }
+
+  prove is_right(field, graph, r, n)
+
+  product_sum_commutes(field, operand, own, n, 0, n + 1)
+  if n > 0 {
+    rest = product_sum(field, operand, own, n, 1, n + 1)
+    product_sum_splits(field, operand, own, n, 0, n + 1)
+    solution_cancels(field, constant, rest)
+    prove field.is_zero(product_sum(field, operand, own, n, 0, n + 1)) by {
+      term = field.multiply(constant, value(field, own, n))
+      laws(field, field.zero(), term, rest)
+      laws(field, field.add(term, rest), field.zero(), rest)
+      laws(field, rest, field.zero(), rest)
+    }
+  }
+}
+
+pub proof fn of_reversion_is_x<F: Field>(
+  field: F,
+  graph: Graph<F.Value>,
+  a: Id,
+  r: Id,
+  composition: Id,
+  n: Int,
+) {
+  require is_exact(field), are_right(field, graph), graph.has(r), graph.knows(composition, n)
+  require graph.definition(r) == :reversion(a), graph.definition(composition) == :composition(a, r)
+  claim identical(value(field, graph.terms(composition), n), monomial(field, 1, n))
+
+  (operand, own) = (graph.terms(a), graph.terms(r))
+  linear = value(field, operand, 1)
+  zero_is_zero(field)
+  prove is_right(field, graph, composition, n)
+  prove is_right(field, graph, r, n)
+  if n > 0 {
+    prove is_right(field, graph, r, 1) and is_right(field, graph, a, 1)
+    inverse_is_nonzero(field, linear)
+    solution_cancels(field, linear, nonlinear_sum(field, operand, own, n, n + 1))
+  }
+}
+
+// A sum is its first term, plus the rest.
+proof fn product_sum_splits<F: Field>(
+  field: F,
+  a: Terms<F.Value>,
+  b: Terms<F.Value>,
+  n: Int,
+  from: Int,
+  to: Int,
+) {
+  require is_exact(field), from < to
+
+  spec first = plus_term(field, field.zero(), a.at(from), b.at(n - from))
+  claim identical(
+    product_sum(field, a, b, n, from, to),
+    field.add(first, product_sum(field, a, b, n, from + 1, to)),
+  )
+
+  decreases to - from
+
+  if to == from + 1 {
+    zero_is_zero(field)
+    laws(
+      field,
+      field.zero(),
+      field.multiply(value(field, a, from), value(field, b, n - from)),
+      first,
+    )
+  } else {
+    product_sum_splits(field, a, b, n, from, to - 1)
+    last = field.multiply(value(field, a, to - 1), value(field, b, n - (to - 1)))
+    laws(field, first, product_sum(field, a, b, n, from + 1, to - 1), last)
+  }
+}
+
+// Swapping the factors only reverses the order of the terms.
+proof fn product_sum_commutes<F: Field>(
+  field: F,
+  a: Terms<F.Value>,
+  b: Terms<F.Value>,
+  n: Int,
+  from: Int,
+  to: Int,
+) {
+  require is_exact(field)
+  claim identical(
+    product_sum(field, a, b, n, from, to),
+    product_sum(field, b, a, n, n + 1 - to, n + 1 - from),
+  )
+  claim identical(
+    field.add(product_sum(field, a, b, n, from, to), field.zero()),
+    product_sum(field, a, b, n, from, to),
+  )
+  decreases to - from
+
+  zero_is_zero(field)
+  if from < to {
+    product_sum_commutes(field, a, b, n, from, to - 1)
+    product_sum_splits(field, b, a, n, n + 1 - to, n + 1 - from)
+    (x, y) = (value(field, a, to - 1), value(field, b, n - (to - 1)))
+    (earlier, last) = (product_sum(field, a, b, n, from, to - 1), field.multiply(x, y))
+    laws(field, x, y, x)
+    laws(field, field.zero(), last, earlier)
+    laws(field, earlier, last, earlier)
+    laws(field, field.add(last, earlier), field.zero(), earlier)
+    laws(field, earlier, field.zero(), earlier)
+  }
+}

@@ -1,0 +1,85 @@
+// What it means for a field's arithmetic to be exact, and the algebra that the identities need.
+
+import ../fields { Field }
+
+// The laws of a field, for three values. A type may have values that its field never returns, such
+// as 2/4, so no law says that a result is identical to an operand. Adding zero tidies such a value.
+pub spec fn obeys_laws<F: Field>(field: F, a: F.Value, b: F.Value, c: F.Value) -> Bool {
+  (zero, one) = (field.zero(), field.one())
+  (sum, product, tidy) = (field.add(a, b), field.multiply(a, b), field.add(a, zero))
+  identical(sum, field.add(b, a))
+    and identical(field.add(sum, c), field.add(a, field.add(b, c)))
+    and identical(field.add(sum, zero), sum)
+    and identical(field.add(a, field.negate(a)), zero)
+    and identical(product, field.multiply(b, a))
+    and identical(field.multiply(product, c), field.multiply(a, field.multiply(b, c)))
+    and identical(field.multiply(a, one), tidy)
+    and identical(field.multiply(a, field.add(b, c)), field.add(product, field.multiply(a, c)))
+    and field.is_zero(a) == identical(tidy, zero)
+    and identical(if field.is_zero(a) { product } else { zero }, zero)
+    and (field.is_zero(a) or identical(field.multiply(a, field.invert(a)), one))
+    and identical(field.add(one, zero), one)
+    and not field.is_zero(one)
+}
+
+pub spec fn is_exact<F: Field>(field: F) -> Bool {
+  opaque
+  every a: F.Value, b: F.Value, c: F.Value { obeys_laws(field, a, b, c) }
+}
+
+pub proof fn laws<F: Field>(field: F, a: F.Value, b: F.Value, c: F.Value) {
+  require is_exact(field)
+  claim obeys_laws(field, a, b, c)
+
+  unfold is_exact(field)
+}
+
+pub proof fn zero_is_zero<F: Field>(field: F) {
+  require is_exact(field)
+  claim field.is_zero(field.zero())
+    and identical(field.add(field.zero(), field.zero()), field.zero())
+
+  laws(field, field.one(), field.negate(field.one()), field.one())
+  laws(field, field.zero(), field.zero(), field.zero())
+}
+
+pub proof fn inverse_is_nonzero<F: Field>(field: F, a: F.Value) {
+  require is_exact(field), not field.is_zero(a)
+  claim not field.is_zero(field.invert(a)) and not field.is_zero(field.one())
+  claim identical(field.multiply(a, field.invert(a)), field.one())
+  claim identical(field.add(field.one(), field.zero()), field.one())
+  claim identical(field.add(field.zero(), field.one()), field.one())
+
+  zero_is_zero(field)
+  laws(field, a, field.invert(a), a)
+  laws(field, field.invert(a), a, a)
+  laws(field, field.one(), field.zero(), a)
+}
+
+// b = -rest/a solves a·b + rest = 0.
+pub proof fn solution_cancels<F: Field>(field: F, a: F.Value, rest: F.Value) {
+  require is_exact(field), not field.is_zero(a)
+
+  spec b = field.negate(field.multiply(rest, field.invert(a)))
+  claim identical(field.add(field.multiply(a, b), rest), field.zero())
+  claim if field.is_zero(b) { field.is_zero(rest) }
+
+  (zero, inverse) = (field.zero(), field.invert(a))
+  (quotient, term) = (field.multiply(rest, inverse), field.multiply(a, b))
+  zero_is_zero(field)
+  prove identical(field.multiply(a, quotient), field.add(rest, zero)) by {
+    laws(field, a, quotient, a)
+    laws(field, a, inverse, a)
+    laws(field, rest, inverse, a)
+  }
+
+  prove identical(field.add(term, field.multiply(a, quotient)), zero) by {
+    laws(field, a, b, quotient)
+    laws(field, quotient, b, a)
+    laws(field, zero, a, a)
+  }
+
+  prove identical(field.add(term, rest), zero) by { laws(field, term, rest, zero) }
+  laws(field, b, a, a)
+  laws(field, rest, zero, a)
+}
