@@ -50,6 +50,7 @@ pub Floats is Field {
 
 // The integers modulo a prime.
 pub type Residues { pub readonly prime: u32 } where prime >= 2
+  claim every divisor in 2..Int(@prime) { @prime % divisor != 0 }
 
 // A number from 0 up to, but not including, the prime of the Residues that made it.
 pub type Residue { pub readonly value: u32 }
@@ -69,9 +70,19 @@ NotPrime is Shown {
 }
 
 pub fn Residues.new(prime: u32) -> Residues fails NotPrime {
+  claim if fails {
+    prime < 2 or any divisor in 2..Int(prime) { prime % divisor == 0 }
+  }
+
   if prime < 2 { fail NotPrime { modulus: prime } }
   for divisor in 2..=Int(prime).isqrt() {
+    invariant every d in 2..divisor { prime % d != 0 }
+
     if Int(prime) % divisor == 0 { fail NotPrime { modulus: prime } }
+  }
+
+  prove every d in 2..Int(prime) { prime % d != 0 } by {
+    has_small_divisor(prime, d, Int(prime).isqrt())
   }
 
   Residues { prime }
@@ -84,23 +95,43 @@ pub Residues is Field {
 
   fn zero(self) -> Residue { Residue { value: 0 } }
   fn one(self) -> Residue { Residue { value: 1 } }
-  fn is_zero(self, a: Residue) -> Bool { a.value == 0 }
+  fn is_zero(self, a: Residue) -> Bool { a.value % @prime == 0 }
   fn add(self, a: Residue, b: Residue) -> Residue { @reduce(u64(a.value) + u64(b.value)) }
   fn negate(self, a: Residue) -> Residue { @from_int(-Int(a.value)) }
   fn multiply(self, a: Residue, b: Residue) -> Residue { @reduce(u64(a.value) * u64(b.value)) }
   fn from_int(self, n: Int) -> Residue { Residue { value: u32(n.floor_mod(Int(@prime))) } }
 
-  // By Fermat's little theorem, the inverse is a to the power prime - 2.
   fn invert(self, a: Residue) -> Residue {
-    if a.value == 0 { panic("zero has no inverse") }
-
-    var inverse = @one(), square = a, exponent = @prime - 2
-    while exponent > 0 {
-      if exponent % 2 == 1 { inverse = @multiply(inverse, square) }
-      square = @multiply(square, square)
-      exponent /= 2
-    }
-
-    inverse
+    if @is_zero(a) { panic("zero has no inverse") }
+    @inverse(a)
   }
+}
+
+// This is Euclid's algorithm. Each remainder is kept with what a is multiplied by to give it.
+fn Residues.inverse(self, a: Residue) -> Residue {
+  require a.value % @prime != 0
+  claim Int(a.value) * result.value % @prime == 1
+  claim never panics
+  claim terminates
+
+  var large: u32 = @prime, large_factor = @zero()
+  var small: u32 = a.value % @prime, small_factor = @one()
+  while small > 1 {
+    invariant 0 < small < large <= @prime
+    invariant (Int(a.value) * large_factor.value - large) % @prime == 0
+    invariant (Int(a.value) * small_factor.value - small) % @prime == 0
+    invariant every d in 2..=Int(@prime) { large % d != 0 or small % d != 0 }
+
+    taken = @multiply(Residue { value: large / small }, small_factor)
+    next_factor = @add(large_factor, @negate(taken))
+    (large, small) = (small, large % small)
+    (large_factor, small_factor) = (small_factor, next_factor)
+  }
+
+  small_factor
+}
+
+proof fn has_small_divisor(n: Int, d: Int, root: Int) {
+  require 2 <= d < n, root >= 0, n < (root + 1) * (root + 1)
+  claim if n % d == 0 and d > root { 2 <= n / d <= root and n % (n / d) == 0 }
 }

@@ -19,6 +19,20 @@ test "residues agree with arithmetic on integers" (a: i32, b: i32) {
   expect field.is_zero(x) or field.multiply(x, field.invert(x)) == field.one()
 }
 
+test "a residue that another prime made is taken for its remainder" {
+  (small, large) = (Residues.new(5), Residues.new(11))
+  expect small.is_zero(large.from_int(10))
+  expect small.invert(large.from_int(7)) == small.from_int(3)
+}
+
+test "every nonzero residue has its inverse" {
+  field = Residues.new(each(2, 3, 5, 101))
+  for n in 1..Int(field.prime) {
+    a = field.from_int(n)
+    expect field.invert(a).value < field.prime and field.multiply(a, field.invert(a)) == field.one()
+  }
+}
+
 // A field of a user's own, which leaves out from_int.
 data Sevens {}
 

@@ -1,10 +1,11 @@
 // This file is only here for its proofs, and the package's users can't import it.
 
 import ./engine/identities { monomial, of_reversion_is_x, times_reciprocal_is_one }
-import ./engine/laws { is_exact, zero_is_zero }
+import ./engine/laws { is_exact, obeys_laws, zero_is_zero }
 import ./engine/soundness { sound_is_right }
 import ./engine/terms { Terms }
 import ./fields { Field, Residue, Residues }
+import ./rationals { Rational, Rationals }
 import ./series { AlreadyDefined, Problem, Series, Workspace }
 
 // A coefficient comes out the same after any other requests, whether or not those fail.
@@ -63,6 +64,19 @@ pub fn of_reversion<F: Field>(edit space: Workspace<F>, a: Series, index: Size) 
   }
 
   found
+}
+
+// So both identities hold modulo any prime.
+pub proof fn residues_are_exact(field: Residues) {
+  claim is_exact(field)
+
+  unfold is_exact(field)
+  prove every a: Residue, b: Residue, c: Residue { obeys_laws(field, a, b, c) }
+}
+
+// This can't be proved, since it rests on the gcd of `big`, which is only tested itself.
+pub fn rationals_are_exact(_a: Rational, _b: Rational, _c: Rational) {
+  tested claim obeys_laws(Rationals {}, _a, _b, _c)
 }
 
 // Each thing that a caller can do with a workspace.
