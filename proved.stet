@@ -2,8 +2,11 @@
 
 import ./engine/identities { monomial, of_reversion_is_x, times_reciprocal_is_one }
 import ./engine/laws { is_exact, obeys_laws, zero_is_zero }
+import ./engine/progress { of_reversion_goes_on, times_reciprocal_goes_on, trees_go_on }
 import ./engine/soundness { sound_is_right }
+import ./engine/sums { knows_zero }
 import ./engine/terms { Terms }
+import ./engine/waiting { operands_are_stuck }
 import ./fields { Field, Residue, Residues }
 import ./rationals { Rational, Rationals }
 import ./series { AlreadyDefined, Problem, Series, Workspace }
@@ -36,10 +39,26 @@ pub fn times_reciprocal<F: Field>(
 ) -> F.Value fails Problem {
   claim if succeeds and is_exact(space.field) { identical(result, monomial(space.field, 0, index)) }
 
+  // It succeeds if the series is known that far, and its constant term isn't zero.
+  spec given = (old space).graph
+  spec is_suitable = given.knows(a.id, index) and given.nodes[a.id].terms.at(0) is not none
+  claim if is_suitable { succeeds }
+
   r = space.reciprocal(a)
-  _ = space.coefficient(r, 0)
+  _ = space.coefficient(r, 0) catch problem {
+    proof operands_are_stuck(space.graph, r.id)
+    fail problem
+  }
+
   product = if is_swapped { space.product(r, a) } else { space.product(a, r) }
-  found = space.coefficient(product, index)
+  found = space.coefficient(product, index) catch problem {
+    proof if is_suitable {
+      times_reciprocal_goes_on(space.graph, a.id, r.id, product.id, index)
+    }
+
+    fail problem
+  }
+
   proof if is_exact(space.field) {
     zero_is_zero(space.field)
     sound_is_right(space.field, space.graph, space.tables)
@@ -54,9 +73,23 @@ pub fn of_reversion<F: Field>(edit space: Workspace<F>, a: Series, index: Size) 
     fails Problem {
   claim if succeeds and is_exact(space.field) { identical(result, monomial(space.field, 1, index)) }
 
+  // It succeeds if the series is known that far, and starts with a multiple of x.
+  spec given = (old space).graph
+  spec is_suitable = given.knows(a.id, index)
+    and given.nodes[a.id].terms.at(0) is none
+    and given.nodes[a.id].terms.at(1) is not none
+  claim if is_suitable { succeeds }
+
   r = space.reversion(a)
   composition = space.composition(a, r)
-  found = space.coefficient(composition, index)
+  found = space.coefficient(composition, index) catch problem {
+    proof if is_suitable {
+      of_reversion_goes_on(space.graph, a.id, r.id, composition.id, index)
+    }
+
+    fail problem
+  }
+
   proof if is_exact(space.field) {
     zero_is_zero(space.field)
     sound_is_right(space.field, space.graph, space.tables)
@@ -64,6 +97,35 @@ pub fn of_reversion<F: Field>(edit space: Workspace<F>, a: Series, index: Size) 
   }
 
   found
+}
+
+// How to multiply out xT². With `is_x_last`, T is squared first.
+pub data Bracketing { is_x_last: Bool, swaps_pair: Bool, swaps_last: Bool }
+
+// T = 1 + xT² has every coefficient, however it's bracketed, and whatever else is in the workspace.
+pub fn count_trees<F: Field>(
+  edit space: Workspace<F>,
+  bracketing: Bracketing,
+  index: Size,
+) -> F.Value fails Problem | AlreadyDefined {
+  claim if knows_zero(space.field) { succeeds }
+
+  one = space.one()
+  x = space.x()
+  t = space.declare("T")
+  (first, last) = if bracketing.is_x_last { (t, x) } else { (x, t) }
+  pair = if bracketing.swaps_pair { space.product(t, first) } else { space.product(first, t) }
+  nodes = if bracketing.swaps_last { space.product(last, pair) } else { space.product(pair, last) }
+  body = space.sum(one, nodes)
+  space.define(t, body)
+  space.coefficient(t, index) catch problem {
+    proof if knows_zero(space.field) {
+      sound_is_right(space.field, space.graph, space.tables)
+      trees_go_on(space.field, space.graph, t.id, body.id, one.id, x.id, nodes.id, pair.id)
+    }
+
+    fail problem
+  }
 }
 
 // So both identities hold modulo any prime.

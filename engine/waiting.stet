@@ -77,3 +77,40 @@ pub proof fn stays_stuck<V: Owned + Copy>(graph: Graph<V>, later: Graph<V>, goal
 
   need_remains(graph, later, id)
 }
+
+// A stuck series is refused, or else all that it waits for is stuck too.
+pub proof fn operands_are_stuck<V: Owned + Copy>(graph: Graph<V>, id: Id) {
+  require graph.has(id)
+  claim not is_stuck(graph, id) or match next_need(graph, id) {
+    :ready => false
+    :operand(a) => is_stuck(graph, a)
+    :either(a, b) => is_stuck(graph, a) and is_stuck(graph, b)
+    :refused(_) => true
+  }
+
+  prove leads_to(graph, id, id)
+  prove every operand: Id, other: Id {
+    if waits(graph, id, operand) and leads_to(graph, operand, other) { leads_to(graph, id, other) }
+  }
+}
+
+// Whether a factor is stuck before the last coefficient that the other's zeros leave a need for.
+pub spec fn holds_up<V: Owned + Copy>(graph: Graph<V>, factor: Id, other: Id, n: Int) -> Bool {
+  require graph.has(factor), graph.has(other)
+
+  is_stuck(graph, factor) and graph.terms(factor).size <= n - graph.terms(other).leading_zeros
+}
+
+// A stuck product is held up by a factor. A factor that doesn't hold it up has its constant term.
+pub proof fn a_factor_is_stuck<V: Owned + Copy>(graph: Graph<V>, id: Id, a: Id, b: Id) {
+  require graph.has(id), graph.definition(id) == :product(a, b)
+
+  spec n = graph.terms(id).size
+  claim if is_stuck(graph, id) {
+    (holds_up(graph, a, b, n) or holds_up(graph, b, a, n))
+      and (holds_up(graph, a, b, n) or graph.knows(a, 0))
+      and (holds_up(graph, b, a, n) or graph.knows(b, 0))
+  }
+
+  operands_are_stuck(graph, id)
+}

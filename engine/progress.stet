@@ -1,0 +1,76 @@
+// Definitions that can't get stuck, and so whose requests are proved to succeed.
+
+import ../fields { Field }
+import ./formulas { are_right, is_right }
+import ./graph { Graph, Id }
+import ./sums { knows_zero }
+import ./waiting { a_factor_is_stuck, is_stuck, operands_are_stuck }
+
+pub spec fn is_product<V: Owned + Copy>(graph: Graph<V>, id: Id, a: Id, b: Id) -> Bool {
+  graph.has(id)
+    and (graph.definition(id) == :product(a, b) or graph.definition(id) == :product(b, a))
+}
+
+// T = 1 + xT², where `nodes` is xT², and `pair` is whichever two factors are multiplied first.
+pub proof fn trees_go_on<F: Field>(
+  field: F,
+  graph: Graph<F.Value>,
+  t: Id,
+  body: Id,
+  one: Id,
+  x: Id,
+  nodes: Id,
+  pair: Id,
+) {
+  require knows_zero(field), are_right(field, graph)
+  require graph.has(t),
+    graph.definition(t) == :named(body),
+    graph.definition(body) == :sum(one, nodes)
+  require graph.definition(one) is :polynomial(_)
+  require graph.has(x), graph.definition(x) is :polynomial(_), graph.terms(x).has_zero_at(0)
+  require (is_product(graph, nodes, x, pair) and is_product(graph, pair, t, t))
+    or (is_product(graph, nodes, t, pair) and is_product(graph, pair, x, t))
+  claim not is_stuck(graph, t)
+
+  operands_are_stuck(graph, t)
+  operands_are_stuck(graph, body)
+  operands_are_stuck(graph, one)
+  operands_are_stuck(graph, x)
+  if graph.definition(nodes) is :product(a, b) { a_factor_is_stuck(graph, nodes, a, b) }
+  if graph.definition(pair) is :product(a, b) { a_factor_is_stuck(graph, pair, a, b) }
+  if is_product(graph, pair, x, t) and graph.knows(pair, 0) {
+    prove is_right(field, graph, pair, 0)
+    prove graph.terms(pair).has_zero_at(0)
+  }
+}
+
+pub proof fn times_reciprocal_goes_on<V: Owned + Copy>(
+  graph: Graph<V>,
+  a: Id,
+  r: Id,
+  product: Id,
+  n: Int,
+) {
+  require graph.knows(a, n), graph.terms(a).at(0) is not none
+  require graph.has(r), graph.definition(r) == :reciprocal(a), is_product(graph, product, a, r)
+  claim graph.knows(product, n) or not is_stuck(graph, product)
+
+  operands_are_stuck(graph, product)
+  operands_are_stuck(graph, r)
+}
+
+pub proof fn of_reversion_goes_on<V: Owned + Copy>(
+  graph: Graph<V>,
+  a: Id,
+  r: Id,
+  composition: Id,
+  n: Int,
+) {
+  require graph.knows(a, n), graph.terms(a).at(0) is none, graph.terms(a).at(1) is not none
+  require graph.has(r), graph.definition(r) == :reversion(a)
+  require graph.has(composition), graph.definition(composition) == :composition(a, r)
+  claim graph.knows(composition, n) or not is_stuck(graph, composition)
+
+  operands_are_stuck(graph, composition)
+  operands_are_stuck(graph, r)
+}
