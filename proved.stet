@@ -3,7 +3,7 @@
 import ./engine/identities { monomial, of_reversion_is_x, times_reciprocal_is_one }
 import ./engine/laws { is_exact, obeys_laws, zero_is_zero }
 import ./engine/progress { of_reversion_goes_on, times_reciprocal_goes_on, trees_go_on }
-import ./engine/soundness { sound_is_right }
+import ./engine/soundness { runs_agree, sound_is_right, stays_consistent }
 import ./engine/sums { knows_zero }
 import ./engine/terms { Terms }
 import ./engine/waiting { operands_are_stuck }
@@ -28,6 +28,41 @@ pub fn ask_again(
   }
 
   (first, space.coefficient(series, index))
+}
+
+// Whatever was asked for before it, a coefficient has the same value, down to a float's last bit.
+pub fn ask_in_two_orders<F: Field + Copy>(
+  space: Workspace<F>,
+  series: Series,
+  index: Size,
+  before_first: [(Series, Size)],
+  before_second: [(Series, Size)],
+) -> (F.Value, F.Value) fails Problem {
+  claim if succeeds and knows_zero(space.field) { identical(result.0, result.1) }
+
+  var first = copy space, second = copy space
+  ask_all(edit first, before_first)
+  ask_all(edit second, before_second)
+  found = (first.coefficient(series, index), second.coefficient(series, index))
+  proof if knows_zero(space.field) {
+    sound_is_right(space.field, space.graph, space.tables)
+    sound_is_right(first.field, first.graph, first.tables)
+    runs_agree(space.field, space.graph, first.graph, second.graph)
+  }
+
+  found
+}
+
+fn ask_all<F: Field>(edit space: Workspace<F>, requests: [(Series, Size)]) {
+  claim identical(space.field, old space.field)
+  claim stays_consistent(space.field, (old space).graph, space.graph)
+
+  for (series, index) in requests {
+    invariant identical(space.field, old space.field)
+    invariant stays_consistent(space.field, (old space).graph, space.graph)
+
+    _ = space.coefficient(series, index) catch _ { continue }
+  }
 }
 
 // With exact arithmetic, a series that has a reciprocal, times that reciprocal, is one.

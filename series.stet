@@ -14,7 +14,7 @@ import ./engine/diagnosis { is_to_blame }
 import ./engine/graph { Graph, Id }
 import ./engine/powers { PowerTables }
 import ./engine/scheduler
-import ./engine/soundness { is_sound, starts_sound, stays_sound }
+import ./engine/soundness { is_sound, starts_sound, stays_consistent, stays_sound }
 import ./engine/sums { held }
 import ./engine/terms { Terms, unless_zero }
 import ./engine/waiting { is_stuck }
@@ -172,6 +172,7 @@ pub fn Workspace.coefficient(edit self, series: Series, index: Size) -> F.Value 
   }
 
   claim if index < (old self).known_count(series) { succeeds and identical(self, old self) }
+  claim stays_consistent(@field, (old self).graph, @graph)
 
   id = @id_of(series)
   @work_out(id, index + 1)
@@ -190,6 +191,7 @@ pub fn Workspace.coefficients(edit self, series: Series, count: Size) -> List<F.
   }
 
   claim if count <= (old self).known_count(series) { succeeds and identical(self, old self) }
+  claim stays_consistent(@field, (old self).graph, @graph)
 
   id = @id_of(series)
   @work_out(id, count)
@@ -202,12 +204,14 @@ pub fn Workspace.known_count(self, series: Series) -> Size { @terms(@id_of(serie
 fn Workspace.work_out(edit self, id: Id, count: Int) fails Problem {
   require @graph.has(id)
   claim @graph.extends((old self).graph)
+  claim stays_consistent(@field, (old self).graph, @graph)
   claim succeeds == (@terms(id).size >= count)
   claim if fails problem { @is_held_up(Series { id }, problem) }
   claim if count <= (old self).terms(id).size { identical(self, old self) }
 
   for known in @terms(id).size..count {
     invariant is_sound(@field, @graph, @tables)
+    invariant stays_consistent(@field, (old self).graph, @graph)
     invariant @graph.extends((old self).graph) and @terms(id).size == known
 
     scheduler.advance(@field, edit @graph, edit @tables, id) catch fault {

@@ -6,7 +6,7 @@ import ./formulas { composition_formula, formula, reciprocal_formula, reversion_
 import ./graph { Graph, Id }
 import ./powers { PowerTables, Powers, are_powers_of, nonlinear_part }
 import ./product { convolve }
-import ./soundness { is_sound, step_is_sound, tables_are_right }
+import ./soundness { is_sound, stays_consistent, step_is_sound, tables_are_right }
 import ./sums { held, knows_zero, product_sum_trims }
 import ./terms { Terms, unless_zero, value_at }
 
@@ -21,7 +21,9 @@ internal fn compute_next<F: Field>(
   proved require is_ready(graph, id, graph.terms(id).size)
   claim graph.is_one_step_after(old graph, id)
   spec was_sound = is_sound(field, old graph, old tables)
-  claim if was_sound { is_sound(field, graph, tables) }
+  claim if was_sound {
+    is_sound(field, graph, tables) and stays_consistent(field, old graph, graph)
+  }
 
   spec before = graph
   graph.record(id, next_value(field, graph, edit tables, id))

@@ -13,7 +13,7 @@ import ./diagnosis { Fault, find_fault, is_to_blame }
 import ./graph { Graph, Id }
 import ./powers { PowerTables }
 import ./recurrences { compute_next }
-import ./soundness { is_sound }
+import ./soundness { is_sound, stays_consistent }
 import ./waiting { is_closed, is_stuck, need_remains, waits, waits_within }
 
 // Computes the goal's next coefficient, after whatever that needs.
@@ -25,7 +25,10 @@ pub fn advance<F: Field>(
 ) fails Fault {
   require graph.has(goal)
   spec was_sound = is_sound(field, old graph, old tables)
-  claim if was_sound { is_sound(field, graph, tables) }
+  claim if was_sound {
+    is_sound(field, graph, tables) and stays_consistent(field, old graph, graph)
+  }
+
   claim graph.extends(old graph)
   claim graph.terms(goal).size == (old graph).terms(goal).size + Int(succeeds)
 
@@ -37,7 +40,10 @@ pub fn advance<F: Field>(
   spec n = graph.terms(goal).size
   var agenda = agenda_for(goal, graph)
   while agenda.top() is some(id) {
-    invariant if was_sound { is_sound(field, graph, tables) }
+    invariant if was_sound {
+      is_sound(field, graph, tables) and stays_consistent(field, old graph, graph)
+    }
+
     invariant graph.extends(old graph) and graph.terms(goal).size == n
     invariant is_in_order(agenda, graph, goal)
     decreases (missing_up_to(graph, n), graph.nodes.size - agenda.waiters.size, agenda.stack.size)

@@ -107,8 +107,68 @@ pub proof fn step_is_sound<F: Field>(
     or identical(later.terms(id).at(n), held(field, formula(field, graph, id, n)))
 
   claim is_sound(field, later, tables)
+  claim stays_consistent(field, graph, later)
 
   stays_ready(graph, later, id, n)
   if knows_zero(field) { formulas_agree(field, graph, later, id, n) }
   stays_sound(field, graph, later, tables)
+  prove every other: Graph<F.Value> {
+    if is_consistent(field, graph, other) { is_consistent(field, later, other) }
+  } by {
+    unfold is_consistent(field, graph, other)
+    unfold is_consistent(field, later, other)
+    if other.knows(id, n) {
+      prove is_right(field, other, id, n)
+      formulas_agree(field, graph, other, id, n)
+    }
+  }
+}
+
+// Whether another graph has the same definitions and right coefficients, and those that both know
+// are the same. The formulas alone don't give that, since any value would fit S = S.
+pub spec fn is_consistent<F: Field>(
+  field: F,
+  graph: Graph<F.Value>,
+  other: Graph<F.Value>,
+) -> Bool {
+  opaque
+  knows_zero(field)
+    and are_right(field, other)
+    and graph.agrees(other)
+    and graph.nodes.size == other.nodes.size
+    and every id, node in graph.nodes { node.definition == other.nodes[id].definition }
+}
+
+// Whether the work that led to `later` found nothing that another order of work would contradict.
+pub spec fn stays_consistent<F: Field>(
+  field: F,
+  graph: Graph<F.Value>,
+  later: Graph<F.Value>,
+) -> Bool {
+  every other: Graph<F.Value> {
+    if is_consistent(field, graph, other) { is_consistent(field, later, other) }
+  }
+}
+
+// Two runs that begin with the same graph agree on all that they both find.
+pub proof fn runs_agree<F: Field>(
+  field: F,
+  start: Graph<F.Value>,
+  first: Graph<F.Value>,
+  second: Graph<F.Value>,
+) {
+  require knows_zero(field), are_right(field, start), are_right(field, first)
+  require stays_consistent(field, start, first), stays_consistent(field, start, second)
+  claim second.agrees(first)
+
+  prove is_consistent(field, start, start) by { unfold is_consistent(field, start, start) }
+  prove is_consistent(field, start, first) by {
+    prove is_consistent(field, first, start)
+    unfold is_consistent(field, first, start)
+    unfold is_consistent(field, start, first)
+  }
+
+  prove is_consistent(field, second, first)
+
+  unfold is_consistent(field, second, first)
 }
