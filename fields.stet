@@ -76,8 +76,6 @@ pub fn Residues.new(prime: u32) -> Residues fails NotPrime {
 
   if prime < 2 { fail NotPrime { modulus: prime } }
   for divisor in 2..=Int(prime).isqrt() {
-    invariant every d in 2..divisor { prime % d != 0 }
-
     if Int(prime) % divisor == 0 { fail NotPrime { modulus: prime } }
   }
 
@@ -117,7 +115,6 @@ fn Residues.inverse(self, a: Residue) -> Residue {
   var large: u32 = @prime, large_factor = @zero()
   var small: u32 = a.value % @prime, small_factor = @one()
   while small > 1 {
-    invariant 0 < small < large <= @prime
     invariant (Int(a.value) * large_factor.value - large) % @prime == 0
     invariant (Int(a.value) * small_factor.value - small) % @prime == 0
     invariant every d in 2..=Int(@prime) { large % d != 0 or small % d != 0 }

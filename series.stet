@@ -14,7 +14,7 @@ import ./engine/diagnosis { is_to_blame }
 import ./engine/graph { Graph, Id }
 import ./engine/powers { PowerTables }
 import ./engine/scheduler
-import ./engine/soundness { is_sound, starts_sound, stays_consistent, stays_sound }
+import ./engine/soundness { is_sound, stays_consistent, stays_sound }
 import ./engine/sums { held }
 import ./engine/terms { Terms, unless_zero }
 import ./engine/waiting { is_stuck }
@@ -59,7 +59,6 @@ pub type Workspace<F: Field> {
   claim every pub method { @graph.extends((old self).graph) }
 
 pub fn Workspace.new(take field: F) -> Workspace<F> {
-  proof starts_sound(field, Graph<F.Value>.new(), Map())
   Workspace { field, graph: Graph.new(), tables: Map(), names: Map() }
 }
 
@@ -210,8 +209,6 @@ fn Workspace.work_out(edit self, id: Id, count: Int) fails Problem {
   claim if count <= (old self).terms(id).size { identical(self, old self) }
 
   for known in @terms(id).size..count {
-    invariant is_sound(@field, @graph, @tables)
-    invariant stays_consistent(@field, (old self).graph, @graph)
     invariant @graph.extends((old self).graph) and @terms(id).size == known
 
     scheduler.advance(@field, edit @graph, edit @tables, id) catch fault {

@@ -64,7 +64,6 @@ fn find_refusal<V: Owned + Copy>(graph: Graph<V>, goal: Id) -> Fault? {
       }
     }
 
-    invariant seen.size <= graph.nodes.size
     decreases (graph.nodes.size - seen.size, queue.size)
 
     if seen.has(id) { continue }
@@ -82,6 +81,7 @@ fn find_refusal<V: Owned + Copy>(graph: Graph<V>, goal: Id) -> Fault? {
     }
   }
 
+  // So `seen` has all that the goal waits for.
   prove is_closed(graph, seen) and waits_within(graph, goal, seen)
   none
 }
@@ -99,7 +99,6 @@ fn named_in_cycle<V: Owned + Copy>(graph: Graph<V>, goal: Id) -> Id {
       graph.has(name) and graph.definition(name) is :named(_) and depends_on(graph, name, id)
     }
 
-    invariant seen.size <= graph.nodes.size
     decreases (graph.nodes.size - seen.size, id)
 
     if graph.definition(id) is :named(_) { seen.add(id) }

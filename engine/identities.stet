@@ -33,10 +33,8 @@ pub proof fn times_reciprocal_is_one<F: Field>(
     and is_right(field, graph, r, 0)
     and is_right(field, graph, a, 0)
   inverse_is_nonzero(field, constant)
-  prove is_settled(operand, 0, own, n) by {
-    prove is_settled(operand, 0, own, n) or not is_settled(own, n, operand, 0)
-  }
 
+  // As a[0] isn't zero, the product has waited for r[n].
   prove is_right(field, graph, r, n)
 
   product_sum_commutes(field, operand, own, n, 0, n + 1)
@@ -47,7 +45,6 @@ pub proof fn times_reciprocal_is_one<F: Field>(
     prove field.is_zero(product_sum(field, operand, own, n, 0, n + 1)) by {
       term = field.multiply(constant, value(field, own, n))
       laws(field, field.zero(), term, rest)
-      laws(field, field.add(term, rest), field.zero(), rest)
       laws(field, rest, field.zero(), rest)
     }
   }
@@ -67,7 +64,6 @@ pub proof fn of_reversion_is_x<F: Field>(
 
   (operand, own) = (graph.terms(a), graph.terms(r))
   linear = value(field, operand, 1)
-  zero_is_zero(field)
   prove is_right(field, graph, composition, n)
   prove is_right(field, graph, r, n)
   if n > 0 {
@@ -98,16 +94,8 @@ proof fn product_sum_splits<F: Field>(
 
   if to == from + 1 {
     zero_is_zero(field)
-    laws(
-      field,
-      field.zero(),
-      field.multiply(value(field, a, from), value(field, b, n - from)),
-      first,
-    )
   } else {
     product_sum_splits(field, a, b, n, from, to - 1)
-    last = field.multiply(value(field, a, to - 1), value(field, b, n - (to - 1)))
-    laws(field, first, product_sum(field, a, b, n, from + 1, to - 1), last)
   }
 }
 
@@ -131,7 +119,6 @@ proof fn product_sum_commutes<F: Field>(
   )
   decreases to - from
 
-  zero_is_zero(field)
   if from < to {
     product_sum_commutes(field, a, b, n, from, to - 1)
     product_sum_splits(field, b, a, n, n + 1 - to, n + 1 - from)

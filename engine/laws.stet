@@ -30,8 +30,6 @@ pub spec fn is_exact<F: Field>(field: F) -> Bool {
 pub proof fn laws<F: Field>(field: F, a: F.Value, b: F.Value, c: F.Value) {
   require is_exact(field)
   claim obeys_laws(field, a, b, c)
-
-  unfold is_exact(field)
 }
 
 pub proof fn zero_is_zero<F: Field>(field: F) {
@@ -40,7 +38,6 @@ pub proof fn zero_is_zero<F: Field>(field: F) {
     and identical(field.add(field.zero(), field.zero()), field.zero())
 
   laws(field, field.one(), field.negate(field.one()), field.one())
-  laws(field, field.zero(), field.zero(), field.zero())
 }
 
 pub proof fn inverse_is_nonzero<F: Field>(field: F, a: F.Value) {
@@ -49,11 +46,6 @@ pub proof fn inverse_is_nonzero<F: Field>(field: F, a: F.Value) {
   claim identical(field.multiply(a, field.invert(a)), field.one())
   claim identical(field.add(field.one(), field.zero()), field.one())
   claim identical(field.add(field.zero(), field.one()), field.one())
-
-  zero_is_zero(field)
-  laws(field, a, field.invert(a), a)
-  laws(field, field.invert(a), a, a)
-  laws(field, field.one(), field.zero(), a)
 }
 
 // b = -rest/a solves a·b + rest = 0.
@@ -66,20 +58,16 @@ pub proof fn solution_cancels<F: Field>(field: F, a: F.Value, rest: F.Value) {
 
   (zero, inverse) = (field.zero(), field.invert(a))
   (quotient, term) = (field.multiply(rest, inverse), field.multiply(a, b))
-  zero_is_zero(field)
   prove identical(field.multiply(a, quotient), field.add(rest, zero)) by {
-    laws(field, a, quotient, a)
     laws(field, a, inverse, a)
     laws(field, rest, inverse, a)
   }
 
   prove identical(field.add(term, field.multiply(a, quotient)), zero) by {
-    laws(field, a, b, quotient)
     laws(field, quotient, b, a)
     laws(field, zero, a, a)
   }
 
   prove identical(field.add(term, rest), zero) by { laws(field, term, rest, zero) }
   laws(field, b, a, a)
-  laws(field, rest, zero, a)
 }

@@ -80,7 +80,6 @@ fn extend_power<F: Field>(
   if rows.size == k - 2 { rows.push(Terms.new()) }
   for index in rows[k - 2].size..=n {
     invariant k - 2 < rows.size and rows[k - 2].size == index and (k == 2 or rows[k - 3].has(n))
-    invariant if was_right { are_powers(field, rows, inner) }
 
     value = if k == 2 {
       convolve(field, inner, inner, index)

@@ -54,9 +54,6 @@ pub proof fn times_reciprocal_goes_on<V: Owned + Copy>(
   require graph.knows(a, n), graph.terms(a).at(0) is not none
   require graph.has(r), graph.definition(r) == :reciprocal(a), is_product(graph, product, a, r)
   claim graph.knows(product, n) or not is_stuck(graph, product)
-
-  operands_are_stuck(graph, product)
-  operands_are_stuck(graph, r)
 }
 
 pub proof fn of_reversion_goes_on<V: Owned + Copy>(
@@ -70,7 +67,4 @@ pub proof fn of_reversion_goes_on<V: Owned + Copy>(
   require graph.has(r), graph.definition(r) == :reversion(a)
   require graph.has(composition), graph.definition(composition) == :composition(a, r)
   claim graph.knows(composition, n) or not is_stuck(graph, composition)
-
-  operands_are_stuck(graph, composition)
-  operands_are_stuck(graph, r)
 }

@@ -40,12 +40,16 @@ pub fn advance<F: Field>(
   spec n = graph.terms(goal).size
   var agenda = agenda_for(goal, graph)
   while agenda.top() is some(id) {
+    // Each step stores a right coefficient, or none.
     invariant if was_sound {
       is_sound(field, graph, tables) and stays_consistent(field, old graph, graph)
     }
 
-    invariant graph.extends(old graph) and graph.terms(goal).size == n
+    // Once the stack is empty, everything that the goal waits for is parked and stuck.
     invariant is_in_order(agenda, graph, goal)
+    invariant graph.extends(old graph) and graph.terms(goal).size == n
+
+    // Each pass computes a coefficient, or starts a series, or parks one.
     decreases (missing_up_to(graph, n), graph.nodes.size - agenda.waiters.size, agenda.stack.size)
 
     proof top_is_in_reach(agenda, graph, goal, id)
@@ -72,7 +76,6 @@ fn agenda_for<V: Owned + Copy>(goal: Id, _graph: Graph<V>) -> Agenda {
 
   var agenda = Agenda.new()
   agenda.start(goal)
-  proof unfold is_in_order(agenda, _graph, goal)
   agenda
 }
 
@@ -119,7 +122,6 @@ proof fn top_is_in_reach<V: Owned + Copy>(agenda: Agenda, graph: Graph<V>, goal:
   claim graph.has(goal) and graph.has(id) and graph.terms(id).size <= graph.terms(goal).size
   claim agenda.waiters.size <= graph.nodes.size
 
-  unfold is_in_order(agenda, graph, goal)
   pigeonhole_in_range(agenda.waiters.keys(), asked => asked, 0, graph.nodes.size)
 }
 
@@ -149,12 +151,9 @@ proof fn ends_stuck<V: Owned + Copy>(agenda: Agenda, graph: Graph<V>, goal: Id) 
   require is_in_order(agenda, graph, goal), agenda.top() is none
   claim is_stuck(graph, goal)
 
-  unfold is_in_order(agenda, graph, goal)
   prove every id: Id {
     if agenda.has(id) { agenda.parked.has(id) }
   }
-
-  prove is_closed(graph, agenda.parked) and waits_within(graph, goal, agenda.parked)
 }
 
 // How many coefficients, of any series, up to the nth, aren't known.
@@ -167,6 +166,4 @@ spec fn missing_up_to<V: Owned + Copy>(graph: Graph<V>, n: Int) -> Int {
 proof fn fewer_are_missing<V: Owned + Copy>(graph: Graph<V>, later: Graph<V>, id: Id, n: Int) {
   require later.is_one_step_after(graph, id), graph.terms(id).size <= n
   claim missing_up_to(later, n) < missing_up_to(graph, n)
-
-  prove identical(later.nodes, graph.nodes.with_item_at(id, later.nodes[id]))
 }

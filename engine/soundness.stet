@@ -47,13 +47,6 @@ pub proof fn sound_is_right<F: Field>(
 ) {
   require is_sound(field, graph, tables), knows_zero(field)
   claim are_right(field, graph)
-
-  unfold is_sound(field, graph, tables)
-}
-
-pub proof fn starts_sound<F: Field>(field: F, graph: Graph<F.Value>, tables: PowerTables<F.Value>) {
-  require graph.nodes.is_empty(), tables.is_empty()
-  claim is_sound(field, graph, tables)
 }
 
 // Only the coefficients that a change adds have to be looked at.
@@ -72,8 +65,6 @@ pub proof fn stays_sound<F: Field>(
 
   claim is_sound(field, later, tables)
 
-  unfold is_sound(field, graph, tables)
-  unfold is_sound(field, later, tables)
   if knows_zero(field) {
     prove every id: Id, n: Int {
       if graph.knows(id, n) { is_right(field, later, id, n) }
@@ -114,13 +105,6 @@ pub proof fn step_is_sound<F: Field>(
   stays_sound(field, graph, later, tables)
   prove every other: Graph<F.Value> {
     if is_consistent(field, graph, other) { is_consistent(field, later, other) }
-  } by {
-    unfold is_consistent(field, graph, other)
-    unfold is_consistent(field, later, other)
-    if other.knows(id, n) {
-      prove is_right(field, other, id, n)
-      formulas_agree(field, graph, other, id, n)
-    }
   }
 }
 
@@ -161,14 +145,5 @@ pub proof fn runs_agree<F: Field>(
   require stays_consistent(field, start, first), stays_consistent(field, start, second)
   claim second.agrees(first)
 
-  prove is_consistent(field, start, start) by { unfold is_consistent(field, start, start) }
-  prove is_consistent(field, start, first) by {
-    prove is_consistent(field, first, start)
-    unfold is_consistent(field, first, start)
-    unfold is_consistent(field, start, first)
-  }
-
-  prove is_consistent(field, second, first)
-
-  unfold is_consistent(field, second, first)
+  prove is_consistent(field, start, first)
 }

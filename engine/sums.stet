@@ -216,8 +216,6 @@ pub proof fn powers_agree<F: Field>(
     if k > 2 { powers_agree(field, inner, other, k - 1, i) }
   }
 
-  power_starts_late(field, inner, k - 1, 0)
-  power_starts_late(field, other, k - 1, 0)
   power_sums_agree(field, inner, other, k, n, n + 1)
 }
 
@@ -265,6 +263,5 @@ pub proof fn nonlinear_sums_agree<F: Field>(
     nonlinear_sums_agree(field, outer, inner, other_outer, other_inner, n, k)
     powers_agree(field, inner, other_inner, k, n)
     if k >= outer.size { power_starts_late(field, inner, k, n) }
-    if k >= other_outer.size { power_starts_late(field, other_inner, k, n) }
   }
 }

@@ -79,9 +79,6 @@ pub proof fn keeps_leading_zeros<V: Owned + Copy>(earlier: Terms<V>, later: Term
   require later.extends(earlier)
   claim later.leading_zeros >= earlier.leading_zeros
   claim earlier.is_all_zeros() or later.leading_zeros == earlier.leading_zeros
-
-  prove later.is_all_zeros() or later.at(later.leading_zeros) is not none
-  prove earlier.is_all_zeros() or earlier.at(earlier.leading_zeros) is not none
 }
 
 // Returns a value in the form that Terms holds it.

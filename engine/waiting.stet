@@ -71,10 +71,6 @@ pub proof fn stays_stuck<V: Owned + Copy>(graph: Graph<V>, later: Graph<V>, goal
 
   claim not is_ready(later, id, later.terms(id).size)
 
-  prove every operand: Id {
-    if waits(graph, id, operand) { leads_to(graph, goal, operand) }
-  }
-
   need_remains(graph, later, id)
 }
 
@@ -88,7 +84,6 @@ pub proof fn operands_are_stuck<V: Owned + Copy>(graph: Graph<V>, id: Id) {
     :refused(_) => true
   }
 
-  prove leads_to(graph, id, id)
   prove every operand: Id, other: Id {
     if waits(graph, id, operand) and leads_to(graph, operand, other) { leads_to(graph, id, other) }
   }
