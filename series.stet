@@ -11,7 +11,7 @@ must only panic explicitly
 
 import ./engine/demand
 import ./engine/diagnosis { is_to_blame }
-import ./engine/graph { Graph, Id }
+import ./engine/graph { Definition, Graph, Id }
 import ./engine/powers { PowerTables }
 import ./engine/scheduler
 import ./engine/soundness { is_sound, stays_consistent, stays_sound }
@@ -19,8 +19,6 @@ import ./engine/sums { held }
 import ./engine/terms { Terms, unless_zero }
 import ./engine/waiting { is_stuck }
 import ./fields { Field }
-
-pub type Definition = graph.Definition
 
 // A handle for a series. Nothing ties it to one workspace, so use it only with the one that made
 // it, or with a later copy of that.
@@ -57,6 +55,7 @@ pub type Workspace<F: Field> {
   claim is_sound(@field, @graph, @tables)
   // No call loses or changes a known coefficient or a definition, even if it fails.
   claim every pub method { @graph.extends((old self).graph) }
+  claim every pub method { identical(@field, old @field) }
 
 pub fn Workspace.new(take field: F) -> Workspace<F> {
   Workspace { field, graph: Graph.new(), tables: Map(), names: Map() }
@@ -246,7 +245,7 @@ fn Workspace.id_of(self, series: Series) -> Id {
   series.id
 }
 
-pub spec fn Workspace.defines(self, series: Series, definition: Definition) -> Bool {
+spec fn Workspace.defines(self, series: Series, definition: Definition) -> Bool {
   @graph.has(series.id) and @graph.nodes[series.id].definition == definition
 }
 
