@@ -17,3 +17,4 @@
 - A composition's inner series has to have a zero constant term, even if the outer one is a polynomial.
 - A failed request spoils nothing. One that failed for want of a definition can succeed once that's given.
 - Names are only labels for errors, so two series may have the same one.
+- A `Residue` that another prime made is taken for its remainder, so 10 counts as zero modulo 5.

@@ -80,15 +80,38 @@ fn main() {
 ```
 
 ## What's proved
-These are checked for `Residues` or for a sample field, and for calls that return or fail.
-- No call loses or changes a coefficient that's known, or replaces a definition.
-- Each coefficient that's returned is remembered. Asking for it again, after any other requests, succeeds with the same value and leaves the workspace as it was.
-- The rule for a product's demand says to go ahead exactly when each term has both factors known, or one that's known to be zero. It never asks a factor for a coefficient that the other's leading zeros make needless. That the scheduler follows this rule is only tested.
+The proofs are for any field whose members have no effects and always return, and whose `is_zero` is true of its `zero`. proved.stet has the results that span several calls.
+
+**Values**
+- Every coefficient in a workspace was given, or is what its formula makes of its operands' coefficients and its own earlier ones. That holds of floats too, down to the last bit. The formulas are in engine/formulas.stet. They leave out a term only if a factor is known to be zero, so a coefficient that isn't known is never taken for one.
+- With exact arithmetic, a series that has a reciprocal, times that reciprocal on either side, is one. And a(r(x)) is x, where r is the reversion of a. Both requests succeed if a is suitable and is known that far.
+- "Exact" means the laws in engine/laws.stet. They're proved for `Residues`, with any prime. For `Rationals` they're only tested, so there the identities rest on those tests.
+- No call loses or changes a coefficient that's known, or replaces a definition. Asking for one again succeeds with the same value, and leaves the workspace as it was.
+- If two copies of a workspace get different requests, and both then find a coefficient, they find the same value.
+
+**Demand and errors**
+- A coefficient is computed only when its operands are suitable and known far enough. For a product, that's exactly when each term has both factors known, or one that's known to be zero.
+- A request fails only if it's stuck: nothing that it waits for is ready, and no work on other series would change that.
+- The series that's blamed is the one that was asked for, or one that it waits for, and it has the fault that's reported. For `:circular`, it's a declared series that waits for itself, and the request waits for no undefined series or unsuitable operand.
+- T = 1 + xT² has every coefficient, in each of the six ways to multiply out xT².
+
+**No hang or crash**
+- Every call on a workspace ends, and doesn't panic, unless it's given a handle from another workspace, a series outgrows 2^56 coefficients, or memory runs out.
+- That leaves out the field's own arithmetic. The `invert` of `Residues` and of `Rationals` panics on zero, but the one place that calls it is proved to pass a coefficient that's stored as nonzero, and no zero is stored that way.
+
+`stet add` doesn't try the longer proofs, so it still reports 3 loops, 3 guards and 8 calls of `panic`. The proofs above cover the loops, and the panics apart from those for a foreign handle and in the fields. Two of the guards are the count of coefficients. The third is the check on a fraction's denominator, below.
 
 ## What's only tested
-- That the coefficients are right, including the identities for reciprocals and reversions, and the three fields' arithmetic. Random systems of equations are compared with a plain model, and long series with a closed form.
-- That a request ends, and fails just when the model finds no value, with a reason that the model agrees with.
-- That the order of first requests changes neither a value, down to a float's last bit, nor an error.
-- That no arithmetic is repeated, and that it grows as the table says. The tests count it.
+- That the formulas for sums, products and compositions are the ones that mathematics means, beyond the two identities, and that r(a(x)) is x too. Random systems of equations are compared with a plain model, and long series with a closed form.
+- The arithmetic of `Rationals` and `Floats`, and each field's `from_int`.
+- That the order of requests doesn't change whether one fails, or with which error, and that a request before a definition leaves no trace. The random systems are also built a step at a time, with requests in between.
+- The name in a `Problem`.
+- That a request computes no coefficient that it doesn't need.
+- That no arithmetic is repeated, and that it grows as the table says. Other tests count all the work, including the search for what to compute next. That grows no faster with the number of terms, grows in step with a definition's depth, and doesn't depend on the rest of the workspace.
+- That another program can add the package and be released.
 
-Reading a coefficient that isn't known yet would be a bug in the package. That's checked at run time, and panics.
+## What's checked at run time
+Each of these panics if it fails.
+- That a handle's number is in use in this workspace. A foreign handle whose number is in use isn't noticed.
+- That a fraction's denominator isn't zero once it's reduced, which rests on the gcd of `big`.
+- That zero isn't inverted, in `Residues` and `Rationals`.
