@@ -83,7 +83,7 @@ fn main() {
 The proofs are for any field whose members have no effects and always return, and whose `is_zero` is true of its `zero`. proved.stet has the results that span several calls.
 
 **Values**
-- Every coefficient in a workspace was given, or is what its formula makes of its operands' coefficients and its own earlier ones. That holds of floats too, down to the last bit. The formulas are in engine/formulas.stet. They leave out a term only if a factor is known to be zero, so a coefficient that isn't known is never taken for one.
+- Every coefficient in a workspace was given, or is what its formula makes of its operands' coefficients and its own earlier ones. That holds of floats too, down to the last bit. The formulas are in engine/formulas.stet. They leave out a term only if a factor is known to be zero, so a coefficient that isn't known is never taken for a zero.
 - With exact arithmetic, a series that has a reciprocal, times that reciprocal on either side, is one. And a(r(x)) is x, where r is the reversion of a. Both requests succeed if a is suitable and is known that far.
 - "Exact" means the laws in engine/laws.stet. They're proved for `Residues`, with any prime. For `Rationals` they're only tested, so there the identities rest on those tests.
 - No call loses or changes a coefficient that's known, or replaces a definition. Asking for one again succeeds with the same value, and leaves the workspace as it was.
@@ -106,7 +106,7 @@ The proofs are for any field whose members have no effects and always return, an
 - The arithmetic of `Rationals` and `Floats`, and each field's `from_int`.
 - That the order of requests doesn't change whether one fails, or with which error, and that a request before a definition leaves no trace. The random systems are also built a step at a time, with requests in between.
 - The name in a `Problem`.
-- That a request computes no coefficient that it doesn't need.
+- That a request goes no further than it has to, so that x·f works out one coefficient fewer of f.
 - That no arithmetic is repeated, and that it grows as the table says. Other tests count all the work, including the search for what to compute next. That grows no faster with the number of terms, grows in step with a definition's depth, and doesn't depend on the rest of the workspace.
 - That another program can add the package and be released.
 
