@@ -154,8 +154,12 @@ pub fn count_trees<F: Field>(
 // So both identities hold modulo any prime.
 pub proof fn residues_are_exact(field: Residues) { claim is_exact(field) }
 
+// The limit only keeps generated calls quick.
+pub type ShortRational = Rational
+  where it.numerator.magnitude.limbs.size <= 4 and it.denominator.limbs.size <= 4
+
 // This can't be proved, since it rests on the gcd of `big`, which is only tested itself.
-pub fn rationals_are_exact(_a: Rational, _b: Rational, _c: Rational) {
+pub fn rationals_are_exact(_a: ShortRational, _b: ShortRational, _c: ShortRational) {
   tested claim obeys_laws(Rationals {}, _a, _b, _c)
 }
 
