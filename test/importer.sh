@@ -13,7 +13,7 @@ stet add "$package" local/series
 # Its field uses a port, so no claim can call that field's arithmetic.
 cat > src/main.stet <<'END'
 import local/series { Workspace }
-import local/series/fields { Field }
+import local/series/fields { Field, Floats }
 import local/series/rationals { Rationals }
 
 data Bits {}
@@ -40,9 +40,13 @@ fn main() {
 
   var exact = Workspace.new(Rationals {})
   Console.print("{exact.coefficient(exact.reversion(exact.int_polynomial([0, 2, 1])), 4)}")
+
+  var rough = Workspace.new(Floats {})
+  Console.print("{rough.coefficient(rough.reciprocal(rough.int_polynomial([2, -1])), 2)}")
 }
 END
 
 stet release
 test "$(out/main)" = "[true, true, false, true]
--5/128"
+-5/128
+0.125"
