@@ -99,7 +99,7 @@ The proofs are for any field whose members have no effects and always return, an
 - Every call on a workspace ends, and doesn't panic, unless it's given a handle from another workspace, a series outgrows 2^56 coefficients, or memory runs out.
 - That leaves out the field's own arithmetic. The `invert` of `Residues` and of `Rationals` panics on zero, but the one place that calls it is proved to pass a coefficient that's stored as nonzero, and no zero is stored that way.
 
-`stet add` doesn't try the longer proofs, so it still reports 3 loops, 3 guards and 8 calls of `panic`. The proofs above cover the loops, and the panics apart from those for a foreign handle and in the fields. Two of the guards are the count of coefficients. The third is the check on a fraction's denominator, below.
+`stet add` doesn't try the longer proofs, so it still reports 3 loops, 4 guards and 9 calls of `panic`. The proofs above cover them, apart from two guards on the count of coefficients, and the panics for a foreign handle and in the fields.
 
 ## What's only tested
 - That the formulas for sums, products and compositions are the ones that mathematics means, beyond the two identities, and that r(a(x)) is x too. Random systems of equations are compared with a plain model, and long series with a closed form.
@@ -108,7 +108,7 @@ The proofs are for any field whose members have no effects and always return, an
 - The name in a `Problem`.
 - That a request goes no further than it has to, so that x·f works out one coefficient fewer of f.
 - That no arithmetic is repeated, and that it grows as the table says. Other tests count all the work, including the search for what to compute next. That grows no faster with the number of terms, grows in step with a definition's depth, and doesn't depend on the rest of the workspace.
-- That another program can add the package and be released.
+- That another program can add the package and be released, with the package's fields and with several of its own.
 
 ## What's checked at run time
 Each of these panics if it fails.

@@ -1,5 +1,9 @@
 // This file is only here for its proofs, and the package's users can't import it.
 
+// This covers the whole package. In a module that users import, it would make each of their
+// releases prove the guards again for their own fields, which can fail.
+must only panic explicitly
+
 import ./engine/identities { monomial, of_reversion_is_x, times_reciprocal_is_one }
 import ./engine/laws { is_exact, obeys_laws, zero_is_zero }
 import ./engine/progress { of_reversion_goes_on, times_reciprocal_goes_on, trees_go_on }

@@ -37,9 +37,14 @@ fn lowest_terms(take numerator: Integer, take denominator: Nat) -> Rational {
 
   common = numerator.magnitude.gcd(denominator)
   magnitude = quotient(numerator.magnitude, common)
+  reduced = quotient(denominator, common)
+  if reduced.is_zero() {
+    panic("a denominator is a multiple of its gcd with the numerator")
+  }
+
   Rational {
     numerator: Integer.from_sign_and_magnitude(numerator.negative, magnitude),
-    denominator: quotient(denominator, common),
+    denominator: reduced,
   }
 }
 

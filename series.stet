@@ -5,10 +5,6 @@
 
 pub module
 
-// An importer's build checks this line for its own fields, without most of the claims. So a check
-// that only a claim rules out is written as a `panic`, which proved.stet shows is never reached.
-must only panic explicitly
-
 import ./engine/demand
 import ./engine/diagnosis { is_to_blame }
 import ./engine/graph { Definition, Graph, Id }
