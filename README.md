@@ -99,7 +99,7 @@ The proofs are for any field whose members have no effects and always return, an
 - Every call on a workspace ends, and doesn't panic, unless it's given a handle from another workspace, a series outgrows 2^56 coefficients, or memory runs out.
 - That leaves out the field's own arithmetic. The `invert` of `Residues` and of `Rationals` panics on zero, but the one place that calls it is proved to pass a coefficient that's stored as nonzero, and no zero is stored that way.
 
-`stet add` doesn't try the longer proofs, so it still reports 3 loops, 4 guards and 9 calls of `panic`. The proofs above cover them, apart from two guards on the count of coefficients, and the panics for a foreign handle and in the fields.
+`stet add` doesn't try the longer proofs, so it still reports some loops, guards and calls of `panic`. The proofs above cover them, apart from the panics for a foreign handle, for the count of coefficients and in the fields.
 
 ## What's only tested
 - That the formulas for sums, products and compositions are the ones that mathematics means, beyond the two identities, and that r(a(x)) is x too. Random systems of equations are compared with a plain model, and long series with a closed form.

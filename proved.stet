@@ -9,7 +9,7 @@ import ./engine/laws { is_exact, obeys_laws, zero_is_zero }
 import ./engine/progress { of_reversion_goes_on, times_reciprocal_goes_on, trees_go_on }
 import ./engine/soundness { runs_agree, sound_is_right, stays_consistent }
 import ./engine/sums { knows_zero }
-import ./engine/terms { Terms }
+import ./engine/terms { count_is_full }
 import ./fields { Field, Residue, Residues }
 import ./rationals { Rational, Rationals }
 import ./series { AlreadyDefined, Problem, Series, Workspace }
@@ -192,7 +192,7 @@ pub type Call<V: Owned + Copy> =
 pub fn make_call<F: Field>(edit space: Workspace<F>, call: Call<F.Value>)
     fails Problem | AlreadyDefined {
   claim terminates
-  claim never panics except [Workspace.id_of, Terms.push]
+  claim never panics except [Workspace.refuse_foreign, count_is_full]
 
   match call {
     :polynomial(values) => _ = space.polynomial(values)

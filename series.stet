@@ -237,8 +237,15 @@ fn Workspace.known_value(self, id: Id, index: Int) -> F.Value {
 }
 
 fn Workspace.id_of(self, series: Series) -> Id {
-  if not @graph.has(series.id) { panic("this series is from another workspace") }
+  if not @graph.has(series.id) { @refuse_foreign(series) }
   series.id
+}
+
+// proved.stet lets this panic, so it mustn't be called for one of the workspace's own handles.
+fn Workspace.refuse_foreign(self, _series: Series) -> never {
+  proved require _series.id >= @graph.nodes.size
+
+  panic("this series is from another workspace")
 }
 
 spec fn Workspace.defines(self, series: Series, definition: Definition) -> Bool {

@@ -42,6 +42,7 @@ pub fn Terms.push(edit self, take value: V?) {
   claim @size == old @size + 1 and identical(@at(old @size), old value)
   claim @extends(old self)
 
+  size = Size.of(@size + 1) else count_is_full()
   if value is not none {
     @span.grow_to(@size - @leading_zeros, none)
     @span.push(value)
@@ -49,8 +50,10 @@ pub fn Terms.push(edit self, take value: V?) {
     @leading_zeros += 1
   }
 
-  @size += 1
+  @size = size
 }
+
+pub fn count_is_full() -> never { panic("a series can't have over 2^56 coefficients") }
 
 // What `get` returns, for claims.
 pub spec fn Terms.at(self, index: Int) -> V? {

@@ -1,0 +1,32 @@
+import sim
+import tasks
+import ./helpers { exact_workspace, shown }
+
+test "a handle whose number isn't in use is refused" {
+  var space = exact_workspace(), other = exact_workspace()
+  own = space.declare("S")
+  _ = other.one()
+  foreign = other.x()
+
+  sim.allow_panics(1)
+  use = each(0..5)
+  expect tasks.isolated(() => {
+    var copied = copy space
+    match use {
+      0 => _ = copied.sum(own, foreign)
+      1 => _ = copied.composition(foreign, own)
+      2 => copied.define(own, foreign)
+      3 => _ = copied.coefficients(foreign, 0)
+      else => _ = copied.known_count(foreign)
+    }
+  }) fails tasks.StopReport { reason: :panic, .. }
+}
+
+test "a copy of a workspace keeps its handles, and then goes its own way" {
+  var space = exact_workspace()
+  s = space.declare("S")
+  var copied = copy space
+  space.define(s, space.one())
+  copied.define(s, copied.x())
+  expect shown(edit space, s, 2) == "1 0" and shown(edit copied, s, 2) == "0 1"
+}
