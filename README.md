@@ -91,6 +91,7 @@ The proofs are for any field whose members have no effects and always return, an
 
 **Demand and errors**
 - A coefficient is computed only when its operands are suitable and known far enough. For a product, that's exactly when each term has both factors known, or one that's known to be zero.
+- A series only waits for an operand whose next coefficient appears in its own. A term doesn't count if the known leading zeros of the other factor, or of the inner series, make it zero.
 - A request fails only if it's stuck: nothing that it waits for is ready, and no work on other series would change that.
 - The series that's blamed is the one that was asked for, or one that it waits for, and it has the fault that's reported. For `:circular`, it's a declared series that waits for itself, and the request waits for no undefined series or unsuitable operand.
 - T = 1 + xT² has every coefficient, in each of the six ways to multiply out xT².
@@ -106,7 +107,7 @@ The proofs are for any field whose members have no effects and always return, an
 - The arithmetic of `Rationals` and `Floats`, and each field's `from_int`.
 - That the order of requests doesn't change whether one fails, or with which error, and that a request before a definition leaves no trace. The random systems are also built a step at a time, with requests in between.
 - The name in a `Problem`.
-- That a request goes no further than it has to, so that x·f works out one coefficient fewer of f.
+- That a request only works on what it waits for, so that x·f works out one coefficient fewer of f.
 - That no arithmetic is repeated, and that it grows as the table says. Other tests count all the work, including the search for what to compute next. That grows no faster with the number of terms, grows in step with a definition's depth, and doesn't depend on the rest of the workspace.
 - That another program can add the package and be released, with the package's fields and with several of its own.
 

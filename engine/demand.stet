@@ -64,6 +64,22 @@ pub spec fn can_substitute<V: Owned + Copy>(outer: Terms<V>, inner: Terms<V>, n:
   n < inner.size and inner.at(0) is none and n < outer.size * inner.leading_zeros
 }
 
+// Whether a series' coefficient n involves a coefficient of this operand that isn't known yet.
+spec fn lacks<V: Owned + Copy>(graph: Graph<V>, id: Id, n: Int, operand: Id) -> Bool {
+  require graph.has(id), graph.has(operand)
+
+  missing = graph.terms(operand).size
+  match graph.definition(id) {
+    :polynomial(_) | :named(none) => false
+    :sum(a, b) => (operand == a or operand == b) and missing <= n
+    :negation(a) | :reciprocal(a) | :reversion(a) | :named(some(a)) => operand == a and missing <= n
+    :product(a, b) => (operand == a and missing + graph.terms(b).leading_zeros <= n)
+      or (operand == b and missing + graph.terms(a).leading_zeros <= n)
+    :composition(outer, inner) => (operand == inner and missing <= n)
+      or (operand == outer and missing * graph.terms(inner).leading_zeros <= n)
+  }
+}
+
 // Whether a series has this fault by itself, whatever else is missing.
 pub spec fn has_flaw<V: Owned + Copy>(graph: Graph<V>, id: Id, reason: Reason) -> Bool {
   require graph.has(id)
@@ -83,10 +99,11 @@ internal fn next_need<V: Owned + Copy>(graph: Graph<V>, id: Id) -> Need {
   claim (result is :ready) == is_ready(graph, id, graph.terms(id).size)
   claim if result is :refused(reason) { has_flaw(graph, id, reason) }
 
-  // It only waits for an operand, and never for a later coefficient than its own.
+  // It only waits for an operand that it lacks, and never for a later coefficient than its own.
   claim every operand: Id {
     if result.waits_for(operand) {
       graph.has(operand)
+        and lacks(graph, id, graph.terms(id).size, operand)
         and (operand < id or graph.definition(id) is :named(_))
         and graph.terms(operand).size <= graph.terms(id).size
     }
