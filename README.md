@@ -83,6 +83,7 @@ fn main() {
 The proofs are for any field whose members have no effects and always return, and whose `is_zero` is true of its `zero`. proved.stet has the results that span several calls.
 
 **Values**
+- Each call builds the series that it names, from the values or operands that it's given. `declare` always makes a new one.
 - Every coefficient in a workspace was given, or is what its formula makes of its operands' coefficients and its own earlier ones. That holds of floats too, down to the last bit. The formulas are in engine/formulas.stet. They leave out a term only if a factor is known to be zero, so a coefficient that isn't known is never taken for a zero.
 - With exact arithmetic, a series that has a reciprocal, times that reciprocal on either side, is one. And a(r(x)) is x, where r is the reversion of a. Both requests succeed if a is suitable and is known that far.
 - "Exact" means the laws in engine/laws.stet. They're proved for `Residues`, with any prime. For `Rationals` they're only tested, so there the identities rest on those tests.

@@ -60,7 +60,7 @@ pub fn Workspace.new(take field: F) -> Workspace<F> {
 // The coefficients start with the constant term.
 pub fn Workspace.polynomial(edit self, coefficients: [F.Value]) -> Series {
   claim @defines(result, :polynomial(coefficients.size))
-  claim every i, value in coefficients { identical(@terms(result.id).at(i), held(@field, value)) }
+  claim every i, value in coefficients { @was_given(result, i, value) }
 
   var terms = Terms<F.Value>.new()
   for at, value in coefficients {
@@ -77,14 +77,30 @@ pub fn Workspace.polynomial(edit self, coefficients: [F.Value]) -> Series {
 
 // The coefficients start with the constant term, so [1, 0, -1] is 1 - x².
 pub fn Workspace.int_polynomial(edit self, coefficients: [Int]) -> Series {
+  claim @defines(result, :polynomial(coefficients.size))
+  claim every i, n in coefficients { @was_given(result, i, @field.from_int(n)) }
+
   @polynomial(coefficients.map(n => @field.from_int(n)))
 }
 
-pub fn Workspace.constant(edit self, take value: F.Value) -> Series { @polynomial([value]) }
+pub fn Workspace.constant(edit self, take value: F.Value) -> Series {
+  claim @defines(result, :polynomial(1)) and @was_given(result, 0, old value)
 
-pub fn Workspace.one(edit self) -> Series { @constant(@field.one()) }
+  @polynomial([value])
+}
 
-pub fn Workspace.x(edit self) -> Series { @polynomial([@field.zero(), @field.one()]) }
+pub fn Workspace.one(edit self) -> Series {
+  claim @defines(result, :polynomial(1)) and @was_given(result, 0, @field.one())
+
+  @constant(@field.one())
+}
+
+pub fn Workspace.x(edit self) -> Series {
+  claim @defines(result, :polynomial(2))
+  claim @was_given(result, 0, @field.zero()) and @was_given(result, 1, @field.one())
+
+  @polynomial([@field.zero(), @field.one()])
+}
 
 pub fn Workspace.sum(edit self, a: Series, b: Series) -> Series {
   claim @defines(result, :sum(a.id, b.id))
@@ -140,7 +156,7 @@ pub fn Workspace.reversion(edit self, a: Series) -> Series {
 // Returns a series that can be used at once and defined later, so that its definition can refer to
 // it. The name is only a label for errors.
 pub fn Workspace.declare(edit self, name: Str) -> Series {
-  claim @defines(result, :named(none))
+  claim @defines(result, :named(none)) and not (old self).graph.has(result.id)
 
   series = @add(:named(none))
   @names[series.id] = name
@@ -250,6 +266,10 @@ fn Workspace.refuse_foreign(self, _series: Series) -> never {
 
 spec fn Workspace.defines(self, series: Series, definition: Definition) -> Bool {
   @graph.has(series.id) and @graph.nodes[series.id].definition == definition
+}
+
+spec fn Workspace.was_given(self, series: Series, index: Int, value: F.Value) -> Bool {
+  @graph.has(series.id) and identical(@terms(series.id).at(index), held(@field, value))
 }
 
 // Whether a series' coefficient is known, and has this value.
