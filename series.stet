@@ -52,6 +52,8 @@ pub type Workspace<F: Field> {
   // No call loses or changes a known coefficient or a definition, even if it fails.
   claim every pub method { @graph.extends((old self).graph) }
   claim every pub method { identical(@field, old @field) }
+  // A series that's undefined stays so until it's passed to `define`.
+  claim every pub method except [define] { @graph.defines_no_more((old self).graph, none) }
 
 pub fn Workspace.new(take field: F) -> Workspace<F> {
   Workspace { field, graph: Graph.new(), tables: Map(), names: Map() }
@@ -168,6 +170,7 @@ pub fn Workspace.declare(edit self, name: Str) -> Series {
 pub fn Workspace.define(edit self, series: Series, body: Series) fails AlreadyDefined {
   claim succeeds == (old self).defines(series, :named(none))
   claim if succeeds { @defines(series, :named(body.id)) } else { identical(self, old self) }
+  claim @graph.defines_no_more((old self).graph, series.id)
 
   if not @graph.define(@id_of(series), @id_of(body)) { fail AlreadyDefined { series } }
   proof stays_sound(@field, (old self).graph, @graph, @tables)

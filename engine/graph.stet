@@ -107,6 +107,15 @@ pub spec fn Graph.extends(self, earlier: Graph<V>) -> Bool {
   }
 }
 
+// Whether the series that are undefined in `earlier` still are, apart from one.
+pub spec fn Graph.defines_no_more(self, earlier: Graph<V>, apart_from: Id?) -> Bool {
+  every id, node in earlier.nodes {
+    if node.definition is :named(none) and id != apart_from {
+      @has(id) and @nodes[id].definition is :named(none)
+    }
+  }
+}
+
 // Whether the coefficients that both graphs know are the same.
 pub spec fn Graph.agrees(self, other: Graph<V>) -> Bool {
   every id in 0..min(@nodes.size, other.nodes.size) {
