@@ -47,7 +47,7 @@ Building a series never fails. Asking for a coefficient fails with a `Problem`, 
 | `:nonzero_constant_term` | A reversion's operand, or a composition's inner series, doesn't start with zero |
 | `:zero_linear_term` | A reversion's operand has no term in x. This is reported from coefficient 1 on |
 
-Zero times anything is zero, so a factor that starts with k zeros delays the demand on the other by k coefficients. It can be on either side, and its zeros can be computed ones. It delays a fault too: coefficient 0 of x·(1/x) is 0, and coefficient 1 is the error.
+Zero times anything is zero, so a factor that starts with k zeros delays the demand on the other by k coefficients. It can be on either side, and its zeros can be computed ones. It delays a fault too: coefficient 0 of x·(1/x) is 0, and coefficient 1 is the error. A factor that's all zeros hides the fault for good, so to find out whether a reciprocal exists, ask for its own coefficient 0, and for a reversion its coefficient 1.
 
 Equations are unfolded, and not solved. A = x + A² is circular, since its constant term needs itself (and could be 0 or 1). Write it as A = x/(1 − A).
 
@@ -104,7 +104,7 @@ The proofs are for any field whose members have no effects and always return, an
 `stet add` doesn't try the longer proofs, so it still reports some loops, guards and calls of `panic`. The proofs above cover them, apart from the panics for a foreign handle, for the count of coefficients and in the fields.
 
 ## What's only tested
-- That the formulas for sums, products and compositions are the ones that mathematics means, beyond the two identities, and that r(a(x)) is x too. Random systems of equations are compared with a plain model, and long series with a closed form.
+- That the formulas for sums, products and compositions are the ones that mathematics means, beyond the two identities, and that r(a(x)) is x too, if a is suitable. Random systems of equations are compared with a plain model, and long series with a closed form.
 - The arithmetic of `Rationals` and `Floats`, and each field's `from_int`.
 - That the order of requests doesn't change whether one fails, or with which error, and that a request before a definition leaves no trace. The random systems are also built a step at a time, with requests in between.
 - The name in a `Problem`.

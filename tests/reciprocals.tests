@@ -33,3 +33,11 @@ test "a zero constant term is reported, with the reciprocal that has it" {
     }
   }
 }
+
+test "a factor that's all zeros never needs the other, even if that has no value" {
+  var space = exact_workspace()
+  zero = space.int_polynomial([])
+  bad = space.reciprocal(zero)
+  expect shown(edit space, space.product(zero, bad), 5) == "0 0 0 0 0"
+  expect space.coefficient(bad, 0) fails Problem { reason: :zero_constant_term, .. }
+}

@@ -59,3 +59,11 @@ test "an operand with no linear term is reported from coefficient 1 on" {
 
   expect shown(edit space, bad, 1) == "0"
 }
+
+test "an inner series that starts late delays the report of a zero linear term" {
+  var space = exact_workspace()
+  square = space.int_polynomial([0, 0, 1])
+  undone = space.composition(space.reversion(square), square)
+  expect shown(edit space, undone, 2) == "0 0"
+  expect space.coefficient(undone, 2) fails Problem { reason: :zero_linear_term, .. }
+}

@@ -1,3 +1,5 @@
+import series { Workspace }
+import ../fields { Residues }
 import ./helpers { exact_workspace, shown }
 
 test "a polynomial's coefficients are followed by zeros" {
@@ -35,4 +37,12 @@ test "definitions can nest deeper than the call stack" {
   var total = x
   for _ in 1..100_000 { total = space.sum(total, x) }
   expect shown(edit space, total, 2) == "0 100000"
+}
+
+test "a residue that another prime made is only reduced by arithmetic" {
+  (small, large) = (Residues.new(5), Residues.new(11))
+  var space = Workspace.new(small)
+  seven = space.constant(large.from_int(7))
+  expect space.coefficient(seven, 0).value == 7
+  expect space.coefficient(space.product(seven, space.one()), 0).value == 2
 }
