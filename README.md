@@ -92,7 +92,7 @@ The proofs are for any field whose members have no effects and always return, an
 
 **Demand and errors**
 - A coefficient is computed only when its operands are suitable and known far enough. For a product, that's exactly when each term has both factors known, or one that's known to be zero.
-- A series only waits for an operand whose next coefficient appears in its own. A term doesn't count if the known leading zeros of the other factor, or of the inner series, make it zero.
+- Coefficient n only waits for an operand that isn't known up to n. For a factor that's n − k, if the other is known to start with k zeros, and for an outer series it's n/k, if the inner one is.
 - A request fails only if it's stuck: nothing that it waits for is ready, and no work on other series would change that.
 - The series that's blamed is the one that was asked for, or one that it waits for, and it has the fault that's reported. For `:circular`, it's a declared series that waits for itself, and the request waits for no undefined series or unsuitable operand.
 - T = 1 + xT² has every coefficient, in each of the six ways to multiply out xT².
