@@ -181,6 +181,7 @@ pub type Call<V: Owned + Copy> =
   | reciprocal(Series)
   | composition(Series, Series)
   | reversion(Series)
+  | derivative(Series)
   | declare(Text)
   | define(Series, Series)
   | coefficient(Series, Size)
@@ -207,6 +208,7 @@ pub fn make_call<F: Field>(edit space: Workspace<F>, call: Call<F.Value>)
     :reciprocal(a) => _ = space.reciprocal(a)
     :composition(outer, inner) => _ = space.composition(outer, inner)
     :reversion(a) => _ = space.reversion(a)
+    :derivative(a) => _ = space.derivative(a)
     :declare(name) => _ = space.declare(name)
     :define(series, body) => space.define(series, body)
     :coefficient(series, index) => _ = space.coefficient(series, index)

@@ -155,6 +155,13 @@ pub fn Workspace.reversion(edit self, a: Series) -> Series {
   @add(:reversion(@id_of(a)))
 }
 
+// Coefficient n is n + 1 times coefficient n + 1 of a, so it looks one coefficient ahead.
+pub fn Workspace.derivative(edit self, a: Series) -> Series {
+  claim @defines(result, :derivative(a.id))
+
+  @add(:derivative(@id_of(a)))
+}
+
 // Returns a series that can be used at once and defined later, so that its definition can refer to
 // it. The name is only a label for errors.
 pub fn Workspace.declare(edit self, name: Str) -> Series {

@@ -55,6 +55,7 @@ pub spec fn is_ready<V: Owned + Copy>(graph: Graph<V>, id: Id, n: Int) -> Bool {
     :reversion(a) => n < graph.terms(a).size
       and graph.terms(a).at(0) is none
       and (n == 0 or graph.terms(a).at(1) is not none)
+    :derivative(a) => n + 1 < graph.terms(a).size
     :named(none) => false
   }
 }
@@ -77,6 +78,7 @@ spec fn lacks<V: Owned + Copy>(graph: Graph<V>, id: Id, n: Int, operand: Id) -> 
       or (operand == b and missing + graph.terms(a).leading_zeros <= n)
     :composition(outer, inner) => (operand == inner and missing <= n)
       or (operand == outer and missing * graph.terms(inner).leading_zeros <= n)
+    :derivative(a) => operand == a and missing <= n + 1
   }
 }
 
@@ -99,13 +101,14 @@ internal fn next_need<V: Owned + Copy>(graph: Graph<V>, id: Id) -> Need {
   claim (result is :ready) == is_ready(graph, id, graph.terms(id).size)
   claim if result is :refused(reason) { has_flaw(graph, id, reason) }
 
-  // It only waits for an operand that it lacks, and never for a later coefficient than its own.
+  // It only waits for an operand that it lacks, and only a derivative looks ahead, by one.
   claim every operand: Id {
     if result.waits_for(operand) {
       graph.has(operand)
         and lacks(graph, id, graph.terms(id).size, operand)
         and (operand < id or graph.definition(id) is :named(_))
-        and graph.terms(operand).size <= graph.terms(id).size
+        and graph.terms(operand).size
+          <= graph.terms(id).size + Int(graph.definition(id) is :derivative(_))
     }
   }
 
@@ -118,6 +121,7 @@ internal fn next_need<V: Owned + Copy>(graph: Graph<V>, id: Id) -> Need {
     :reciprocal(a) => lacking(graph, a, n) else reciprocal_need(graph.terms(a))
     :composition(outer, inner) => lacking(graph, inner, n) else outer_need(graph, outer, inner, n)
     :reversion(a) => lacking(graph, a, n) else reversion_need(graph.terms(a), n)
+    :derivative(a) => lacking(graph, a, n + 1) else :ready
     :named(some(body)) => lacking(graph, body, n) else :ready
     :named(none) => :refused(:undefined)
   }

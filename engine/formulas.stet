@@ -26,6 +26,7 @@ pub spec fn formula<F: Field>(field: F, graph: Graph<F.Value>, id: Id, n: Int) -
     :composition(outer, inner) =>
       composition_formula(field, graph.terms(outer), graph.terms(inner), n)
     :reversion(a) => reversion_formula(field, graph.terms(a), own, n)
+    :derivative(a) => derivative_formula(field, graph.terms(a), n)
     :named(some(body)) => value(field, graph.terms(body), n)
   }
 }
@@ -67,6 +68,11 @@ pub spec fn reversion_formula<F: Field>(
   if n == 0 { return field.zero() }
   if n == 1 { return field.invert(value(field, a, 1)) }
   field.negate(field.multiply(nonlinear_sum(field, a, r, n, n + 1), value(field, r, 1)))
+}
+
+// d[n] = (n + 1)·a[n + 1]
+spec fn derivative_formula<F: Field>(field: F, a: Terms<F.Value>, n: Int) -> F.Value {
+  field.multiply(field.from_int(n + 1), value(field, a, n + 1))
 }
 
 // Whether a coefficient was given, or else has all that its formula needs, and is that formula.

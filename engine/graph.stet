@@ -15,6 +15,7 @@ pub type Definition =
   // The outer series, and then the inner one.
   | composition(Id, Id)
   | reversion(Id)
+  | derivative(Id)
   // It has the coefficients of the series that it's defined as, once it has been.
   | named(Id?)
 
@@ -23,7 +24,7 @@ pub type Definition =
 pub fn Definition.fits(self, id: Id, count: Size) -> Bool {
   match self {
     :polynomial(_) | :named(none) => true
-    :negation(a) | :reciprocal(a) | :reversion(a) => a < id
+    :negation(a) | :reciprocal(a) | :reversion(a) | :derivative(a) => a < id
     :sum(a, b) | :product(a, b) | :composition(a, b) => a < id and b < id
     :named(some(body)) => body < count
   }

@@ -62,6 +62,7 @@ fn next_value<F: Field>(
       edit powers = tables.get_or_insert(id, Powers.new())
       next_of_reversion(field, edit powers, graph.terms(a), graph.terms(id))
     }
+    :derivative(a) => field.multiply(field.from_int(n + 1), value_at(field, graph.terms(a), n + 1))
     :named(some(body)) => value_at(field, graph.terms(body), n)
     :named(none) => panic("a series with no definition is never ready")
   }

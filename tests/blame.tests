@@ -23,10 +23,12 @@ pub fn Verdict.may_blame(self, asked: Int, blamed: Int, flaw: Flaw) -> Bool {
   if asked != blamed and not @waits_for(asked, blamed) { return false }
   if flaw is not :circular { return own_flaw(@formulas, @known, blamed) == flaw }
 
-  // It needs its own constant term, and that's not for want of some other mend.
+  // It needs its own next coefficient, and that's not for want of some other mend. Without a
+  // derivative, that can only be its constant term.
   @formulas[blamed] is :name(some(_))
     and @waits_for(blamed, blamed)
-    and @mended_counts[blamed] == 0
+    and (@known[blamed].is_empty() or @formulas.any(formula => formula is :derivative(_)))
+    and @mended_counts[blamed] == @known[blamed].size
     and @mended_counts[asked] == @known[asked].size
 }
 
@@ -46,6 +48,7 @@ fn Verdict.missing_operands(self, at: Int) -> List<Int> {
   match @formulas[at] {
     :polynomial(_) | :name(none) => []
     :name(some(a)) | :reciprocal(a) | :reversion(a) => @lacking(a, n)
+    :derivative(a) => @lacking(a, n + 1)
     :sum(a, b) | :difference(a, b) => @lacking(a, n) + @lacking(b, n)
     :product(a, b) => @lacking(a, n - @zeros(b)) + @lacking(b, n - @zeros(a))
     :composition(outer, inner) => if @known[inner].size <= n {

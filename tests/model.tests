@@ -14,14 +14,17 @@ pub type Formula =
   | reciprocal(Int)
   | composition(Int, Int)
   | reversion(Int)
+  | derivative(Int)
 
-// Returns each formula's coefficients, up to `length` of them or the first that has no value.
+// Returns each formula's coefficients, up to the first that has no value, or at least `length` of
+// them. It goes one further for each derivative, since that looks ahead.
 pub fn solve(formulas: [Formula]) -> List<List<Int>> {
+  limit = length + formulas.count(formula => formula is :derivative(_))
   var known = List.filled(formulas.size, List<Int>())
   loop {
     before = known.sum(row => row.size)
     for at, formula in formulas {
-      if known[at].size < length and deduce(formula, known[at], known) is some(value) {
+      if known[at].size < limit and deduce(formula, known[at], known) is some(value) {
         known[at].push(value.floor_mod(prime))
       }
     }
@@ -47,6 +50,7 @@ fn deduce(formula: Formula, own: [Int], known: [List<Int>]) -> Int? {
       if known[a].size <= n { return none }
       search(own, guess => composition_at(known[a], guess, n) == Int(n == 1))
     }
+    :derivative(a) => (n + 1) * (try known[a].get(n + 1))
   }
 }
 

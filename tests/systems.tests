@@ -11,8 +11,11 @@ const staged_systems_per_seed = 3
 const name_count = 3
 const formula_count = 16
 
+// Which kinds of series a system is drawn from. With calculus, it has the algebraic ones too.
+type Mix = algebra | calculus
+
 // The names come first, and then x.
-fn random_system(edit rng: random.Rng) -> List<Formula> {
+fn random_system(edit rng: random.Rng, mix: Mix) -> List<Formula> {
   var formulas = List<Formula>()
   for _ in 0..name_count {
     formulas.push(:name(if rng.below(10) == 0 { none } else { rng.below(formula_count) }))
@@ -21,6 +24,11 @@ fn random_system(edit rng: random.Rng) -> List<Formula> {
   formulas.push(:polynomial([0, 1]))
   for at in formulas.size..formula_count {
     (a, b) = (rng.below(at), rng.below(at))
+    if mix is :calculus and rng.below(3) == 0 {
+      formulas.push(:derivative(a))
+      continue
+    }
+
     formulas.push(match rng.below(12) {
       0 | 1 => :polynomial(List.filled_by(rng.below(5), _ => rng.below(prime) - 2))
       2 | 3 => :sum(a, b)
@@ -48,6 +56,7 @@ fn add_series<F: Field>(edit space: Workspace<F>, edit built: List<Series>, form
     :reciprocal(a) => space.reciprocal(built[a])
     :composition(a, b) => space.composition(built[a], built[b])
     :reversion(a) => space.reversion(built[a])
+    :derivative(a) => space.derivative(built[a])
   })
 }
 
@@ -122,9 +131,10 @@ fn check_request(
 }
 
 test "requests in any order get the model's values, and fail just where it has none" (seed: u32) {
+  mix = each(Mix.all)
   var rng = random.new(seed)
   for _ in 0..systems_per_seed {
-    formulas = random_system(edit rng)
+    formulas = random_system(edit rng, mix)
     verdict = Verdict.of(formulas)
     var space = Workspace.new(Residues.new(prime))
     built = build(edit space, formulas)
@@ -135,10 +145,11 @@ test "requests in any order get the model's values, and fail just where it has n
 }
 
 test "requests between definitions get what the model makes of the system so far" (seed: u32) {
+  mix = each(Mix.all)
   var rng = random.new(seed)
   for _ in 0..staged_systems_per_seed {
     var space = Workspace.new(Residues.new(prime)), built = List<Series>(), before = List<Formula>()
-    for stage in random_stages(edit rng, random_system(edit rng)) {
+    for stage in random_stages(edit rng, random_system(edit rng, mix)) {
       take_step(edit space, edit built, before, stage)
       verdict = Verdict.of(stage)
       for _ in 0..rng.below(stage.size + 1) {
@@ -163,18 +174,19 @@ fn ask(edit space: Workspace<Floats>, series: Series, index: Size) -> Answer {
 }
 
 // Dividing by these coefficients rounds, where dividing by 1 or 2 wouldn't.
-fn rounding_system(edit rng: random.Rng) -> List<Formula> {
-  random_system(edit rng).map(formula => match formula {
+fn rounding_system(edit rng: random.Rng, mix: Mix) -> List<Formula> {
+  random_system(edit rng, mix).map(formula => match formula {
     :polynomial(given) => Formula.polynomial(given.map(n => n * 7))
     else => formula
   })
 }
 
 test "earlier requests change neither an error nor a float's last bit" (seed: u32) {
+  mix = each(Mix.all)
   var rng = random.new(seed)
   for _ in 0..systems_per_seed {
     var space = Workspace.new(Floats {})
-    built = build(edit space, rounding_system(edit rng))
+    built = build(edit space, rounding_system(edit rng, mix))
     untouched = copy space
     for (at, index) in shuffled_requests(edit rng) {
       var fresh = copy untouched
@@ -184,10 +196,11 @@ test "earlier requests change neither an error nor a float's last bit" (seed: u3
 }
 
 test "requests that came before a definition leave no trace in later answers" (seed: u32) {
+  mix = each(Mix.all)
   var rng = random.new(seed)
   for _ in 0..systems_per_seed {
     var space = Workspace.new(Floats {}), built = List<Series>(), before = List<Formula>()
-    for stage in random_stages(edit rng, rounding_system(edit rng)) {
+    for stage in random_stages(edit rng, rounding_system(edit rng, mix)) {
       take_step(edit space, edit built, before, stage)
       for _ in 0..rng.below(stage.size + 1) {
         (at, index) = (rng.below(stage.size), rng.below(length))
