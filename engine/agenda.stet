@@ -67,6 +67,14 @@ internal fn Agenda.finish(edit self, id: Id) {
   }
 }
 
+// Forgets the series that are parked. Any that's still needed will be started again.
+internal fn Agenda.drop_parked(edit self) {
+  claim @stack == old @stack and @parked.size == 0
+
+  for id in @parked { _ = @waiters.swap_remove(id) }
+  @parked = Set()
+}
+
 // Whether an operand's progress would wake this series, if it were parked.
 pub spec fn Agenda.wakes(self, operand: Id, waiter: Id) -> Bool {
   @waiters.get(operand) is some(waiters) and waiters.has(waiter)

@@ -55,6 +55,7 @@ pub fn advance<F: Field>(
     proof top_is_in_reach(agenda, graph, goal, id)
     need = next_need(graph, id)
     if need is :ready {
+      limit_look_ahead(edit agenda, id, graph, goal)
       spec (agenda_before, graph_before) = (agenda, graph)
       compute_next(field, edit graph, edit tables, id)
       if id == goal { return }
@@ -77,6 +78,20 @@ fn agenda_for<V: Owned + Copy>(goal: Id, _graph: Graph<V>) -> Agenda {
   var agenda = Agenda.new()
   agenda.start(goal)
   agenda
+}
+
+// A series that's woken may no longer be needed, and can wake others in turn. With derivatives,
+// each could ask for more than the last, so none is woken for a later coefficient than the goal's.
+// Then only a chain of needs on the stack gets ahead of the goal, and that has no series in it
+// twice.
+fn limit_look_ahead<V: Owned + Copy>(edit agenda: Agenda, id: Id, graph: Graph<V>, goal: Id) {
+  proved require is_in_order(agenda, graph, goal), agenda.top() == id
+
+  if agenda.parked.is_empty() { return }
+  n = graph.terms(goal).size
+  if agenda.waiters[id].any(waiter => agenda.parked.has(waiter) and graph.terms(waiter).size > n) {
+    agenda.drop_parked()
+  }
 }
 
 // Comes back to the top series once an operand that it needs has been tried, or has made progress.

@@ -73,3 +73,17 @@ test "x³ makes up for looking two coefficients ahead" {
   space.define(s, space.sum(space.one(), space.product(cube, second)))
   expect shown(edit space, s, 5) == "1 0 0 0 0"
 }
+
+// S = x² + A·0, and A = x·S''. Coefficient 0 of S'' + A' needs S[2], which tries A[1]. That waits
+// for S, and so is set aside.
+test "a series that was set aside ahead of the request is taken up again when it's needed" {
+  var space = exact_workspace()
+  s = space.declare("S")
+  a = space.product(space.x(), space.derivative(space.derivative(s)))
+  space.define(
+    s,
+    space.sum(space.int_polynomial([0, 0, 1]), space.product(a, space.int_polynomial([]))),
+  )
+  both = space.sum(space.derivative(space.derivative(s)), space.derivative(a))
+  expect shown(edit space, both, 2) == "4 0" and shown(edit space, a, 3) == "0 2 0"
+}

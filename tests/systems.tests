@@ -12,7 +12,8 @@ const name_count = 3
 const formula_count = 16
 
 // Which kinds of series a system is drawn from. With calculus, it has the algebraic ones too.
-type Mix = algebra | calculus
+// To look ahead is to have many derivatives, and many zeros that may spare them.
+type Mix = algebra | calculus | look_ahead
 
 // The names come first, and then x.
 fn random_system(edit rng: random.Rng, mix: Mix) -> List<Formula> {
@@ -24,25 +25,41 @@ fn random_system(edit rng: random.Rng, mix: Mix) -> List<Formula> {
   formulas.push(:polynomial([0, 1]))
   for at in formulas.size..formula_count {
     (a, b) = (rng.below(at), rng.below(at))
-    if mix is :calculus and rng.below(3) == 0 {
-      formulas.push(:derivative(a))
-      continue
-    }
-
-    formulas.push(match rng.below(12) {
-      0 | 1 => :polynomial(List.filled_by(rng.below(5), _ => rng.below(prime) - 2))
-      2 | 3 => :sum(a, b)
-      4 => :difference(a, b)
-      5 | 6 => :product(a, b)
-      7 => :product(name_count, a)
-      8 => :product(a, name_count)
-      9 => :reciprocal(a)
-      10 => :composition(a, b)
-      else => :reversion(a)
+    formulas.push(match mix {
+      :calculus if rng.below(3) == 0 => :derivative(a)
+      :algebra | :calculus => algebraic_formula(edit rng, a, b)
+      :look_ahead if at == name_count + 1 => :polynomial([])
+      :look_ahead => look_ahead_formula(edit rng, a, b, at - 1)
     })
   }
 
   formulas
+}
+
+fn algebraic_formula(edit rng: random.Rng, a: Int, b: Int) -> Formula {
+  match rng.below(12) {
+    0 | 1 => :polynomial(List.filled_by(rng.below(5), _ => rng.below(prime) - 2))
+    2 | 3 => :sum(a, b)
+    4 => :difference(a, b)
+    5 | 6 => :product(a, b)
+    7 => :product(name_count, a)
+    8 => :product(a, name_count)
+    9 => :reciprocal(a)
+    10 => :composition(a, b)
+    else => :reversion(a)
+  }
+}
+
+// It expects zero to come after x.
+fn look_ahead_formula(edit rng: random.Rng, a: Int, b: Int, previous: Int) -> Formula {
+  match rng.below(8) {
+    0 => :derivative(a)
+    1 | 2 => :derivative(previous)
+    3 | 4 => :product(a, name_count + 1)
+    5 => :product(a, b)
+    6 => :product(name_count, a)
+    else => :sum(a, previous)
+  }
 }
 
 // Adds the series for the next formula. A name is left undefined.
