@@ -182,6 +182,7 @@ pub type Call<V: Owned + Copy> =
   | composition(Series, Series)
   | reversion(Series)
   | derivative(Series)
+  | integral(Series)
   | declare(Text)
   | define(Series, Series)
   | coefficient(Series, Size)
@@ -209,6 +210,7 @@ pub fn make_call<F: Field>(edit space: Workspace<F>, call: Call<F.Value>)
     :composition(outer, inner) => _ = space.composition(outer, inner)
     :reversion(a) => _ = space.reversion(a)
     :derivative(a) => _ = space.derivative(a)
+    :integral(a) => _ = space.integral(a)
     :declare(name) => _ = space.declare(name)
     :define(series, body) => space.define(series, body)
     :coefficient(series, index) => _ = space.coefficient(series, index)

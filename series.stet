@@ -162,6 +162,19 @@ pub fn Workspace.derivative(edit self, a: Series) -> Series {
   @add(:derivative(@id_of(a)))
 }
 
+// Coefficient 0 is zero, and coefficient n is coefficient n - 1 of a, divided by n. So it delays
+// the demand on a by one. It has no coefficients from the first positive n that's zero in the
+// field.
+pub fn Workspace.integral(edit self, a: Series) -> Series {
+  claim @definition(result) is some(:integral(operand, indexes))
+    and operand == a.id
+    and @has_indexes(indexes)
+
+  id = @id_of(a)
+  indexes = @add(:indexes)
+  @add(:integral(id, indexes.id))
+}
+
 // Returns a series that can be used at once and defined later, so that its definition can refer to
 // it. The name is only a label for errors.
 pub fn Workspace.declare(edit self, name: Str) -> Series {
@@ -277,6 +290,12 @@ fn Workspace.refuse_foreign(self, _series: Series) -> never {
 spec fn Workspace.defines(self, series: Series, definition: Definition) -> Bool {
   @graph.has(series.id) and @graph.nodes[series.id].definition == definition
 }
+
+spec fn Workspace.definition(self, series: Series) -> Definition? {
+  if @graph.has(series.id) { @graph.nodes[series.id].definition } else { none }
+}
+
+spec fn Workspace.has_indexes(self, id: Id) -> Bool { @defines(Series { id }, :indexes) }
 
 spec fn Workspace.was_given(self, series: Series, index: Int, value: F.Value) -> Bool {
   @graph.has(series.id) and identical(@terms(series.id).at(index), held(@field, value))

@@ -12,6 +12,7 @@ pub table Reason        | explanation: Str {
   zero_constant_term    | "a reciprocal's operand has a zero constant term"
   nonzero_constant_term | "a reverted or substituted series has a nonzero constant term"
   zero_linear_term      | "a reverted series has a zero coefficient of x"
+  zero_index            | "a coefficient is divided by its index, which is zero in this field"
 }
 
 pub type Need =
@@ -46,7 +47,7 @@ pub spec fn is_ready<V: Owned + Copy>(graph: Graph<V>, id: Id, n: Int) -> Bool {
   require graph.has(id)
 
   match graph.definition(id) {
-    :polynomial(_) => true
+    :polynomial(_) | :indexes => true
     :sum(a, b) => n < graph.terms(a).size and n < graph.terms(b).size
     :negation(a) | :named(some(a)) => n < graph.terms(a).size
     :product(a, b) => are_settled(graph.terms(a), graph.terms(b), n)
@@ -56,6 +57,7 @@ pub spec fn is_ready<V: Owned + Copy>(graph: Graph<V>, id: Id, n: Int) -> Bool {
       and graph.terms(a).at(0) is none
       and (n == 0 or graph.terms(a).at(1) is not none)
     :derivative(a) => n + 1 < graph.terms(a).size
+    :integral(a, indexes) => n <= graph.terms(a).size and can_divide(graph.terms(indexes), n)
     :named(none) => false
   }
 }
@@ -65,13 +67,18 @@ pub spec fn can_substitute<V: Owned + Copy>(outer: Terms<V>, inner: Terms<V>, n:
   n < inner.size and inner.at(0) is none and n < outer.size * inner.leading_zeros
 }
 
+// Coefficient 0 is never divided by its index.
+pub spec fn can_divide<V: Owned + Copy>(indexes: Terms<V>, n: Int) -> Bool {
+  n < indexes.size and (n == 0 or indexes.at(n) is not none)
+}
+
 // Whether a series' coefficient n involves a coefficient of this operand that isn't known yet.
 spec fn lacks<V: Owned + Copy>(graph: Graph<V>, id: Id, n: Int, operand: Id) -> Bool {
   require graph.has(id), graph.has(operand)
 
   missing = graph.terms(operand).size
   match graph.definition(id) {
-    :polynomial(_) | :named(none) => false
+    :polynomial(_) | :indexes | :named(none) => false
     :sum(a, b) => (operand == a or operand == b) and missing <= n
     :negation(a) | :reciprocal(a) | :reversion(a) | :named(some(a)) => operand == a and missing <= n
     :product(a, b) => (operand == a and missing + graph.terms(b).leading_zeros <= n)
@@ -79,6 +86,7 @@ spec fn lacks<V: Owned + Copy>(graph: Graph<V>, id: Id, n: Int, operand: Id) -> 
     :composition(outer, inner) => (operand == inner and missing <= n)
       or (operand == outer and missing * graph.terms(inner).leading_zeros <= n)
     :derivative(a) => operand == a and missing <= n + 1
+    :integral(a, indexes) => (operand == a and missing < n) or (operand == indexes and missing <= n)
   }
 }
 
@@ -86,11 +94,13 @@ spec fn lacks<V: Owned + Copy>(graph: Graph<V>, id: Id, n: Int, operand: Id) -> 
 pub spec fn has_flaw<V: Owned + Copy>(graph: Graph<V>, id: Id, reason: Reason) -> Bool {
   require graph.has(id)
 
+  n = graph.terms(id).size
   match (reason, graph.definition(id)) {
     (:undefined, :named(none)) => true
     (:zero_constant_term, :reciprocal(a)) => graph.terms(a).has_zero_at(0)
     (:nonzero_constant_term, :composition(_, a) | :reversion(a)) => graph.terms(a).at(0) is not none
     (:zero_linear_term, :reversion(a)) => graph.terms(a).has_zero_at(1)
+    (:zero_index, :integral(_, indexes)) => n > 0 and graph.terms(indexes).has_zero_at(n)
     else => false
   }
 }
@@ -114,7 +124,7 @@ internal fn next_need<V: Owned + Copy>(graph: Graph<V>, id: Id) -> Need {
 
   n = graph.terms(id).size
   match graph.definition(id) {
-    :polynomial(_) => :ready
+    :polynomial(_) | :indexes => :ready
     :sum(a, b) => lacking(graph, a, n) else lacking(graph, b, n) else :ready
     :negation(a) => lacking(graph, a, n) else :ready
     :product(a, b) => product_need(graph, a, b, n)
@@ -122,6 +132,7 @@ internal fn next_need<V: Owned + Copy>(graph: Graph<V>, id: Id) -> Need {
     :composition(outer, inner) => lacking(graph, inner, n) else outer_need(graph, outer, inner, n)
     :reversion(a) => lacking(graph, a, n) else reversion_need(graph.terms(a), n)
     :derivative(a) => lacking(graph, a, n + 1) else :ready
+    :integral(a, indexes) => index_need(graph, indexes, n) else lacking(graph, a, n - 1) else :ready
     :named(some(body)) => lacking(graph, body, n) else :ready
     :named(none) => :refused(:undefined)
   }
@@ -165,6 +176,14 @@ fn reversion_need<V: Owned + Copy>(operand: Terms<V>, n: Size) -> Need {
   if operand.nonzero(0) is not none { return :refused(:nonzero_constant_term) }
   if n >= 1 and operand.nonzero(1) is none { return :refused(:zero_linear_term) }
   :ready
+}
+
+// Returns none if coefficient n can be divided by its index, or needn't be.
+fn index_need<V: Owned + Copy>(graph: Graph<V>, indexes: Id, n: Size) -> Need? {
+  proved require graph.has(indexes)
+
+  if not graph.terms(indexes).has(n) { return :operand(indexes) }
+  if n > 0 and graph.terms(indexes).nonzero(n) is none { :refused(:zero_index) } else { none }
 }
 
 fn lacking<V: Owned + Copy>(graph: Graph<V>, operand: Id, index: Int) -> Need? {

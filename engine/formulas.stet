@@ -27,6 +27,8 @@ pub spec fn formula<F: Field>(field: F, graph: Graph<F.Value>, id: Id, n: Int) -
       composition_formula(field, graph.terms(outer), graph.terms(inner), n)
     :reversion(a) => reversion_formula(field, graph.terms(a), own, n)
     :derivative(a) => derivative_formula(field, graph.terms(a), n)
+    :indexes => field.from_int(n)
+    :integral(a, indexes) => integral_formula(field, graph.terms(a), graph.terms(indexes), n)
     :named(some(body)) => value(field, graph.terms(body), n)
   }
 }
@@ -73,6 +75,26 @@ pub spec fn reversion_formula<F: Field>(
 // d[n] = (n + 1)·a[n + 1]
 spec fn derivative_formula<F: Field>(field: F, a: Terms<F.Value>, n: Int) -> F.Value {
   field.multiply(field.from_int(n + 1), value(field, a, n + 1))
+}
+
+// s[0] = 0, and s[n] = a[n - 1]/n.
+pub spec fn integral_formula<F: Field>(
+  field: F,
+  a: Terms<F.Value>,
+  indexes: Terms<F.Value>,
+  n: Int,
+) -> F.Value {
+  if n == 0 { field.zero() } else { divided(field, value(field, a, n - 1), indexes, n) }
+}
+
+// total/n
+pub spec fn divided<F: Field>(
+  field: F,
+  total: F.Value,
+  indexes: Terms<F.Value>,
+  n: Int,
+) -> F.Value {
+  field.multiply(total, field.invert(value(field, indexes, n)))
 }
 
 // Whether a coefficient was given, or else has all that its formula needs, and is that formula.

@@ -16,6 +16,10 @@ pub type Definition =
   | composition(Id, Id)
   | reversion(Id)
   | derivative(Id)
+  // Coefficient n is n, in the field. A series that divides by its index has one of these as its
+  // last operand, so that it can tell where the index is zero without doing arithmetic.
+  | indexes
+  | integral(Id, Id)
   // It has the coefficients of the series that it's defined as, once it has been.
   | named(Id?)
 
@@ -23,9 +27,9 @@ pub type Definition =
 // to itself or to a newer series.
 pub fn Definition.fits(self, id: Id, count: Size) -> Bool {
   match self {
-    :polynomial(_) | :named(none) => true
+    :polynomial(_) | :indexes | :named(none) => true
     :negation(a) | :reciprocal(a) | :reversion(a) | :derivative(a) => a < id
-    :sum(a, b) | :product(a, b) | :composition(a, b) => a < id and b < id
+    :sum(a, b) | :product(a, b) | :composition(a, b) | :integral(a, b) => a < id and b < id
     :named(some(body)) => body < count
   }
 }

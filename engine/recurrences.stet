@@ -1,8 +1,10 @@
 // The formula for each kind of series' next coefficient.
 
 import ../fields { Field }
-import ./demand { can_substitute, is_ready }
-import ./formulas { composition_formula, formula, reciprocal_formula, reversion_formula }
+import ./demand { can_divide, can_substitute, is_ready }
+import ./formulas {
+  composition_formula, formula, integral_formula, reciprocal_formula, reversion_formula,
+}
 import ./graph { Graph, Id }
 import ./powers { PowerTables, Powers, are_powers_of, nonlinear_part }
 import ./product { convolve }
@@ -63,6 +65,8 @@ fn next_value<F: Field>(
       next_of_reversion(field, edit powers, graph.terms(a), graph.terms(id))
     }
     :derivative(a) => field.multiply(field.from_int(n + 1), value_at(field, graph.terms(a), n + 1))
+    :indexes => field.from_int(n)
+    :integral(a, indexes) => next_of_integral(field, graph.terms(a), graph.terms(indexes), n)
     :named(some(body)) => value_at(field, graph.terms(body), n)
     :named(none) => panic("a series with no definition is never ready")
   }
@@ -120,6 +124,19 @@ fn next_of_reversion<F: Field>(
 
   rest = nonlinear_part(field, edit powers, a, r, r.size)
   field.negate(field.multiply(rest, value_at(field, r, 1)))
+}
+
+fn next_of_integral<F: Field>(
+  field: F,
+  a: Terms<F.Value>,
+  indexes: Terms<F.Value>,
+  n: Size,
+) -> F.Value {
+  proved require a.has(n - 1), can_divide(indexes, n)
+  claim identical(result, integral_formula(field, a, indexes, n))
+
+  if n == 0 { return field.zero() }
+  field.multiply(value_at(field, a, n - 1), inverse_at(field, indexes, n))
 }
 
 // Nothing else inverts a value, so a field is never asked to invert zero.

@@ -3,7 +3,13 @@
 
 import ./model { Formula }
 
-pub type Flaw = circular | undefined | zero_constant_term | nonzero_constant_term | zero_linear_term
+pub type Flaw =
+  | circular
+  | undefined
+  | zero_constant_term
+  | nonzero_constant_term
+  | zero_linear_term
+  | zero_index
 
 // What the model makes of a system.
 pub type Verdict {
@@ -49,6 +55,7 @@ fn Verdict.missing_operands(self, at: Int) -> List<Int> {
     :polynomial(_) | :name(none) => []
     :name(some(a)) | :reciprocal(a) | :reversion(a) => @lacking(a, n)
     :derivative(a) => @lacking(a, n + 1)
+    :integral(a) => @lacking(a, n - 1)
     :sum(a, b) | :difference(a, b) => @lacking(a, n) + @lacking(b, n)
     :product(a, b) => @lacking(a, n - @zeros(b)) + @lacking(b, n - @zeros(a))
     :composition(outer, inner) => if @known[inner].size <= n {
@@ -77,6 +84,7 @@ fn own_flaw(formulas: [Formula], known: [List<Int>], at: Int) -> Flaw? {
     :composition(_, a) | :reversion(a) if known[a].get(0) is some(1..model.prime) =>
       :nonzero_constant_term
     :reversion(a) if known[a].get(1) == 0 => :zero_linear_term
+    :integral(_) if known[at].size == model.prime => :zero_index
     else => none
   }
 }

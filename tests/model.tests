@@ -15,6 +15,7 @@ pub type Formula =
   | composition(Int, Int)
   | reversion(Int)
   | derivative(Int)
+  | integral(Int)
 
 // Returns each formula's coefficients, up to the first that has no value, or at least `length` of
 // them. It goes one further for each derivative, since that looks ahead.
@@ -51,7 +52,14 @@ fn deduce(formula: Formula, own: [Int], known: [List<Int>]) -> Int? {
       search(own, guess => composition_at(known[a], guess, n) == Int(n == 1))
     }
     :derivative(a) => (n + 1) * (try known[a].get(n + 1))
+    :integral(_) if n == 0 => 0
+    :integral(a) => quotient(try known[a].get(n - 1), n)
   }
+}
+
+fn quotient(dividend: Int, divisor: Int) -> Int? {
+  if divisor % prime == 0 { return none }
+  search([], guess => (guess[0] * divisor - dividend) % prime == 0)
 }
 
 // Tries every value for the next coefficient.

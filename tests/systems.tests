@@ -26,7 +26,7 @@ fn random_system(edit rng: random.Rng, mix: Mix) -> List<Formula> {
   for at in formulas.size..formula_count {
     (a, b) = (rng.below(at), rng.below(at))
     formulas.push(match mix {
-      :calculus if rng.below(3) == 0 => :derivative(a)
+      :calculus if rng.below(3) == 0 => calculus_formula(edit rng, a)
       :algebra | :calculus => algebraic_formula(edit rng, a, b)
       :look_ahead if at == name_count + 1 => :polynomial([])
       :look_ahead => look_ahead_formula(edit rng, a, b, at - 1)
@@ -47,6 +47,13 @@ fn algebraic_formula(edit rng: random.Rng, a: Int, b: Int) -> Formula {
     9 => :reciprocal(a)
     10 => :composition(a, b)
     else => :reversion(a)
+  }
+}
+
+fn calculus_formula(edit rng: random.Rng, a: Int) -> Formula {
+  match rng.below(2) {
+    0 => :derivative(a)
+    else => :integral(a)
   }
 }
 
@@ -74,6 +81,7 @@ fn add_series<F: Field>(edit space: Workspace<F>, edit built: List<Series>, form
     :composition(a, b) => space.composition(built[a], built[b])
     :reversion(a) => space.reversion(built[a])
     :derivative(a) => space.derivative(built[a])
+    :integral(a) => space.integral(built[a])
   })
 }
 
