@@ -183,6 +183,7 @@ pub type Call<V: Owned + Copy> =
   | reversion(Series)
   | derivative(Series)
   | integral(Series)
+  | exponential(Series)
   | declare(Text)
   | define(Series, Series)
   | coefficient(Series, Size)
@@ -211,6 +212,7 @@ pub fn make_call<F: Field>(edit space: Workspace<F>, call: Call<F.Value>)
     :reversion(a) => _ = space.reversion(a)
     :derivative(a) => _ = space.derivative(a)
     :integral(a) => _ = space.integral(a)
+    :exponential(a) => _ = space.exponential(a)
     :declare(name) => _ = space.declare(name)
     :define(series, body) => space.define(series, body)
     :coefficient(series, index) => _ = space.coefficient(series, index)

@@ -175,6 +175,18 @@ pub fn Workspace.integral(edit self, a: Series) -> Series {
   @add(:integral(id, indexes.id))
 }
 
+// exp(a). The constant term of a has to be zero. It has no coefficients from the first positive
+// index that's zero in the field.
+pub fn Workspace.exponential(edit self, a: Series) -> Series {
+  claim @definition(result) is some(:exponential(operand, indexes))
+    and operand == a.id
+    and @has_indexes(indexes)
+
+  id = @id_of(a)
+  indexes = @add(:indexes)
+  @add(:exponential(id, indexes.id))
+}
+
 // Returns a series that can be used at once and defined later, so that its definition can refer to
 // it. The name is only a label for errors.
 pub fn Workspace.declare(edit self, name: Str) -> Series {

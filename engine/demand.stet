@@ -10,7 +10,7 @@ pub table Reason        | explanation: Str {
   circular              | "a coefficient needs its own value"
   undefined             | "a series was declared but hasn't been defined"
   zero_constant_term    | "a reciprocal's operand has a zero constant term"
-  nonzero_constant_term | "a reverted or substituted series has a nonzero constant term"
+  nonzero_constant_term | "a reverted, substituted or exponentiated series doesn't start with zero"
   zero_linear_term      | "a reverted series has a zero coefficient of x"
   zero_index            | "a coefficient is divided by its index, which is zero in this field"
 }
@@ -58,6 +58,7 @@ pub spec fn is_ready<V: Owned + Copy>(graph: Graph<V>, id: Id, n: Int) -> Bool {
       and (n == 0 or graph.terms(a).at(1) is not none)
     :derivative(a) => n + 1 < graph.terms(a).size
     :integral(a, indexes) => n <= graph.terms(a).size and can_divide(graph.terms(indexes), n)
+    :exponential(a, indexes) => can_expand(graph.terms(a), graph.terms(indexes), n)
     :named(none) => false
   }
 }
@@ -70,6 +71,11 @@ pub spec fn can_substitute<V: Owned + Copy>(outer: Terms<V>, inner: Terms<V>, n:
 // Coefficient 0 is never divided by its index.
 pub spec fn can_divide<V: Owned + Copy>(indexes: Terms<V>, n: Int) -> Bool {
   n < indexes.size and (n == 0 or indexes.at(n) is not none)
+}
+
+// Whether a function that's expanded about zero can be applied to this series, as far as x^n.
+pub spec fn can_expand<V: Owned + Copy>(a: Terms<V>, indexes: Terms<V>, n: Int) -> Bool {
+  n < a.size and a.has_zero_at(0) and can_divide(indexes, n)
 }
 
 // Whether a series' coefficient n involves a coefficient of this operand that isn't known yet.
@@ -87,6 +93,7 @@ spec fn lacks<V: Owned + Copy>(graph: Graph<V>, id: Id, n: Int, operand: Id) -> 
       or (operand == outer and missing * graph.terms(inner).leading_zeros <= n)
     :derivative(a) => operand == a and missing <= n + 1
     :integral(a, indexes) => (operand == a and missing < n) or (operand == indexes and missing <= n)
+    :exponential(a, indexes) => (operand == a or operand == indexes) and missing <= n
   }
 }
 
@@ -98,9 +105,11 @@ pub spec fn has_flaw<V: Owned + Copy>(graph: Graph<V>, id: Id, reason: Reason) -
   match (reason, graph.definition(id)) {
     (:undefined, :named(none)) => true
     (:zero_constant_term, :reciprocal(a)) => graph.terms(a).has_zero_at(0)
-    (:nonzero_constant_term, :composition(_, a) | :reversion(a)) => graph.terms(a).at(0) is not none
+    (:nonzero_constant_term, :composition(_, a) | :reversion(a) | :exponential(a, _)) =>
+      graph.terms(a).at(0) is not none
     (:zero_linear_term, :reversion(a)) => graph.terms(a).has_zero_at(1)
-    (:zero_index, :integral(_, indexes)) => n > 0 and graph.terms(indexes).has_zero_at(n)
+    (:zero_index, :integral(_, indexes) | :exponential(_, indexes)) =>
+      n > 0 and graph.terms(indexes).has_zero_at(n)
     else => false
   }
 }
@@ -133,6 +142,7 @@ internal fn next_need<V: Owned + Copy>(graph: Graph<V>, id: Id) -> Need {
     :reversion(a) => lacking(graph, a, n) else reversion_need(graph.terms(a), n)
     :derivative(a) => lacking(graph, a, n + 1) else :ready
     :integral(a, indexes) => index_need(graph, indexes, n) else lacking(graph, a, n - 1) else :ready
+    :exponential(a, indexes) => expansion_need(graph, a, indexes, n, :nonzero_constant_term)
     :named(some(body)) => lacking(graph, body, n) else :ready
     :named(none) => :refused(:undefined)
   }
@@ -176,6 +186,20 @@ fn reversion_need<V: Owned + Copy>(operand: Terms<V>, n: Size) -> Need {
   if operand.nonzero(0) is not none { return :refused(:nonzero_constant_term) }
   if n >= 1 and operand.nonzero(1) is none { return :refused(:zero_linear_term) }
   :ready
+}
+
+// `unsuitable` is what to report if the operand doesn't start with zero.
+fn expansion_need<V: Owned + Copy>(
+  graph: Graph<V>,
+  a: Id,
+  indexes: Id,
+  n: Size,
+  unsuitable: Reason,
+) -> Need {
+  proved require graph.has(a), graph.has(indexes)
+
+  if (index_need(graph, indexes, n) else lacking(graph, a, n)) is some(need) { return need }
+  if graph.terms(a).nonzero(0) is none { :ready } else { :refused(unsuitable) }
 }
 
 // Returns none if coefficient n can be divided by its index, or needn't be.

@@ -5,6 +5,7 @@ import ./demand { is_ready }
 import ./graph { Graph, Id }
 import ./sums {
   held, knows_zero, nonlinear_sum, nonlinear_sums_agree, plus_term, product_sum, product_sums_agree,
+  weighted_sum,
 }
 import ./terms { Terms, keeps_leading_zeros }
 
@@ -29,6 +30,8 @@ pub spec fn formula<F: Field>(field: F, graph: Graph<F.Value>, id: Id, n: Int) -
     :derivative(a) => derivative_formula(field, graph.terms(a), n)
     :indexes => field.from_int(n)
     :integral(a, indexes) => integral_formula(field, graph.terms(a), graph.terms(indexes), n)
+    :exponential(a, indexes) =>
+      exponential_formula(field, graph.terms(a), own, graph.terms(indexes), n)
     :named(some(body)) => value(field, graph.terms(body), n)
   }
 }
@@ -85,6 +88,18 @@ pub spec fn integral_formula<F: Field>(
   n: Int,
 ) -> F.Value {
   if n == 0 { field.zero() } else { divided(field, value(field, a, n - 1), indexes, n) }
+}
+
+// e[0] = 1, and e[n] = (1·a[1]·e[n - 1] + … + n·a[n]·e[0])/n.
+pub spec fn exponential_formula<F: Field>(
+  field: F,
+  a: Terms<F.Value>,
+  e: Terms<F.Value>,
+  indexes: Terms<F.Value>,
+  n: Int,
+) -> F.Value {
+  if n == 0 { return field.one() }
+  divided(field, weighted_sum(field, indexes, a, e, n, 0, n + 1), indexes, n)
 }
 
 // total/n

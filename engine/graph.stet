@@ -20,6 +20,7 @@ pub type Definition =
   // last operand, so that it can tell where the index is zero without doing arithmetic.
   | indexes
   | integral(Id, Id)
+  | exponential(Id, Id)
   // It has the coefficients of the series that it's defined as, once it has been.
   | named(Id?)
 
@@ -29,7 +30,8 @@ pub fn Definition.fits(self, id: Id, count: Size) -> Bool {
   match self {
     :polynomial(_) | :indexes | :named(none) => true
     :negation(a) | :reciprocal(a) | :reversion(a) | :derivative(a) => a < id
-    :sum(a, b) | :product(a, b) | :composition(a, b) | :integral(a, b) => a < id and b < id
+    :sum(a, b) | :product(a, b) | :composition(a, b) => a < id and b < id
+    :integral(a, indexes) | :exponential(a, indexes) => a < id and indexes < id
     :named(some(body)) => body < count
   }
 }

@@ -1,7 +1,7 @@
 // One coefficient of a product: what it needs of the two factors, and its value.
 
 import ../fields { Field }
-import ./sums { is_settled, product_sum, product_sum_trims }
+import ./sums { is_settled, product_sum, product_sum_trims, weighted_sum }
 import ./terms { Terms }
 
 // The factor that has to be worked out further.
@@ -65,5 +65,31 @@ pub fn convolve<F: Field>(
   }
 
   proof product_sum_trims(field, left, right, n, first, end, n + 1)
+  total
+}
+
+// Like `convolve`, with term i multiplied by weights[i]. If those are the indexes, it gives
+// coefficient n of x·left'·right.
+internal fn convolve_weighted<F: Field>(
+  field: F,
+  weights: Terms<F.Value>,
+  left: Terms<F.Value>,
+  right: Terms<F.Value>,
+  n: Size,
+) -> F.Value {
+  proved require weights.has(n)
+  claim identical(result, weighted_sum(field, weights, left, right, n, 0, n + 1))
+
+  first = max(left.leading_zeros, n + 1 - right.end())
+  end = min(left.end(), n + 1 - right.leading_zeros)
+  var total = field.zero()
+  for i in first..end {
+    if weights.nonzero(i) is some(weight)
+        and left.nonzero(i) is some(a)
+        and right.nonzero(n - i) is some(b) {
+      total = field.add(total, field.multiply(weight, field.multiply(a, b)))
+    }
+  }
+
   total
 }

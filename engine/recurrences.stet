@@ -1,13 +1,14 @@
 // The formula for each kind of series' next coefficient.
 
 import ../fields { Field }
-import ./demand { can_divide, can_substitute, is_ready }
+import ./demand { can_divide, can_expand, can_substitute, is_ready }
 import ./formulas {
-  composition_formula, formula, integral_formula, reciprocal_formula, reversion_formula,
+  composition_formula, exponential_formula, formula, integral_formula, reciprocal_formula,
+  reversion_formula,
 }
 import ./graph { Graph, Id }
 import ./powers { PowerTables, Powers, are_powers_of, nonlinear_part }
-import ./product { convolve }
+import ./product { convolve, convolve_weighted }
 import ./soundness { is_sound, stays_consistent, step_is_sound, tables_are_right }
 import ./sums { held, knows_zero, product_sum_trims }
 import ./terms { Terms, unless_zero, value_at }
@@ -67,6 +68,8 @@ fn next_value<F: Field>(
     :derivative(a) => field.multiply(field.from_int(n + 1), value_at(field, graph.terms(a), n + 1))
     :indexes => field.from_int(n)
     :integral(a, indexes) => next_of_integral(field, graph.terms(a), graph.terms(indexes), n)
+    :exponential(a, indexes) =>
+      next_of_exponential(field, graph.terms(a), graph.terms(id), graph.terms(indexes))
     :named(some(body)) => value_at(field, graph.terms(body), n)
     :named(none) => panic("a series with no definition is never ready")
   }
@@ -137,6 +140,21 @@ fn next_of_integral<F: Field>(
 
   if n == 0 { return field.zero() }
   field.multiply(value_at(field, a, n - 1), inverse_at(field, indexes, n))
+}
+
+// Solves e' = a'·e for e[n].
+fn next_of_exponential<F: Field>(
+  field: F,
+  a: Terms<F.Value>,
+  e: Terms<F.Value>,
+  indexes: Terms<F.Value>,
+) -> F.Value {
+  proved require can_expand(a, indexes, e.size)
+  claim identical(result, exponential_formula(field, a, e, indexes, e.size))
+
+  n = e.size
+  if n == 0 { return field.one() }
+  field.multiply(convolve_weighted(field, indexes, a, e, n), inverse_at(field, indexes, n))
 }
 
 // Nothing else inverts a value, so a field is never asked to invert zero.

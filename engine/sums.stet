@@ -40,6 +40,28 @@ pub spec fn product_sum<F: Field>(
   plus_term(field, product_sum(field, a, b, n, from, i), a.at(i), b.at(n - i))
 }
 
+// The sum of weights[i]·a[i]·b[n - i], for i in from..to.
+pub spec fn weighted_sum<F: Field>(
+  field: F,
+  weights: Terms<F.Value>,
+  a: Terms<F.Value>,
+  b: Terms<F.Value>,
+  n: Int,
+  from: Int,
+  to: Int,
+) -> F.Value {
+  decreases to - from
+
+  if to <= from { return field.zero() }
+  i = to - 1
+  total = weighted_sum(field, weights, a, b, n, from, i)
+  if weights.at(i) is some(weight) and a.at(i) is some(x) and b.at(n - i) is some(y) {
+    field.add(total, field.multiply(weight, field.multiply(x, y)))
+  } else {
+    total
+  }
+}
+
 // Coefficient n of inner^k, for k from 1 up.
 pub spec fn power_at<F: Field>(field: F, inner: Terms<F.Value>, k: Int, n: Int) -> F.Value? {
   decreases (k, 1, 0)

@@ -21,7 +21,16 @@ fn catalan_numbers(field: Residues, count: Size) -> List<Residue> {
   numbers
 }
 
+fn count_labeled_trees() {
+  var space = Workspace.new(Residues.new(1_000_000_007))
+  t = space.declare("T")
+  space.define(t, space.product(space.x(), space.exponential(t)))
+  if space.coefficient(t, 2000).value != 438_706_954 { fail Mismatch { job: "labeled trees" } }
+}
+
 fn main() {
+  count_labeled_trees()
+
   field = Residues.new(prime)
   var space = Workspace.new(field)
 

@@ -53,7 +53,7 @@ fn Verdict.missing_operands(self, at: Int) -> List<Int> {
   n = @known[at].size
   match @formulas[at] {
     :polynomial(_) | :name(none) => []
-    :name(some(a)) | :reciprocal(a) | :reversion(a) => @lacking(a, n)
+    :name(some(a)) | :reciprocal(a) | :reversion(a) | :exponential(a) => @lacking(a, n)
     :derivative(a) => @lacking(a, n + 1)
     :integral(a) => @lacking(a, n - 1)
     :sum(a, b) | :difference(a, b) => @lacking(a, n) + @lacking(b, n)
@@ -81,10 +81,10 @@ fn own_flaw(formulas: [Formula], known: [List<Int>], at: Int) -> Flaw? {
   match formulas[at] {
     :name(none) => :undefined
     :reciprocal(a) if known[a].get(0) == 0 => :zero_constant_term
-    :composition(_, a) | :reversion(a) if known[a].get(0) is some(1..model.prime) =>
-      :nonzero_constant_term
+    :composition(_, a) | :reversion(a) | :exponential(a)
+      if known[a].get(0) is some(1..model.prime) => :nonzero_constant_term
     :reversion(a) if known[a].get(1) == 0 => :zero_linear_term
-    :integral(_) if known[at].size == model.prime => :zero_index
+    :integral(_) | :exponential(_) if known[at].size == model.prime => :zero_index
     else => none
   }
 }

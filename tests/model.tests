@@ -16,6 +16,7 @@ pub type Formula =
   | reversion(Int)
   | derivative(Int)
   | integral(Int)
+  | exponential(Int)
 
 // Returns each formula's coefficients, up to the first that has no value, or at least `length` of
 // them. It goes one further for each derivative, since that looks ahead.
@@ -54,7 +55,15 @@ fn deduce(formula: Formula, own: [Int], known: [List<Int>]) -> Int? {
     :derivative(a) => (n + 1) * (try known[a].get(n + 1))
     :integral(_) if n == 0 => 0
     :integral(a) => quotient(try known[a].get(n - 1), n)
+    :exponential(a) => exponential_at(known[a], n)
   }
+}
+
+// 1 + a + a²/2! + …
+fn exponential_at(a: [Int], n: Int) -> Int? {
+  var outer: List<Int> = [1]
+  for k in 1..=n { outer.push(try quotient(outer[k - 1], k)) }
+  composition_at(outer, a, n)
 }
 
 fn quotient(dividend: Int, divisor: Int) -> Int? {

@@ -51,9 +51,10 @@ fn algebraic_formula(edit rng: random.Rng, a: Int, b: Int) -> Formula {
 }
 
 fn calculus_formula(edit rng: random.Rng, a: Int) -> Formula {
-  match rng.below(2) {
+  match rng.below(3) {
     0 => :derivative(a)
-    else => :integral(a)
+    1 => :integral(a)
+    else => :exponential(a)
   }
 }
 
@@ -82,6 +83,7 @@ fn add_series<F: Field>(edit space: Workspace<F>, edit built: List<Series>, form
     :reversion(a) => space.reversion(built[a])
     :derivative(a) => space.derivative(built[a])
     :integral(a) => space.integral(built[a])
+    :exponential(a) => space.exponential(built[a])
   })
 }
 
