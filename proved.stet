@@ -184,6 +184,7 @@ pub type Call<V: Owned + Copy> =
   | derivative(Series)
   | integral(Series)
   | exponential(Series)
+  | logarithm(Series)
   | declare(Text)
   | define(Series, Series)
   | coefficient(Series, Size)
@@ -213,6 +214,7 @@ pub fn make_call<F: Field>(edit space: Workspace<F>, call: Call<F.Value>)
     :derivative(a) => _ = space.derivative(a)
     :integral(a) => _ = space.integral(a)
     :exponential(a) => _ = space.exponential(a)
+    :logarithm(a) => _ = space.logarithm(a)
     :declare(name) => _ = space.declare(name)
     :define(series, body) => space.define(series, body)
     :coefficient(series, index) => _ = space.coefficient(series, index)

@@ -187,6 +187,18 @@ pub fn Workspace.exponential(edit self, a: Series) -> Series {
   @add(:exponential(id, indexes.id))
 }
 
+// log(a). The constant term of a has to be exactly one. It has no coefficients from the first
+// positive index that's zero in the field.
+pub fn Workspace.logarithm(edit self, a: Series) -> Series {
+  claim @definition(result) is some(:logarithm(excess, indexes))
+    and @is_less_one(excess, a)
+    and @has_indexes(indexes)
+
+  excess = @less_one(a)
+  indexes = @add(:indexes)
+  @add(:logarithm(excess.id, indexes.id))
+}
+
 // Returns a series that can be used at once and defined later, so that its definition can refer to
 // it. The name is only a label for errors.
 pub fn Workspace.declare(edit self, name: Str) -> Series {
@@ -275,6 +287,14 @@ fn Workspace.add(edit self, definition: Definition) -> Series {
   Series { id }
 }
 
+// a - 1
+fn Workspace.less_one(edit self, a: Series) -> Series {
+  // The handle is checked first, since a new series could take a foreign one's number.
+  id = @id_of(a)
+  minus_one = @negation(@one())
+  @add(:sum(id, minus_one.id))
+}
+
 fn Workspace.terms(self, id: Id) -> read Terms<F.Value> {
   require @graph.has(id)
 
@@ -308,6 +328,17 @@ spec fn Workspace.definition(self, series: Series) -> Definition? {
 }
 
 spec fn Workspace.has_indexes(self, id: Id) -> Bool { @defines(Series { id }, :indexes) }
+
+spec fn Workspace.is_less_one(self, id: Id, a: Series) -> Bool {
+  @definition(Series { id }) is some(:sum(first, negated))
+    and first == a.id
+    and @definition(Series { id: negated }) is some(:negation(one))
+    and @is_constant(one, @field.one())
+}
+
+spec fn Workspace.is_constant(self, id: Id, value: F.Value) -> Bool {
+  @defines(Series { id }, :polynomial(1)) and @was_given(Series { id }, 0, value)
+}
 
 spec fn Workspace.was_given(self, series: Series, index: Int, value: F.Value) -> Bool {
   @graph.has(series.id) and identical(@terms(series.id).at(index), held(@field, value))

@@ -13,6 +13,7 @@ pub table Reason        | explanation: Str {
   nonzero_constant_term | "a reverted, substituted or exponentiated series doesn't start with zero"
   zero_linear_term      | "a reverted series has a zero coefficient of x"
   zero_index            | "a coefficient is divided by its index, which is zero in this field"
+  constant_term_not_one | "a logarithm's operand doesn't start with one"
 }
 
 pub type Need =
@@ -58,7 +59,8 @@ pub spec fn is_ready<V: Owned + Copy>(graph: Graph<V>, id: Id, n: Int) -> Bool {
       and (n == 0 or graph.terms(a).at(1) is not none)
     :derivative(a) => n + 1 < graph.terms(a).size
     :integral(a, indexes) => n <= graph.terms(a).size and can_divide(graph.terms(indexes), n)
-    :exponential(a, indexes) => can_expand(graph.terms(a), graph.terms(indexes), n)
+    :exponential(a, indexes) | :logarithm(a, indexes) =>
+      can_expand(graph.terms(a), graph.terms(indexes), n)
     :named(none) => false
   }
 }
@@ -93,7 +95,8 @@ spec fn lacks<V: Owned + Copy>(graph: Graph<V>, id: Id, n: Int, operand: Id) -> 
       or (operand == outer and missing * graph.terms(inner).leading_zeros <= n)
     :derivative(a) => operand == a and missing <= n + 1
     :integral(a, indexes) => (operand == a and missing < n) or (operand == indexes and missing <= n)
-    :exponential(a, indexes) => (operand == a or operand == indexes) and missing <= n
+    :exponential(a, indexes) | :logarithm(a, indexes) =>
+      (operand == a or operand == indexes) and missing <= n
   }
 }
 
@@ -108,8 +111,9 @@ pub spec fn has_flaw<V: Owned + Copy>(graph: Graph<V>, id: Id, reason: Reason) -
     (:nonzero_constant_term, :composition(_, a) | :reversion(a) | :exponential(a, _)) =>
       graph.terms(a).at(0) is not none
     (:zero_linear_term, :reversion(a)) => graph.terms(a).has_zero_at(1)
-    (:zero_index, :integral(_, indexes) | :exponential(_, indexes)) =>
+    (:zero_index, :integral(_, indexes) | :exponential(_, indexes) | :logarithm(_, indexes)) =>
       n > 0 and graph.terms(indexes).has_zero_at(n)
+    (:constant_term_not_one, :logarithm(a, _)) => graph.terms(a).at(0) is not none
     else => false
   }
 }
@@ -143,6 +147,7 @@ internal fn next_need<V: Owned + Copy>(graph: Graph<V>, id: Id) -> Need {
     :derivative(a) => lacking(graph, a, n + 1) else :ready
     :integral(a, indexes) => index_need(graph, indexes, n) else lacking(graph, a, n - 1) else :ready
     :exponential(a, indexes) => expansion_need(graph, a, indexes, n, :nonzero_constant_term)
+    :logarithm(a, indexes) => expansion_need(graph, a, indexes, n, :constant_term_not_one)
     :named(some(body)) => lacking(graph, body, n) else :ready
     :named(none) => :refused(:undefined)
   }

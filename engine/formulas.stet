@@ -32,6 +32,7 @@ pub spec fn formula<F: Field>(field: F, graph: Graph<F.Value>, id: Id, n: Int) -
     :integral(a, indexes) => integral_formula(field, graph.terms(a), graph.terms(indexes), n)
     :exponential(a, indexes) =>
       exponential_formula(field, graph.terms(a), own, graph.terms(indexes), n)
+    :logarithm(a, indexes) => logarithm_formula(field, graph.terms(a), own, graph.terms(indexes), n)
     :named(some(body)) => value(field, graph.terms(body), n)
   }
 }
@@ -100,6 +101,19 @@ pub spec fn exponential_formula<F: Field>(
 ) -> F.Value {
   if n == 0 { return field.one() }
   divided(field, weighted_sum(field, indexes, a, e, n, 0, n + 1), indexes, n)
+}
+
+// For l = log(1 + a), l[0] = 0, and l[n] = a[n] - (1·l[1]·a[n - 1] + … + (n - 1)·l[n - 1]·a[1])/n.
+pub spec fn logarithm_formula<F: Field>(
+  field: F,
+  a: Terms<F.Value>,
+  l: Terms<F.Value>,
+  indexes: Terms<F.Value>,
+  n: Int,
+) -> F.Value {
+  if n == 0 { return field.zero() }
+  rest = divided(field, weighted_sum(field, indexes, l, a, n, 0, n + 1), indexes, n)
+  field.add(value(field, a, n), field.negate(rest))
 }
 
 // total/n

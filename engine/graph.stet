@@ -21,6 +21,8 @@ pub type Definition =
   | indexes
   | integral(Id, Id)
   | exponential(Id, Id)
+  // log(1 + a). With the one taken off, a suitable operand is one that starts with zero.
+  | logarithm(Id, Id)
   // It has the coefficients of the series that it's defined as, once it has been.
   | named(Id?)
 
@@ -31,7 +33,8 @@ pub fn Definition.fits(self, id: Id, count: Size) -> Bool {
     :polynomial(_) | :indexes | :named(none) => true
     :negation(a) | :reciprocal(a) | :reversion(a) | :derivative(a) => a < id
     :sum(a, b) | :product(a, b) | :composition(a, b) => a < id and b < id
-    :integral(a, indexes) | :exponential(a, indexes) => a < id and indexes < id
+    :integral(a, indexes) | :exponential(a, indexes) | :logarithm(a, indexes) =>
+      a < id and indexes < id
     :named(some(body)) => body < count
   }
 }

@@ -3,8 +3,8 @@
 import ../fields { Field }
 import ./demand { can_divide, can_expand, can_substitute, is_ready }
 import ./formulas {
-  composition_formula, exponential_formula, formula, integral_formula, reciprocal_formula,
-  reversion_formula,
+  composition_formula, exponential_formula, formula, integral_formula, logarithm_formula,
+  reciprocal_formula, reversion_formula,
 }
 import ./graph { Graph, Id }
 import ./powers { PowerTables, Powers, are_powers_of, nonlinear_part }
@@ -70,6 +70,8 @@ fn next_value<F: Field>(
     :integral(a, indexes) => next_of_integral(field, graph.terms(a), graph.terms(indexes), n)
     :exponential(a, indexes) =>
       next_of_exponential(field, graph.terms(a), graph.terms(id), graph.terms(indexes))
+    :logarithm(a, indexes) =>
+      next_of_logarithm(field, graph.terms(a), graph.terms(id), graph.terms(indexes))
     :named(some(body)) => value_at(field, graph.terms(body), n)
     :named(none) => panic("a series with no definition is never ready")
   }
@@ -155,6 +157,22 @@ fn next_of_exponential<F: Field>(
   n = e.size
   if n == 0 { return field.one() }
   field.multiply(convolve_weighted(field, indexes, a, e, n), inverse_at(field, indexes, n))
+}
+
+// Solves l'·(1 + a) = a' for l[n].
+fn next_of_logarithm<F: Field>(
+  field: F,
+  a: Terms<F.Value>,
+  l: Terms<F.Value>,
+  indexes: Terms<F.Value>,
+) -> F.Value {
+  proved require can_expand(a, indexes, l.size)
+  claim identical(result, logarithm_formula(field, a, l, indexes, l.size))
+
+  n = l.size
+  if n == 0 { return field.zero() }
+  rest = field.multiply(convolve_weighted(field, indexes, l, a, n), inverse_at(field, indexes, n))
+  field.add(value_at(field, a, n), field.negate(rest))
 }
 
 // Nothing else inverts a value, so a field is never asked to invert zero.

@@ -10,6 +10,7 @@ pub type Flaw =
   | nonzero_constant_term
   | zero_linear_term
   | zero_index
+  | constant_term_not_one
 
 // What the model makes of a system.
 pub type Verdict {
@@ -53,7 +54,8 @@ fn Verdict.missing_operands(self, at: Int) -> List<Int> {
   n = @known[at].size
   match @formulas[at] {
     :polynomial(_) | :name(none) => []
-    :name(some(a)) | :reciprocal(a) | :reversion(a) | :exponential(a) => @lacking(a, n)
+    :name(some(a)) | :reciprocal(a) | :reversion(a) => @lacking(a, n)
+    :exponential(a) | :logarithm(a) => @lacking(a, n)
     :derivative(a) => @lacking(a, n + 1)
     :integral(a) => @lacking(a, n - 1)
     :sum(a, b) | :difference(a, b) => @lacking(a, n) + @lacking(b, n)
@@ -84,7 +86,8 @@ fn own_flaw(formulas: [Formula], known: [List<Int>], at: Int) -> Flaw? {
     :composition(_, a) | :reversion(a) | :exponential(a)
       if known[a].get(0) is some(1..model.prime) => :nonzero_constant_term
     :reversion(a) if known[a].get(1) == 0 => :zero_linear_term
-    :integral(_) | :exponential(_) if known[at].size == model.prime => :zero_index
+    :logarithm(a) if known[a].get(0) is some(constant) and constant != 1 => :constant_term_not_one
+    :integral(_) | :exponential(_) | :logarithm(_) if known[at].size == model.prime => :zero_index
     else => none
   }
 }

@@ -9,7 +9,7 @@ test "a handle whose number isn't in use is refused" {
   foreign = other.x()
 
   sim.allow_panics(1)
-  use = each(0..5)
+  use = each(0..9)
   expect tasks.isolated(() => {
     var copied = copy space
     match use {
@@ -17,6 +17,10 @@ test "a handle whose number isn't in use is refused" {
       1 => _ = copied.composition(foreign, own)
       2 => copied.define(own, foreign)
       3 => _ = copied.coefficients(foreign, 0)
+      4 => _ = copied.derivative(foreign)
+      5 => _ = copied.integral(foreign)
+      6 => _ = copied.exponential(foreign)
+      7 => _ = copied.logarithm(foreign)
       else => _ = copied.known_count(foreign)
     }
   }) fails tasks.StopReport { reason: :panic, .. }

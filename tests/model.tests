@@ -17,6 +17,7 @@ pub type Formula =
   | derivative(Int)
   | integral(Int)
   | exponential(Int)
+  | logarithm(Int)
 
 // Returns each formula's coefficients, up to the first that has no value, or at least `length` of
 // them. It goes one further for each derivative, since that looks ahead.
@@ -56,6 +57,7 @@ fn deduce(formula: Formula, own: [Int], known: [List<Int>]) -> Int? {
     :integral(_) if n == 0 => 0
     :integral(a) => quotient(try known[a].get(n - 1), n)
     :exponential(a) => exponential_at(known[a], n)
+    :logarithm(a) => logarithm_at(known[a], n)
   }
 }
 
@@ -64,6 +66,18 @@ fn exponential_at(a: [Int], n: Int) -> Int? {
   var outer: List<Int> = [1]
   for k in 1..=n { outer.push(try quotient(outer[k - 1], k)) }
   composition_at(outer, a, n)
+}
+
+// b - b²/2 + b³/3 - …, where b = a - 1.
+fn logarithm_at(a: [Int], n: Int) -> Int? {
+  if a.first() != 1 { return none }
+
+  var outer: List<Int> = [0]
+  for k in 1..=n {
+    outer.push(try quotient(if k % 2 == 1 { 1 } else { -1 }, k))
+  }
+
+  composition_at(outer, [0].list() + a[1..], n)
 }
 
 fn quotient(dividend: Int, divisor: Int) -> Int? {

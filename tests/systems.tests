@@ -26,7 +26,11 @@ fn random_system(edit rng: random.Rng, mix: Mix) -> List<Formula> {
   for at in formulas.size..formula_count {
     (a, b) = (rng.below(at), rng.below(at))
     formulas.push(match mix {
-      :calculus if rng.below(3) == 0 => calculus_formula(edit rng, a)
+      // Few series start with one by chance, so this often makes one that does.
+      :calculus if at == name_count + 1 => :polynomial([1, rng.below(prime), rng.below(prime)])
+      :calculus if formulas[at - 1] is :integral(_) => :sum(name_count + 1, at - 1)
+      :calculus if rng.below(2) == 0 =>
+        calculus_formula(edit rng, if rng.below(2) == 0 { a } else { at - 1 })
       :algebra | :calculus => algebraic_formula(edit rng, a, b)
       :look_ahead if at == name_count + 1 => :polynomial([])
       :look_ahead => look_ahead_formula(edit rng, a, b, at - 1)
@@ -51,10 +55,11 @@ fn algebraic_formula(edit rng: random.Rng, a: Int, b: Int) -> Formula {
 }
 
 fn calculus_formula(edit rng: random.Rng, a: Int) -> Formula {
-  match rng.below(3) {
+  match rng.below(4) {
     0 => :derivative(a)
     1 => :integral(a)
-    else => :exponential(a)
+    2 => :exponential(a)
+    else => :logarithm(a)
   }
 }
 
@@ -84,6 +89,7 @@ fn add_series<F: Field>(edit space: Workspace<F>, edit built: List<Series>, form
     :derivative(a) => space.derivative(built[a])
     :integral(a) => space.integral(built[a])
     :exponential(a) => space.exponential(built[a])
+    :logarithm(a) => space.logarithm(built[a])
   })
 }
 
@@ -203,6 +209,8 @@ fn ask(edit space: Workspace<Floats>, series: Series, index: Size) -> Answer {
 // Dividing by these coefficients rounds, where dividing by 1 or 2 wouldn't.
 fn rounding_system(edit rng: random.Rng, mix: Mix) -> List<Formula> {
   random_system(edit rng, mix).map(formula => match formula {
+    // A logarithm needs its constant term left at one.
+    :polynomial([1, ..]) if mix is :calculus => formula
     :polynomial(given) => Formula.polynomial(given.map(n => n * 7))
     else => formula
   })
