@@ -185,6 +185,7 @@ pub type Call<V: Owned + Copy> =
   | integral(Series)
   | exponential(Series)
   | logarithm(Series)
+  | power(Series, V)
   | declare(Text)
   | define(Series, Series)
   | coefficient(Series, Size)
@@ -215,6 +216,7 @@ pub fn make_call<F: Field>(edit space: Workspace<F>, call: Call<F.Value>)
     :integral(a) => _ = space.integral(a)
     :exponential(a) => _ = space.exponential(a)
     :logarithm(a) => _ = space.logarithm(a)
+    :power(a, exponent) => _ = space.power(a, exponent)
     :declare(name) => _ = space.declare(name)
     :define(series, body) => space.define(series, body)
     :coefficient(series, index) => _ = space.coefficient(series, index)

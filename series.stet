@@ -199,6 +199,21 @@ pub fn Workspace.logarithm(edit self, a: Series) -> Series {
   @add(:logarithm(excess.id, indexes.id))
 }
 
+// exp(exponent·log(a)), so 1/2 gives a square root. Whatever the exponent is, the constant term of
+// a has to be exactly one, and it has no coefficients from the first positive index that's zero in
+// the field.
+pub fn Workspace.power(edit self, a: Series, take exponent: F.Value) -> Series {
+  claim @definition(result) is some(:power(excess, constant, indexes))
+    and @is_less_one(excess, a)
+    and @is_constant(constant, old exponent)
+    and @has_indexes(indexes)
+
+  excess = @less_one(a)
+  constant = @constant(exponent)
+  indexes = @add(:indexes)
+  @add(:power(excess.id, constant.id, indexes.id))
+}
+
 // Returns a series that can be used at once and defined later, so that its definition can refer to
 // it. The name is only a label for errors.
 pub fn Workspace.declare(edit self, name: Str) -> Series {

@@ -13,7 +13,7 @@ pub table Reason        | explanation: Str {
   nonzero_constant_term | "a reverted, substituted or exponentiated series doesn't start with zero"
   zero_linear_term      | "a reverted series has a zero coefficient of x"
   zero_index            | "a coefficient is divided by its index, which is zero in this field"
-  constant_term_not_one | "a logarithm's operand doesn't start with one"
+  constant_term_not_one | "the operand of a logarithm or a power doesn't start with one"
 }
 
 pub type Need =
@@ -61,6 +61,8 @@ pub spec fn is_ready<V: Owned + Copy>(graph: Graph<V>, id: Id, n: Int) -> Bool {
     :integral(a, indexes) => n <= graph.terms(a).size and can_divide(graph.terms(indexes), n)
     :exponential(a, indexes) | :logarithm(a, indexes) =>
       can_expand(graph.terms(a), graph.terms(indexes), n)
+    :power(a, exponent, indexes) =>
+      graph.terms(exponent).size > 0 and can_expand(graph.terms(a), graph.terms(indexes), n)
     :named(none) => false
   }
 }
@@ -97,6 +99,8 @@ spec fn lacks<V: Owned + Copy>(graph: Graph<V>, id: Id, n: Int, operand: Id) -> 
     :integral(a, indexes) => (operand == a and missing < n) or (operand == indexes and missing <= n)
     :exponential(a, indexes) | :logarithm(a, indexes) =>
       (operand == a or operand == indexes) and missing <= n
+    :power(a, exponent, indexes) => ((operand == a or operand == indexes) and missing <= n)
+      or (operand == exponent and missing == 0)
   }
 }
 
@@ -113,7 +117,8 @@ pub spec fn has_flaw<V: Owned + Copy>(graph: Graph<V>, id: Id, reason: Reason) -
     (:zero_linear_term, :reversion(a)) => graph.terms(a).has_zero_at(1)
     (:zero_index, :integral(_, indexes) | :exponential(_, indexes) | :logarithm(_, indexes)) =>
       n > 0 and graph.terms(indexes).has_zero_at(n)
-    (:constant_term_not_one, :logarithm(a, _)) => graph.terms(a).at(0) is not none
+    (:zero_index, :power(_, _, indexes)) => n > 0 and graph.terms(indexes).has_zero_at(n)
+    (:constant_term_not_one, :logarithm(a, _) | :power(a, _, _)) => graph.terms(a).at(0) is not none
     else => false
   }
 }
@@ -148,6 +153,8 @@ internal fn next_need<V: Owned + Copy>(graph: Graph<V>, id: Id) -> Need {
     :integral(a, indexes) => index_need(graph, indexes, n) else lacking(graph, a, n - 1) else :ready
     :exponential(a, indexes) => expansion_need(graph, a, indexes, n, :nonzero_constant_term)
     :logarithm(a, indexes) => expansion_need(graph, a, indexes, n, :constant_term_not_one)
+    :power(a, exponent, indexes) =>
+      lacking(graph, exponent, 0) else expansion_need(graph, a, indexes, n, :constant_term_not_one)
     :named(some(body)) => lacking(graph, body, n) else :ready
     :named(none) => :refused(:undefined)
   }

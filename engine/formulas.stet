@@ -33,6 +33,10 @@ pub spec fn formula<F: Field>(field: F, graph: Graph<F.Value>, id: Id, n: Int) -
     :exponential(a, indexes) =>
       exponential_formula(field, graph.terms(a), own, graph.terms(indexes), n)
     :logarithm(a, indexes) => logarithm_formula(field, graph.terms(a), own, graph.terms(indexes), n)
+    :power(a, exponent, indexes) => {
+      c = value(field, graph.terms(exponent), 0)
+      power_formula(field, graph.terms(a), c, own, graph.terms(indexes), n)
+    }
     :named(some(body)) => value(field, graph.terms(body), n)
   }
 }
@@ -114,6 +118,21 @@ pub spec fn logarithm_formula<F: Field>(
   if n == 0 { return field.zero() }
   rest = divided(field, weighted_sum(field, indexes, l, a, n, 0, n + 1), indexes, n)
   field.add(value(field, a, n), field.negate(rest))
+}
+
+// For p = (1 + a)^c, p[0] = 1, and p[n] = (c·Σ i·a[i]·p[n - i] - Σ i·p[i]·a[n - i])/n.
+pub spec fn power_formula<F: Field>(
+  field: F,
+  a: Terms<F.Value>,
+  c: F.Value,
+  p: Terms<F.Value>,
+  indexes: Terms<F.Value>,
+  n: Int,
+) -> F.Value {
+  if n == 0 { return field.one() }
+  added = field.multiply(c, weighted_sum(field, indexes, a, p, n, 0, n + 1))
+  taken = weighted_sum(field, indexes, p, a, n, 0, n + 1)
+  divided(field, field.add(added, field.negate(taken)), indexes, n)
 }
 
 // total/n

@@ -23,6 +23,8 @@ pub type Definition =
   | exponential(Id, Id)
   // log(1 + a). With the one taken off, a suitable operand is one that starts with zero.
   | logarithm(Id, Id)
+  // (1 + a)^c, where c is the constant term of the second operand.
+  | power(Id, Id, Id)
   // It has the coefficients of the series that it's defined as, once it has been.
   | named(Id?)
 
@@ -35,6 +37,7 @@ pub fn Definition.fits(self, id: Id, count: Size) -> Bool {
     :sum(a, b) | :product(a, b) | :composition(a, b) => a < id and b < id
     :integral(a, indexes) | :exponential(a, indexes) | :logarithm(a, indexes) =>
       a < id and indexes < id
+    :power(a, exponent, indexes) => a < id and exponent < id and indexes < id
     :named(some(body)) => body < count
   }
 }

@@ -4,7 +4,7 @@ import ../fields { Field }
 import ./demand { can_divide, can_expand, can_substitute, is_ready }
 import ./formulas {
   composition_formula, exponential_formula, formula, integral_formula, logarithm_formula,
-  reciprocal_formula, reversion_formula,
+  power_formula, reciprocal_formula, reversion_formula,
 }
 import ./graph { Graph, Id }
 import ./powers { PowerTables, Powers, are_powers_of, nonlinear_part }
@@ -72,6 +72,10 @@ fn next_value<F: Field>(
       next_of_exponential(field, graph.terms(a), graph.terms(id), graph.terms(indexes))
     :logarithm(a, indexes) =>
       next_of_logarithm(field, graph.terms(a), graph.terms(id), graph.terms(indexes))
+    :power(a, exponent, indexes) => {
+      c = value_at(field, graph.terms(exponent), 0)
+      next_of_power(field, graph.terms(a), c, graph.terms(id), graph.terms(indexes))
+    }
     :named(some(body)) => value_at(field, graph.terms(body), n)
     :named(none) => panic("a series with no definition is never ready")
   }
@@ -173,6 +177,25 @@ fn next_of_logarithm<F: Field>(
   if n == 0 { return field.zero() }
   rest = field.multiply(convolve_weighted(field, indexes, l, a, n), inverse_at(field, indexes, n))
   field.add(value_at(field, a, n), field.negate(rest))
+}
+
+// Solves p'·(1 + a) = c·a'·p for p[n]. Going by way of the logarithm would take quadratic work even
+// for a short polynomial.
+fn next_of_power<F: Field>(
+  field: F,
+  a: Terms<F.Value>,
+  c: F.Value,
+  p: Terms<F.Value>,
+  indexes: Terms<F.Value>,
+) -> F.Value {
+  proved require can_expand(a, indexes, p.size)
+  claim identical(result, power_formula(field, a, c, p, indexes, p.size))
+
+  n = p.size
+  if n == 0 { return field.one() }
+  right = field.multiply(c, convolve_weighted(field, indexes, a, p, n))
+  rest = convolve_weighted(field, indexes, p, a, n)
+  field.multiply(field.add(right, field.negate(rest)), inverse_at(field, indexes, n))
 }
 
 // Nothing else inverts a value, so a field is never asked to invert zero.

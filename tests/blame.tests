@@ -55,7 +55,7 @@ fn Verdict.missing_operands(self, at: Int) -> List<Int> {
   match @formulas[at] {
     :polynomial(_) | :name(none) => []
     :name(some(a)) | :reciprocal(a) | :reversion(a) => @lacking(a, n)
-    :exponential(a) | :logarithm(a) => @lacking(a, n)
+    :exponential(a) | :logarithm(a) | :power(a, _) => @lacking(a, n)
     :derivative(a) => @lacking(a, n + 1)
     :integral(a) => @lacking(a, n - 1)
     :sum(a, b) | :difference(a, b) => @lacking(a, n) + @lacking(b, n)
@@ -86,8 +86,10 @@ fn own_flaw(formulas: [Formula], known: [List<Int>], at: Int) -> Flaw? {
     :composition(_, a) | :reversion(a) | :exponential(a)
       if known[a].get(0) is some(1..model.prime) => :nonzero_constant_term
     :reversion(a) if known[a].get(1) == 0 => :zero_linear_term
-    :logarithm(a) if known[a].get(0) is some(constant) and constant != 1 => :constant_term_not_one
-    :integral(_) | :exponential(_) | :logarithm(_) if known[at].size == model.prime => :zero_index
+    :logarithm(a) | :power(a, _) if known[a].get(0) is some(0 | 2..model.prime) =>
+      :constant_term_not_one
+    :integral(_) | :exponential(_) | :logarithm(_) | :power(_, _)
+      if known[at].size == model.prime => :zero_index
     else => none
   }
 }

@@ -9,7 +9,7 @@ test "a handle whose number isn't in use is refused" {
   foreign = other.x()
 
   sim.allow_panics(1)
-  use = each(0..9)
+  use = each(0..10)
   expect tasks.isolated(() => {
     var copied = copy space
     match use {
@@ -21,6 +21,7 @@ test "a handle whose number isn't in use is refused" {
       5 => _ = copied.integral(foreign)
       6 => _ = copied.exponential(foreign)
       7 => _ = copied.logarithm(foreign)
+      8 => _ = copied.power(foreign, copied.field.one())
       else => _ = copied.known_count(foreign)
     }
   }) fails tasks.StopReport { reason: :panic, .. }

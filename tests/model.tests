@@ -18,6 +18,8 @@ pub type Formula =
   | integral(Int)
   | exponential(Int)
   | logarithm(Int)
+  // The second number is the exponent itself.
+  | power(Int, Int)
 
 // Returns each formula's coefficients, up to the first that has no value, or at least `length` of
 // them. It goes one further for each derivative, since that looks ahead.
@@ -58,6 +60,7 @@ fn deduce(formula: Formula, own: [Int], known: [List<Int>]) -> Int? {
     :integral(a) => quotient(try known[a].get(n - 1), n)
     :exponential(a) => exponential_at(known[a], n)
     :logarithm(a) => logarithm_at(known[a], n)
+    :power(a, exponent) => power_at(known[a], exponent, n)
   }
 }
 
@@ -78,6 +81,16 @@ fn logarithm_at(a: [Int], n: Int) -> Int? {
   }
 
   composition_at(outer, [0].list() + a[1..], n)
+}
+
+// exp(exponent·log a)
+fn power_at(a: [Int], exponent: Int, n: Int) -> Int? {
+  var scaled = List<Int>()
+  for k in 0..=n {
+    scaled.push((exponent * (try logarithm_at(a, k))).floor_mod(prime))
+  }
+
+  exponential_at(scaled, n)
 }
 
 fn quotient(dividend: Int, divisor: Int) -> Int? {

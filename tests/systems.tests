@@ -55,11 +55,12 @@ fn algebraic_formula(edit rng: random.Rng, a: Int, b: Int) -> Formula {
 }
 
 fn calculus_formula(edit rng: random.Rng, a: Int) -> Formula {
-  match rng.below(4) {
+  match rng.below(5) {
     0 => :derivative(a)
     1 => :integral(a)
     2 => :exponential(a)
-    else => :logarithm(a)
+    3 => :logarithm(a)
+    else => :power(a, rng.below(prime) - 2)
   }
 }
 
@@ -90,6 +91,7 @@ fn add_series<F: Field>(edit space: Workspace<F>, edit built: List<Series>, form
     :integral(a) => space.integral(built[a])
     :exponential(a) => space.exponential(built[a])
     :logarithm(a) => space.logarithm(built[a])
+    :power(a, exponent) => space.power(built[a], space.field.from_int(exponent))
   })
 }
 
@@ -209,7 +211,7 @@ fn ask(edit space: Workspace<Floats>, series: Series, index: Size) -> Answer {
 // Dividing by these coefficients rounds, where dividing by 1 or 2 wouldn't.
 fn rounding_system(edit rng: random.Rng, mix: Mix) -> List<Formula> {
   random_system(edit rng, mix).map(formula => match formula {
-    // A logarithm needs its constant term left at one.
+    // A logarithm or a power needs its constant term left at one.
     :polynomial([1, ..]) if mix is :calculus => formula
     :polynomial(given) => Formula.polynomial(given.map(n => n * 7))
     else => formula
