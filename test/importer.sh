@@ -69,6 +69,17 @@ fn count_trees<F: Field>(name: Str, take field: F) {
       fail Mismatch { field: name }
     }
   }
+
+  use_calculus(name, edit space)
+}
+
+// Every field has the first two terms of ∫(exp(log((1 + x)^-1)))', which are those of -x.
+fn use_calculus<F: Field>(name: Str, edit space: Workspace<F>) {
+  inverse = space.power(space.int_polynomial([1, 1]), space.field.from_int(-1))
+  minus_x = space.integral(space.derivative(space.exponential(space.logarithm(inverse))))
+  for value in space.coefficients(space.sum(minus_x, space.x()), 2) {
+    if not space.field.is_zero(value) { fail Mismatch { field: name } }
+  }
 }
 
 fn main() {

@@ -4,6 +4,7 @@ import series { Workspace }
 import series/fields { Residue, Residues }
 
 const prime: u32 = 998_244_353
+const linear_terms = 200_000
 const quadratic_terms = 10_000
 const cubic_terms = 500
 
@@ -28,7 +29,19 @@ fn count_labeled_trees() {
   if space.coefficient(t, 2000).value != 438_706_954 { fail Mismatch { job: "labeled trees" } }
 }
 
+// The Catalan numbers are also those of (1 - √(1 - 4x))/2x, which takes linear work.
+fn take_square_root() {
+  field = Residues.new(prime)
+  var space = Workspace.new(field)
+  half = field.invert(field.from_int(2))
+  root = space.power(space.int_polynomial([1, -4]), half)
+  shifted = space.product(space.constant(half), space.difference(space.one(), root))
+  found = space.coefficients(space.derivative(space.integral(shifted)), linear_terms + 1)
+  if found[1..] != catalan_numbers(field, linear_terms) { fail Mismatch { job: "square root" } }
+}
+
 fn main() {
+  take_square_root()
   count_labeled_trees()
 
   field = Residues.new(prime)
@@ -46,6 +59,11 @@ fn main() {
   }
 
   dense = space.difference(t, space.one())
+  undone = space.logarithm(space.exponential(dense))
+  if space.coefficients(undone, quadratic_terms) != space.coefficients(dense, quadratic_terms) {
+    fail Mismatch { job: "logarithm" }
+  }
+
   x = space.composition(dense, space.reversion(dense))
   if space.coefficients(x, cubic_terms) != space.coefficients(space.x(), cubic_terms) {
     fail Mismatch { job: "reversion" }

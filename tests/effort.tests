@@ -24,13 +24,20 @@ table Job     | growth: Int | terms: Size {
   cubic_of    | 4           | 150
   composition | 8           | 40
   reversion   | 8           | 40
+  derivative  | 2           | 200
+  integral    | 2           | 200
+  // A product that never needs the derivative of its own series.
+  past_ahead  | 2           | 200
+  // An exponential, a logarithm and a power, of short polynomials and then of dense series.
+  short_of    | 2           | 200
+  dense_of    | 4           | 150
 }
 
 // A definition that can be nested to any depth.
 type Nest = sums | shared_sums | cycle | undefined | woken | fan
 
 // What's built, and then asked for.
-type Plan = job(Job) | nest(Nest, Size)
+type Plan = job(Job) | nest(Nest, Size) | derivative_of(Nest, Size)
 
 fn build_job(edit space: Workspace<Residues>, job: Job) -> Series {
   (one, x, t) = (space.one(), space.x(), space.declare("T"))
@@ -48,10 +55,24 @@ fn build_job(edit space: Workspace<Residues>, job: Job) -> Series {
     :cubic_of => space.composition(space.int_polynomial([1, 1, 1, 1]), dense)
     :composition => space.composition(fibonacci, dense)
     :reversion => space.reversion(dense)
+    :derivative => space.derivative(fibonacci)
+    :integral => space.integral(fibonacci)
+    :past_ahead => space.sum(x, space.product(space.derivative(t), space.difference(x, x)))
+    :short_of => expansions(edit space, space.product(x, space.int_polynomial([1, 2, 3])))
+    :dense_of => expansions(edit space, dense)
   }
 
   space.define(t, body)
   t
+}
+
+// exp(a) + log(1 + a) + (1 + a)^-3
+fn expansions(edit space: Workspace<Residues>, a: Series) -> Series {
+  b = space.sum(space.one(), a)
+  space.sum(
+    space.exponential(a),
+    space.sum(space.logarithm(b), space.power(b, space.field.from_int(-3))),
+  )
 }
 
 fn circular(edit space: Workspace<Residues>) -> Series {
@@ -89,6 +110,7 @@ fn run(plan: Plan, terms: Size, idle: Size) {
   series = match plan {
     :job(job) => build_job(edit space, job)
     :nest(nest, depth) => build_nest(edit space, nest, depth)
+    :derivative_of(nest, depth) => space.derivative(build_nest(edit space, nest, depth))
   }
 
   for index in 0..terms {
@@ -141,6 +163,12 @@ test "the work grows in step with the depth of a definition, even if that's stuc
   allow_stops()
   nest = each(Nest.all)
   expect grows_by(work(:nest(nest, 256), 3), work(:nest(nest, 512), 3), 2)
+}
+
+test "so does the work for a derivative of such a definition" {
+  allow_stops()
+  nest = each(Nest.all)
+  expect grows_by(work(:derivative_of(nest, 256), 2), work(:derivative_of(nest, 512), 2), 2)
 }
 
 test "series that a request doesn't need add nothing to its work" {

@@ -38,7 +38,22 @@ fn ticked(value: Residue) -> Residue {
   value
 }
 
-type Job = product | times_x | reciprocal | trees | composition | cubic_of | reversion
+type Job =
+  | product
+  | times_x
+  | reciprocal
+  | trees
+  | composition
+  | cubic_of
+  | reversion
+  | derivative
+  | integral
+  | exponential
+  | logarithm
+  | power
+  | exponential_of_cubic
+  | logarithm_of_cubic
+  | power_of_cubic
 
 // Returns the operations that it takes to answer these requests, in a new workspace.
 fn cost(job: Job, indexes: [Size]) -> Int {
@@ -53,6 +68,7 @@ fn cost(job: Job, indexes: [Size]) -> Int {
 fn build(edit space: Workspace<Metered>, job: Job) -> Series {
   f = space.int_polynomial(List.filled_by(100, i => i * i + 3))
   g = space.int_polynomial(List.filled_by(100, i => i * i * i))
+  h = space.int_polynomial(List.filled_by(100, i => i * i + 1))
   match job {
     :product => space.product(f, f)
     :times_x => space.product(f, space.x())
@@ -65,11 +81,25 @@ fn build(edit space: Workspace<Metered>, job: Job) -> Series {
     :composition => space.composition(f, g)
     :cubic_of => space.composition(space.int_polynomial([1, 1, 1, 1]), g)
     :reversion => space.reversion(g)
+    :derivative => space.derivative(f)
+    :integral => space.integral(f)
+    :exponential => space.exponential(g)
+    :logarithm => space.logarithm(h)
+    :power => space.power(h, space.field.from_int(-3))
+    :exponential_of_cubic => space.exponential(space.int_polynomial([0, 2, 3, 5]))
+    :logarithm_of_cubic => space.logarithm(space.int_polynomial([1, 2, 3, 5]))
+    :power_of_cubic => space.power(space.int_polynomial([1, 2, 3, 5]), space.field.from_int(-3))
   }
 }
 
 test "each term of a product is multiplied and added exactly once" {
   expect cost(:product, [19, 3, 19, 20]) == 2 * (21 * 22 / 2)
+}
+
+test "building a series does no arithmetic" {
+  var space = Workspace.new(Metered { inner: Residues.new(1_000_003) })
+  series = build(edit space, each(Job.all))
+  expect Meter.reading() == 0 and space.known_count(series) == 0
 }
 
 test "repeated and reordered requests cost no more than one for the last coefficient" {
@@ -86,6 +116,12 @@ test "work grows no faster than promised" {
     :product | :reciprocal | :trees => n * n + 4 * n
     :cubic_of => 2 * n * n + 4 * n
     :composition | :reversion => n * n * n / 3 + n * n
+    :derivative => n
+    :integral => 2 * n
+    :exponential | :logarithm => 3 * n * n / 2 + 4 * n
+    :power => 3 * n * n + 8 * n
+    :exponential_of_cubic | :logarithm_of_cubic => 3 * 3 * n + 6 * n
+    :power_of_cubic => 6 * 3 * n + 8 * n
   }
 
   expect limit / 2 <= cost(job, [n - 1]) <= limit
