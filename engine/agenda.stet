@@ -25,6 +25,7 @@ internal fn Agenda.top(self) -> Id? { @stack.last() }
 
 internal fn Agenda.start(edit self, id: Id) {
   proved require not @has(id)
+  claim @stack == old @stack + [id]
   claim @waiters.size == old @waiters.size + 1 and identical(@parked, old @parked)
   claim every other: Id { @has(other) == (other == id or (old self).has(other)) }
   claim every operand: Id, waiter: Id {
@@ -38,7 +39,7 @@ internal fn Agenda.start(edit self, id: Id) {
 // Sets the top series aside, until one of these operands makes progress.
 internal fn Agenda.park(edit self, id: Id, operands: [Id]) {
   proved require @top() == id, every operand in operands { @has(operand) }
-  claim @stack.size == old @stack.size - 1 and @waiters.size == old @waiters.size
+  claim @stack == (old @stack)[..old @stack.size - 1] and @waiters.size == old @waiters.size
   claim every other: Id { @has(other) == (old self).has(other) }
   claim every other: Id {
     @parked.has(other) == (other == id or (old @parked).has(other))
@@ -57,7 +58,7 @@ internal fn Agenda.park(edit self, id: Id, operands: [Id]) {
 // Removes the top series, which has made progress, and wakes those that were waiting for it.
 internal fn Agenda.finish(edit self, id: Id) {
   proved require @top() == id
-  claim @has_finished(old self, id)
+  claim @has_finished(old self, id) and @has_stacked_waiters(old self, id)
 
   _ = @stack.pop()
   waiters = @waiters.swap_remove(id) else never
@@ -87,4 +88,16 @@ pub spec fn Agenda.has_finished(self, earlier: Agenda, id: Id) -> Bool {
     and every operand: Id, waiter: Id {
       if operand != id and earlier.wakes(operand, waiter) { @wakes(operand, waiter) }
     }
+}
+
+// Whether this stack is that of `earlier`, with its top replaced by series that waited for it.
+pub spec fn Agenda.has_stacked_waiters(self, earlier: Agenda, id: Id) -> Bool {
+  kept = earlier.stack.size - 1
+  @stack.size >= kept and every at, other in @stack {
+    if at < kept {
+      other == earlier.stack[at]
+    } else {
+      earlier.parked.has(other) and earlier.wakes(id, other)
+    }
+  }
 }

@@ -5,7 +5,7 @@ import ./demand { is_ready }
 import ./graph { Graph, Id }
 import ./sums {
   held, knows_zero, nonlinear_sum, nonlinear_sums_agree, plus_term, product_sum, product_sums_agree,
-  weighted_sum,
+  weighted_sum, weighted_sums_agree,
 }
 import ./terms { Terms, keeps_leading_zeros }
 
@@ -28,7 +28,7 @@ pub spec fn formula<F: Field>(field: F, graph: Graph<F.Value>, id: Id, n: Int) -
       composition_formula(field, graph.terms(outer), graph.terms(inner), n)
     :reversion(a) => reversion_formula(field, graph.terms(a), own, n)
     :derivative(a) => derivative_formula(field, graph.terms(a), n)
-    :indexes => field.from_int(n)
+    :indexes => index_value(field, n)
     :integral(a, indexes) => integral_formula(field, graph.terms(a), graph.terms(indexes), n)
     :exponential(a, indexes) =>
       exponential_formula(field, graph.terms(a), own, graph.terms(indexes), n)
@@ -80,9 +80,14 @@ pub spec fn reversion_formula<F: Field>(
   field.negate(field.multiply(nonlinear_sum(field, a, r, n, n + 1), value(field, r, 1)))
 }
 
+// n, in the field. A claim's numbers have no limit, but every real index fits in an Int.
+spec fn index_value<F: Field>(field: F, n: Int) -> F.Value {
+  if 0 <= n <= Int.max_value() { field.from_int(n) } else { field.zero() }
+}
+
 // d[n] = (n + 1)·a[n + 1]
 spec fn derivative_formula<F: Field>(field: F, a: Terms<F.Value>, n: Int) -> F.Value {
-  field.multiply(field.from_int(n + 1), value(field, a, n + 1))
+  field.multiply(index_value(field, n + 1), value(field, a, n + 1))
 }
 
 // s[0] = 0, and s[n] = a[n - 1]/n.
@@ -205,6 +210,33 @@ pub proof fn formulas_agree<F: Field>(
     prove graph.terms(b).at(n) is none or (graph.terms(a).has(1) and other.terms(a).has(1))
   } else if graph.definition(id) is :reversion(a) and n >= 2 {
     nonlinear_sums_agree(field, graph.terms(a), own, other.terms(a), other_own, n, n + 1)
+  } else if graph.definition(id) is :exponential(a, indexes)
+      | :logarithm(a, indexes)
+      | :power(a, _, indexes) {
+    (operand, weights) = (graph.terms(a), graph.terms(indexes))
+    (other_operand, other_weights) = (other.terms(a), other.terms(indexes))
+    weighted_sums_agree(
+      field,
+      weights,
+      operand,
+      own,
+      other_weights,
+      other_operand,
+      other_own,
+      n,
+      n + 1,
+    )
+    weighted_sums_agree(
+      field,
+      weights,
+      own,
+      operand,
+      other_weights,
+      other_own,
+      other_operand,
+      n,
+      n + 1,
+    )
   }
 }
 

@@ -1,7 +1,7 @@
 // One coefficient of a product: what it needs of the two factors, and its value.
 
 import ../fields { Field }
-import ./sums { is_settled, product_sum, product_sum_trims, weighted_sum }
+import ./sums { is_settled, product_sum, product_sum_trims, weighted_sum, weighted_sum_trims }
 import ./terms { Terms }
 
 // The factor that has to be worked out further.
@@ -84,6 +84,8 @@ internal fn convolve_weighted<F: Field>(
   end = min(left.end(), n + 1 - right.leading_zeros)
   var total = field.zero()
   for i in first..end {
+    invariant identical(total, weighted_sum(field, weights, left, right, n, first, i))
+
     if weights.nonzero(i) is some(weight)
         and left.nonzero(i) is some(a)
         and right.nonzero(n - i) is some(b) {
@@ -91,5 +93,6 @@ internal fn convolve_weighted<F: Field>(
     }
   }
 
+  proof weighted_sum_trims(field, weights, left, right, n, first, end, n + 1)
   total
 }

@@ -38,6 +38,7 @@ pub fn advance<F: Field>(
   }
 
   spec n = graph.terms(goal).size
+  spec furthest = n + graph.nodes.size
   var agenda = agenda_for(goal, graph)
   while agenda.top() is some(id) {
     // Each step stores a right coefficient, or none.
@@ -48,9 +49,14 @@ pub fn advance<F: Field>(
     // Once the stack is empty, everything that the goal waits for is parked and stuck.
     invariant is_in_order(agenda, graph, goal)
     invariant graph.extends(old graph) and graph.terms(goal).size == n
+    invariant graph.nodes.size == (old graph).nodes.size
 
     // Each pass computes a coefficient, or starts a series, or parks one.
-    decreases (missing_up_to(graph, n), graph.nodes.size - agenda.waiters.size, agenda.stack.size)
+    decreases (
+      missing_up_to(graph, furthest),
+      graph.nodes.size - agenda.waiters.size,
+      agenda.stack.size,
+    )
 
     proof top_is_in_reach(agenda, graph, goal, id)
     need = next_need(graph, id)
@@ -60,7 +66,7 @@ pub fn advance<F: Field>(
       compute_next(field, edit graph, edit tables, id)
       if id == goal { return }
       agenda.finish(id)
-      proof fewer_are_missing(graph_before, graph, id, n)
+      proof fewer_are_missing(graph_before, graph, id, furthest)
       proof finish_keeps_order(agenda_before, agenda, graph_before, graph, goal, id)
     } else {
       postpone(edit agenda, id, need, graph, goal)
@@ -86,11 +92,29 @@ fn agenda_for<V: Owned + Copy>(goal: Id, _graph: Graph<V>) -> Agenda {
 // twice.
 fn limit_look_ahead<V: Owned + Copy>(edit agenda: Agenda, id: Id, graph: Graph<V>, goal: Id) {
   proved require is_in_order(agenda, graph, goal), agenda.top() == id
+  claim is_in_order(agenda, graph, goal) and agenda.top() == id
+  claim wakes_none_ahead(agenda, graph, goal, id)
 
+  proof unfold is_in_order(agenda, graph, goal)
   if agenda.parked.is_empty() { return }
   n = graph.terms(goal).size
   if agenda.waiters[id].any(waiter => agenda.parked.has(waiter) and graph.terms(waiter).size > n) {
     agenda.drop_parked()
+  }
+
+  proof unfold is_in_order(agenda, graph, goal)
+}
+
+spec fn wakes_none_ahead<V: Owned + Copy>(
+  agenda: Agenda,
+  graph: Graph<V>,
+  goal: Id,
+  id: Id,
+) -> Bool {
+  graph.has(goal) and every waiter in agenda.parked {
+    if agenda.wakes(id, waiter) {
+      graph.has(waiter) and graph.terms(waiter).size <= graph.terms(goal).size
+    }
   }
 }
 
@@ -115,16 +139,19 @@ fn postpone<V: Owned + Copy>(edit agenda: Agenda, id: Id, need: Need, _graph: Gr
   proof unfold is_in_order(agenda, _graph, _goal)
 }
 
-// The goal is on the agenda, and nothing there is asked for a later coefficient than the goal is. A
-// parked series isn't ready, and will be woken by any operand that it waits for.
+// The goal is on the agenda, at the bottom of the stack, and a series that's k places above it is
+// at most k coefficients ahead. A parked series isn't ready, and will be woken by any operand that
+// it waits for.
 spec fn is_in_order<V: Owned + Copy>(agenda: Agenda, graph: Graph<V>, goal: Id) -> Bool {
   opaque
   graph.has(goal)
     and agenda.has(goal)
+    and (agenda.stack.size == 0 or agenda.stack[0] == goal)
     and (every id: Id {
-      if agenda.has(id) {
-        graph.has(id) and graph.terms(id).size <= graph.terms(goal).size
-      }
+      if agenda.has(id) { graph.has(id) }
+    })
+    and (every at, id in agenda.stack {
+      graph.has(id) and graph.terms(id).size <= graph.terms(goal).size + at
     })
     and (every id in agenda.parked { graph.has(id) and next_need(graph, id) is not :ready })
     and every id: Id, operand: Id {
@@ -134,10 +161,12 @@ spec fn is_in_order<V: Owned + Copy>(agenda: Agenda, graph: Graph<V>, goal: Id) 
 
 proof fn top_is_in_reach<V: Owned + Copy>(agenda: Agenda, graph: Graph<V>, goal: Id, id: Id) {
   require is_in_order(agenda, graph, goal), agenda.top() == id
-  claim graph.has(goal) and graph.has(id) and graph.terms(id).size <= graph.terms(goal).size
+  claim graph.has(goal) and graph.has(id)
+  claim graph.terms(id).size <= graph.terms(goal).size + graph.nodes.size
   claim agenda.waiters.size <= graph.nodes.size
 
   pigeonhole_in_range(agenda.waiters.keys(), asked => asked, 0, graph.nodes.size)
+  pigeonhole_in_range(agenda.stack, asked => asked, 0, graph.nodes.size)
 }
 
 proof fn finish_keeps_order<V: Owned + Copy>(
@@ -150,6 +179,7 @@ proof fn finish_keeps_order<V: Owned + Copy>(
 ) {
   require is_in_order(agenda, graph, goal), agenda.top() == id, id != goal
   require later_agenda.has_finished(agenda, id), later.is_one_step_after(graph, id)
+  require later_agenda.has_stacked_waiters(agenda, id), wakes_none_ahead(agenda, graph, goal, id)
   claim is_in_order(later_agenda, later, goal)
 
   unfold is_in_order(agenda, graph, goal)

@@ -127,6 +127,29 @@ pub proof fn product_sum_trims<F: Field>(
   if count > 0 { product_sum_trims(field, a, b, n, from, to, count - 1) }
 }
 
+// So they can with weights.
+pub proof fn weighted_sum_trims<F: Field>(
+  field: F,
+  weights: Terms<F.Value>,
+  a: Terms<F.Value>,
+  b: Terms<F.Value>,
+  n: Int,
+  from: Int,
+  to: Int,
+  count: Int,
+) {
+  require from >= 0
+  require every i in 0..count { from <= i < to or a.at(i) is none or b.at(n - i) is none }
+  claim identical(
+    weighted_sum(field, weights, a, b, n, 0, count),
+    weighted_sum(field, weights, a, b, n, from, min(to, count)),
+  )
+
+  if count > 0 {
+    weighted_sum_trims(field, weights, a, b, n, from, to, count - 1)
+  }
+}
+
 // A power's sum is a product's, if `lower` has the power before it.
 pub proof fn power_sum_is_product<F: Field>(
   field: F,
@@ -216,6 +239,34 @@ pub proof fn product_sums_agree<F: Field>(
 
   if from < to {
     product_sums_agree(field, a, b, other_a, other_b, n, from, to - 1)
+  }
+}
+
+// So are two weighted sums.
+pub proof fn weighted_sums_agree<F: Field>(
+  field: F,
+  weights: Terms<F.Value>,
+  a: Terms<F.Value>,
+  b: Terms<F.Value>,
+  other_weights: Terms<F.Value>,
+  other_a: Terms<F.Value>,
+  other_b: Terms<F.Value>,
+  n: Int,
+  to: Int,
+) {
+  require a.agrees(other_a), b.agrees(other_b)
+  require weights.agrees(other_weights), to <= weights.size, to <= other_weights.size
+  require every i in 0..to {
+    is_settled(a, i, b, n - i) and is_settled(other_a, i, other_b, n - i)
+  }
+
+  claim identical(
+    weighted_sum(field, weights, a, b, n, 0, to),
+    weighted_sum(field, other_weights, other_a, other_b, n, 0, to),
+  )
+
+  if to > 0 {
+    weighted_sums_agree(field, weights, a, b, other_weights, other_a, other_b, n, to - 1)
   }
 }
 
