@@ -4,9 +4,14 @@
 // releases prove the guards again for their own fields, which can fail.
 must only panic explicitly
 
+import ./engine/calculus { derivative_undoes_integral }
+import ./engine/formulas { value }
 import ./engine/identities { monomial, of_reversion_is_x, times_reciprocal_is_one }
-import ./engine/laws { is_exact, obeys_laws, zero_is_zero }
-import ./engine/progress { of_reversion_goes_on, times_reciprocal_goes_on, trees_go_on }
+import ./engine/laws { are_equal, is_exact, obeys_laws, zero_is_zero }
+import ./engine/progress {
+  can_divide_up_to, derivative_of_integral_goes_on, of_reversion_goes_on, times_reciprocal_goes_on,
+  trees_go_on,
+}
 import ./engine/soundness { runs_agree, sound_is_right, stays_consistent }
 import ./engine/sums { knows_zero }
 import ./engine/terms { count_is_full }
@@ -126,6 +131,49 @@ pub fn of_reversion<F: Field>(edit space: Workspace<F>, a: Series, index: Size) 
   found
 }
 
+// With exact arithmetic, the derivative of a series' integral is that series.
+pub fn derivative_of_integral<F: Field>(edit space: Workspace<F>, a: Series, index: Size) -> F.Value
+    fails Problem {
+  claim if succeeds and is_exact(space.field) { is_coefficient(space, a, index, result) }
+
+  // It succeeds if the series is known that far, and no index that it divides by is zero.
+  spec is_suitable = (old space).graph.knows(a.id, index)
+    and knows_zero((old space).field)
+    and can_divide_up_to((old space).field, index + 1)
+  claim if is_suitable { succeeds }
+
+  integral = space.integral(a)
+  derivative = space.derivative(integral)
+  found = space.coefficient(derivative, index) catch problem {
+    proof if is_suitable {
+      sound_is_right(space.field, space.graph, space.tables)
+      derivative_of_integral_goes_on(
+        space.field, space.graph, a.id, integral.id, derivative.id, index,
+      )
+    }
+
+    fail problem
+  }
+
+  proof if is_exact(space.field) {
+    zero_is_zero(space.field)
+    sound_is_right(space.field, space.graph, space.tables)
+    derivative_undoes_integral(space.field, space.graph, a.id, integral.id, derivative.id, index)
+  }
+
+  found
+}
+
+spec fn is_coefficient<F: Field>(
+  space: Workspace<F>,
+  a: Series,
+  index: Int,
+  found: F.Value,
+) -> Bool {
+  space.graph.knows(a.id, index)
+    and are_equal(space.field, found, value(space.field, space.graph.nodes[a.id].terms, index))
+}
+
 // How to multiply out xT². With `is_x_last`, T is squared first.
 pub data Bracketing { is_x_last: Bool, swaps_pair: Bool, swaps_last: Bool }
 
@@ -155,7 +203,7 @@ pub fn count_trees<F: Field>(
   }
 }
 
-// So both identities hold modulo any prime.
+// So the identities hold modulo any prime.
 pub proof fn residues_are_exact(field: Residues) { claim is_exact(field) }
 
 // The limit only keeps generated calls quick.

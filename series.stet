@@ -10,6 +10,7 @@ import ./engine/diagnosis { is_to_blame }
 import ./engine/graph { Definition, Graph, Id }
 import ./engine/powers { PowerTables }
 import ./engine/scheduler
+import ./engine/shapes { is_exponential, is_integral, is_less_one, is_logarithm, is_power }
 import ./engine/soundness { is_sound, stays_consistent, stays_sound }
 import ./engine/sums { held }
 import ./engine/terms { Terms, unless_zero }
@@ -166,9 +167,7 @@ pub fn Workspace.derivative(edit self, a: Series) -> Series {
 // the demand on a by one. It has no coefficients from the first positive n that's zero in the
 // field.
 pub fn Workspace.integral(edit self, a: Series) -> Series {
-  claim @definition(result) is some(:integral(operand, indexes))
-    and operand == a.id
-    and @has_indexes(indexes)
+  claim is_integral(@graph, result.id, a.id)
 
   id = @id_of(a)
   indexes = @add(:indexes)
@@ -178,9 +177,7 @@ pub fn Workspace.integral(edit self, a: Series) -> Series {
 // exp(a). The constant term of a has to be zero. It has no coefficients from the first positive
 // index that's zero in the field.
 pub fn Workspace.exponential(edit self, a: Series) -> Series {
-  claim @definition(result) is some(:exponential(operand, indexes))
-    and operand == a.id
-    and @has_indexes(indexes)
+  claim is_exponential(@graph, result.id, a.id)
 
   id = @id_of(a)
   indexes = @add(:indexes)
@@ -190,9 +187,7 @@ pub fn Workspace.exponential(edit self, a: Series) -> Series {
 // log(a). The constant term of a has to be exactly one. It has no coefficients from the first
 // positive index that's zero in the field.
 pub fn Workspace.logarithm(edit self, a: Series) -> Series {
-  claim @definition(result) is some(:logarithm(excess, indexes))
-    and @is_less_one(excess, a)
-    and @has_indexes(indexes)
+  claim is_logarithm(@field, @graph, result.id, a.id)
 
   excess = @less_one(a)
   indexes = @add(:indexes)
@@ -203,10 +198,7 @@ pub fn Workspace.logarithm(edit self, a: Series) -> Series {
 // a has to be exactly one, and it has no coefficients from the first positive index that's zero in
 // the field.
 pub fn Workspace.power(edit self, a: Series, take exponent: F.Value) -> Series {
-  claim @definition(result) is some(:power(excess, constant, indexes))
-    and @is_less_one(excess, a)
-    and @is_constant(constant, old exponent)
-    and @has_indexes(indexes)
+  claim is_power(@field, @graph, result.id, a.id, old exponent)
 
   excess = @less_one(a)
   constant = @constant(exponent)
@@ -304,6 +296,8 @@ fn Workspace.add(edit self, definition: Definition) -> Series {
 
 // a - 1
 fn Workspace.less_one(edit self, a: Series) -> Series {
+  claim is_less_one(@field, @graph, result.id, a.id)
+
   // The handle is checked first, since a new series could take a foreign one's number.
   id = @id_of(a)
   minus_one = @negation(@one())
@@ -336,23 +330,6 @@ fn Workspace.refuse_foreign(self, _series: Series) -> never {
 
 spec fn Workspace.defines(self, series: Series, definition: Definition) -> Bool {
   @graph.has(series.id) and @graph.nodes[series.id].definition == definition
-}
-
-spec fn Workspace.definition(self, series: Series) -> Definition? {
-  if @graph.has(series.id) { @graph.nodes[series.id].definition } else { none }
-}
-
-spec fn Workspace.has_indexes(self, id: Id) -> Bool { @defines(Series { id }, :indexes) }
-
-spec fn Workspace.is_less_one(self, id: Id, a: Series) -> Bool {
-  @definition(Series { id }) is some(:sum(first, negated))
-    and first == a.id
-    and @definition(Series { id: negated }) is some(:negation(one))
-    and @is_constant(one, @field.one())
-}
-
-spec fn Workspace.is_constant(self, id: Id, value: F.Value) -> Bool {
-  @defines(Series { id }, :polynomial(1)) and @was_given(Series { id }, 0, value)
 }
 
 spec fn Workspace.was_given(self, series: Series, index: Int, value: F.Value) -> Bool {

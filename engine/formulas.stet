@@ -81,7 +81,7 @@ pub spec fn reversion_formula<F: Field>(
 }
 
 // n, in the field. A claim's numbers have no limit, but every real index fits in an Int.
-spec fn index_value<F: Field>(field: F, n: Int) -> F.Value {
+pub spec fn index_value<F: Field>(field: F, n: Int) -> F.Value {
   if 0 <= n <= Int.max_value() { field.from_int(n) } else { field.zero() }
 }
 

@@ -1,6 +1,7 @@
 // What it means for a field's arithmetic to be exact, and the algebra that the identities need.
 
 import ../fields { Field }
+import ./sums { held }
 
 // The laws of a field, for three values. A type may have values that its field never returns, such
 // as 2/4, so no law says that a result is identical to an operand. Adding zero tidies such a value.
@@ -70,4 +71,43 @@ pub proof fn solution_cancels<F: Field>(field: F, a: F.Value, rest: F.Value) {
 
   prove identical(field.add(term, rest), zero) by { laws(field, term, rest, zero) }
   laws(field, b, a, a)
+}
+
+// Whether two values are the same once they're tidied.
+pub spec fn are_equal<F: Field>(field: F, a: F.Value, b: F.Value) -> Bool {
+  identical(field.add(a, field.zero()), field.add(b, field.zero()))
+}
+
+// Storing a value and reading it back gives an equal one.
+pub proof fn held_is_equal<F: Field>(field: F, a: F.Value) {
+  require is_exact(field)
+  claim are_equal(field, held(field, a) else field.zero(), a)
+
+  zero_is_zero(field)
+  laws(field, a, a, a)
+}
+
+pub proof fn products_are_equal<F: Field>(field: F, factor: F.Value, a: F.Value, b: F.Value) {
+  require is_exact(field), are_equal(field, a, b)
+  claim are_equal(field, field.multiply(factor, a), field.multiply(factor, b))
+  claim are_equal(field, field.multiply(a, factor), field.multiply(b, factor))
+
+  zero = field.zero()
+  zero_is_zero(field)
+  laws(field, zero, factor, zero)
+  laws(field, factor, a, zero)
+  laws(field, factor, b, zero)
+}
+
+// divisor·(a/divisor) = a
+pub proof fn quotient_cancels<F: Field>(field: F, divisor: F.Value, a: F.Value, quotient: F.Value) {
+  require is_exact(field), not field.is_zero(divisor)
+  require are_equal(field, quotient, field.multiply(a, field.invert(divisor)))
+  claim are_equal(field, field.multiply(divisor, quotient), a)
+
+  inverse = field.invert(divisor)
+  products_are_equal(field, divisor, quotient, field.multiply(a, inverse))
+  laws(field, divisor, inverse, a)
+  laws(field, a, inverse, divisor)
+  laws(field, a, field.zero(), a)
 }

@@ -1,8 +1,9 @@
 // Definitions that can't get stuck, and so whose requests are proved to succeed.
 
 import ../fields { Field }
-import ./formulas { are_right, is_right }
+import ./formulas { are_right, index_value, is_right }
 import ./graph { Graph, Id }
+import ./shapes { is_integral }
 import ./sums { knows_zero }
 import ./waiting { a_factor_is_stuck, is_stuck, operands_are_stuck }
 
@@ -67,4 +68,39 @@ pub proof fn of_reversion_goes_on<V: Owned + Copy>(
   require graph.has(r), graph.definition(r) == :reversion(a)
   require graph.has(composition), graph.definition(composition) == :composition(a, r)
   claim graph.knows(composition, n) or not is_stuck(graph, composition)
+}
+
+// Whether none of 1 to n is zero in the field.
+pub spec fn can_divide_up_to<F: Field>(field: F, n: Int) -> Bool {
+  every k in 1..=n { not field.is_zero(index_value(field, k)) }
+}
+
+// The indexes never hold a series up, until one of them is zero.
+proof fn indexes_go_on<F: Field>(field: F, graph: Graph<F.Value>, indexes: Id, n: Int) {
+  require are_right(field, graph), graph.has(indexes), graph.definition(indexes) is :indexes
+  claim not is_stuck(graph, indexes)
+  claim if n > 0 and can_divide_up_to(field, n) { not graph.terms(indexes).has_zero_at(n) }
+
+  operands_are_stuck(graph, indexes)
+  if graph.knows(indexes, n) { prove is_right(field, graph, indexes, n) }
+}
+
+pub proof fn derivative_of_integral_goes_on<F: Field>(
+  field: F,
+  graph: Graph<F.Value>,
+  a: Id,
+  integral: Id,
+  derivative: Id,
+  n: Int,
+) {
+  require are_right(field, graph), graph.knows(a, n), can_divide_up_to(field, n + 1)
+  require graph.has(derivative), graph.definition(derivative) == :derivative(integral)
+  require is_integral(graph, integral, a)
+  claim graph.knows(derivative, n) or not is_stuck(graph, derivative)
+
+  operands_are_stuck(graph, derivative)
+  operands_are_stuck(graph, integral)
+  if graph.definition(integral) is :integral(_, indexes) {
+    indexes_go_on(field, graph, indexes, graph.terms(integral).size)
+  }
 }
