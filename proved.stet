@@ -4,13 +4,13 @@
 // releases prove the guards again for their own fields, which can fail.
 must only panic explicitly
 
-import ./engine/calculus { derivative_undoes_integral }
+import ./engine/calculus { derivative_undoes_integral, logarithm_undoes_exponential }
 import ./engine/formulas { value }
 import ./engine/identities { monomial, of_reversion_is_x, times_reciprocal_is_one }
 import ./engine/laws { are_equal, is_exact, obeys_laws, zero_is_zero }
 import ./engine/progress {
-  can_divide_up_to, derivative_of_integral_goes_on, of_reversion_goes_on, times_reciprocal_goes_on,
-  trees_go_on,
+  can_divide_up_to, derivative_of_integral_goes_on, logarithm_of_exponential_goes_on,
+  of_reversion_goes_on, times_reciprocal_goes_on, trees_go_on,
 }
 import ./engine/soundness { runs_agree, sound_is_right, stays_consistent }
 import ./engine/sums { knows_zero }
@@ -159,6 +159,43 @@ pub fn derivative_of_integral<F: Field>(edit space: Workspace<F>, a: Series, ind
     zero_is_zero(space.field)
     sound_is_right(space.field, space.graph, space.tables)
     derivative_undoes_integral(space.field, space.graph, a.id, integral.id, derivative.id, index)
+  }
+
+  found
+}
+
+// With exact arithmetic, the logarithm of a series' exponential is that series.
+pub fn logarithm_of_exponential<F: Field>(
+  edit space: Workspace<F>,
+  a: Series,
+  index: Size,
+) -> F.Value fails Problem {
+  claim if succeeds and is_exact(space.field) { is_coefficient(space, a, index, result) }
+
+  // It succeeds if the series is known that far and starts with zero, and no index is zero.
+  spec given = (old space).graph
+  spec is_suitable = given.knows(a.id, index)
+    and given.nodes[a.id].terms.at(0) is none
+    and is_exact((old space).field)
+    and can_divide_up_to((old space).field, index)
+  claim if is_suitable { succeeds }
+
+  e = space.exponential(a)
+  l = space.logarithm(e)
+  found = space.coefficient(l, index) catch problem {
+    proof if is_suitable {
+      zero_is_zero(space.field)
+      sound_is_right(space.field, space.graph, space.tables)
+      logarithm_of_exponential_goes_on(space.field, space.graph, a.id, e.id, l.id, index)
+    }
+
+    fail problem
+  }
+
+  proof if is_exact(space.field) {
+    zero_is_zero(space.field)
+    sound_is_right(space.field, space.graph, space.tables)
+    logarithm_undoes_exponential(space.field, space.graph, a.id, e.id, l.id, index)
   }
 
   found

@@ -111,3 +111,45 @@ pub proof fn quotient_cancels<F: Field>(field: F, divisor: F.Value, a: F.Value, 
   laws(field, a, inverse, divisor)
   laws(field, a, field.zero(), a)
 }
+
+// (rest + divisor·a)/divisor - rest/divisor = a
+pub proof fn rest_cancels<F: Field>(
+  field: F,
+  divisor: F.Value,
+  a: F.Value,
+  rest: F.Value,
+  b: F.Value,
+) {
+  require is_exact(field), not field.is_zero(divisor)
+
+  spec inverse = field.invert(divisor)
+  spec term = field.multiply(divisor, a)
+  spec part = field.multiply(rest, inverse)
+
+  require are_equal(field, b, field.multiply(field.add(rest, term), inverse))
+
+  claim are_equal(field, field.add(b, field.negate(part)), a)
+
+  (zero, minus) = (field.zero(), field.negate(part))
+  undone = field.multiply(term, inverse)
+  prove identical(undone, field.add(a, zero)) by {
+    laws(field, divisor, a, inverse)
+    laws(field, a, divisor, inverse)
+  }
+
+  prove identical(field.add(b, zero), field.add(undone, part)) by {
+    laws(field, inverse, rest, term)
+    laws(field, inverse, term, rest)
+    laws(field, inverse, field.add(rest, term), rest)
+    laws(field, part, undone, zero)
+  }
+
+  prove identical(field.add(b, minus), field.add(field.add(b, zero), minus)) by {
+    laws(field, minus, b, zero)
+    laws(field, minus, field.add(b, zero), zero)
+  }
+
+  laws(field, undone, part, minus)
+  laws(field, part, part, part)
+  laws(field, a, zero, zero)
+}

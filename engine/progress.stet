@@ -3,8 +3,9 @@
 import ../fields { Field }
 import ./formulas { are_right, index_value, is_right }
 import ./graph { Graph, Id }
-import ./shapes { is_integral }
-import ./sums { knows_zero }
+import ./laws { is_exact, laws, zero_is_zero }
+import ./shapes { is_exponential, is_integral, is_less_one, is_logarithm }
+import ./sums { held, knows_zero }
 import ./waiting { a_factor_is_stuck, is_stuck, operands_are_stuck }
 
 pub spec fn is_product<V: Owned + Copy>(graph: Graph<V>, id: Id, a: Id, b: Id) -> Bool {
@@ -102,5 +103,57 @@ pub proof fn derivative_of_integral_goes_on<F: Field>(
   operands_are_stuck(graph, integral)
   if graph.definition(integral) is :integral(_, indexes) {
     indexes_go_on(field, graph, indexes, graph.terms(integral).size)
+  }
+}
+
+pub proof fn logarithm_of_exponential_goes_on<F: Field>(
+  field: F,
+  graph: Graph<F.Value>,
+  a: Id,
+  e: Id,
+  l: Id,
+  n: Int,
+) {
+  require is_exact(field), are_right(field, graph), can_divide_up_to(field, n)
+  require graph.knows(a, n), graph.terms(a).at(0) is none
+  require is_exponential(graph, e, a), is_logarithm(field, graph, l, e)
+  claim graph.knows(l, n) or not is_stuck(graph, l)
+
+  :exponential(_, indexes) = graph.definition(e) else return
+  :logarithm(excess, own_indexes) = graph.definition(l) else return
+  prove graph.knows(e, n) or not is_stuck(graph, e) by {
+    operands_are_stuck(graph, e)
+    indexes_go_on(field, graph, indexes, graph.terms(e).size)
+  }
+
+  prove if graph.knows(e, 0) { identical(graph.terms(e).at(0), held(field, field.one())) } by {
+    prove is_right(field, graph, e, 0)
+  }
+
+  less_one_goes_on(field, graph, excess, e, n)
+  operands_are_stuck(graph, l)
+  indexes_go_on(field, graph, own_indexes, graph.terms(l).size)
+}
+
+// Only a can hold up a - 1, and that starts with zero if a starts with one.
+proof fn less_one_goes_on<F: Field>(field: F, graph: Graph<F.Value>, excess: Id, a: Id, n: Int) {
+  require is_exact(field), are_right(field, graph), is_less_one(field, graph, excess, a), n >= 0
+  require graph.knows(a, n) or not is_stuck(graph, a)
+  require if graph.knows(a, 0) { identical(graph.terms(a).at(0), held(field, field.one())) }
+  claim graph.knows(excess, n) or not is_stuck(graph, excess)
+  claim graph.terms(excess).at(0) is none
+
+  :sum(_, negated) = graph.definition(excess) else return
+  :negation(one) = graph.definition(negated) else return
+  operands_are_stuck(graph, excess)
+  operands_are_stuck(graph, negated)
+  operands_are_stuck(graph, one)
+  if graph.knows(excess, 0) {
+    prove is_right(field, graph, excess, 0)
+    prove is_right(field, graph, negated, 0)
+    minus_one = field.negate(field.one())
+    zero_is_zero(field)
+    laws(field, field.one(), minus_one, field.zero())
+    laws(field, minus_one, field.one(), field.zero())
   }
 }
