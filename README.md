@@ -15,7 +15,7 @@ fn main() {
 }
 ```
 
-demo/main.stet also models a queue with floats, reverts a series and catches an error. Run it with `stet run demo/main.stet`.
+demo/main.stet also counts labeled trees, models a queue with floats, reverts a series and catches an error. Run it with `stet run demo/main.stet`.
 
 ## The workspace
 | Call | What it gives | Arithmetic for n terms |
@@ -27,29 +27,60 @@ demo/main.stet also models a queue with floats, reverts a series and catches an 
 | `reciprocal(a)` | 1/a | n², or n·d if a has degree d |
 | `composition(outer, inner)` | outer(inner(x)) | n³, with n² values kept |
 | `reversion(a)` | The r for which a(r(x)) = x | n³, with n² values kept |
+| `derivative(a)` | a′. Coefficient n needs a up to n + 1 | n |
+| `integral(a)` | ∫a, which starts with zero. Coefficient n needs a up to n − 1 | n |
+| `exponential(a)` | exp(a), where a starts with zero | n², or n·d if a has degree d |
+| `logarithm(a)` | log(a), where a starts with exactly one | n², or n·d if a has degree d |
+| `power(a, c)` | exp(c·log a), for any value c of the field, where a starts with exactly one | n², or n·d if a has degree d |
 | `declare(name)`, `define(series, body)` | A series to use now, and define once | |
 | `coefficient(series, index)` | One coefficient, after all the earlier ones | |
 | `coefficients(series, count)` | The first `count` of them | |
 | `known_count(series)` | How many are known already | |
 
-A `Series` is a small handle. Use it only with the workspace that made it: another workspace would panic, or take it for one of its own.
+A `Series` is a small handle. **Use it only with the workspace that made it.** Another workspace would panic, or take it for one of its own and give a wrong answer with no error.
 
-Modulo a prime, 10,000 terms of T take about 0.3 s, and 1,000 terms of a dense composition or reversion about 1 s.
+Modulo a prime, 10,000 terms of T take about 0.3 s, and 1,000 terms of a dense composition or reversion about 1 s. 10,000 terms of a dense exponential or logarithm take about 0.7 s, and of a power twice that. A million terms of any of those take under 1 s for a cubic.
+
+## Exponentials, logarithms and powers
+Labeled trees satisfy T = x·exp(T). Coefficient n is the number with n nodes, divided by n!.
+
+```stet
+var space = Workspace.new(Rationals {})
+t = space.declare("T")
+space.define(t, space.product(space.x(), space.exponential(t)))
+Console.print("{space.coefficients(t, 7)}")  // [0, 1, 1, 3/2, 8/3, 125/24, 54/5]
+```
+
+Poisson arrivals are exp(λ(x − 1)). That operand starts with −λ, so it's refused, since a field needn't have e^−λ. Work that constant out yourself, and write e^−λ·exp(λx):
+
+```stet
+rate = 2.0
+var space = Workspace.new(Floats {})
+growth = space.exponential(space.polynomial([0.0, rate]))
+arrivals = space.product(space.constant((-rate).exp()), growth)
+Console.print(space.coefficient(arrivals, 3).to_fixed(4))  // 0.1804
+```
+
+With floats that works for λ up to about 700, and beyond that exp(λx) overflows. Take a constant out of a logarithm or a power in the same way: √(4 + x) is 2·√(1 + x/4).
+
+**Modulo a prime p, an integral, an exponential, a logarithm or a power has only coefficients 0 to p − 1.** Coefficient p would be divided by p, so it and all later ones fail with `:zero_index`, even for ∫1 or (1 + x)². Choose a prime above the last index that you need, or write a whole power as a product. A derivative has no such limit.
 
 ## Errors
 Building a series never fails. Asking for a coefficient fails with a `Problem`, which has the series at fault and one of these reasons:
 
 | Reason | Meaning |
 |-|-|
-| `:circular` | A coefficient needs its own value, as in S = 1 + S |
+| `:circular` | A coefficient needs its own value, as in S = 1 + S, or a later one of its own series, as in S = S′ |
 | `:undefined` | A declared series is needed, and has no definition yet |
 | `:zero_constant_term` | A reciprocal's operand starts with zero |
-| `:nonzero_constant_term` | A reversion's operand, or a composition's inner series, doesn't start with zero |
+| `:nonzero_constant_term` | The operand of a reversion or an exponential, or a composition's inner series, doesn't start with zero |
 | `:zero_linear_term` | A reversion's operand has no term in x. This is reported from coefficient 1 on |
+| `:zero_index` | Coefficient n of an integral, an exponential, a logarithm or a power is divided by n, which is zero in this field |
+| `:constant_term_not_one` | The operand of a logarithm or a power doesn't start with exactly one, whatever the exponent is |
 
 Zero times anything is zero, so a factor that starts with k zeros delays the demand on the other by k coefficients. It can be on either side, and its zeros can be computed ones. It delays a fault too: coefficient 0 of x·(1/x) is 0, and coefficient 1 is the error. A factor that's all zeros hides the fault for good, so to find out whether a reciprocal exists, ask for its own coefficient 0, and for a reversion its coefficient 1.
 
-Equations are unfolded, and not solved. A = x + A² is circular, since its constant term needs itself (and could be 0 or 1). Write it as A = x/(1 − A).
+Equations are unfolded, and not solved. A = x + A² is circular, since its constant term needs itself (and could be 0 or 1). Write it as A = x/(1 − A). Write a differential equation with an integral, which delays demand by one as x does: Y′ = 1 + Y² is Y = ∫(1 + Y²). A derivative looks one coefficient ahead, so F = 1 + x²·F′ works, but F = 1 + x·F′ is circular from coefficient 1.
 
 ## Fields
 `rationals` has `Rationals {}`, for exact fractions of any size. `fields` has `Floats {}`, and `Residues.new(prime)` for the integers modulo a prime that fits in a u32. For any other field, give a type the `Field` trait:
@@ -79,6 +110,8 @@ fn main() {
 }
 ```
 
+A derivative, an integral, an exponential, a logarithm or a power calls the field's `from_int` once for each coefficient. If a field doesn't have its own, that takes about log n additions.
+
 ## What's proved
 The proofs are for any field whose members have no effects and always return, and whose `is_zero` is true of its `zero`. proved.stet has the results that span several calls.
 
@@ -86,13 +119,14 @@ The proofs are for any field whose members have no effects and always return, an
 - Each call builds the series that it names, from the values or operands that it's given. `declare` always makes a new one.
 - Every coefficient in a workspace was given, or is what its formula makes of its operands' coefficients and its own earlier ones. That holds of floats too, down to the last bit. The formulas are in engine/formulas.stet. They leave out a term only if a factor is known to be zero, so a coefficient that isn't known is never taken for a zero.
 - With exact arithmetic, a series that has a reciprocal, times that reciprocal on either side, is one. And a(r(x)) is x, where r is the reversion of a. Both requests succeed if a is suitable and is known that far.
+- With exact arithmetic, each coefficient that's found of the derivative of a's integral, or of the logarithm of a's exponential, equals that of a. Both requests succeed if a is known that far, no index that they divide by is zero in the field, and for the second, a starts with zero.
 - "Exact" means the laws in engine/laws.stet. They're proved for `Residues`, with any prime. For `Rationals` they're only tested, so there the identities rest on those tests.
 - No call loses or changes a coefficient that's known, or replaces a definition, and a declared series stays undefined until it's passed to `define`. Asking for a known coefficient again succeeds with the same value, and leaves the workspace as it was.
 - If two copies of a workspace get different requests, and both then find a coefficient, they find the same value.
 
 **Demand and errors**
 - A coefficient is computed only when its operands are suitable and known far enough. For a product, that's exactly when each term has both factors known, or one that's known to be zero.
-- Coefficient n only waits for an operand that isn't known up to n. For a factor that's n − k, if the other is known to start with k zeros, and for an outer series it's n/k, if the inner one is.
+- Coefficient n only waits for an operand that isn't known up to n. For a derivative's operand that's n + 1, and for an integral's it's n − 1. For a factor it's n − k, if the other is known to start with k zeros, and for an outer series it's n/k, if the inner one is.
 - A request fails only if it's stuck: nothing that it waits for is ready, and no work on other series would change that.
 - The series that's blamed is the one that was asked for, or one that it waits for, and it has the fault that's reported. For `:circular`, it's a declared series that waits for itself, and the request waits for no undefined series or unsuitable operand.
 - T = 1 + xT² has every coefficient, in each of the six ways to multiply out xT².
@@ -104,12 +138,12 @@ The proofs are for any field whose members have no effects and always return, an
 `stet add` doesn't try the longer proofs, so it still reports some loops, guards and calls of `panic`. The proofs above cover them, apart from the panics for a foreign handle, for the count of coefficients and in the fields.
 
 ## What's only tested
-- That the formulas for sums, products and compositions are the ones that mathematics means, beyond the two identities, and that r(a(x)) is x too, if a is suitable. Random systems of equations are compared with a plain model, and long series with a closed form.
+- That the formulas are the ones that mathematics means, beyond the four identities. That includes that a power is exp(c·log a), and that r(a(x)) is x too, if a is suitable. Random systems of equations are compared with a plain model, and long series with a closed form.
 - The arithmetic of `Rationals` and `Floats`, and each field's `from_int`.
 - That the order of requests doesn't change whether one fails, or with which error, and that a request before a definition leaves no trace. The random systems are also built a step at a time, with requests in between.
 - The name in a `Problem`.
 - That a request only works on what it waits for, so that x·f works out one coefficient fewer of f.
-- That no arithmetic is repeated, and that it grows as the table says. Other tests count all the work, including the search for what to compute next. That grows no faster with the number of terms, grows in step with a definition's depth, and doesn't depend on the rest of the workspace.
+- That no arithmetic is repeated, and that it grows as the table says. Other tests count all the work, including the search for what to compute next. That grows no faster with the number of terms, grows in step with a definition's depth, and doesn't depend on the rest of the workspace. Nested derivatives are the exception on depth, since each needs one more coefficient than the last. Memory was only measured by hand.
 - That another program can add the package and be released, with the package's fields and with several of its own.
 
 ## What's checked at run time

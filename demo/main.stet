@@ -19,6 +19,24 @@ fn count_trees() {
   Console.print("Unary-binary trees by nodes: {space.coefficients(space.reversion(shape), 10)}")
 }
 
+// A labeled tree is a root with a set of subtrees: T = x·exp(T). Coefficient n is their number,
+// over n!.
+fn count_labeled_trees() {
+  var space = Workspace.new(Rationals {})
+  trees = space.declare("T")
+  space.define(trees, space.product(space.x(), space.exponential(trees)))
+  Console.print("Labeled trees by nodes, over n!: {space.coefficients(trees, 7)}")
+}
+
+// An exponential's operand has to start with zero, so exp(λ(x - 1)) is written as exp(-λ)·exp(λx).
+fn model_arrivals(rate: F64) {
+  var space = Workspace.new(Floats {})
+  growth = space.exponential(space.polynomial([0.0, rate]))
+  arrivals = space.product(space.constant((-rate).exp()), growth)
+  chances = space.coefficients(arrivals, 4).map(chance => chance.to_fixed(4))
+  Console.print("The chances of 0 to 3 arrivals, at a rate of {rate}: {chances.join(", ")}")
+}
+
 // In a queue with one server, each customer who arrives during a service starts a busy period of
 // their own. So if A counts those arrivals, the customers of a busy period are counted by B =
 // xA(B).
@@ -45,6 +63,8 @@ fn show_fault() {
 
 fn main() {
   count_trees()
+  count_labeled_trees()
+  model_arrivals(2.0)
   model_queue(0.5)
   show_fault()
 }
