@@ -184,7 +184,6 @@ pub fn logarithm_of_exponential<F: Field>(
   l = space.logarithm(e)
   found = space.coefficient(l, index) catch problem {
     proof if is_suitable {
-      zero_is_zero(space.field)
       sound_is_right(space.field, space.graph, space.tables)
       logarithm_of_exponential_goes_on(space.field, space.graph, a.id, e.id, l.id, index)
     }
@@ -193,7 +192,6 @@ pub fn logarithm_of_exponential<F: Field>(
   }
 
   proof if is_exact(space.field) {
-    zero_is_zero(space.field)
     sound_is_right(space.field, space.graph, space.tables)
     logarithm_undoes_exponential(space.field, space.graph, a.id, e.id, l.id, index)
   }

@@ -55,9 +55,7 @@ pub proof fn logarithm_undoes_exponential<F: Field>(
   :exponential(_, indexes) = graph.definition(e) else return
   :logarithm(excess, own_indexes) = graph.definition(l) else return
   prove is_right(field, graph, l, n) and graph.knows(excess, n)
-  prove is_right(field, graph, excess, n) and graph.knows(e, n)
   prove is_right(field, graph, e, n) and is_right(field, graph, e, 0)
-  zero_is_zero(field)
   if n == 0 { return }
 
   logarithm_undoes_exponential(field, graph, a, e, l, n - 1)
@@ -124,7 +122,6 @@ proof fn taking_one_leaves_the_rest<F: Field>(
   prove is_right(field, graph, negated, n)
   prove is_right(field, graph, one, n)
   (zero, given) = (field.zero(), value(field, graph.terms(a), n))
-  zero_is_zero(field)
   laws(field, zero, field.negate(zero), zero)
   laws(field, field.negate(zero), zero, zero)
   laws(field, given, zero, zero)
@@ -152,6 +149,8 @@ proof fn next_term_is_undone<F: Field>(
   (given, index) = (value(field, a, n), value(field, indexes, n))
   rest = weighted_sum(field, indexes, a, e, n, 0, n)
   weighted_sums_are_equal(field, indexes, a, e, own_indexes, l, excess, n, n)
+
+  // The logarithm's sum has no term n, as the excess starts with zero.
   prove identical(weighted_sum(field, own_indexes, l, excess, n, 0, n + 1), rest)
   weighted_sum_grows(field, indexes, a, e, n, n)
   laws(field, given, field.zero(), given)
@@ -220,5 +219,4 @@ proof fn weighted_sum_grows<F: Field>(
   laws(field, zero, x, zero)
   laws(field, zero, y, zero)
   laws(field, zero, weight, zero)
-  laws(field, zero, field.multiply(x, y), zero)
 }

@@ -45,7 +45,6 @@ pub proof fn times_reciprocal_is_one<F: Field>(
     prove field.is_zero(product_sum(field, operand, own, n, 0, n + 1)) by {
       term = field.multiply(constant, value(field, own, n))
       laws(field, field.zero(), term, rest)
-      laws(field, rest, field.zero(), rest)
     }
   }
 }

@@ -69,7 +69,7 @@ pub proof fn solution_cancels<F: Field>(field: F, a: F.Value, rest: F.Value) {
     laws(field, zero, a, a)
   }
 
-  prove identical(field.add(term, rest), zero) by { laws(field, term, rest, zero) }
+  prove identical(field.add(term, rest), zero)
   laws(field, b, a, a)
 }
 
@@ -82,9 +82,6 @@ pub spec fn are_equal<F: Field>(field: F, a: F.Value, b: F.Value) -> Bool {
 pub proof fn held_is_equal<F: Field>(field: F, a: F.Value) {
   require is_exact(field)
   claim are_equal(field, held(field, a) else field.zero(), a)
-
-  zero_is_zero(field)
-  laws(field, a, a, a)
 }
 
 pub proof fn products_are_equal<F: Field>(field: F, factor: F.Value, a: F.Value, b: F.Value) {
@@ -93,7 +90,6 @@ pub proof fn products_are_equal<F: Field>(field: F, factor: F.Value, a: F.Value,
   claim are_equal(field, field.multiply(a, factor), field.multiply(b, factor))
 
   zero = field.zero()
-  zero_is_zero(field)
   laws(field, zero, factor, zero)
   laws(field, factor, a, zero)
   laws(field, factor, b, zero)
@@ -150,6 +146,5 @@ pub proof fn rest_cancels<F: Field>(
   }
 
   laws(field, undone, part, minus)
-  laws(field, part, part, part)
   laws(field, a, zero, zero)
 }

@@ -81,9 +81,6 @@ proof fn indexes_go_on<F: Field>(field: F, graph: Graph<F.Value>, indexes: Id, n
   require are_right(field, graph), graph.has(indexes), graph.definition(indexes) is :indexes
   claim not is_stuck(graph, indexes)
   claim if n > 0 and can_divide_up_to(field, n) { not graph.terms(indexes).has_zero_at(n) }
-
-  operands_are_stuck(graph, indexes)
-  if graph.knows(indexes, n) { prove is_right(field, graph, indexes, n) }
 }
 
 pub proof fn derivative_of_integral_goes_on<F: Field>(

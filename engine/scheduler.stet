@@ -49,7 +49,6 @@ pub fn advance<F: Field>(
     // Once the stack is empty, everything that the goal waits for is parked and stuck.
     invariant is_in_order(agenda, graph, goal)
     invariant graph.extends(old graph) and graph.terms(goal).size == n
-    invariant graph.nodes.size == (old graph).nodes.size
 
     // Each pass computes a coefficient, or starts a series, or parks one.
     decreases (
