@@ -34,10 +34,18 @@ pub proof fn trees_go_on<F: Field>(
     or (is_product(graph, nodes, t, pair) and is_product(graph, pair, x, t))
   claim not is_stuck(graph, t)
 
-  operands_are_stuck(graph, t)
-  operands_are_stuck(graph, body)
-  operands_are_stuck(graph, one)
-  operands_are_stuck(graph, x)
+  // Only xT² could hold T up. Saying so first keeps the search for this proof short.
+  prove if is_stuck(graph, t) {
+    is_stuck(graph, nodes) and graph.terms(nodes).size <= graph.terms(t).size
+  } by {
+    operands_are_stuck(graph, t)
+    prove is_stuck(graph, body) and graph.terms(body).size <= graph.terms(t).size
+    prove not is_stuck(graph, one) by { operands_are_stuck(graph, one) }
+    operands_are_stuck(graph, body)
+  }
+
+  prove not is_stuck(graph, x) by { operands_are_stuck(graph, x) }
+
   if graph.definition(nodes) is :product(a, b) { a_factor_is_stuck(graph, nodes, a, b) }
   if graph.definition(pair) is :product(a, b) { a_factor_is_stuck(graph, pair, a, b) }
   if is_product(graph, pair, x, t) and graph.knows(pair, 0) {
