@@ -232,6 +232,25 @@ test "earlier requests change neither an error nor a float's last bit" (seed: u3
   }
 }
 
+fn problem_of(edit space: Workspace<Residues>, series: Series, index: Size) -> Problem? {
+  _ = space.coefficient(series, index) catch problem { return problem }
+  none
+}
+
+// The model allows any true fault, and no index is zero in the floats.
+test "earlier requests don't change which fault is reported where indexes can be zero" (seed: u32) {
+  var rng = random.new(seed)
+  for _ in 0..systems_per_seed {
+    var space = Workspace.new(Residues.new(u32(2 + rng.below(2))))
+    built = build(edit space, random_system(edit rng, :calculus))
+    untouched = copy space
+    for (at, index) in shuffled_requests(edit rng) {
+      var fresh = copy untouched
+      expect problem_of(edit space, built[at], index) == problem_of(edit fresh, built[at], index)
+    }
+  }
+}
+
 test "requests that came before a definition leave no trace in later answers" (seed: u32) {
   mix = each(Mix.all)
   var rng = random.new(seed)
