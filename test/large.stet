@@ -1,12 +1,13 @@
 // Works out long series in a built program, and checks them against a closed form and an identity.
 
 import series { Workspace }
-import series/fields { Residue, Residues }
+import series/fields { Floats, Residue, Residues }
 
 const prime: u32 = 998_244_353
 const linear_terms = 200_000
 const quadratic_terms = 10_000
 const cubic_terms = 500
+const accurate_terms = 1000
 
 data Mismatch { job: Text }
 
@@ -40,7 +41,19 @@ fn take_square_root() {
   if found[1..] != catalan_numbers(field, linear_terms) { fail Mismatch { job: "square root" } }
 }
 
+// In exp(r·x)^c, coefficient n + 1 is coefficient n times c·r/(n + 1). With c·r = 500, none of the
+// first thousand overflows or underflows.
+fn raise_floats(exponent: F64) {
+  var space = Workspace.new(Floats {}), right = 1.0
+  power = space.power(space.exponential(space.polynomial([0.0, 500.0 / exponent])), exponent)
+  for n, found in space.coefficients(power, accurate_terms) {
+    if not ((found - right).abs() <= 1e-9 * right) { fail Mismatch { job: "power {exponent}" } }
+    right *= 500.0 / F64(n + 1)
+  }
+}
+
 fn main() {
+  for exponent in [1.0, 2.0, 7.0, 1000.0, 536_870_911.0, 1e9] { raise_floats(exponent) }
   take_square_root()
   count_labeled_trees()
 

@@ -1,5 +1,6 @@
 // Powers with floats, where rounding can swamp a small coefficient.
 
+import random
 import series { Problem, Workspace }
 import ../fields { Floats }
 
@@ -99,4 +100,64 @@ test "a series that's its own whole power is circular" {
 test "a fractional or negative exponent gives the binomial series" {
   expect_close(power_of([1.0, -4.0], 0.5, 6), [1.0, -2.0, -2.0, -4.0, -10.0, -28.0])
   expect_close(power_of([1.0, -0.5], -2.0, 5), [1.0, 1.0, 0.75, 0.5, 0.3125])
+}
+
+// The first `a.size` coefficients of a·b.
+fn times(a: [F64], b: [F64]) -> List<F64> {
+  var product = List.filled(a.size, 0.0)
+  for i, left in a {
+    for j, right in b.first_items(a.size - i) { product[i + j] += left * right }
+  }
+
+  product
+}
+
+// The first coefficients of (1 + b)^c, as 1 + c·b + c(c - 1)/2·b² + …, where b starts with zero.
+// Nothing cancels if b has no negative coefficient, so it's accurate however large c is.
+fn binomial_series(b: [F64], c: Int, count: Size) -> List<F64> {
+  var total = List.filled(count, 0.0), term = List.filled_by(count, n => F64(Int(n == 0)))
+  for k in 0..min(count, c + 1) {
+    for n, value in term { total[n] += value }
+    term = times(term, b).map(value => value * F64(c - k) / F64(k + 1))
+  }
+
+  total
+}
+
+// A quarter of these are zero, and the rest are spread from 0.01 to 100.
+fn random_magnitude(edit rng: random.Rng) -> F64 {
+  if rng.below(4) == 0 { 0.0 } else { 10.0.pow(4.0 * rng.float() - 2.0) }
+}
+
+test "any whole power is accurate if its operand has no negative coefficient" (seed: u32) {
+  count = 30
+  var rng = random.new(seed)
+  c = rng.below(each(4, 20, 1000, 1_000_000_000) + 1)
+  degree = each(rng.below(5), count)
+
+  // The operand is smaller for a larger exponent, so that the power doesn't overflow.
+  rest = List.filled_by(degree, _ => random_magnitude(edit rng) / F64(c + 1))
+  expect_close(
+    power_of([1.0].list() + rest, F64(c), count),
+    binomial_series([0.0].list() + rest, c, count),
+  )
+}
+
+test "with any signs, a whole power is as good as its products, and ends with them" (seed: u32) {
+  var rng = random.new(seed)
+  (c, degree) = (rng.below(each(4, 40)), rng.below(5))
+  a = [1.0].list()
+    + List.filled_by(degree, _ => random_magnitude(edit rng) * F64(1 - 2 * rng.below(2)))
+  count = c * degree + 20
+
+  // What a product may lose to rounding is in step with its size if no terms had canceled.
+  var written = List.filled_by(count, n => F64(Int(n == 0))), sizes = copy written
+  for _ in 0..c {
+    written = times(written, a)
+    sizes = times(sizes, a.map(value => value.abs()))
+  }
+
+  found = power_of(a, F64(c), count)
+  for n, value in found { expect (value - written[n]).abs() <= 1e-12 * sizes[n] }
+  expect found[c * degree + 1..].all(value => value == 0.0)
 }
