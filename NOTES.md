@@ -9,7 +9,9 @@ None.
 3. The order of my requests never changes an answer, or which error I get.
 4. Every request ends, with the right value or a true error, and never divides by zero. A coefficient that needs its own value or a later one of its own series, has an unsuitable operand, or divides by an index that's zero in the field, is an error. It's never a hang, a crash or a made-up number.
 5. Multiplying by x delays demand, on either side, so T = 1 + xT² works however I bracket it. An integral delays it by one too. A derivative looks one coefficient ahead, and that's no fault in itself. An exponential, a logarithm or a power never looks ahead.
-6. n terms of a product take quadratic work, and of a composition or a reversion at most cubic. A derivative or an integral takes about linear work. An exponential, a logarithm or a power takes quadratic work, or about n·d for a polynomial of degree d. Those five keep a number of values in step with n.
+6. n terms of a product take quadratic work, and of a composition or a reversion at most cubic. A derivative or an integral takes about linear work. An exponential, a logarithm or a power takes quadratic work, or about n·d for a polynomial of degree d. Those five keep a number of values in step with n. The exception is a power that's multiplied out, as in rule 7, which may take about n²·log c work and keep n·log c values.
+7. With floats, a power whose exponent c is a whole number from 0 to a billion is as accurate as the products written out. If the operand has no negative coefficient, the power has none, and each of its first thousand is right to a relative 1e-9, unless a value overflows or underflows. For a polynomial of degree d, it's exactly zero past coefficient c·d, whatever the signs are.
+8. A power that's multiplied out needs its operand just as far as any other power, and fails in the same places, with the same reason and blame.
 
 ## Other rules
 - A series' coefficients are worked out in order, so if one is an error, every later one is too.

@@ -29,7 +29,14 @@ pub trait Field: Owned {
 
     total
   }
+
+  // Returns n to have a power with this exponent worked out as a product of n factors, and then the
+  // exponent has to be the sum of n ones. That's for a field that rounds. Any other power comes
+  // from a recurrence, which takes less work but can magnify rounding errors without limit.
+  exponent_as_count(self, _exponent: Self.Value) -> Size? { none }
 }
+
+const max_whole_exponent = 1_000_000_000
 
 // Floating-point numbers. They round, so identities only hold approximately, and only an exact 0
 // counts as zero.
@@ -46,6 +53,11 @@ pub Floats is Field {
   fn multiply(self, a: F64, b: F64) -> F64 { a * b }
   fn invert(self, a: F64) -> F64 { 1.0 / a }
   fn from_int(self, n: Int) -> F64 { F64(n) }
+
+  fn exponent_as_count(self, exponent: F64) -> Size? {
+    count = try exponent.to_int(0, max_whole_exponent)
+    if F64(count) == exponent { count } else { none }
+  }
 }
 
 // The integers modulo a prime.

@@ -59,3 +59,19 @@ test "floats have the usual arithmetic" {
   expect field.negate(2.0) == -2.0
   expect field.is_zero(field.negate(field.zero())) and not field.is_zero(1e-300)
 }
+
+test "floats take just the whole exponents from 0 to a billion as counts" {
+  field = Floats {}
+  for count in [0, 1, 2, 999_999_999, 1_000_000_000] {
+    expect field.exponent_as_count(F64(count)) == count
+  }
+
+  expect field.exponent_as_count(-0.0) == 0
+  for other in [-1.0, -0.5, 1e-300, 2.5, 999_999_999.5, 1e9 + 1.0, F64.infinity(), 0.0 / 0.0] {
+    expect field.exponent_as_count(other) is none
+  }
+}
+
+test "a field takes no exponent as a count unless it says so" {
+  expect Sevens {}.exponent_as_count(each(0..7)) is none
+}

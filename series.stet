@@ -197,12 +197,20 @@ pub fn Workspace.logarithm(edit self, a: Series) -> Series {
 // exp(exponent·log(a)), so 1/2 gives a square root. Whatever the exponent is, the constant term of
 // a has to be exactly one, and it has no coefficients from the first positive index that's zero in
 // the field.
+//
+// With floats, a whole exponent from 0 to a billion is as accurate as the products written out.
+// With any other, rounding errors may swamp the later coefficients.
 pub fn Workspace.power(edit self, a: Series, take exponent: F.Value) -> Series {
   claim is_power(@field, @graph, result.id, a.id, old exponent)
 
   excess = @less_one(a)
-  constant = @constant(exponent)
   indexes = @add(:indexes)
+  if @field.exponent_as_count(exponent) is some(count) {
+    products = @multiplied_out(a, count)
+    return @add(:whole_power(excess.id, products.id, indexes.id))
+  }
+
+  constant = @constant(exponent)
   @add(:power(excess.id, constant.id, indexes.id))
 }
 
@@ -302,6 +310,18 @@ fn Workspace.less_one(edit self, a: Series) -> Series {
   id = @id_of(a)
   minus_one = @negation(@one())
   @add(:sum(id, minus_one.id))
+}
+
+// The product of `count` factors that are all a, by repeated squaring.
+fn Workspace.multiplied_out(edit self, a: Series, count: Size) -> Series {
+  var total = @one(), square = a, rest = count
+  while rest > 0 {
+    if rest % 2 == 1 { total = @product(total, square) }
+    rest /= 2
+    if rest > 0 { square = @product(square, square) }
+  }
+
+  total
 }
 
 fn Workspace.terms(self, id: Id) -> read Terms<F.Value> {

@@ -63,6 +63,8 @@ pub spec fn is_ready<V: Owned + Copy>(graph: Graph<V>, id: Id, n: Int) -> Bool {
       can_expand(graph.terms(a), graph.terms(indexes), n)
     :power(a, exponent, indexes) =>
       graph.terms(exponent).size > 0 and can_expand(graph.terms(a), graph.terms(indexes), n)
+    :whole_power(a, products, indexes) =>
+      can_expand(graph.terms(a), graph.terms(indexes), n) and n < graph.terms(products).size
     :named(none) => false
   }
 }
@@ -101,6 +103,8 @@ spec fn lacks<V: Owned + Copy>(graph: Graph<V>, id: Id, n: Int, operand: Id) -> 
       (operand == a or operand == indexes) and missing <= n
     :power(a, exponent, indexes) => ((operand == a or operand == indexes) and missing <= n)
       or (operand == exponent and missing == 0)
+    :whole_power(a, products, indexes) =>
+      (operand == a or operand == products or operand == indexes) and missing <= n
   }
 }
 
@@ -117,8 +121,10 @@ pub spec fn has_flaw<V: Owned + Copy>(graph: Graph<V>, id: Id, reason: Reason) -
     (:zero_linear_term, :reversion(a)) => graph.terms(a).has_zero_at(1)
     (:zero_index, :integral(_, indexes) | :exponential(_, indexes) | :logarithm(_, indexes)) =>
       n > 0 and graph.terms(indexes).has_zero_at(n)
-    (:zero_index, :power(_, _, indexes)) => n > 0 and graph.terms(indexes).has_zero_at(n)
-    (:constant_term_not_one, :logarithm(a, _) | :power(a, _, _)) => graph.terms(a).at(0) is not none
+    (:zero_index, :power(_, _, indexes) | :whole_power(_, _, indexes)) =>
+      n > 0 and graph.terms(indexes).has_zero_at(n)
+    (:constant_term_not_one, :logarithm(a, _) | :power(a, _, _) | :whole_power(a, _, _)) =>
+      graph.terms(a).at(0) is not none
     else => false
   }
 }
@@ -155,6 +161,11 @@ internal fn next_need<V: Owned + Copy>(graph: Graph<V>, id: Id) -> Need {
     :logarithm(a, indexes) => expansion_need(graph, a, indexes, n, :constant_term_not_one)
     :power(a, exponent, indexes) =>
       lacking(graph, exponent, 0) else expansion_need(graph, a, indexes, n, :constant_term_not_one)
+    // The products come last. By then they have all that they need, so they never meet a fault.
+    :whole_power(a, products, indexes) => {
+      need = expansion_need(graph, a, indexes, n, :constant_term_not_one)
+      if need is :ready { lacking(graph, products, n) else :ready } else { need }
+    }
     :named(some(body)) => lacking(graph, body, n) else :ready
     :named(none) => :refused(:undefined)
   }

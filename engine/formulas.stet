@@ -37,6 +37,7 @@ pub spec fn formula<F: Field>(field: F, graph: Graph<F.Value>, id: Id, n: Int) -
       c = value(field, graph.terms(exponent), 0)
       power_formula(field, graph.terms(a), c, own, graph.terms(indexes), n)
     }
+    :whole_power(_, products, _) => value(field, graph.terms(products), n)
     :named(some(body)) => value(field, graph.terms(body), n)
   }
 }

@@ -25,6 +25,9 @@ pub type Definition =
   | logarithm(Id, Id)
   // (1 + a)^c, where c is the constant term of the second operand.
   | power(Id, Id, Id)
+  // A power of 1 + a that has been multiplied out, as the second operand. It has that series'
+  // coefficients, but needs as much of a as any power does, and has the same faults.
+  | whole_power(Id, Id, Id)
   // It has the coefficients of the series that it's defined as, once it has been.
   | named(Id?)
 
@@ -37,7 +40,7 @@ pub fn Definition.fits(self, id: Id, count: Size) -> Bool {
     :sum(a, b) | :product(a, b) | :composition(a, b) => a < id and b < id
     :integral(a, indexes) | :exponential(a, indexes) | :logarithm(a, indexes) =>
       a < id and indexes < id
-    :power(a, exponent, indexes) => a < id and exponent < id and indexes < id
+    :power(a, b, indexes) | :whole_power(a, b, indexes) => a < id and b < id and indexes < id
     :named(some(body)) => body < count
   }
 }

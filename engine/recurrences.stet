@@ -76,6 +76,7 @@ fn next_value<F: Field>(
       c = value_at(field, graph.terms(exponent), 0)
       next_of_power(field, graph.terms(a), c, graph.terms(id), graph.terms(indexes))
     }
+    :whole_power(_, products, _) => value_at(field, graph.terms(products), n)
     :named(some(body)) => value_at(field, graph.terms(body), n)
     :named(none) => panic("a series with no definition is never ready")
   }
@@ -180,7 +181,7 @@ fn next_of_logarithm<F: Field>(
 }
 
 // Solves p'·(1 + a) = c·a'·p for p[n]. Going by way of the logarithm would take quadratic work even
-// for a short polynomial.
+// for a short polynomial. The two sums can nearly cancel, so rounding errors may swamp the result.
 fn next_of_power<F: Field>(
   field: F,
   a: Terms<F.Value>,
