@@ -103,6 +103,7 @@ fn main() {
 
   var rough = Workspace.new(Floats {})
   Console.print("{rough.coefficient(rough.reciprocal(rough.int_polynomial([2, -1])), 2)}")
+  Console.print("{rough.coefficient(rough.power(rough.polynomial([1.0, 3.3, 0.7]), 3.0), 50)}")
 }
 END
 
@@ -110,4 +111,5 @@ stet release
 printed=$(out/main)
 test "$printed" = "[true, true, false, true]
 -5/128
-0.125"
+0.125
+0"

@@ -1,8 +1,8 @@
 // Random systems of equations, which refer to themselves and are often faulty.
 
 import random
-import series { Problem, Series, Workspace }
-import ../fields { Field, Floats, Residues }
+import series { Problem, Reason, Series, Workspace }
+import ../fields { Field, Floats, Residue, Residues }
 import ./blame { Flaw, Verdict }
 import ./model { Formula, length, prime }
 
@@ -249,6 +249,54 @@ test "earlier requests don't change which fault is reported where indexes can be
       expect problem_of(edit space, built[at], index) == problem_of(edit fresh, built[at], index)
     }
   }
+}
+
+// A prime field whose powers are all multiplied out, as the whole powers of floats are. It doesn't
+// round, so its answers can be compared exactly with those of Residues.
+data Multiplying { inner: Residues }
+
+Multiplying is Field {
+  Value = Residue
+
+  fn zero(self) -> Residue { @inner.zero() }
+  fn one(self) -> Residue { @inner.one() }
+  fn is_zero(self, a: Residue) -> Bool { @inner.is_zero(a) }
+  fn add(self, a: Residue, b: Residue) -> Residue { @inner.add(a, b) }
+  fn negate(self, a: Residue) -> Residue { @inner.negate(a) }
+  fn multiply(self, a: Residue, b: Residue) -> Residue { @inner.multiply(a, b) }
+  fn invert(self, a: Residue) -> Residue { @inner.invert(a) }
+  fn exponent_as_count(self, exponent: Residue) -> Size? { exponent.value }
+}
+
+test "multiplying powers out changes no value, error or demand" (seed: u32) {
+  field = Residues.new(each(3, 11))
+  var rng = random.new(seed)
+  for _ in 0..systems_per_seed {
+    formulas = random_system(edit rng, :calculus)
+    var usual = Workspace.new(field), space = Workspace.new(Multiplying { inner: field })
+    (usual_built, built) = (build(edit usual, formulas), build(edit space, formulas))
+    for (at, index) in shuffled_requests(edit rng) {
+      expect outcome(edit space, built, at, index) == outcome(edit usual, usual_built, at, index)
+      expect built.map(series => space.known_count(series))
+        == usual_built.map(series => usual.known_count(series))
+    }
+  }
+}
+
+// The series that's blamed is given by its position, since hidden series change its handle.
+type Outcome = value(Residue) | fault(Reason, Int?)
+
+fn outcome<F: Field of Residue>(
+  edit space: Workspace<F>,
+  built: [Series],
+  at: Int,
+  index: Size,
+) -> Outcome {
+  value = space.coefficient(built[at], index) catch problem {
+    return :fault(problem.reason, built.find(problem.series))
+  }
+
+  :value(value)
 }
 
 test "requests that came before a definition leave no trace in later answers" (seed: u32) {

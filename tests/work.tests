@@ -18,7 +18,7 @@ Counter is Meter {
 with Meter = Counter {}
 
 // A prime field that ticks the meter for each operation.
-data Metered { inner: Residues }
+data Metered { inner: Residues, multiplies_out: Bool = false }
 
 Metered is Field {
   Value = Residue
@@ -31,6 +31,10 @@ Metered is Field {
   fn negate(self, a: Residue) -> Residue { ticked(@inner.negate(a)) }
   fn multiply(self, a: Residue, b: Residue) -> Residue { ticked(@inner.multiply(a, b)) }
   fn invert(self, a: Residue) -> Residue { ticked(@inner.invert(a)) }
+
+  fn exponent_as_count(self, exponent: Residue) -> Size? {
+    if @multiplies_out { exponent.value } else { none }
+  }
 }
 
 fn ticked(value: Residue) -> Residue {
@@ -125,6 +129,18 @@ test "work grows no faster than promised" {
   }
 
   expect limit / 2 <= cost(job, [n - 1]) <= limit
+}
+
+test "a power that's multiplied out takes at most two products for each bit of its exponent" {
+  var space = Workspace.new(Metered { inner: Residues.new(1_000_000_007), multiplies_out: true })
+  (exponent, bits) = each((3, 2), (1023, 10), (536_870_911, 29), (1_000_000_000, 30))
+  n = each(24, 48)
+  a = space.int_polynomial(List.filled_by(100, i => i * i + 1))
+  power = space.power(a, space.field.from_int(exponent))
+  expect Meter.reading() == 0
+  _ = space.coefficients(power, n)
+  per_product = n * (n + 1)
+  expect (bits - 1) * per_product <= Meter.reading() <= 2 * bits * per_product
 }
 
 test "a series that's used many times is computed once" {
