@@ -10,7 +10,10 @@ import ./engine/diagnosis { is_to_blame }
 import ./engine/graph { Definition, Graph, Id }
 import ./engine/powers { PowerTables }
 import ./engine/scheduler
-import ./engine/shapes { is_exponential, is_integral, is_less_one, is_logarithm, is_power }
+import ./engine/shapes {
+  factors_add, has_factors, is_exponential, is_integral, is_less_one, is_logarithm, is_power,
+  is_whole_power, keeps_factors,
+}
 import ./engine/soundness { is_sound, stays_consistent, stays_sound }
 import ./engine/sums { held }
 import ./engine/terms { Terms, unless_zero }
@@ -201,13 +204,19 @@ pub fn Workspace.logarithm(edit self, a: Series) -> Series {
 // With floats, a whole exponent from 0 to a billion is as accurate as the products written out.
 // With any other, rounding errors may swamp the later coefficients.
 pub fn Workspace.power(edit self, a: Series, take exponent: F.Value) -> Series {
-  claim is_power(@field, @graph, result.id, a.id, old exponent)
+  claim match @field.exponent_as_count(old exponent) {
+    some(count) => is_whole_power(@field, @graph, result.id, a.id, count)
+    none => is_power(@field, @graph, result.id, a.id, old exponent)
+  }
 
   excess = @less_one(a)
   indexes = @add(:indexes)
   if @field.exponent_as_count(exponent) is some(count) {
     products = @multiplied_out(a, count)
-    return @add(:whole_power(excess.id, products.id, indexes.id))
+    spec before = @graph
+    power = @add(:whole_power(excess.id, products.id, indexes.id))
+    proof keeps_factors(@field, before, @graph, products.id, a.id)
+    return power
   }
 
   constant = @constant(exponent)
@@ -314,11 +323,34 @@ fn Workspace.less_one(edit self, a: Series) -> Series {
 
 // The product of `count` factors that are all a, by repeated squaring.
 fn Workspace.multiplied_out(edit self, a: Series, count: Size) -> Series {
+  require @graph.has(a.id)
+  claim has_factors(@field, @graph, result.id, a.id, count)
+  claim @graph.extends((old self).graph) and @graph.defines_no_more((old self).graph, none)
+
   var total = @one(), square = a, rest = count
+  spec var in_total = 0
+  spec var in_square = 1
+  prove total.id != a.id
   while rest > 0 {
-    if rest % 2 == 1 { total = @product(total, square) }
-    rest /= 2
-    if rest > 0 { square = @product(square, square) }
+    invariant @graph.extends((old self).graph) and @graph.defines_no_more((old self).graph, none)
+    invariant has_factors(@field, @graph, total.id, a.id, in_total)
+    invariant has_factors(@field, @graph, square.id, a.id, in_square)
+    invariant in_total + rest * in_square == count
+
+    spec before = @graph
+    if rest % 2 == 1 {
+      total = @product(total, square)
+      rest -= 1
+      proof factors_add(@field, before, @graph, total.id, a.id, in_total, in_square)
+      proof keeps_factors(@field, before, @graph, square.id, a.id)
+      spec in_total += in_square
+    } else {
+      square = @product(square, square)
+      rest /= 2
+      proof factors_add(@field, before, @graph, square.id, a.id, in_square, in_square)
+      proof keeps_factors(@field, before, @graph, total.id, a.id)
+      spec in_square *= 2
+    }
   }
 
   total

@@ -33,6 +33,82 @@ pub spec fn is_power<F: Field>(field: F, graph: Graph<F.Value>, id: Id, a: Id, c
     and graph.definition(indexes) is :indexes
 }
 
+pub spec fn is_whole_power<F: Field>(
+  field: F,
+  graph: Graph<F.Value>,
+  id: Id,
+  a: Id,
+  count: Int,
+) -> Bool {
+  graph.has(id)
+    and graph.definition(id) is :whole_power(excess, products, indexes)
+    and is_less_one(field, graph, excess, a)
+    and has_factors(field, graph, products, a, count)
+    and graph.definition(indexes) is :indexes
+}
+
+// Whether a series is a product of `count` factors that are a, and of ones, however it's bracketed.
+pub spec fn has_factors<F: Field>(
+  field: F,
+  graph: Graph<F.Value>,
+  id: Id,
+  a: Id,
+  count: Int,
+) -> Bool {
+  factor_count(field, graph, id, a) is some(found) and found == count
+}
+
+pub spec fn factor_count<F: Field>(field: F, graph: Graph<F.Value>, id: Id, a: Id) -> Int? {
+  decreases id
+  claim if result is some(count) { graph.has(id) and count >= 0 }
+
+  if not graph.has(id) { return none }
+  if id == a { return 1 }
+  if is_constant(field, graph, id, field.one()) { return 0 }
+  :product(left, right) = graph.definition(id) else return none
+  (try factor_count(field, graph, left, a)) + (try factor_count(field, graph, right, a))
+}
+
+pub proof fn keeps_factors<F: Field>(
+  field: F,
+  graph: Graph<F.Value>,
+  later: Graph<F.Value>,
+  id: Id,
+  a: Id,
+) {
+  require later.extends(graph)
+  decreases id
+  claim if factor_count(field, graph, id, a) is some(count) {
+    has_factors(field, later, id, a, count)
+  }
+
+  if graph.has(id) and graph.definition(id) is :product(left, right) {
+    keeps_factors(field, graph, later, left, a)
+    keeps_factors(field, graph, later, right, a)
+  }
+}
+
+pub proof fn factors_add<F: Field>(
+  field: F,
+  graph: Graph<F.Value>,
+  later: Graph<F.Value>,
+  id: Id,
+  a: Id,
+  in_left: Int,
+  in_right: Int,
+) {
+  require later.extends(graph), later.has(id)
+  require later.definition(id) is :product(left, right)
+    and has_factors(field, graph, left, a, in_left)
+    and has_factors(field, graph, right, a, in_right)
+  require id != a
+  claim has_factors(field, later, id, a, in_left + in_right)
+
+  :product(left, right) = later.definition(id) else return
+  keeps_factors(field, graph, later, left, a)
+  keeps_factors(field, graph, later, right, a)
+}
+
 // Whether a series is a - 1.
 pub spec fn is_less_one<F: Field>(field: F, graph: Graph<F.Value>, id: Id, a: Id) -> Bool {
   graph.has(id)
