@@ -5,6 +5,7 @@
 must only panic explicitly
 
 import ./engine/calculus { derivative_undoes_integral, logarithm_undoes_exponential }
+import ./engine/degrees { whole_power_ends }
 import ./engine/formulas { value }
 import ./engine/identities { monomial, of_reversion_is_x, times_reciprocal_is_one }
 import ./engine/laws { are_equal, is_exact, obeys_laws, zero_is_zero }
@@ -12,10 +13,11 @@ import ./engine/progress {
   can_divide_up_to, derivative_of_integral_goes_on, logarithm_of_exponential_goes_on,
   of_reversion_goes_on, times_reciprocal_goes_on, trees_go_on,
 }
+import ./engine/shapes { keeps_factors }
 import ./engine/soundness { runs_agree, sound_is_right, stays_consistent }
 import ./engine/sums { knows_zero }
 import ./engine/terms { count_is_full }
-import ./fields { Field, Residue, Residues }
+import ./fields { Field, Floats, Residue, Residues }
 import ./rationals { Rational, Rationals }
 import ./series { AlreadyDefined, Problem, Series, Workspace }
 
@@ -207,6 +209,35 @@ spec fn is_coefficient<F: Field>(
 ) -> Bool {
   space.graph.knows(a.id, index)
     and are_equal(space.field, found, value(space.field, space.graph.nodes[a.id].terms, index))
+}
+
+// With floats, a polynomial of degree d to a whole power c is exactly zero past coefficient c·d,
+// whatever its coefficients are, and even if they overflow.
+pub fn power_of_polynomial(edit space: Workspace<Floats>, given: [F64], c: Int, index: Size) -> F64
+    fails Problem {
+  require 0 <= c <= 1_000_000_000, not given.is_empty()
+  claim if succeeds and index > c * (given.size - 1) { result == 0.0 }
+
+  a = space.polynomial(given)
+  power = space.power(a, F64(c))
+  spec built = space.graph
+  found = space.coefficient(power, index)
+  proof {
+    floats_multiply_out(c)
+    sound_is_right(space.field, space.graph, space.tables)
+    if built.nodes[power.id].definition is :whole_power(_, products, _) {
+      keeps_factors(space.field, built, space.graph, products, a.id)
+    }
+
+    whole_power_ends(space.field, space.graph, power.id, a.id, c, given.size - 1)
+  }
+
+  found
+}
+
+pub proof fn floats_multiply_out(c: Int) {
+  require 0 <= c <= 1_000_000_000
+  claim Floats {}.exponent_as_count(F64(c)) == c
 }
 
 // How to multiply out xT². With `is_x_last`, T is squared first.

@@ -1,0 +1,93 @@
+// A polynomial's power that's multiplied out ends where it should, even in a field that rounds.
+
+import ../fields { Field }
+import ./formulas { are_right, is_right }
+import ./graph { Graph, Id }
+import ./shapes { factor_count, has_factors, is_whole_power }
+import ./sums { knows_zero, product_sum_trims }
+import ./terms { Terms }
+
+// Whether every known coefficient past this degree is zero.
+spec fn ends_by<V: Owned + Copy>(terms: Terms<V>, degree: Int) -> Bool {
+  every n in 0..terms.size { n <= degree or terms.at(n) is none }
+}
+
+pub proof fn whole_power_ends<F: Field>(
+  field: F,
+  graph: Graph<F.Value>,
+  power: Id,
+  a: Id,
+  count: Int,
+  degree: Int,
+) {
+  require knows_zero(field), are_right(field, graph), is_whole_power(field, graph, power, a, count)
+  require degree >= 0, graph.definition(a) is :polynomial(given) and given == degree + 1
+  claim ends_by(graph.terms(power), count * degree)
+
+  :whole_power(_, products, _) = graph.definition(power) else return
+  polynomial_ends(field, graph, a, degree)
+  factors_end(field, graph, products, a, count, degree)
+  prove every n in 0..graph.terms(power).size {
+    n <= count * degree or graph.terms(power).at(n) is none
+  } by {
+    prove is_right(field, graph, power, n)
+  }
+}
+
+proof fn factors_end<F: Field>(
+  field: F,
+  graph: Graph<F.Value>,
+  id: Id,
+  a: Id,
+  count: Int,
+  degree: Int,
+) {
+  require knows_zero(field), are_right(field, graph), has_factors(field, graph, id, a, count)
+  require graph.has(a), ends_by(graph.terms(a), degree)
+  decreases id
+  claim ends_by(graph.terms(id), count * degree)
+
+  if id == a { return }
+  if graph.definition(id) is :product(left, right)
+      and factor_count(field, graph, left, a) is some(in_left)
+      and factor_count(field, graph, right, a) is some(in_right) {
+    factors_end(field, graph, left, a, in_left, degree)
+    factors_end(field, graph, right, a, in_right, degree)
+    product_ends(field, graph, id, left, right, in_left * degree, in_right * degree)
+    prove count * degree == in_left * degree + in_right * degree
+  } else {
+    polynomial_ends(field, graph, id, 0)
+  }
+}
+
+proof fn polynomial_ends<F: Field>(field: F, graph: Graph<F.Value>, id: Id, degree: Int) {
+  require knows_zero(field), are_right(field, graph), graph.has(id)
+  require graph.definition(id) is :polynomial(given) and given == degree + 1
+  claim ends_by(graph.terms(id), degree)
+
+  prove every n in 0..graph.terms(id).size { n <= degree or graph.terms(id).at(n) is none } by {
+    prove is_right(field, graph, id, n)
+  }
+}
+
+proof fn product_ends<F: Field>(
+  field: F,
+  graph: Graph<F.Value>,
+  id: Id,
+  a: Id,
+  b: Id,
+  a_degree: Int,
+  b_degree: Int,
+) {
+  require knows_zero(field), are_right(field, graph)
+  require graph.has(id), graph.definition(id) == :product(a, b)
+  require ends_by(graph.terms(a), a_degree), ends_by(graph.terms(b), b_degree)
+  claim ends_by(graph.terms(id), a_degree + b_degree)
+
+  prove every n in 0..graph.terms(id).size {
+    if n > a_degree + b_degree { graph.terms(id).at(n) is none }
+  } by {
+    prove is_right(field, graph, id, n)
+    product_sum_trims(field, graph.terms(a), graph.terms(b), n, 0, 0, n + 1)
+  }
+}
