@@ -13,7 +13,8 @@ import ./engine/progress {
   can_divide_up_to, derivative_of_integral_goes_on, logarithm_of_exponential_goes_on,
   of_reversion_goes_on, times_reciprocal_goes_on, trees_go_on,
 }
-import ./engine/shapes { keeps_factors }
+import ./engine/shapes { stays_whole_power }
+import ./engine/signs { has_no_negative, whole_power_keeps_sign }
 import ./engine/soundness { runs_agree, sound_is_right, stays_consistent }
 import ./engine/sums { knows_zero }
 import ./engine/terms { count_is_full }
@@ -225,11 +226,27 @@ pub fn power_of_polynomial(edit space: Workspace<Floats>, given: [F64], c: Int, 
   proof {
     floats_multiply_out(c)
     sound_is_right(space.field, space.graph, space.tables)
-    if built.nodes[power.id].definition is :whole_power(_, products, _) {
-      keeps_factors(space.field, built, space.graph, products, a.id)
-    }
-
+    stays_whole_power(space.field, built, space.graph, power.id, a.id, c)
     whole_power_ends(space.field, space.graph, power.id, a.id, c, given.size - 1)
+  }
+
+  found
+}
+
+// With floats, a whole power has no negative coefficient unless its operand is found to have one.
+pub fn whole_power(edit space: Workspace<Floats>, a: Series, c: Int, index: Size) -> F64
+    fails Problem {
+  require 0 <= c <= 1_000_000_000
+  claim if succeeds and has_no_negative(space.graph.nodes[a.id].terms) { not (result < 0.0) }
+
+  power = space.power(a, F64(c))
+  spec built = space.graph
+  found = space.coefficient(power, index)
+  proof if has_no_negative(space.graph.nodes[a.id].terms) {
+    floats_multiply_out(c)
+    sound_is_right(space.field, space.graph, space.tables)
+    stays_whole_power(space.field, built, space.graph, power.id, a.id, c)
+    whole_power_keeps_sign(space.field, space.graph, power.id, a.id, c)
   }
 
   found

@@ -109,6 +109,21 @@ pub proof fn factors_add<F: Field>(
   keeps_factors(field, graph, later, right, a)
 }
 
+pub proof fn stays_whole_power<F: Field>(
+  field: F,
+  graph: Graph<F.Value>,
+  later: Graph<F.Value>,
+  id: Id,
+  a: Id,
+  count: Int,
+) {
+  require later.extends(graph), is_whole_power(field, graph, id, a, count)
+  claim is_whole_power(field, later, id, a, count)
+
+  :whole_power(_, products, _) = graph.definition(id) else return
+  keeps_factors(field, graph, later, products, a)
+}
+
 // Whether a series is a - 1.
 pub spec fn is_less_one<F: Field>(field: F, graph: Graph<F.Value>, id: Id, a: Id) -> Bool {
   graph.has(id)
