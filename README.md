@@ -31,7 +31,7 @@ demo/main.stet also counts labeled trees, models a queue with floats, reverts a 
 | `integral(a)` | ∫a, which starts with zero. Coefficient n needs a up to n − 1 | n |
 | `exponential(a)` | exp(a), where a starts with zero | n², or n·d if a has degree d |
 | `logarithm(a)` | log(a), where a starts with exactly one | n², or n·d if a has degree d |
-| `power(a, c)` | exp(c·log a), for any value c of the field, where a starts with exactly one | n², or n·d if a has degree d |
+| `power(a, c)` | exp(c·log a), for any value c of the field, where a starts with exactly one | n², or n·d if a has degree d. A [whole power with floats](#powers-with-floats) takes up to n²·log c, with n·log c values kept |
 | `declare(name)`, `define(series, body)` | A series to use now, and define once | |
 | `coefficient(series, index)` | One coefficient, after all the earlier ones | |
 | `coefficients(series, count)` | The first `count` of them | |
@@ -64,6 +64,17 @@ Console.print(space.coefficient(arrivals, 3).to_fixed(4))  // 0.1804
 With floats that works for λ up to about 700, and beyond that exp(λx) overflows. Take a constant out of a logarithm or a power in the same way: √(4 + x) is 2·√(1 + x/4).
 
 **Modulo a prime p, an integral, an exponential, a logarithm or a power has only coefficients 0 to p − 1.** Coefficient p would be divided by p, so it and all later ones fail with `:zero_index`, even for ∫1 or (1 + x)². Choose a prime above the last index that you need, or write a whole power as a product. A derivative has no such limit.
+
+### Powers with floats
+**You can trust a power whose exponent c is a whole number from 0 to a billion.** It's multiplied out by repeated squaring, so it's as accurate as the products written out.
+- If the operand has no negative coefficient, the power has none. Each of its first thousand is then right to a relative 1e-9, unless a value overflows or underflows. With mixed signs, terms can cancel and lose digits, as in any product.
+- For a polynomial of degree d, it's exactly zero past coefficient c·d, whatever the signs are.
+
+10,000 terms of a dense series to the power of a billion take about 4 s.
+
+**Any other exponent can give wrong numbers, with no error.** That's one that's fractional, negative or over a billion. Rounding errors, even those in the operand, can grow faster than the true coefficients. Coefficient 30 of exp(20x) to the power 1/2 comes out as −34.5, for a true 0.00377. Some such powers are fine, such as √(1 − 4x), but check yours another way, or use `Rationals`. The same goes for a logarithm.
+
+**A large power can overflow,** and gives infinity or NaN with no error. Taking the constant out makes that likelier: (0.1 + 0.6x + 0.3x²)^c has only probabilities, but (1 + 6x + 3x²)^c overflows from c = 310. Then leave the constant in, and square the series repeatedly with `product`.
 
 ## Errors
 Building a series never fails. Asking for a coefficient fails with a `Problem`, which has the series at fault and one of these reasons:
@@ -112,15 +123,18 @@ fn main() {
 
 A derivative, an integral, an exponential, a logarithm or a power calls the field's `from_int` once for each coefficient. If a field doesn't have its own, that takes about log n additions.
 
+If your field rounds, give it `exponent_as_count`, as `Floats` has, and its whole powers will be multiplied out too. Without that, the warning above applies to all its powers.
+
 ## What's proved
 The proofs are for any field whose members have no effects and always return, and whose `is_zero` is true of its `zero`. proved.stet has the results that span several calls.
 
 **Values**
-- Each call builds the series that it names, from the values or operands that it's given. `declare` always makes a new one.
+- Each call builds the series that it names, from the values or operands that it's given. A power that's multiplied out has as many factors as `exponent_as_count` says. `declare` always makes a new one.
 - Every coefficient in a workspace was given, or is what its formula makes of its operands' coefficients and its own earlier ones. That holds of floats too, down to the last bit. The formulas are in engine/formulas.stet. They leave out a term only if a factor is known to be zero, so a coefficient that isn't known is never taken for a zero.
 - With exact arithmetic, a series that has a reciprocal, times that reciprocal on either side, is one. And a(r(x)) is x, where r is the reversion of a. Both requests succeed if a is suitable and is known that far.
 - With exact arithmetic, each coefficient that's found of the derivative of a's integral, or of the logarithm of a's exponential, equals that of a. Both requests succeed if a is known that far, no index that they divide by is zero in the field, and for the second, a starts with zero.
 - "Exact" means the laws in engine/laws.stet. They're proved for `Residues`, with any prime. For `Rationals` they're only tested, so there the identities rest on those tests.
+- With floats and a whole exponent c from 0 to a billion, each coefficient that's found past c·d, of a power of a polynomial given by d + 1 values, is exactly zero. And no coefficient of such a power of any series is negative, unless one of the operand's is.
 - No call loses or changes a coefficient that's known, or replaces a definition, and a declared series stays undefined until it's passed to `define`. Asking for a known coefficient again succeeds with the same value, and leaves the workspace as it was.
 - If two copies of a workspace get different requests, and both then find a coefficient, they find the same value.
 
@@ -139,6 +153,8 @@ The proofs are for any field whose members have no effects and always return, an
 
 ## What's only tested
 - That the formulas are the ones that mathematics means, beyond the four identities. That includes that a power is exp(c·log a), and that r(a(x)) is x too, if a is suitable. Random systems of equations are compared with a plain model, and long series with a closed form.
+- How accurate a whole power is with floats. Random ones are compared with the binomial theorem and with their products written out, and a thousand terms with a closed form.
+- That multiplying a power out doesn't change how far its operand is worked out, or which error it gives. Random systems are solved both ways, modulo a prime.
 - The arithmetic of `Rationals` and `Floats`, and each field's `from_int`.
 - That the order of requests doesn't change whether one fails, or with which error, and that a request before a definition leaves no trace. The random systems are also built a step at a time, with requests in between.
 - The name in a `Problem`.
