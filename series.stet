@@ -67,6 +67,7 @@ pub fn Workspace.new(take field: F) -> Workspace<F> {
 pub fn Workspace.polynomial(edit self, coefficients: [F.Value]) -> Series {
   claim @defines(result, :polynomial(coefficients.size))
   claim every i, value in coefficients { @was_given(result, i, value) }
+  claim not (old self).graph.has(result.id)
 
   var terms = Terms<F.Value>.new()
   for at, value in coefficients {
@@ -91,12 +92,14 @@ pub fn Workspace.int_polynomial(edit self, coefficients: [Int]) -> Series {
 
 pub fn Workspace.constant(edit self, take value: F.Value) -> Series {
   claim @defines(result, :polynomial(1)) and @was_given(result, 0, old value)
+  claim not (old self).graph.has(result.id)
 
   @polynomial([value])
 }
 
 pub fn Workspace.one(edit self) -> Series {
   claim @defines(result, :polynomial(1)) and @was_given(result, 0, @field.one())
+  claim not (old self).graph.has(result.id)
 
   @constant(@field.one())
 }
@@ -330,7 +333,6 @@ fn Workspace.multiplied_out(edit self, a: Series, count: Size) -> Series {
   var total = @one(), square = a, rest = count
   spec var in_total = 0
   spec var in_square = 1
-  prove total.id != a.id
   while rest > 0 {
     invariant @graph.extends((old self).graph) and @graph.defines_no_more((old self).graph, none)
     invariant has_factors(@field, @graph, total.id, a.id, in_total)
