@@ -224,8 +224,6 @@ pub fn power_of_polynomial(edit space: Workspace<Floats>, given: [F64], c: Int, 
   spec built = space.graph
   found = space.coefficient(power, index)
   proof {
-    floats_multiply_out(c)
-    sound_is_right(space.field, space.graph, space.tables)
     stays_whole_power(space.field, built, space.graph, power.id, a.id, c)
     whole_power_ends(space.field, space.graph, power.id, a.id, c, given.size - 1)
   }
@@ -243,8 +241,6 @@ pub fn whole_power(edit space: Workspace<Floats>, a: Series, c: Int, index: Size
   spec built = space.graph
   found = space.coefficient(power, index)
   proof if has_no_negative(space.graph.nodes[a.id].terms) {
-    floats_multiply_out(c)
-    sound_is_right(space.field, space.graph, space.tables)
     stays_whole_power(space.field, built, space.graph, power.id, a.id, c)
     whole_power_keeps_sign(space.field, space.graph, power.id, a.id, c)
   }
@@ -252,6 +248,7 @@ pub fn whole_power(edit space: Workspace<Floats>, a: Series, c: Int, index: Size
   found
 }
 
+// With floats, every whole exponent up to a billion is multiplied out, to that many factors.
 pub proof fn floats_multiply_out(c: Int) {
   require 0 <= c <= 1_000_000_000
   claim Floats {}.exponent_as_count(F64(c)) == c

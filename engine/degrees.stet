@@ -25,13 +25,7 @@ pub proof fn whole_power_ends<F: Field>(
   claim ends_by(graph.terms(power), count * degree)
 
   :whole_power(_, products, _) = graph.definition(power) else return
-  polynomial_ends(field, graph, a, degree)
   factors_end(field, graph, products, a, count, degree)
-  prove every n in 0..graph.terms(power).size {
-    n <= count * degree or graph.terms(power).at(n) is none
-  } by {
-    prove is_right(field, graph, power, n)
-  }
 }
 
 proof fn factors_end<F: Field>(
@@ -54,19 +48,6 @@ proof fn factors_end<F: Field>(
     factors_end(field, graph, left, a, in_left, degree)
     factors_end(field, graph, right, a, in_right, degree)
     product_ends(field, graph, id, left, right, in_left * degree, in_right * degree)
-    prove count * degree == in_left * degree + in_right * degree
-  } else {
-    polynomial_ends(field, graph, id, 0)
-  }
-}
-
-proof fn polynomial_ends<F: Field>(field: F, graph: Graph<F.Value>, id: Id, degree: Int) {
-  require knows_zero(field), are_right(field, graph), graph.has(id)
-  require graph.definition(id) is :polynomial(given) and given == degree + 1
-  claim ends_by(graph.terms(id), degree)
-
-  prove every n in 0..graph.terms(id).size { n <= degree or graph.terms(id).at(n) is none } by {
-    prove is_right(field, graph, id, n)
   }
 }
 
@@ -87,7 +68,6 @@ proof fn product_ends<F: Field>(
   prove every n in 0..graph.terms(id).size {
     if n > a_degree + b_degree { graph.terms(id).at(n) is none }
   } by {
-    prove is_right(field, graph, id, n)
     product_sum_trims(field, graph.terms(a), graph.terms(b), n, 0, 0, n + 1)
   }
 }

@@ -106,7 +106,7 @@ pub proof fn factors_add<F: Field>(
 
   :product(left, right) = later.definition(id) else return
   keeps_factors(field, graph, later, left, a)
-  keeps_factors(field, graph, later, right, a)
+  keeps_factors(field, graph, later, right, a)  // Both sides count in the same way.
 }
 
 pub proof fn stays_whole_power<F: Field>(

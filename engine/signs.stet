@@ -25,11 +25,6 @@ pub proof fn whole_power_keeps_sign(
 
   :whole_power(_, products, _) = graph.definition(power) else return
   factors_keep_sign(field, graph, products, a)
-  prove every n in 0..graph.terms(power).size {
-    not (graph.terms(power).at(n) is some(value) and value < 0.0)
-  } by {
-    prove is_right(field, graph, power, n)
-  }
 }
 
 proof fn factors_keep_sign(field: Floats, graph: Graph<F64>, id: Id, a: Id) {
@@ -42,7 +37,6 @@ proof fn factors_keep_sign(field: Floats, graph: Graph<F64>, id: Id, a: Id) {
   prove every n in 0..graph.terms(id).size {
     not (graph.terms(id).at(n) is some(value) and value < 0.0)
   } by {
-    prove is_right(field, graph, id, n)
     if graph.definition(id) is :product(left, right) {
       factors_keep_sign(field, graph, left, a)
       factors_keep_sign(field, graph, right, a)
