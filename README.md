@@ -72,7 +72,7 @@ With floats that works for λ up to about 700, and beyond that exp(λx) overflow
 
 10,000 terms of a dense series to the power of a billion take about 4 s.
 
-**Any other exponent can give wrong numbers, with no error.** That's one that's fractional, negative or over a billion. Rounding errors, even those in the operand, can grow faster than the true coefficients. Coefficient 30 of exp(20x) to the power 1/2 comes out as −34.5, for a true 0.00377. Some such powers are fine, such as √(1 − 4x), but check yours another way, or use `Rationals`. The same goes for a logarithm.
+**Any other exponent can give wrong numbers, with no error.** That's one that's fractional, negative or over a billion. Rounding errors, even those in the operand, can grow faster than the true coefficients. Coefficient 30 of exp(20x) to the power 1/2 comes out as −34.5, for a true 0.00377. Some such powers are fine, such as √(1 − 4x), but check yours another way, or use `Rationals`. A reciprocal is no safer than the power −1.
 
 **A large power can overflow,** and gives infinity or NaN with no error. Taking the constant out makes that likelier: (0.1 + 0.6x + 0.3x²)^c has only probabilities, but (1 + 6x + 3x²)^c overflows from c = 310. Then leave the constant in, and square the series repeatedly with `product`.
 
@@ -123,7 +123,7 @@ fn main() {
 
 A derivative, an integral, an exponential, a logarithm or a power calls the field's `from_int` once for each coefficient. If a field doesn't have its own, that takes about log n additions.
 
-If your field rounds, give it `exponent_as_count`, as `Floats` has, and its whole powers will be multiplied out too. Without that, the warning above applies to all its powers.
+If your field rounds, give it `exponent_as_count`, as `Floats` has, and its whole powers will be multiplied out too. Without that, rounding errors can swamp any of its powers.
 
 ## What's proved
 The proofs are for any field whose members have no effects and always return, and whose `is_zero` is true of its `zero`. proved.stet has the results that span several calls.
