@@ -1,15 +1,15 @@
 # Notes
 
 ## Open questions about the spec
-None.
+- Is it right to refuse a divisor that starts with over 100 zeros? The ticket for quotients says that none does, but not what 0/0 should do. No search can tell a series that's all zeros from one that starts late, and rule 4 says that every request ends. So if a and b both start with over 100 zeros, a/b fails with a reason of its own, `:too_many_zeros`, even for x^101/x^101. The limit is `max_cancelled_zeros`, in engine/demand.stet.
 
 ## Rules that must always hold
-1. Every coefficient is right. With exact arithmetic, a series times its reciprocal is one, and composed with its reversion it's x. As far as the coefficients exist, the derivative of its integral is the series, and so is the logarithm of its exponential.
+1. Every coefficient is right. With exact arithmetic, a series times its reciprocal is one, and composed with its reversion it's x. As far as the coefficients exist, the derivative of its integral is the series, and so is the logarithm of its exponential. As far as the coefficients of a quotient a/b exist, it times b is a.
 2. Each coefficient is computed once, and never changes afterward.
 3. The order of my requests never changes an answer, or which error I get.
 4. Every request ends, with the right value or a true error, and never divides by zero. A coefficient that needs its own value or a later one of its own series, has an unsuitable operand, or divides by an index that's zero in the field, is an error. It's never a hang, a crash or a made-up number.
-5. Multiplying by x delays demand, on either side, so T = 1 + xT² works however I bracket it. An integral delays it by one too. A derivative looks one coefficient ahead, and that's no fault in itself. An exponential, a logarithm or a power never looks ahead.
-6. n terms of a product take quadratic work, and of a composition or a reversion at most cubic. A derivative or an integral takes about linear work. An exponential, a logarithm or a power takes quadratic work, or about n·d for a polynomial of degree d. Those five keep a number of values in step with n. The exception is a power that's multiplied out, as in rule 7, which may take about n²·log c work and keep n·log c values.
+5. Multiplying by x delays demand, on either side, so T = 1 + xT² works however I bracket it. An integral delays it by one too. A derivative looks one coefficient ahead, and that's no fault in itself. An exponential, a logarithm or a power never looks ahead. If b starts with exactly k zeros, coefficient n of a/b needs both a and b up to coefficient n + k, and no further.
+6. n terms of a product take quadratic work, and of a composition or a reversion at most cubic. A derivative or an integral takes about linear work. An exponential, a logarithm or a power takes quadratic work, or about n·d for a polynomial of degree d. Those five keep a number of values in step with n. The exception is a power that's multiplied out, as in rule 7, which may take about n²·log c work and keep n·log c values. A quotient takes quadratic work, or about n·d if its divisor is a polynomial of degree d.
 7. With floats, a power whose exponent c is a whole number from 0 to a billion is as accurate as the products written out. If the operand has no negative coefficient, the power has none, and each of its first thousand is right to a relative 1e-9, unless a value overflows or underflows. For a polynomial of degree d, it's exactly zero past coefficient c·d, whatever the signs are.
 8. A power that's multiplied out needs its operand just as far as any other power, and fails in the same places, with the same reason and blame.
 
@@ -22,6 +22,9 @@ None.
 - An exponential's operand has to start with zero, and that of a logarithm or a power with exactly one, whatever the exponent is. Otherwise every coefficient is an error, which blames the exponential, logarithm or power.
 - Coefficient n of an integral, an exponential, a logarithm or a power is an error if n is positive but zero in the field, even if what's to be divided is zero. That's reported without asking the operand for any more.
 - A derivative's coefficient n needs its operand's coefficient n + 1, even where n + 1 is zero in the field.
+- If a starts with fewer zeros than b, every coefficient of a/b is an error, which blames the quotient. That includes 1/0.
+- A quotient looks for its zeros in both operands at once, an index at a time and a before b, and reports the first fault that it meets. So 1/(x·U) isn't a power series, even while U is undefined.
+- A zero dividend hides no fault in the divisor, as a zero factor would. So 0/U is an error while U is undefined.
 - A failed request spoils nothing. One that failed for want of a definition can succeed once that's given.
 - Names are only labels for errors, so two series may have the same one.
 - Arithmetic takes a `Residue` that another prime made for its remainder, so 10 counts as zero modulo 5. One that isn't zero, and is only read back from a polynomial, comes back as it was given.
