@@ -307,6 +307,7 @@ pub type Call<V: Owned + Copy> =
   | difference(Series, Series)
   | product(Series, Series)
   | reciprocal(Series)
+  | quotient(Series, Series)
   | composition(Series, Series)
   | reversion(Series)
   | derivative(Series)
@@ -338,6 +339,7 @@ pub fn make_call<F: Field>(edit space: Workspace<F>, call: Call<F.Value>)
     :difference(a, b) => _ = space.difference(a, b)
     :product(a, b) => _ = space.product(a, b)
     :reciprocal(a) => _ = space.reciprocal(a)
+    :quotient(a, b) => _ = space.quotient(a, b)
     :composition(outer, inner) => _ = space.composition(outer, inner)
     :reversion(a) => _ = space.reversion(a)
     :derivative(a) => _ = space.derivative(a)

@@ -147,6 +147,14 @@ pub fn Workspace.reciprocal(edit self, a: Series) -> Series {
   @add(:reciprocal(@id_of(a)))
 }
 
+// a/b. If b starts with exactly k zeros, x^k is cancelled from both, so a has to start with at
+// least as many, and k can be at most 100. Coefficient n needs both a and b up to n + k.
+pub fn Workspace.quotient(edit self, a: Series, b: Series) -> Series {
+  claim @defines(result, :quotient(a.id, b.id))
+
+  @add(:quotient(@id_of(a), @id_of(b)))
+}
+
 // outer(inner(x)). The constant term of inner has to be zero.
 pub fn Workspace.composition(edit self, outer: Series, inner: Series) -> Series {
   claim @defines(result, :composition(outer.id, inner.id))

@@ -1,9 +1,13 @@
 // Says what a series' next coefficient is waiting for. It does no arithmetic, so asking again
 // costs little.
 
-import ./graph { Graph, Id }
+import ./graph { Definition, Graph, Id }
 import ./product { are_settled }
 import ./terms { Terms }
+
+// The most zeros that a divisor may start with. No search could tell that a series is all zeros, so
+// without a limit, a request for 0/0 would never end.
+pub const max_cancelled_zeros = 100
 
 // Why a series has no next coefficient.
 pub table Reason        | explanation: Str {
@@ -14,6 +18,8 @@ pub table Reason        | explanation: Str {
   zero_linear_term      | "a reverted series has a zero coefficient of x"
   zero_index            | "a coefficient is divided by its index, which is zero in this field"
   constant_term_not_one | "the operand of a logarithm or a power doesn't start with one"
+  not_a_power_series    | "a quotient isn't a power series, as its divisor starts with more zeros"
+  too_many_zeros        | "a quotient's divisor is zero, or starts with over 100 zeros"
 }
 
 pub type Need =
@@ -53,6 +59,7 @@ pub spec fn is_ready<V: Owned + Copy>(graph: Graph<V>, id: Id, n: Int) -> Bool {
     :negation(a) | :named(some(a)) => n < graph.terms(a).size
     :product(a, b) => are_settled(graph.terms(a), graph.terms(b), n)
     :reciprocal(a) => n < graph.terms(a).size and graph.terms(a).at(0) is not none
+    :quotient(a, b) => can_cancel(graph.terms(a), graph.terms(b), n)
     :composition(outer, inner) => can_substitute(graph.terms(outer), graph.terms(inner), n)
     :reversion(a) => n < graph.terms(a).size
       and graph.terms(a).at(0) is none
@@ -67,6 +74,15 @@ pub spec fn is_ready<V: Owned + Copy>(graph: Graph<V>, id: Id, n: Int) -> Bool {
       can_expand(graph.terms(a), graph.terms(indexes), n) and n < graph.terms(products).size
     :named(none) => false
   }
+}
+
+// Whether b starts with exactly k zeros, a starts with at least as many, and both are known up to
+// n + k.
+pub spec fn can_cancel<V: Owned + Copy>(a: Terms<V>, b: Terms<V>, n: Int) -> Bool {
+  k = b.leading_zeros
+  b.at(k) is not none
+    and k <= min(a.leading_zeros, max_cancelled_zeros)
+    and n + k < min(a.size, b.size)
 }
 
 // The first power of the inner series that has no known coefficient in `outer` starts after x^n.
@@ -95,6 +111,8 @@ spec fn lacks<V: Owned + Copy>(graph: Graph<V>, id: Id, n: Int, operand: Id) -> 
     :negation(a) | :reciprocal(a) | :reversion(a) | :named(some(a)) => operand == a and missing <= n
     :product(a, b) => (operand == a and missing + graph.terms(b).leading_zeros <= n)
       or (operand == b and missing + graph.terms(a).leading_zeros <= n)
+    :quotient(a, b) =>
+      (operand == a or operand == b) and missing <= n + graph.terms(b).leading_zeros
     :composition(outer, inner) => (operand == inner and missing <= n)
       or (operand == outer and missing * graph.terms(inner).leading_zeros <= n)
     :derivative(a) => operand == a and missing <= n + 1
@@ -125,7 +143,19 @@ pub spec fn has_flaw<V: Owned + Copy>(graph: Graph<V>, id: Id, reason: Reason) -
       n > 0 and graph.terms(indexes).has_zero_at(n)
     (:constant_term_not_one, :logarithm(a, _) | :power(a, _, _) | :whole_power(a, _, _)) =>
       graph.terms(a).at(0) is not none
+    (:not_a_power_series, :quotient(a, b)) => not graph.terms(a).is_all_zeros()
+      and graph.terms(a).leading_zeros < graph.terms(b).leading_zeros
+    (:too_many_zeros, :quotient(_, b)) => graph.terms(b).leading_zeros > max_cancelled_zeros
     else => false
+  }
+}
+
+// The furthest that a series can look past its own next coefficient.
+spec fn look_ahead(definition: Definition) -> Int {
+  match definition {
+    :derivative(_) => 1
+    :quotient(_, _) => max_cancelled_zeros
+    else => 0
   }
 }
 
@@ -135,14 +165,13 @@ internal fn next_need<V: Owned + Copy>(graph: Graph<V>, id: Id) -> Need {
   claim (result is :ready) == is_ready(graph, id, graph.terms(id).size)
   claim if result is :refused(reason) { has_flaw(graph, id, reason) }
 
-  // It only waits for an operand that it lacks, and only a derivative looks ahead, by one.
+  // It only waits for an operand that it lacks, and only a derivative or a quotient looks ahead.
   claim every operand: Id {
     if result.waits_for(operand) {
       graph.has(operand)
         and lacks(graph, id, graph.terms(id).size, operand)
         and (operand < id or graph.definition(id) is :named(_))
-        and graph.terms(operand).size
-          <= graph.terms(id).size + Int(graph.definition(id) is :derivative(_))
+        and graph.terms(operand).size <= graph.terms(id).size + look_ahead(graph.definition(id))
     }
   }
 
@@ -153,6 +182,7 @@ internal fn next_need<V: Owned + Copy>(graph: Graph<V>, id: Id) -> Need {
     :negation(a) => lacking(graph, a, n) else :ready
     :product(a, b) => product_need(graph, a, b, n)
     :reciprocal(a) => lacking(graph, a, n) else reciprocal_need(graph.terms(a))
+    :quotient(a, b) => quotient_need(graph, a, b, n)
     :composition(outer, inner) => lacking(graph, inner, n) else outer_need(graph, outer, inner, n)
     :reversion(a) => lacking(graph, a, n) else reversion_need(graph.terms(a), n)
     :derivative(a) => lacking(graph, a, n + 1) else :ready
@@ -190,6 +220,18 @@ fn product_need<V: Owned + Copy>(graph: Graph<V>, a: Id, b: Id, n: Size) -> Need
       :either(b, a)
     }
   }
+}
+
+// It goes through both operands together, until either has a coefficient that isn't zero. So what's
+// reported doesn't depend on how much of one happens to be known beyond that.
+fn quotient_need<V: Owned + Copy>(graph: Graph<V>, a: Id, b: Id, n: Size) -> Need {
+  proved require graph.has(a), graph.has(b)
+
+  k = min(graph.terms(a).leading_zeros, graph.terms(b).leading_zeros)
+  if k > max_cancelled_zeros { return :refused(:too_many_zeros) }
+  if (lacking(graph, a, k) else lacking(graph, b, k)) is some(need) { return need }
+  if graph.terms(b).nonzero(k) is none { return :refused(:not_a_power_series) }
+  lacking(graph, a, n + k) else lacking(graph, b, n + k) else :ready
 }
 
 // If the inner series starts at x^v, its powers beyond n / v add nothing to coefficient n.

@@ -24,6 +24,7 @@ pub spec fn formula<F: Field>(field: F, graph: Graph<F.Value>, id: Id, n: Int) -
     :negation(a) => field.negate(value(field, graph.terms(a), n))
     :product(a, b) => product_sum(field, graph.terms(a), graph.terms(b), n, 0, n + 1)
     :reciprocal(a) => reciprocal_formula(field, graph.terms(a), own, n)
+    :quotient(a, b) => quotient_formula(field, graph.terms(a), graph.terms(b), own, n)
     :composition(outer, inner) =>
       composition_formula(field, graph.terms(outer), graph.terms(inner), n)
     :reversion(a) => reversion_formula(field, graph.terms(a), own, n)
@@ -51,6 +52,20 @@ pub spec fn reciprocal_formula<F: Field>(
 ) -> F.Value {
   if n == 0 { return field.invert(value(field, a, 0)) }
   field.negate(field.multiply(product_sum(field, a, r, n, 1, n + 1), value(field, r, 0)))
+}
+
+// If b starts with k zeros, q[n] = (a[n + k] - (b[k + 1]·q[n - 1] + … + b[n + k]·q[0]))/b[k].
+pub spec fn quotient_formula<F: Field>(
+  field: F,
+  a: Terms<F.Value>,
+  b: Terms<F.Value>,
+  q: Terms<F.Value>,
+  n: Int,
+) -> F.Value {
+  k = b.leading_zeros
+  rest = product_sum(field, b, q, n + k, k + 1, n + k + 1)
+  left_over = field.add(value(field, a, n + k), field.negate(rest))
+  field.multiply(left_over, field.invert(value(field, b, k)))
 }
 
 // Coefficient n of outer[0] + outer[1]·inner + outer[2]·inner² + …

@@ -12,6 +12,8 @@ pub type Definition =
   | negation(Id)
   | product(Id, Id)
   | reciprocal(Id)
+  // The dividend, and then the divisor.
+  | quotient(Id, Id)
   // The outer series, and then the inner one.
   | composition(Id, Id)
   | reversion(Id)
@@ -37,7 +39,7 @@ pub fn Definition.fits(self, id: Id, count: Size) -> Bool {
   match self {
     :polynomial(_) | :indexes | :named(none) => true
     :negation(a) | :reciprocal(a) | :reversion(a) | :derivative(a) => a < id
-    :sum(a, b) | :product(a, b) | :composition(a, b) => a < id and b < id
+    :sum(a, b) | :product(a, b) | :quotient(a, b) | :composition(a, b) => a < id and b < id
     :integral(a, indexes) | :exponential(a, indexes) | :logarithm(a, indexes) =>
       a < id and indexes < id
     :power(a, b, indexes) | :whole_power(a, b, indexes) => a < id and b < id and indexes < id

@@ -1,10 +1,10 @@
 // The formula for each kind of series' next coefficient.
 
 import ../fields { Field }
-import ./demand { can_divide, can_expand, can_substitute, is_ready }
+import ./demand { can_cancel, can_divide, can_expand, can_substitute, is_ready }
 import ./formulas {
   composition_formula, exponential_formula, formula, integral_formula, logarithm_formula,
-  power_formula, reciprocal_formula, reversion_formula,
+  power_formula, quotient_formula, reciprocal_formula, reversion_formula,
 }
 import ./graph { Graph, Id }
 import ./powers { PowerTables, Powers, are_powers_of, nonlinear_part }
@@ -55,6 +55,7 @@ fn next_value<F: Field>(
     :negation(a) => field.negate(value_at(field, graph.terms(a), n))
     :product(a, b) => convolve(field, graph.terms(a), graph.terms(b), n)
     :reciprocal(a) => next_of_reciprocal(field, graph.terms(a), graph.terms(id))
+    :quotient(a, b) => next_of_quotient(field, graph.terms(a), graph.terms(b), graph.terms(id))
     :composition(outer, inner) => {
       edit powers = tables.get_or_insert(id, Powers.new())
       next_of_composition(field, edit powers, graph.terms(outer), graph.terms(inner), n)
@@ -92,6 +93,23 @@ fn next_of_reciprocal<F: Field>(field: F, a: Terms<F.Value>, r: Terms<F.Value>) 
   if r.size == 0 { return inverse_at(field, a, 0) }
   proof product_sum_trims(field, a, r, r.size, 1, r.size + 1, r.size + 1)
   field.negate(field.multiply(convolve(field, a, r, r.size), value_at(field, r, 0)))
+}
+
+// Solves b·q = a for q[n], where b starts with k zeros. The convolution has every term but
+// b[k]·q[n]. Multiplying a by a reciprocal would take quadratic work even for a short polynomial b.
+fn next_of_quotient<F: Field>(
+  field: F,
+  a: Terms<F.Value>,
+  b: Terms<F.Value>,
+  q: Terms<F.Value>,
+) -> F.Value {
+  proved require can_cancel(a, b, q.size)
+  claim identical(result, quotient_formula(field, a, b, q, q.size))
+
+  k = b.leading_zeros
+  at = q.size + k
+  left_over = field.add(value_at(field, a, at), field.negate(convolve(field, b, q, at)))
+  field.multiply(left_over, inverse_at(field, b, k))
 }
 
 fn next_of_composition<F: Field>(

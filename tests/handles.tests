@@ -9,7 +9,7 @@ test "a handle whose number isn't in use is refused" {
   foreign = other.x()
 
   sim.allow_panics(1)
-  use = each(0..10)
+  use = each(0..12)
   expect tasks.isolated(() => {
     var copied = copy space
     match use {
@@ -22,6 +22,8 @@ test "a handle whose number isn't in use is refused" {
       6 => _ = copied.exponential(foreign)
       7 => _ = copied.logarithm(foreign)
       8 => _ = copied.power(foreign, copied.field.one())
+      9 => _ = copied.quotient(foreign, own)
+      10 => _ = copied.quotient(own, foreign)
       else => _ = copied.known_count(foreign)
     }
   }) fails tasks.StopReport { reason: :panic, .. }
