@@ -1,7 +1,7 @@
 // A plain account of which series may be blamed when a coefficient has no value. Like the model,
 // it uses nothing from the package.
 
-import ./model { Formula }
+import ./model { Formula, most_zeros, zeros }
 
 pub type Flaw =
   | circular
@@ -11,6 +11,8 @@ pub type Flaw =
   | zero_linear_term
   | zero_index
   | constant_term_not_one
+  | not_a_power_series
+  | too_many_zeros
 
 // What the model makes of a system.
 pub type Verdict {
@@ -31,10 +33,11 @@ pub fn Verdict.may_blame(self, asked: Int, blamed: Int, flaw: Flaw) -> Bool {
   if flaw is not :circular { return own_flaw(@formulas, @known, blamed) == flaw }
 
   // It needs its own next coefficient, and that's not for want of some other mend. Without a
-  // derivative, that can only be its constant term.
+  // derivative or a quotient, that can only be its constant term.
   @formulas[blamed] is :name(some(_))
     and @waits_for(blamed, blamed)
-    and (@known[blamed].is_empty() or @formulas.any(formula => formula is :derivative(_)))
+    and (@known[blamed].is_empty()
+      or @formulas.any(formula => formula is :derivative(_) | :quotient(_, _)))
     and @mended_counts[blamed] == @known[blamed].size
     and @mended_counts[asked] == @known[asked].size
 }
@@ -60,6 +63,7 @@ fn Verdict.missing_operands(self, at: Int) -> List<Int> {
     :integral(a) => @lacking(a, n - 1)
     :sum(a, b) | :difference(a, b) => @lacking(a, n) + @lacking(b, n)
     :product(a, b) => @lacking(a, n - @zeros(b)) + @lacking(b, n - @zeros(a))
+    :quotient(a, b) => @lacking(a, n + @zeros(b)) + @lacking(b, n + @zeros(b))
     :composition(outer, inner) => if @known[inner].size <= n {
       [inner]
     } else if @zeros(inner) > 0 {
@@ -74,15 +78,15 @@ fn Verdict.lacking(self, operand: Int, index: Int) -> List<Int> {
   if @known[operand].size <= index { [operand] } else { [] }
 }
 
-fn Verdict.zeros(self, at: Int) -> Int {
-  @known[at].find_where(value => value != 0) else @known[at].size
-}
+fn Verdict.zeros(self, at: Int) -> Int { zeros(@known[at]) }
 
 // The flaw that a series has by itself, whatever else is missing.
 fn own_flaw(formulas: [Formula], known: [List<Int>], at: Int) -> Flaw? {
   match formulas[at] {
     :name(none) => :undefined
     :reciprocal(a) if known[a].get(0) == 0 => :zero_constant_term
+    :quotient(a, b) if min(zeros(known[a]), zeros(known[b])) > most_zeros => :too_many_zeros
+    :quotient(a, b) if zeros(known[a]) < min(known[a].size, zeros(known[b])) => :not_a_power_series
     :composition(_, a) | :reversion(a) | :exponential(a)
       if known[a].get(0) is some(1..model.prime) => :nonzero_constant_term
     :reversion(a) if known[a].get(1) == 0 => :zero_linear_term

@@ -3,6 +3,7 @@
 
 pub const prime = 5
 pub const length = 7
+pub const most_zeros = 100
 
 // Operands are positions in a list of formulas. A name may refer to a later one.
 pub type Formula =
@@ -12,6 +13,7 @@ pub type Formula =
   | difference(Int, Int)
   | product(Int, Int)
   | reciprocal(Int)
+  | quotient(Int, Int)
   | composition(Int, Int)
   | reversion(Int)
   | derivative(Int)
@@ -22,11 +24,11 @@ pub type Formula =
   | power(Int, Int)
 
 // Returns each formula's coefficients, up to the first that has no value, or at least `length` of
-// them. It goes one further for each derivative, since that looks ahead.
+// them. It goes further for each derivative and quotient, since those look ahead.
 pub fn solve(formulas: [Formula]) -> List<List<Int>> {
-  limit = length + formulas.count(formula => formula is :derivative(_))
   var known = List.filled(formulas.size, List<Int>())
   loop {
+    limit = length + formulas.sum(formula => look_ahead(formula, known))
     before = known.sum(row => row.size)
     for at, formula in formulas {
       if known[at].size < limit and deduce(formula, known[at], known) is some(value) {
@@ -37,6 +39,17 @@ pub fn solve(formulas: [Formula]) -> List<List<Int>> {
     if known.sum(row => row.size) == before { return known }
   }
 }
+
+fn look_ahead(formula: Formula, known: [List<Int>]) -> Int {
+  match formula {
+    :derivative(_) => 1
+    :quotient(a, b) => min(min(zeros(known[a]), zeros(known[b])), most_zeros)
+    else => 0
+  }
+}
+
+// How many zeros a series is known to start with.
+pub fn zeros(known: [Int]) -> Int { known.find_where(value => value != 0) else known.size }
 
 fn deduce(formula: Formula, own: [Int], known: [List<Int>]) -> Int? {
   n = own.size
@@ -50,6 +63,7 @@ fn deduce(formula: Formula, own: [Int], known: [List<Int>]) -> Int? {
       if known[a].size <= n { return none }
       search(own, guess => product_at(known[a], guess, n) == Int(n == 0))
     }
+    :quotient(a, b) => quotient_at(known[a], known[b], own)
     :composition(outer, inner) => composition_at(known[outer], known[inner], n)
     :reversion(a) => {
       if known[a].size <= n { return none }
@@ -62,6 +76,13 @@ fn deduce(formula: Formula, own: [Int], known: [List<Int>]) -> Int? {
     :logarithm(a) => logarithm_at(known[a], n)
     :power(a, exponent) => power_at(known[a], exponent, n)
   }
+}
+
+// Cancels x^k from both, and divides what's left.
+fn quotient_at(a: [Int], b: [Int], own: [Int]) -> Int? {
+  (k, n) = (zeros(b), own.size)
+  if k > most_zeros or zeros(a) < k or a.size <= n + k or b.size <= n + k { return none }
+  search(own, guess => product_at(b[k..], guess, n) == a[k + n])
 }
 
 // 1 + a + a²/2! + …

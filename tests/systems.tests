@@ -13,7 +13,8 @@ const formula_count = 16
 
 // Which kinds of series a system is drawn from. With calculus, it has the algebraic ones too.
 // To look ahead is to have many derivatives, and many zeros that may spare them.
-type Mix = algebra | calculus | look_ahead
+// With division, it has many quotients, and many operands that start with zeros.
+type Mix = algebra | calculus | look_ahead | division
 
 // The names come first, and then x.
 fn random_system(edit rng: random.Rng, mix: Mix) -> List<Formula> {
@@ -34,6 +35,8 @@ fn random_system(edit rng: random.Rng, mix: Mix) -> List<Formula> {
       :algebra | :calculus => algebraic_formula(edit rng, a, b)
       :look_ahead if at == name_count + 1 => :polynomial([])
       :look_ahead => look_ahead_formula(edit rng, a, b, at - 1)
+      :division if at == name_count + 1 => :polynomial([1, rng.below(prime), rng.below(prime)])
+      :division => division_formula(edit rng, a, b, at - 1)
     })
   }
 
@@ -76,6 +79,24 @@ fn look_ahead_formula(edit rng: random.Rng, a: Int, b: Int, previous: Int) -> Fo
   }
 }
 
+// It expects a series that starts with one to come after x. It draws no composition or reversion,
+// since 0/0 can ask for a hundred terms, and the model's would take too long.
+fn division_formula(edit rng: random.Rng, a: Int, b: Int, previous: Int) -> Formula {
+  match rng.below(12) {
+    0 => :quotient(a, b)
+    1 => :quotient(previous, a)
+    2 => :quotient(previous, name_count)
+    3 | 4 => :product(name_count, previous)
+    5 => :product(a, b)
+    6 => :sum(name_count + 1, previous)
+    7 => :sum(a, previous)
+    8 => :difference(a, b)
+    9 => :reciprocal(a)
+    10 => calculus_formula(edit rng, a)
+    else => :polynomial(List.filled(rng.below(4), 0) + [rng.below(prime), rng.below(prime)])
+  }
+}
+
 // Adds the series for the next formula. A name is left undefined.
 fn add_series<F: Field>(edit space: Workspace<F>, edit built: List<Series>, formula: Formula) {
   built.push(match formula {
@@ -85,6 +106,7 @@ fn add_series<F: Field>(edit space: Workspace<F>, edit built: List<Series>, form
     :difference(a, b) => space.difference(built[a], built[b])
     :product(a, b) => space.product(built[a], built[b])
     :reciprocal(a) => space.reciprocal(built[a])
+    :quotient(a, b) => space.quotient(built[a], built[b])
     :composition(a, b) => space.composition(built[a], built[b])
     :reversion(a) => space.reversion(built[a])
     :derivative(a) => space.derivative(built[a])
@@ -212,7 +234,7 @@ fn ask(edit space: Workspace<Floats>, series: Series, index: Size) -> Answer {
 fn rounding_system(edit rng: random.Rng, mix: Mix) -> List<Formula> {
   random_system(edit rng, mix).map(formula => match formula {
     // A logarithm or a power needs its constant term left at one.
-    :polynomial([1, ..]) if mix is :calculus => formula
+    :polynomial([1, ..]) if mix is :calculus | :division => formula
     :polynomial(given) => Formula.polynomial(given.map(n => n * 7))
     else => formula
   })
@@ -239,10 +261,11 @@ fn problem_of(edit space: Workspace<Residues>, series: Series, index: Size) -> P
 
 // The model allows any true fault, and no index is zero in the floats.
 test "earlier requests don't change which fault is reported where indexes can be zero" (seed: u32) {
+  mix = each(Mix.calculus, Mix.division)
   var rng = random.new(seed)
   for _ in 0..systems_per_seed {
     var space = Workspace.new(Residues.new(u32(2 + rng.below(2))))
-    built = build(edit space, random_system(edit rng, :calculus))
+    built = build(edit space, random_system(edit rng, mix))
     untouched = copy space
     for (at, index) in shuffled_requests(edit rng) {
       var fresh = copy untouched
