@@ -70,6 +70,12 @@ fn count_trees<F: Field>(name: Str, take field: F) {
     }
   }
 
+  // (T - 1)/xT = T
+  same = space.quotient(space.difference(t, one), space.product(x, t))
+  for value in space.coefficients(space.difference(same, t), 6) {
+    if not space.field.is_zero(value) { fail Mismatch { field: name } }
+  }
+
   use_calculus(name, edit space)
 }
 

@@ -41,6 +41,29 @@ fn take_square_root() {
   if found[1..] != catalan_numbers(field, linear_terms) { fail Mismatch { job: "square root" } }
 }
 
+// A dense series over x, and then a million terms with a short divisor, which takes linear work.
+fn divide() {
+  var space = Workspace.new(Residues.new(prime))
+  (one, x, t) = (space.one(), space.x(), space.declare("T"))
+  space.define(t, space.sum(one, space.product(x, space.product(t, t))))
+  shifted = space.quotient(space.difference(t, one), x)
+  if space.coefficient(shifted, 10_000).value != 46_693_109 {
+    fail Mismatch { job: "shifted trees" }
+  }
+
+  fibonacci = space.quotient(x, space.int_polynomial([0, 1, -1, -1]))
+  if space.coefficient(fibonacci, 1_000_000).value != 909_962_944 {
+    fail Mismatch { job: "Fibonacci numbers" }
+  }
+
+  // As T - 1 = xT², this is 1/T, or 1 - xT.
+  dense = space.quotient(space.product(x, t), space.difference(t, one))
+  right = space.difference(one, space.product(x, t))
+  if space.coefficients(dense, quadratic_terms) != space.coefficients(right, quadratic_terms) {
+    fail Mismatch { job: "dense quotient" }
+  }
+}
+
 // In exp(r·x)^c, coefficient n + 1 is coefficient n times c·r/(n + 1). With c·r = 500, none of the
 // first thousand overflows or underflows.
 fn raise_floats(exponent: F64) {
@@ -56,6 +79,7 @@ fn main() {
   for exponent in [1.0, 2.0, 7.0, 1000.0, 536_870_911.0, 1e9] { raise_floats(exponent) }
   take_square_root()
   count_labeled_trees()
+  divide()
 
   field = Residues.new(prime)
   var space = Workspace.new(field)

@@ -31,13 +31,18 @@ table Job     | growth: Int | terms: Size {
   // An exponential, a logarithm and a power, of short polynomials and then of dense series.
   short_of    | 2           | 200
   dense_of    | 4           | 150
+  // A dense series divided by a short polynomial, and then by a dense series.
+  over_short  | 2           | 200
+  over_dense  | 4           | 150
+  // A product that never needs a quotient of its own series.
+  past_over   | 2           | 200
 }
 
 // A definition that can be nested to any depth.
 type Nest = sums | shared_sums | cycle | undefined | woken | fan
 
 // What's built, and then asked for.
-type Plan = job(Job) | nest(Nest, Size) | derivative_of(Nest, Size)
+type Plan = job(Job) | nest(Nest, Size) | derivative_of(Nest, Size) | quotient_of(Nest, Size)
 
 fn build_job(edit space: Workspace<Residues>, job: Job) -> Series {
   (one, x, t) = (space.one(), space.x(), space.declare("T"))
@@ -60,6 +65,9 @@ fn build_job(edit space: Workspace<Residues>, job: Job) -> Series {
     :past_ahead => space.sum(x, space.product(space.derivative(t), space.difference(x, x)))
     :short_of => expansions(edit space, space.product(x, space.int_polynomial([1, 2, 3])))
     :dense_of => expansions(edit space, dense)
+    :over_short => space.quotient(dense, space.int_polynomial([0, 1, 2, 3]))
+    :over_dense => space.quotient(dense, space.sum(x, dense))
+    :past_over => space.sum(x, space.product(space.quotient(t, x), space.difference(x, x)))
   }
 
   space.define(t, body)
@@ -111,6 +119,10 @@ fn run(plan: Plan, terms: Size, idle: Size) {
     :job(job) => build_job(edit space, job)
     :nest(nest, depth) => build_nest(edit space, nest, depth)
     :derivative_of(nest, depth) => space.derivative(build_nest(edit space, nest, depth))
+    :quotient_of(nest, depth) => {
+      cube = space.int_polynomial([0, 0, 0, 1])
+      space.quotient(space.product(cube, build_nest(edit space, nest, depth)), cube)
+    }
   }
 
   for index in 0..terms {
@@ -169,6 +181,12 @@ test "so does the work for a derivative of such a definition" {
   allow_stops()
   nest = each(Nest.all)
   expect grows_by(work(:derivative_of(nest, 256), 2), work(:derivative_of(nest, 512), 2), 2)
+}
+
+test "so does the work for a quotient of such a definition" {
+  allow_stops()
+  nest = each(Nest.all)
+  expect grows_by(work(:quotient_of(nest, 256), 2), work(:quotient_of(nest, 512), 2), 2)
 }
 
 test "series that a request doesn't need add nothing to its work" {

@@ -46,6 +46,8 @@ type Job =
   | product
   | times_x
   | reciprocal
+  | quotient
+  | quotient_by_cubic
   | trees
   | composition
   | cubic_of
@@ -77,6 +79,8 @@ fn build(edit space: Workspace<Metered>, job: Job) -> Series {
     :product => space.product(f, f)
     :times_x => space.product(f, space.x())
     :reciprocal => space.reciprocal(f)
+    :quotient => space.quotient(g, space.int_polynomial(List.filled_by(100, i => i * i)))
+    :quotient_by_cubic => space.quotient(g, space.int_polynomial([0, 2, 3, 5]))
     :trees => {
       t = space.declare("T")
       space.define(t, space.sum(space.one(), space.product(t, space.product(space.x(), t))))
@@ -118,6 +122,8 @@ test "work grows no faster than promised" {
   limit = match job {
     :times_x => 2 * n
     :product | :reciprocal | :trees => n * n + 4 * n
+    :quotient => n * n + 4 * n
+    :quotient_by_cubic => 2 * 2 * n + 4 * n
     :cubic_of => 2 * n * n + 4 * n
     :composition | :reversion => n * n * n / 3 + n * n
     :derivative => n
