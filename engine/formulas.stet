@@ -212,6 +212,19 @@ pub proof fn formulas_agree<F: Field>(
     )
   } else if graph.definition(id) is :reciprocal(a) {
     product_sums_agree(field, graph.terms(a), own, other.terms(a), other_own, n, 1, n + 1)
+  } else if graph.definition(id) is :quotient(_, b) {
+    k = graph.terms(b).leading_zeros
+    prove other.terms(b).leading_zeros == k
+    product_sums_agree(
+      field,
+      graph.terms(b),
+      own,
+      other.terms(b),
+      other_own,
+      n + k,
+      k + 1,
+      n + k + 1,
+    )
   } else if graph.definition(id) is :composition(a, b) {
     nonlinear_sums_agree(
       field,
@@ -262,6 +275,9 @@ pub proof fn stays_ready<V: Owned + Copy>(graph: Graph<V>, later: Graph<V>, id: 
 
   if graph.definition(id) is :composition(_, inner) {
     keeps_leading_zeros(graph.terms(inner), later.terms(inner))
+  } else if graph.definition(id) is :quotient(a, b) {
+    keeps_leading_zeros(graph.terms(a), later.terms(a))
+    keeps_leading_zeros(graph.terms(b), later.terms(b))
   }
 }
 

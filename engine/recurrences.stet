@@ -108,6 +108,7 @@ fn next_of_quotient<F: Field>(
 
   k = b.leading_zeros
   at = q.size + k
+  proof product_sum_trims(field, b, q, at, k + 1, at + 1, at + 1)
   left_over = field.add(value_at(field, a, at), field.negate(convolve(field, b, q, at)))
   field.multiply(left_over, inverse_at(field, b, k))
 }

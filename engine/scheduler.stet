@@ -8,7 +8,7 @@
 
 import ../fields { Field }
 import ./agenda { Agenda }
-import ./demand { Need, next_need }
+import ./demand { Need, max_cancelled_zeros, next_need }
 import ./diagnosis { Fault, find_fault, is_to_blame }
 import ./graph { Graph, Id }
 import ./powers { PowerTables }
@@ -38,7 +38,7 @@ pub fn advance<F: Field>(
   }
 
   spec n = graph.terms(goal).size
-  spec furthest = n + graph.nodes.size
+  spec furthest = n + lead(graph.nodes.size)
   var agenda = agenda_for(goal, graph)
   while agenda.top() is some(id) {
     // Each step stores a right coefficient, or none.
@@ -85,10 +85,10 @@ fn agenda_for<V: Owned + Copy>(goal: Id, _graph: Graph<V>) -> Agenda {
   agenda
 }
 
-// A series that's woken may no longer be needed, and can wake others in turn. With derivatives,
-// each could ask for more than the last, so none is woken for a later coefficient than the goal's.
-// Then only a chain of needs on the stack gets ahead of the goal, and that has no series in it
-// twice.
+// A series that's woken may no longer be needed, and can wake others in turn. With derivatives or
+// quotients, each could ask for more than the last, so none is woken for a later coefficient than
+// the goal's. Then only a chain of needs on the stack gets ahead of the goal, and that has no
+// series in it twice.
 fn limit_look_ahead<V: Owned + Copy>(edit agenda: Agenda, id: Id, graph: Graph<V>, goal: Id) {
   proved require is_in_order(agenda, graph, goal), agenda.top() == id
   claim is_in_order(agenda, graph, goal) and agenda.top() == id
@@ -138,9 +138,12 @@ fn postpone<V: Owned + Copy>(edit agenda: Agenda, id: Id, need: Need, _graph: Gr
   proof unfold is_in_order(agenda, _graph, _goal)
 }
 
+// The most coefficients that a chain of this many needs can look ahead.
+spec fn lead(needs: Int) -> Int { needs * max_cancelled_zeros }
+
 // The goal is on the agenda, at the bottom of the stack, and a series that's k places above it is
-// at most k coefficients ahead. A parked series isn't ready, and will be woken by any operand that
-// it waits for.
+// at most lead(k) coefficients ahead. A parked series isn't ready, and will be woken by any operand
+// that it waits for.
 spec fn is_in_order<V: Owned + Copy>(agenda: Agenda, graph: Graph<V>, goal: Id) -> Bool {
   opaque
   graph.has(goal)
@@ -150,7 +153,7 @@ spec fn is_in_order<V: Owned + Copy>(agenda: Agenda, graph: Graph<V>, goal: Id) 
       if agenda.has(id) { graph.has(id) }
     })
     and (every at, id in agenda.stack {
-      graph.has(id) and graph.terms(id).size <= graph.terms(goal).size + at
+      graph.has(id) and graph.terms(id).size <= graph.terms(goal).size + lead(at)
     })
     and (every id in agenda.parked { graph.has(id) and next_need(graph, id) is not :ready })
     and every id: Id, operand: Id {
@@ -161,7 +164,7 @@ spec fn is_in_order<V: Owned + Copy>(agenda: Agenda, graph: Graph<V>, goal: Id) 
 proof fn top_is_in_reach<V: Owned + Copy>(agenda: Agenda, graph: Graph<V>, goal: Id, id: Id) {
   require is_in_order(agenda, graph, goal), agenda.top() == id
   claim graph.has(goal) and graph.has(id)
-  claim graph.terms(id).size <= graph.terms(goal).size + graph.nodes.size
+  claim graph.terms(id).size <= graph.terms(goal).size + lead(graph.nodes.size)
   claim agenda.waiters.size <= graph.nodes.size
 
   pigeonhole_in_range(agenda.waiters.keys(), asked => asked, 0, graph.nodes.size)

@@ -52,7 +52,7 @@ pub proof fn need_remains<V: Owned + Copy>(graph: Graph<V>, later: Graph<V>, id:
 
   claim next_need(later, id) == next_need(graph, id)
 
-  if graph.definition(id) is :product(a, b) | :composition(a, b) {
+  if graph.definition(id) is :product(a, b) | :quotient(a, b) | :composition(a, b) {
     keeps_leading_zeros(graph.terms(a), later.terms(a))
     keeps_leading_zeros(graph.terms(b), later.terms(b))
   }
