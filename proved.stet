@@ -6,12 +6,16 @@ must only panic explicitly
 
 import ./engine/calculus { derivative_undoes_integral, logarithm_undoes_exponential }
 import ./engine/degrees { whole_power_ends }
+import ./engine/demand { can_cancel }
 import ./engine/formulas { value }
-import ./engine/identities { monomial, of_reversion_is_x, times_reciprocal_is_one }
+import ./engine/identities {
+  monomial, of_reversion_is_x, times_divisor_is_dividend, times_reciprocal_is_one,
+}
 import ./engine/laws { are_equal, is_exact, obeys_laws, zero_is_zero }
 import ./engine/progress {
   can_divide_up_to, derivative_of_integral_goes_on, logarithm_of_exponential_goes_on,
-  of_reversion_goes_on, times_reciprocal_goes_on, trees_go_on,
+  of_reversion_goes_on, quotient_goes_on, times_divisor_goes_on, times_reciprocal_goes_on,
+  trees_go_on,
 }
 import ./engine/shapes { stays_whole_power }
 import ./engine/signs { has_no_negative, whole_power_keeps_sign }
@@ -99,6 +103,51 @@ pub fn times_reciprocal<F: Field>(
   proof if is_exact(space.field) {
     zero_is_zero(space.field)
     times_reciprocal_is_one(space.field, space.graph, a.id, r.id, product.id, index)
+  }
+
+  found
+}
+
+// With exact arithmetic, a quotient that exists, times its divisor, is its dividend.
+pub fn times_divisor<F: Field>(
+  edit space: Workspace<F>,
+  a: Series,
+  b: Series,
+  is_swapped: Bool,
+  index: Size,
+) -> F.Value fails Problem {
+  claim if succeeds and is_exact(space.field) { is_coefficient(space, a, index, result) }
+
+  // It succeeds if b starts with exactly k zeros, up to a hundred, a starts with at least as many,
+  // and both are known up to index + k.
+  spec given = (old space).graph
+  spec is_suitable = given.has(a.id)
+    and given.has(b.id)
+    and can_cancel(given.nodes[a.id].terms, given.nodes[b.id].terms, index)
+  claim if is_suitable { succeeds }
+
+  q = space.quotient(a, b)
+  _ = space.coefficient(q, 0) catch problem {
+    proof if is_suitable {
+      quotient_goes_on(given, space.graph, a.id, b.id, q.id, index)
+    }
+
+    fail problem
+  }
+
+  product = if is_swapped { space.product(b, q) } else { space.product(q, b) }
+  found = space.coefficient(product, index) catch problem {
+    proof if is_suitable {
+      times_divisor_goes_on(given, space.graph, a.id, b.id, q.id, product.id, index)
+    }
+
+    fail problem
+  }
+
+  proof if is_exact(space.field) {
+    zero_is_zero(space.field)
+    sound_is_right(space.field, space.graph, space.tables)
+    times_divisor_is_dividend(space.field, space.graph, a.id, b.id, q.id, product.id, index)
   }
 
   found

@@ -1,10 +1,14 @@
-// The spec's two identities follow from the formulas, in any field that's exact.
+// The identities for reciprocals, quotients and reversions follow from the formulas, in any field
+// that's exact.
 
 import ../fields { Field }
-import ./formulas { are_right, is_right, value }
+import ./formulas { are_right, is_right, quotient_formula, value }
 import ./graph { Graph, Id }
-import ./laws { inverse_is_nonzero, is_exact, laws, solution_cancels, zero_is_zero }
-import ./sums { is_settled, nonlinear_sum, plus_term, product_sum }
+import ./laws {
+  are_equal, held_is_equal, inverse_is_nonzero, is_exact, laws, remainder_cancels, solution_cancels,
+  zero_is_zero,
+}
+import ./sums { is_settled, nonlinear_sum, plus_term, product_sum, product_sum_trims }
 import ./terms { Terms }
 
 // Coefficient n of x to this power.
@@ -47,6 +51,73 @@ pub proof fn times_reciprocal_is_one<F: Field>(
       laws(field, field.zero(), term, rest)
     }
   }
+}
+
+// The quotient has to have a constant term, since (1/x)·x starts with a zero and then fails.
+pub proof fn times_divisor_is_dividend<F: Field>(
+  field: F,
+  graph: Graph<F.Value>,
+  a: Id,
+  b: Id,
+  q: Id,
+  product: Id,
+  n: Int,
+) {
+  require is_exact(field), are_right(field, graph), graph.knows(q, 0), graph.knows(product, n)
+  require graph.definition(q) == :quotient(a, b)
+  require graph.definition(product) == :product(q, b) or graph.definition(product) == :product(b, q)
+  claim graph.knows(a, n)
+  claim are_equal(field, value(field, graph.terms(product), n), value(field, graph.terms(a), n))
+
+  (dividend, divisor, own) = (graph.terms(a), graph.terms(b), graph.terms(q))
+  k = divisor.leading_zeros
+  zero_is_zero(field)
+  prove is_right(field, graph, product, n)
+  prove is_right(field, graph, q, 0)
+  prove is_right(field, graph, b, k)
+  product_sum_commutes(field, divisor, own, n, 0, n + 1)
+  product_sum_trims(field, divisor, own, n, k, n + 1, n + 1)
+  held_is_equal(field, product_sum(field, divisor, own, n, 0, n + 1))
+  if n >= k {
+    // As b[k] isn't zero, the product has waited for q[n - k].
+    prove is_settled(divisor, k, own, n - k)
+    prove is_right(field, graph, q, n - k)
+    held_is_equal(field, quotient_formula(field, dividend, divisor, own, n - k))
+    quotient_term_fits(field, dividend, divisor, own, n)
+  }
+}
+
+// With q[n - k] as its formula gives it, the terms of (b·q)[n] add up to a[n].
+proof fn quotient_term_fits<F: Field>(
+  field: F,
+  a: Terms<F.Value>,
+  b: Terms<F.Value>,
+  q: Terms<F.Value>,
+  n: Int,
+) {
+  spec k = b.leading_zeros
+
+  require is_exact(field), n >= k, not field.is_zero(value(field, b, k))
+  require are_equal(field, value(field, q, n - k), quotient_formula(field, a, b, q, n - k))
+
+  claim are_equal(field, product_sum(field, b, q, n, k, n + 1), value(field, a, n))
+
+  (zero, leading, found) = (field.zero(), value(field, b, k), value(field, q, n - k))
+  term = field.multiply(leading, found)
+  zero_is_zero(field)
+  prove identical(plus_term(field, zero, b.at(k), q.at(n - k)), field.add(term, zero)) by {
+    laws(field, zero, leading, zero)
+    laws(field, zero, term, zero)
+  }
+
+  product_sum_splits(field, b, q, n, k, n + 1)
+  remainder_cancels(
+    field,
+    leading,
+    value(field, a, n),
+    product_sum(field, b, q, n, k + 1, n + 1),
+    found,
+  )
 }
 
 pub proof fn of_reversion_is_x<F: Field>(

@@ -108,6 +108,29 @@ pub proof fn quotient_cancels<F: Field>(field: F, divisor: F.Value, a: F.Value, 
   laws(field, a, field.zero(), a)
 }
 
+// divisor·((a - rest)/divisor) + rest = a
+pub proof fn remainder_cancels<F: Field>(
+  field: F,
+  divisor: F.Value,
+  a: F.Value,
+  rest: F.Value,
+  quotient: F.Value,
+) {
+  require is_exact(field), not field.is_zero(divisor)
+
+  spec left_over = field.add(a, field.negate(rest))
+  spec term = field.add(field.multiply(divisor, quotient), field.zero())
+
+  require are_equal(field, quotient, field.multiply(left_over, field.invert(divisor)))
+
+  claim are_equal(field, field.add(term, rest), a)
+
+  quotient_cancels(field, divisor, left_over, quotient)
+  laws(field, a, field.negate(rest), rest)
+  laws(field, rest, field.negate(rest), rest)
+  laws(field, a, field.zero(), a)
+}
+
 // (rest + divisor·a)/divisor - rest/divisor = a
 pub proof fn rest_cancels<F: Field>(
   field: F,

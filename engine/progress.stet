@@ -1,11 +1,13 @@
 // Definitions that can't get stuck, and so whose requests are proved to succeed.
 
 import ../fields { Field }
+import ./demand { can_cancel }
 import ./formulas { are_right, index_value, is_right }
 import ./graph { Graph, Id }
 import ./laws { is_exact, laws, zero_is_zero }
 import ./shapes { is_exponential, is_integral, is_less_one, is_logarithm }
 import ./sums { held, knows_zero }
+import ./terms { keeps_leading_zeros }
 import ./waiting { a_factor_is_stuck, is_stuck, operands_are_stuck }
 
 pub spec fn is_product<V: Owned + Copy>(graph: Graph<V>, id: Id, a: Id, b: Id) -> Bool {
@@ -64,6 +66,43 @@ pub proof fn times_reciprocal_goes_on<V: Owned + Copy>(
   require graph.knows(a, n), graph.terms(a).at(0) is not none
   require graph.has(r), graph.definition(r) == :reciprocal(a), is_product(graph, product, a, r)
   claim graph.knows(product, n) or not is_stuck(graph, product)
+}
+
+pub proof fn quotient_goes_on<V: Owned + Copy>(
+  graph: Graph<V>,
+  later: Graph<V>,
+  a: Id,
+  b: Id,
+  q: Id,
+  n: Int,
+) {
+  require graph.has(a), graph.has(b), can_cancel(graph.terms(a), graph.terms(b), n)
+  require later.extends(graph), later.has(q), later.definition(q) == :quotient(a, b)
+  claim n < later.terms(q).size or not is_stuck(later, q)
+
+  keeps_leading_zeros(graph.terms(a), later.terms(a))
+  keeps_leading_zeros(graph.terms(b), later.terms(b))
+  operands_are_stuck(later, q)
+}
+
+pub proof fn times_divisor_goes_on<V: Owned + Copy>(
+  graph: Graph<V>,
+  later: Graph<V>,
+  a: Id,
+  b: Id,
+  q: Id,
+  product: Id,
+  n: Int,
+) {
+  require graph.has(a), graph.knows(b, n), can_cancel(graph.terms(a), graph.terms(b), n)
+  require later.extends(graph), later.has(q), later.definition(q) == :quotient(a, b)
+  require is_product(later, product, q, b)
+  claim later.knows(product, n) or not is_stuck(later, product)
+
+  quotient_goes_on(graph, later, a, b, q, n)
+  if later.definition(product) is :product(left, right) {
+    a_factor_is_stuck(later, product, left, right)
+  }
 }
 
 pub proof fn of_reversion_goes_on<V: Owned + Copy>(
