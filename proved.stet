@@ -14,8 +14,8 @@ import ./engine/identities {
 import ./engine/laws { are_equal, is_exact, obeys_laws, zero_is_zero }
 import ./engine/progress {
   can_divide_up_to, derivative_of_integral_goes_on, logarithm_of_exponential_goes_on,
-  of_reversion_goes_on, quotient_goes_on, times_divisor_goes_on, times_reciprocal_goes_on,
-  trees_go_on,
+  of_reversion_goes_on, quotient_goes_on, quotient_is_refused, starts_sooner, times_divisor_goes_on,
+  times_reciprocal_goes_on, trees_go_on,
 }
 import ./engine/shapes { stays_whole_power }
 import ./engine/signs { has_no_negative, whole_power_keeps_sign }
@@ -151,6 +151,38 @@ pub fn times_divisor<F: Field>(
   }
 
   found
+}
+
+// Returns why a coefficient of a/b fails. If a is known to start with fewer zeros than b, and at
+// most a hundred, it's always because the quotient isn't a power series.
+pub fn divide_by_more_zeros<F: Field>(
+  edit space: Workspace<F>,
+  a: Series,
+  b: Series,
+  index: Size,
+) -> (Series, Problem?) {
+  spec given = (old space).graph
+  spec has_fewer_zeros = given.has(a.id)
+    and given.has(b.id)
+    and starts_sooner(given.nodes[a.id].terms, given.nodes[b.id].terms)
+  claim if has_fewer_zeros and knows_zero(space.field) {
+    result.1 is some(problem)
+      and problem.reason is :not_a_power_series
+      and problem.series == result.0
+  }
+
+  q = space.quotient(a, b)
+  _ = space.coefficient(q, index) catch problem {
+    proof if has_fewer_zeros { quotient_is_refused(given, space.graph, a.id, b.id, q.id) }
+    return (q, problem)
+  }
+
+  proof if has_fewer_zeros and knows_zero(space.field) {
+    sound_is_right(space.field, space.graph, space.tables)
+    quotient_is_refused(given, space.graph, a.id, b.id, q.id)
+  }
+
+  (q, none)
 }
 
 // With exact arithmetic, a series composed with its reversion is x.

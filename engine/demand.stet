@@ -145,7 +145,8 @@ pub spec fn has_flaw<V: Owned + Copy>(graph: Graph<V>, id: Id, reason: Reason) -
       graph.terms(a).at(0) is not none
     (:not_a_power_series, :quotient(a, b)) => not graph.terms(a).is_all_zeros()
       and graph.terms(a).leading_zeros < graph.terms(b).leading_zeros
-    (:too_many_zeros, :quotient(_, b)) => graph.terms(b).leading_zeros > max_cancelled_zeros
+    (:too_many_zeros, :quotient(a, b)) =>
+      min(graph.terms(a).leading_zeros, graph.terms(b).leading_zeros) > max_cancelled_zeros
     else => false
   }
 }
