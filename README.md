@@ -15,7 +15,7 @@ fn main() {
 }
 ```
 
-demo/main.stet also counts labeled trees, models a queue with floats, reverts a series and catches an error. Run it with `stet run demo/main.stet`.
+demo/main.stet also counts labeled trees, finds the Bernoulli numbers, models a queue with floats, reverts a series and catches an error. Run it with `stet run demo/main.stet`.
 
 ## The workspace
 | Call | What it gives | Arithmetic for n terms |
@@ -25,6 +25,7 @@ demo/main.stet also counts labeled trees, models a queue with floats, reverts a 
 | `sum(a, b)`, `difference(a, b)`, `negation(a)` | a + b, a − b, −a | n |
 | `product(a, b)` | a·b | n², or n·d with a factor of degree d |
 | `reciprocal(a)` | 1/a | n², or n·d if a has degree d |
+| `quotient(a, b)` | a/b, [cancelling the zeros](#quotients) that b starts with | n², or n·d if b has degree d |
 | `composition(outer, inner)` | outer(inner(x)) | n³, with n² values kept |
 | `reversion(a)` | The r for which a(r(x)) = x | n³, with n² values kept |
 | `derivative(a)` | a′. Coefficient n needs a up to n + 1 | n |
@@ -40,6 +41,27 @@ demo/main.stet also counts labeled trees, models a queue with floats, reverts a 
 A `Series` is a small handle. **Use it only with the workspace that made it.** Another workspace would panic, or take it for one of its own and give a wrong answer with no error.
 
 Modulo a prime, 10,000 terms of T take about 0.3 s, and 1,000 terms of a dense composition or reversion about 1 s. 10,000 terms of a dense exponential or logarithm take about 0.7 s, and of a power twice that. A million terms of any of those take under 1 s for a cubic.
+
+## Quotients
+If b starts with exactly k zeros, `quotient(a, b)` cancels x^k from both and divides what's left. It finds k itself, so the zeros can be computed ones. Coefficient n of x/(exp(x) − 1) is the nth Bernoulli number, divided by n!:
+
+```stet
+var space = Workspace.new(Rationals {}), factorial = 1
+x = space.x()
+bernoulli = space.quotient(x, space.difference(space.exponential(x), space.one()))
+for n, value in space.coefficients(bernoulli, 7) {  // 1, -1/2, 1/12, 0, -1/720, 0, 1/30240
+  number = space.field.multiply(value, space.field.from_int(factorial))
+  Console.print("B{n} = {number}")  // 1, -1/2, 1/6, 0, -1/30, 0, 1/42
+  factorial *= n + 1
+}
+```
+
+- **a has to start with at least as many zeros as b.** Otherwise, as in 1/x or 1/0, every coefficient fails with `:not_a_power_series`.
+- **At most 100 zeros are cancelled,** since no search could tell that a series is all zeros. If a and b both start with more, as in 0/0, every coefficient fails with `:too_many_zeros`.
+- **Coefficient n needs both a and b up to n + k,** and no further. So F = 1 + x + x²·((F·F − 1)/x) works. But a quotient needs b from the start, so A = x/(1 − A) is circular as a quotient. Write it as x times the reciprocal of 1 − A.
+- **With floats, only an exact 0 is a zero.** If b starts with 0.1 + 0.2 − 0.3, it's divided by that rounding error, and gives huge numbers with no error. Rounding errors can also swamp a quotient's later coefficients, as they can [a reciprocal's](#powers-with-floats).
+
+Modulo a prime, 10,000 terms with a dense divisor take about 0.2 s, and a million with a cubic one under 1 s. Each coefficient calls the field's `invert` once.
 
 ## Exponentials, logarithms and powers
 Labeled trees satisfy T = x·exp(T). Coefficient n is the number with n nodes, divided by n!.
@@ -88,10 +110,12 @@ Building a series never fails. Asking for a coefficient fails with a `Problem`, 
 | `:zero_linear_term` | A reversion's operand has no term in x. This is reported from coefficient 1 on |
 | `:zero_index` | Coefficient n of an integral, an exponential, a logarithm or a power is divided by n, which is zero in this field |
 | `:constant_term_not_one` | The operand of a logarithm or a power doesn't start with exactly one, whatever the exponent is |
+| `:not_a_power_series` | A quotient's dividend starts with fewer zeros than its divisor |
+| `:too_many_zeros` | A quotient's dividend and divisor both start with over 100 zeros |
 
-Zero times anything is zero, so a factor that starts with k zeros delays the demand on the other by k coefficients. It can be on either side, and its zeros can be computed ones. It delays a fault too: coefficient 0 of x·(1/x) is 0, and coefficient 1 is the error. A factor that's all zeros hides the fault for good, so to find out whether a reciprocal exists, ask for its own coefficient 0, and for a reversion its coefficient 1.
+Zero times anything is zero, so a factor that starts with k zeros delays the demand on the other by k coefficients. It can be on either side, and its zeros can be computed ones. It delays a fault too: coefficient 0 of x·(1/x) is 0, and coefficient 1 is the error. A factor that's all zeros hides the fault for good, so to find out whether a reciprocal or a quotient exists, ask for its own coefficient 0, and for a reversion its coefficient 1.
 
-Equations are unfolded, and not solved. A = x + A² is circular, since its constant term needs itself (and could be 0 or 1). Write it as A = x/(1 − A). Write a differential equation with an integral, which delays demand by one as x does: Y′ = 1 + Y² is Y = ∫(1 + Y²). A derivative looks one coefficient ahead, so F = 1 + x²·F′ works, but F = 1 + x·F′ is circular from coefficient 1.
+Equations are unfolded, and not solved. A = x + A² is circular, since its constant term needs itself (and could be 0 or 1). Write it as A = x/(1 − A), with a reciprocal and not a quotient. Write a differential equation with an integral, which delays demand by one as x does: Y′ = 1 + Y² is Y = ∫(1 + Y²). A derivative looks one coefficient ahead, so F = 1 + x²·F′ works, but F = 1 + x·F′ is circular from coefficient 1.
 
 ## Fields
 `rationals` has `Rationals {}`, for exact fractions of any size. `fields` has `Floats {}`, and `Residues.new(prime)` for the integers modulo a prime that fits in a u32. For any other field, give a type the `Field` trait:
@@ -132,6 +156,7 @@ The proofs are for any field whose members have no effects and always return, an
 - Each call builds the series that it names, from the values or operands that it's given. A power that's multiplied out has as many factors as `exponent_as_count` says. `declare` always makes a new one.
 - Every coefficient in a workspace was given, or is what its formula makes of its operands' coefficients and its own earlier ones. That holds of floats too, down to the last bit. The formulas are in engine/formulas.stet. They leave out a term only if a factor is known to be zero, so a coefficient that isn't known is never taken for a zero.
 - With exact arithmetic, a series that has a reciprocal, times that reciprocal on either side, is one. And a(r(x)) is x, where r is the reversion of a. Both requests succeed if a is suitable and is known that far.
+- With exact arithmetic, if a/b has a constant term, each coefficient that's found of a/b times b, on either side, equals that of a. The request for coefficient n succeeds if b starts with exactly k zeros, k is at most 100, a starts with at least k, and both are known up to n + k.
 - With exact arithmetic, each coefficient that's found of the derivative of a's integral, or of the logarithm of a's exponential, equals that of a. Both requests succeed if a is known that far, no index that they divide by is zero in the field, and for the second, a starts with zero.
 - "Exact" means the laws in engine/laws.stet. They're proved for `Residues`, with any prime. For `Rationals` they're only tested, so there the identities rest on those tests.
 - With floats and a whole exponent c from 0 to a billion, each coefficient that's found past c·d, of a power of a polynomial given by d + 1 values, is exactly zero. And no coefficient of such a power of any series is negative, unless one of the operand's is.
@@ -139,10 +164,11 @@ The proofs are for any field whose members have no effects and always return, an
 - If two copies of a workspace get different requests, and both then find a coefficient, they find the same value.
 
 **Demand and errors**
-- A coefficient is computed only when its operands are suitable and known far enough. For a product, that's exactly when each term has both factors known, or one that's known to be zero.
-- Coefficient n only waits for an operand that isn't known up to n. For a derivative's operand that's n + 1, and for an integral's it's n − 1. For a factor it's n − k, if the other is known to start with k zeros, and for an outer series it's n/k, if the inner one is.
+- A coefficient is computed only when its operands are suitable and known far enough. For a product, that's exactly when each term has both factors known, or one that's known to be zero. For a quotient, it's when both are known up to n + k.
+- Coefficient n only waits for an operand that isn't known up to n. For a derivative's operand that's n + 1, and for an integral's it's n − 1. For a quotient's it's n + k, if the divisor is known to start with k zeros. For a factor it's n − k, if the other is known to start with k zeros, and for an outer series it's n/k, if the inner one is.
 - A request fails only if it's stuck: nothing that it waits for is ready, and no work on other series would change that.
 - The series that's blamed is the one that was asked for, or one that it waits for, and it has the fault that's reported. For `:circular`, it's a declared series that waits for itself, and the request waits for no undefined series or unsuitable operand.
+- If a is known to start with fewer zeros than b, and with at most 100, every coefficient of a/b fails with `:not_a_power_series`, which blames the quotient.
 - T = 1 + xT² has every coefficient, in each of the six ways to multiply out xT².
 
 **No hang or crash**
@@ -152,14 +178,14 @@ The proofs are for any field whose members have no effects and always return, an
 `stet add` doesn't try the longer proofs, so it still reports some loops, guards and calls of `panic`. The proofs above cover them, apart from the panics for a foreign handle, for the count of coefficients and in the fields.
 
 ## What's only tested
-- That the formulas are the ones that mathematics means, beyond the four identities. That includes that a power is exp(c·log a), and that r(a(x)) is x too, if a is suitable. Random systems of equations are compared with a plain model, and long series with a closed form.
+- That the formulas are the ones that mathematics means, beyond the five identities. That includes that a power is exp(c·log a), and that r(a(x)) is x too, if a is suitable. Random systems of equations are compared with a plain model, and long series with a closed form.
 - How accurate a whole power is with floats. Random ones are compared with the binomial theorem and with their products written out, and a thousand terms with a closed form.
 - That multiplying a power out doesn't change how far its operand is worked out, or which error it gives. Random systems are solved both ways, modulo a prime.
 - The arithmetic of `Rationals` and `Floats`, and each field's `from_int`.
 - That the order of requests doesn't change whether one fails, or with which error, and that a request before a definition leaves no trace. The random systems are also built a step at a time, with requests in between.
 - The name in a `Problem`.
 - That a request only works on what it waits for, so that x·f works out one coefficient fewer of f.
-- That no arithmetic is repeated, and that it grows as the table says. Other tests count all the work, including the search for what to compute next. That grows no faster with the number of terms, grows in step with a definition's depth, and doesn't depend on the rest of the workspace. Nested derivatives are the exception on depth, since each needs one more coefficient than the last. Memory was only measured by hand.
+- That no arithmetic is repeated, apart from a quotient's `invert`, and that it grows as the table says. Other tests count all the work, including the search for what to compute next. That grows no faster with the number of terms, grows in step with a definition's depth, and doesn't depend on the rest of the workspace. Nested derivatives and quotients are the exception on depth, since each can need more coefficients than the last. Memory was only measured by hand.
 - That another program can add the package and be released, with the package's fields and with several of its own.
 
 ## What's checked at run time

@@ -28,6 +28,19 @@ fn count_labeled_trees() {
   Console.print("Labeled trees by nodes, over n!: {space.coefficients(trees, 7)}")
 }
 
+// Coefficient n of x/(exp(x) - 1) is the nth Bernoulli number, over n!.
+fn find_bernoulli_numbers() {
+  var space = Workspace.new(Rationals {}), factorial = 1
+  x = space.x()
+  bernoulli = space.quotient(x, space.difference(space.exponential(x), space.one()))
+  Console.print("The Bernoulli numbers:")
+  for n, value in space.coefficients(bernoulli, 7) {
+    number = space.field.multiply(value, space.field.from_int(factorial))
+    Console.print("  B{n} = {number}")
+    factorial *= n + 1
+  }
+}
+
 // An exponential's operand has to start with zero, so exp(λ(x - 1)) is written as exp(-λ)·exp(λx).
 fn model_arrivals(rate: F64) {
   var space = Workspace.new(Floats {})
@@ -64,6 +77,7 @@ fn show_fault() {
 fn main() {
   count_trees()
   count_labeled_trees()
+  find_bernoulli_numbers()
   model_arrivals(2.0)
   model_queue(0.5)
   show_fault()

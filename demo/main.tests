@@ -9,6 +9,14 @@ test "the demo prints the known counts and probabilities" {
     With 50 nodes: 1978261657756160653623774456
     Unary-binary trees by nodes: [0, 1, 1, 2, 4, 9, 21, 51, 127, 323]
     Labeled trees by nodes, over n!: [0, 1, 1, 3/2, 8/3, 125/24, 54/5]
+    The Bernoulli numbers:
+      B0 = 1
+      B1 = -1/2
+      B2 = 1/6
+      B3 = 0
+      B4 = -1/30
+      B5 = 0
+      B6 = 1/42
     The chances of 0 to 3 arrivals, at a rate of 2: 0.1353, 0.2707, 0.2707, 0.1804
     The chance that a busy period serves n customers, at a load of 0.5:
       1: 0.6667
