@@ -275,9 +275,6 @@ pub proof fn stays_ready<V: Owned + Copy>(graph: Graph<V>, later: Graph<V>, id: 
 
   if graph.definition(id) is :composition(_, inner) {
     keeps_leading_zeros(graph.terms(inner), later.terms(inner))
-  } else if graph.definition(id) is :quotient(a, b) {
-    keeps_leading_zeros(graph.terms(a), later.terms(a))
-    keeps_leading_zeros(graph.terms(b), later.terms(b))
   }
 }
 

@@ -74,7 +74,6 @@ pub proof fn times_divisor_is_dividend<F: Field>(
   zero_is_zero(field)
   prove is_right(field, graph, product, n)
   prove is_right(field, graph, q, 0)
-  prove is_right(field, graph, b, k)
   product_sum_commutes(field, divisor, own, n, 0, n + 1)
   product_sum_trims(field, divisor, own, n, k, n + 1, n + 1)
   held_is_equal(field, product_sum(field, divisor, own, n, 0, n + 1))
@@ -82,7 +81,6 @@ pub proof fn times_divisor_is_dividend<F: Field>(
     // As b[k] isn't zero, the product has waited for q[n - k].
     prove is_settled(divisor, k, own, n - k)
     prove is_right(field, graph, q, n - k)
-    held_is_equal(field, quotient_formula(field, dividend, divisor, own, n - k))
     quotient_term_fits(field, dividend, divisor, own, n)
   }
 }

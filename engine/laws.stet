@@ -128,7 +128,6 @@ pub proof fn remainder_cancels<F: Field>(
   quotient_cancels(field, divisor, left_over, quotient)
   laws(field, a, field.negate(rest), rest)
   laws(field, rest, field.negate(rest), rest)
-  laws(field, a, field.zero(), a)
 }
 
 // (rest + divisor·a)/divisor - rest/divisor = a

@@ -82,10 +82,6 @@ pub proof fn quotient_goes_on<V: Owned + Copy>(
   require graph.has(a), graph.has(b), can_cancel(graph.terms(a), graph.terms(b), n)
   require later.extends(graph), later.has(q), later.definition(q) == :quotient(a, b)
   claim n < later.terms(q).size or not is_stuck(later, q)
-
-  keeps_leading_zeros(graph.terms(a), later.terms(a))
-  keeps_leading_zeros(graph.terms(b), later.terms(b))
-  operands_are_stuck(later, q)
 }
 
 pub proof fn times_divisor_goes_on<V: Owned + Copy>(
@@ -133,7 +129,6 @@ pub proof fn quotient_is_refused<V: Owned + Copy>(
   }
 
   keeps_leading_zeros(graph.terms(a), later.terms(a))
-  keeps_leading_zeros(graph.terms(b), later.terms(b))
   prove is_closed(later, Set<Id>()) and waits_within(later, q, Set<Id>())
 }
 
@@ -220,10 +215,8 @@ proof fn less_one_goes_on<F: Field>(field: F, graph: Graph<F.Value>, excess: Id,
   claim graph.terms(excess).at(0) is none
 
   :sum(_, negated) = graph.definition(excess) else return
-  :negation(one) = graph.definition(negated) else return
   operands_are_stuck(graph, excess)
   operands_are_stuck(graph, negated)
-  operands_are_stuck(graph, one)
   if graph.knows(excess, 0) {
     prove is_right(field, graph, excess, 0)
     prove is_right(field, graph, negated, 0)
