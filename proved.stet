@@ -17,7 +17,7 @@ import ./engine/progress {
   of_reversion_goes_on, quotient_goes_on, quotient_is_refused, starts_sooner, times_divisor_goes_on,
   times_reciprocal_goes_on, trees_go_on,
 }
-import ./engine/shapes { stays_whole_power }
+import ./engine/shapes { stays_logarithm, stays_whole_power }
 import ./engine/signs { has_no_negative, whole_power_keeps_sign }
 import ./engine/soundness { runs_agree, sound_is_right, stays_consistent }
 import ./engine/sums { knows_zero }
@@ -266,8 +266,11 @@ pub fn logarithm_of_exponential<F: Field>(
 
   e = space.exponential(a)
   l = space.logarithm(e)
+  spec built = space.graph
   found = space.coefficient(l, index) catch problem {
     proof if is_suitable {
+      // This spares a long search.
+      stays_logarithm(space.field, built, space.graph, l.id, e.id)
       sound_is_right(space.field, space.graph, space.tables)
       logarithm_of_exponential_goes_on(space.field, space.graph, a.id, e.id, l.id, index)
     }

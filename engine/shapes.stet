@@ -124,6 +124,17 @@ pub proof fn stays_whole_power<F: Field>(
   keeps_factors(field, graph, later, products, a)
 }
 
+pub proof fn stays_logarithm<F: Field>(
+  field: F,
+  graph: Graph<F.Value>,
+  later: Graph<F.Value>,
+  id: Id,
+  a: Id,
+) {
+  require later.extends(graph), is_logarithm(field, graph, id, a)
+  claim is_logarithm(field, later, id, a)
+}
+
 // Whether a series is a - 1.
 pub spec fn is_less_one<F: Field>(field: F, graph: Graph<F.Value>, id: Id, a: Id) -> Bool {
   graph.has(id)
