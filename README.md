@@ -152,28 +152,45 @@ If your field rounds, give it `exponent_as_count`, as `Floats` has, and its whol
 ## What's proved
 The proofs are for any field whose members have no effects and always return, and whose `is_zero` is true of its `zero`. proved.stet has the results that span several calls.
 
+A coefficient is *known* once it has been given or worked out, as `known_count` reports. So a rule about operands that are known doesn't cover a request that has to work them out first. For that request, the rules under "Errors" still say when it may fail.
+
 **Values**
-- Each call builds the series that it names, from the values or operands that it's given. A power that's multiplied out has as many factors as `exponent_as_count` says. `declare` always makes a new one.
-- Every coefficient in a workspace was given, or is what its formula makes of its operands' coefficients and its own earlier ones. That holds of floats too, down to the last bit. The formulas are in engine/formulas.stet. They leave out a term only if a factor is known to be zero, so a coefficient that isn't known is never taken for a zero.
-- With exact arithmetic, a series that has a reciprocal, times that reciprocal on either side, is one. And a(r(x)) is x, where r is the reversion of a. Both requests succeed if a is suitable and is known that far.
-- With exact arithmetic, if a/b has a constant term, each coefficient that's found of a/b times b, on either side, equals that of a. The request for coefficient n succeeds if b starts with exactly k zeros, k is at most 100, a starts with at least k, and both are known up to n + k.
-- With exact arithmetic, each coefficient that's found of the derivative of a's integral, or of the logarithm of a's exponential, equals that of a. Both requests succeed if a is known that far, no index that they divide by is zero in the field, and for the second, a starts with zero.
-- "Exact" means the laws in engine/laws.stet. They're proved for `Residues`, with any prime. For `Rationals` they're only tested, so there the identities rest on those tests.
-- With floats and a whole exponent c from 0 to a billion, each coefficient that's found past c·d, of a power of a polynomial given by d + 1 values, is exactly zero. And no coefficient of such a power of any series is negative, unless one of the operand's is.
+- Each call builds the series that it names, from the values or operands that it's given. `declare` always makes a new series. A power that's multiplied out has as many factors as `exponent_as_count` says.
+- Every known coefficient was given, or is exactly what its formula in engine/formulas.stet gives, down to a float's last bit. A coefficient that isn't known is never taken for a zero. Beyond the identities below, it's only tested that those are the right formulas.
 - No call loses or changes a coefficient that's known, or replaces a definition, and a declared series stays undefined until it's passed to `define`. Asking for a known coefficient again succeeds with the same value, and leaves the workspace as it was.
 - If two copies of a workspace get different requests, and both then find a coefficient, they find the same value.
+- With floats and a whole exponent c from 0 to a billion, a power has no negative coefficient unless its operand has one, though it can overflow. If the operand is a `polynomial` of d + 1 values, each coefficient that's found past c·d is exactly zero. Nothing else is proved about how accurate floats are.
 
-**Demand and errors**
-- A coefficient is computed only when its operands are suitable and known far enough. For a product, that's exactly when each term has both factors known, or one that's known to be zero. For a quotient, it's when both are known up to n + k.
-- Coefficient n only waits for an operand that isn't known up to n. For a derivative's operand that's n + 1, and for an integral's it's n − 1. For a quotient's it's n + k, if the divisor is known to start with k zeros. For a factor it's n − k, if the other is known to start with k zeros, and for an outer series it's n/k, if the inner one is.
-- A request fails only if it's stuck: nothing that it waits for is ready, and no work on other series would change that.
-- The series that's blamed is the one that was asked for, or one that it waits for, and it has the fault that's reported. For `:circular`, it's a declared series that waits for itself, and the request waits for no undefined series or unsuitable operand.
-- If a is known to start with fewer zeros than b, and with at most 100, every coefficient of a/b fails with `:not_a_power_series`, which blames the quotient.
+**Identities, with exact arithmetic**
+
+"Exact" means the laws in engine/laws.stet. They're proved for `Residues`, with any prime. For `Rationals` they're only tested, so there the identities rest on those tests.
+
+| Each coefficient that's found of | Equals that of | Coefficient n is sure to be found if |
+|-|-|-|
+| a times 1/a, in either order, if 1/a has a coefficient 0 | 1 | a is known up to n, and doesn't start with zero |
+| a/b times b, in either order, if a/b has a coefficient 0 | a | b starts with exactly k zeros, k is at most 100, a starts with at least k, and both are known up to n + k |
+| a(r(x)), where r is the reversion of a | x | a is known up to n, starts with zero, and is known to have a term in x |
+| The derivative of ∫a | a | a is known up to n, and none of 1 to n + 1 is zero in the field |
+| log(exp(a)) | a | a is known up to n and starts with zero, and none of 1 to n is zero in the field |
+
+**Demand**
+- A coefficient is computed only when its operands are suitable and known far enough. For a product, that's exactly when each term has both factors known, or one that's known to be zero. For a quotient whose divisor starts with k zeros, coefficient n needs both operands up to n + k.
+- Coefficient n waits for its operands only up to n, apart from the cases below. It's only tested that a request works out no more than it waits for.
+  - A derivative waits up to n + 1, and an integral up to n − 1.
+  - A quotient waits up to n + k, if its divisor is known to start with k zeros.
+  - A product waits for one factor up to n − k, if the other is known to start with k zeros.
+  - A composition waits for its outer series up to n/k, if the inner one is known to start with k zeros.
 - T = 1 + xT² has every coefficient, in each of the six ways to multiply out xT².
+
+**Errors**
+- A request fails only if it's stuck: nothing that it waits for can be computed, and no work on other series would change that.
+- The series that's blamed has the fault that's reported. It's the one that was asked for, or one that the request waits for.
+- `:circular` blames a declared series that waits for itself. It's only reported if the request waits for no undefined series or unsuitable operand.
+- If a is known to start with exactly j zeros, j is at most 100, and b is known to start with more, then every coefficient of a/b fails with `:not_a_power_series`, which blames the quotient.
 
 **No hang or crash**
 - Every call on a workspace ends, and doesn't panic, unless it's given a handle from another workspace, a series outgrows 2^56 coefficients, or memory runs out.
-- That leaves out the field's own arithmetic. The `invert` of `Residues` and of `Rationals` panics on zero, but the one place that calls it is proved to pass a coefficient that's stored as nonzero, and no zero is stored that way.
+- That leaves out the field's own arithmetic. The `invert` of `Residues` and of `Rationals` panics on zero, but a workspace calls it in just one place, which is proved never to pass it a zero.
 
 `stet add` doesn't try the longer proofs, so it still reports some loops, guards and calls of `panic`. The proofs above cover them, apart from the panics for a foreign handle, for the count of coefficients and in the fields.
 
