@@ -1,5 +1,6 @@
 // Division with floats, where rounding twice would spoil an answer that comes out even.
 
+import random
 import series { Workspace }
 import ../fields { Floats }
 
@@ -45,4 +46,71 @@ test "x/((49x + x²)/49x - 1) is 49" {
   q = space.quotient(space.int_polynomial([0, 49, 1]), space.int_polynomial([0, 49]))
   found = space.coefficients(space.quotient(space.x(), space.difference(q, space.one())), 3)
   expect is_close(found[0], 49.0) and found[1..] == [0.0, 0.0]
+}
+
+// Random bits give every size of float, from those too small to invert to those that overflow.
+test "any finite series divided by itself is exactly one" (seed: u32, start: [F64; 2]) {
+  var rng = random.new(seed)
+  rest = List.filled_by(rng.below(8), _ => F64.from_bits(rng.next()))
+  a = (List.filled(rng.below(90), 0.0) + start + rest).filter(value => value.is_finite())
+  if a.all(value => value == 0.0) { return }
+  expect quotient_of(a, a, 12) == padded([1.0], 12)
+}
+
+// Each step divides the remainder's first term by b's, and takes that multiple of b away.
+fn long_division(a: [F64], b: [F64], count: Size) -> List<F64> {
+  var remainder = padded(a, count + b.size), q = List<F64>()
+  for n in 0..count {
+    q.push(remainder[n] / b[0])
+    for i, value in b { remainder[n + i] -= q[n] * value }
+  }
+
+  q
+}
+
+test "a quotient is what long division gives, to the last bit" (seed: u32) {
+  var rng = random.new(seed)
+  zeros = List.filled(rng.below(3), 0.0)
+  a = List.filled_by(rng.below(25), _ => 200.0 * rng.float() - 100.0)
+  b = List.filled_by(1 + rng.below(25), _ => 200.0 * rng.float() - 100.0)
+  expect quotient_of(zeros + a, zeros + b, 20) == long_division(a, b, 20)
+}
+
+const max_exact = 1 << 53
+
+// Returns b·q, or none if a sum or a product along the way passes 2^53 in size.
+fn exact_product(b: [Int], q: [Int]) -> List<Int>? {
+  var a = List.filled(b.size + q.size, 0)
+  for i, left in b {
+    for j, right in q {
+      a[i + j] += left * right
+      if max((left * right).abs(), a[i + j].abs()) > max_exact { return none }
+    }
+  }
+
+  a
+}
+
+test "a product of whole numbers up to 2^53 divides exactly" (seed: u32) {
+  var rng = random.new(seed)
+  b_limit = each(1, 3, 1000, 1 << 26)
+  q_limit = each(1000, max_exact / b_limit)
+  for _ in 0..20 {
+    b = List.filled_by(1 + rng.below(5), _ => rng.between(-b_limit, b_limit))
+    q = List.filled_by(rng.below(6), _ => rng.between(-q_limit, q_limit))
+    if b.all(value => value == 0) { continue }
+    a = exact_product(b, q) else continue
+    expect quotient_of(a.map(F64), b.map(F64), 12) == padded(q.map(F64), 12)
+  }
+}
+
+test "dividing by an index is exact where it comes out even" (whole: i16) {
+  var space = Workspace.new(Floats {})
+  (c, n) = (F64(whole), each(3, 49, 107))
+  term = space.polynomial(List.filled(n, 0.0) + [c])
+  a = space.sum(space.one(), term)
+  expect space.coefficient(space.integral(space.derivative(term)), n) == c
+  expect space.coefficient(space.exponential(term), n) == c
+  expect space.coefficient(space.logarithm(a), 2 * n) == -c * c / 2.0
+  expect space.coefficient(space.power(a, -1.0), n) == -c
 }
