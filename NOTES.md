@@ -12,6 +12,8 @@
 6. n terms of a product take quadratic work, and of a composition or a reversion at most cubic. A derivative or an integral takes about linear work. An exponential, a logarithm or a power takes quadratic work, or about n·d for a polynomial of degree d. Those five keep a number of values in step with n. The exception is a power that's multiplied out, as in rule 7, which may take about n²·log c work and keep n·log c values. A quotient takes quadratic work, or about n·d if its divisor is a polynomial of degree d.
 7. With floats, a power whose exponent c is a whole number from 0 to a billion is as accurate as the products written out. If the operand has no negative coefficient, the power has none, and each of its first thousand is right to a relative 1e-9, unless a value overflows or underflows. For a polynomial of degree d, it's exactly zero past coefficient c·d, whatever the signs are.
 8. A power that's multiplied out needs its operand just as far as any other power, and fails in the same places, with the same reason and blame.
+9. With floats, a quotient is as accurate as long division. If a has finite coefficients and a/a exists, it's exactly 1, 0, 0, …. If a is b times q, all three have whole coefficients, and no sum or product along the way passes 2^53 in size, a/b is exactly q wherever it exists.
+10. A field that I've already written works unchanged.
 
 ## Other rules
 - A series' coefficients are worked out in order, so if one is an error, every later one is too.

@@ -59,9 +59,10 @@ for n, value in space.coefficients(bernoulli, 7) {  // 1, -1/2, 1/12, 0, -1/720,
 - **a has to start with at least as many zeros as b.** Otherwise, as in 1/x or 1/0, every coefficient fails with `:not_a_power_series`.
 - **At most 100 zeros are cancelled,** since no search could tell that a series is all zeros. If a and b both start with more, as in 0/0, every coefficient fails with `:too_many_zeros`.
 - **Coefficient n needs both a and b up to n + k,** and no further. So F = 1 + x + x²·((F·F − 1)/x) works. But a quotient needs b from the start, so A = x/(1 − A) is circular as a quotient. Write it as x times the reciprocal of 1 − A.
+- **With floats, it's as accurate as long division.** So a/a is exactly 1, 0, 0, … if a's coefficients are finite.
 - **With floats, only an exact 0 is a zero.** If b starts with 0.1 + 0.2 − 0.3, it's divided by that rounding error, and gives huge numbers with no error. Rounding errors can also swamp a quotient's later coefficients, as they can [a reciprocal's](#powers-with-floats).
 
-Modulo a prime, 10,000 terms with a dense divisor take about 0.2 s, and a million with a cubic one under 1 s. Each coefficient calls the field's `invert` once.
+Modulo a prime, 10,000 terms with a dense divisor take about 0.2 s, and a million with a cubic one under 1 s. Each coefficient takes one division.
 
 ## Exponentials, logarithms and powers
 Labeled trees satisfy T = x·exp(T). Coefficient n is the number with n nodes, divided by n!.
@@ -94,7 +95,7 @@ With floats that works for λ up to about 700, and beyond that exp(λx) overflow
 
 10,000 terms of a dense series to the power of a billion take about 4 s.
 
-**Any other exponent can give wrong numbers, with no error.** That's one that's fractional, negative or over a billion. Rounding errors, even those in the operand, can grow faster than the true coefficients. Coefficient 30 of exp(20x) to the power 1/2 comes out as −34.5, for a true 0.00377. Some such powers are fine, such as √(1 − 4x), but check yours another way, or use `Rationals`. A reciprocal is no safer than the power −1.
+**Any other exponent can give wrong numbers, with no error.** That's one that's fractional, negative or over a billion. Rounding errors, even those in the operand, can grow faster than the true coefficients. Coefficient 30 of exp(20x) to the power 1/2 comes out as −53.6, for a true 0.00377. Some such powers are fine, such as √(1 − 4x), but check yours another way, or use `Rationals`. A reciprocal is no safer than the power −1.
 
 **A large power can overflow,** and gives infinity or NaN with no error. Taking the constant out makes that likelier: (0.1 + 0.6x + 0.3x²)^c has only probabilities, but (1 + 6x + 3x²)^c overflows from c = 310. Then leave the constant in, and square the series repeatedly with `product`.
 
@@ -147,7 +148,9 @@ fn main() {
 
 A derivative, an integral, an exponential, a logarithm or a power calls the field's `from_int` once for each coefficient. If a field doesn't have its own, that takes about log n additions.
 
-If your field rounds, give it `exponent_as_count`, as `Floats` has, and its whole powers will be multiplied out too. Without that, rounding errors can swamp any of its powers.
+If your field rounds, give it two more members, as `Floats` has.
+- `divide_by_nonzero` divides one value by another. Without it, a workspace multiplies by the inverse, which rounds twice, so a/a may not be 1.
+- With `exponent_as_count`, its whole powers are multiplied out. Without that, rounding errors can swamp any of its powers.
 
 ## What's proved
 The proofs are for any field whose members have no effects and always return, and whose `is_zero` is true of its `zero`. proved.stet has the results that span several calls.
@@ -190,7 +193,7 @@ A coefficient is *known* once it has been given or worked out, as `known_count` 
 
 **No hang or crash**
 - Every call on a workspace ends, and doesn't panic, unless it's given a handle from another workspace, a series outgrows 2^56 coefficients, or memory runs out.
-- That leaves out the field's own arithmetic. The `invert` of `Residues` and of `Rationals` panics on zero, but a workspace calls it in just one place, which is proved never to pass it a zero.
+- That leaves out the field's own arithmetic. The `invert` of `Residues` and of `Rationals` panics on zero, but a workspace inverts in just one place and divides in one other, and both are proved never to do so by zero.
 
 `stet add` doesn't try the longer proofs, so it still reports some loops, guards and calls of `panic`. The proofs above cover them, apart from the panics for a foreign handle, for the count of coefficients and in the fields.
 

@@ -18,6 +18,9 @@ pub trait Field: Owned {
   // A workspace never passes this a value for which is_zero is true.
   invert(self, a: Self.Value) -> Self.Value
 
+  // Returns a/b. A field that rounds should have its own, since this one would round twice.
+  divide_by_nonzero(self, a: Self.Value, b: Self.Value) -> Self.Value { @multiply(a, @invert(b)) }
+
   // Returns the sum of n ones.
   from_int(self, n: Int) -> Self.Value {
     var total = @zero(), step = if n < 0 { @negate(@one()) } else { @one() }, rest = n
@@ -52,6 +55,7 @@ pub Floats is Field {
   fn negate(self, a: F64) -> F64 { -a }
   fn multiply(self, a: F64, b: F64) -> F64 { a * b }
   fn invert(self, a: F64) -> F64 { 1.0 / a }
+  fn divide_by_nonzero(self, a: F64, b: F64) -> F64 { a / b }
   fn from_int(self, n: Int) -> F64 { F64(n) }
 
   fn exponent_as_count(self, exponent: F64) -> Size? {

@@ -34,7 +34,7 @@ pub proof fn derivative_undoes_integral<F: Field>(
 
   (index, given) = (field.from_int(n + 1), value(field, graph.terms(a), n))
   quotient = value(field, graph.terms(integral), n + 1)
-  held_is_equal(field, field.multiply(given, field.invert(index)))
+  held_is_equal(field, field.divide_by_nonzero(given, index))
   held_is_equal(field, field.multiply(index, quotient))
   quotient_cancels(field, index, given, quotient)
 }

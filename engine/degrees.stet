@@ -68,6 +68,6 @@ proof fn product_ends<F: Field>(
   prove every n in 0..graph.terms(id).size {
     if n > a_degree + b_degree { graph.terms(id).at(n) is none }
   } by {
-    product_sum_trims(field, graph.terms(a), graph.terms(b), n, 0, 0, n + 1)
+    product_sum_trims(field, graph.terms(a), graph.terms(b), n, 0, 0, n + 1, field.zero())
   }
 }

@@ -5,7 +5,7 @@ import ./demand { is_ready }
 import ./graph { Graph, Id }
 import ./sums {
   held, knows_zero, nonlinear_sum, nonlinear_sums_agree, plus_term, product_sum, product_sums_agree,
-  weighted_sum, weighted_sums_agree,
+  sum_onto, weighted_sum, weighted_sums_agree,
 }
 import ./terms { Terms, keeps_leading_zeros }
 
@@ -54,7 +54,7 @@ pub spec fn reciprocal_formula<F: Field>(
   field.negate(field.multiply(product_sum(field, a, r, n, 1, n + 1), value(field, r, 0)))
 }
 
-// If b starts with k zeros, q[n] = (a[n + k] - (b[k + 1]·q[n - 1] + … + b[n + k]·q[0]))/b[k].
+// If b starts with k zeros, q[n] = -(-a[n + k] + q[0]·b[n + k] + … + q[n - 1]·b[k + 1])/b[k].
 pub spec fn quotient_formula<F: Field>(
   field: F,
   a: Terms<F.Value>,
@@ -63,9 +63,9 @@ pub spec fn quotient_formula<F: Field>(
   n: Int,
 ) -> F.Value {
   k = b.leading_zeros
-  rest = product_sum(field, b, q, n + k, k + 1, n + k + 1)
-  left_over = field.add(value(field, a, n + k), field.negate(rest))
-  field.multiply(left_over, field.invert(value(field, b, k)))
+  minus_a = field.negate(value(field, a, n + k))
+  left_over = field.negate(sum_onto(field, q, b, n + k, 0, n, minus_a))
+  field.divide_by_nonzero(left_over, value(field, b, k))
 }
 
 // Coefficient n of outer[0] + outer[1]·inner + outer[2]·inner² + …
@@ -163,7 +163,7 @@ pub spec fn divided<F: Field>(
   indexes: Terms<F.Value>,
   n: Int,
 ) -> F.Value {
-  field.multiply(total, field.invert(value(field, indexes, n)))
+  field.divide_by_nonzero(total, value(field, indexes, n))
 }
 
 // Whether a coefficient was given, or else has all that its formula needs, and is that formula.
@@ -209,22 +209,25 @@ pub proof fn formulas_agree<F: Field>(
       n,
       0,
       n + 1,
+      field.zero(),
     )
   } else if graph.definition(id) is :reciprocal(a) {
-    product_sums_agree(field, graph.terms(a), own, other.terms(a), other_own, n, 1, n + 1)
-  } else if graph.definition(id) is :quotient(_, b) {
-    k = graph.terms(b).leading_zeros
-    prove other.terms(b).leading_zeros == k
     product_sums_agree(
       field,
-      graph.terms(b),
+      graph.terms(a),
       own,
-      other.terms(b),
+      other.terms(a),
       other_own,
-      n + k,
-      k + 1,
-      n + k + 1,
+      n,
+      1,
+      n + 1,
+      field.zero(),
     )
+  } else if graph.definition(id) is :quotient(a, b) {
+    k = graph.terms(b).leading_zeros
+    prove other.terms(b).leading_zeros == k
+    minus_a = field.negate(value(field, graph.terms(a), n + k))
+    product_sums_agree(field, own, graph.terms(b), other_own, other.terms(b), n + k, 0, n, minus_a)
   } else if graph.definition(id) is :composition(a, b) {
     nonlinear_sums_agree(
       field,

@@ -8,7 +8,7 @@ import ./laws {
   are_equal, held_is_equal, inverse_is_nonzero, is_exact, laws, remainder_cancels, solution_cancels,
   zero_is_zero,
 }
-import ./sums { is_settled, nonlinear_sum, plus_term, product_sum, product_sum_trims }
+import ./sums { is_settled, nonlinear_sum, plus_term, product_sum, product_sum_trims, sum_onto }
 import ./terms { Terms }
 
 // Coefficient n of x to this power.
@@ -49,6 +49,9 @@ pub proof fn times_reciprocal_is_one<F: Field>(
     prove field.is_zero(product_sum(field, operand, own, n, 0, n + 1)) by {
       term = field.multiply(constant, value(field, own, n))
       laws(field, field.zero(), term, rest)
+      laws(field, field.zero(), constant, rest)
+      laws(field, term, field.zero(), rest)
+      laws(field, rest, field.zero(), rest)
     }
   }
 }
@@ -75,7 +78,7 @@ pub proof fn times_divisor_is_dividend<F: Field>(
   prove is_right(field, graph, product, n)
   prove is_right(field, graph, q, 0)
   product_sum_commutes(field, divisor, own, n, 0, n + 1)
-  product_sum_trims(field, divisor, own, n, k, n + 1, n + 1)
+  product_sum_trims(field, own, divisor, n, 0, n - k + 1, n + 1, field.zero())
   held_is_equal(field, product_sum(field, divisor, own, n, 0, n + 1))
   if n >= k {
     // As b[k] isn't zero, the product has waited for q[n - k].
@@ -85,7 +88,7 @@ pub proof fn times_divisor_is_dividend<F: Field>(
   }
 }
 
-// With q[n - k] as its formula gives it, the terms of (b·q)[n] add up to a[n].
+// With q[n - k] as its formula gives it, the terms of (q·b)[n] add up to a[n].
 proof fn quotient_term_fits<F: Field>(
   field: F,
   a: Terms<F.Value>,
@@ -98,24 +101,20 @@ proof fn quotient_term_fits<F: Field>(
   require is_exact(field), n >= k, not field.is_zero(value(field, b, k))
   require are_equal(field, value(field, q, n - k), quotient_formula(field, a, b, q, n - k))
 
-  claim are_equal(field, product_sum(field, b, q, n, k, n + 1), value(field, a, n))
+  claim are_equal(field, product_sum(field, q, b, n, 0, n - k + 1), value(field, a, n))
 
   (zero, leading, found) = (field.zero(), value(field, b, k), value(field, q, n - k))
-  term = field.multiply(leading, found)
+  (rest, term) = (product_sum(field, q, b, n, 0, n - k), field.multiply(found, leading))
   zero_is_zero(field)
-  prove identical(plus_term(field, zero, b.at(k), q.at(n - k)), field.add(term, zero)) by {
+  prove are_equal(field, plus_term(field, rest, q.at(n - k), b.at(k)), field.add(rest, term)) by {
     laws(field, zero, leading, zero)
-    laws(field, zero, term, zero)
+    laws(field, rest, zero, zero)
   }
 
-  product_sum_splits(field, b, q, n, k, n + 1)
-  remainder_cancels(
-    field,
-    leading,
-    value(field, a, n),
-    product_sum(field, b, q, n, k + 1, n + 1),
-    found,
-  )
+  minus_a = field.negate(value(field, a, n))
+  excess = sum_onto(field, q, b, n, 0, n - k, minus_a)
+  start_is_added(field, q, b, n, n - k, minus_a)
+  remainder_cancels(field, leading, value(field, a, n), rest, excess, found)
 }
 
 pub proof fn of_reversion_is_x<F: Field>(
@@ -139,6 +138,32 @@ pub proof fn of_reversion_is_x<F: Field>(
     inverse_is_nonzero(field, linear)
     solution_cancels(field, linear, nonlinear_sum(field, operand, own, n, n + 1))
   }
+}
+
+// Adding the terms to a value one at a time is the same as adding their sum.
+proof fn start_is_added<F: Field>(
+  field: F,
+  a: Terms<F.Value>,
+  b: Terms<F.Value>,
+  n: Int,
+  to: Int,
+  start: F.Value,
+) {
+  require is_exact(field)
+  claim identical(
+    field.add(sum_onto(field, a, b, n, 0, to, start), field.zero()),
+    field.add(start, product_sum(field, a, b, n, 0, to)),
+  )
+
+  if to <= 0 { return }
+  i = to - 1
+  start_is_added(field, a, b, n, i, start)
+  (zero, term) = (field.zero(), field.multiply(value(field, a, i), value(field, b, n - i)))
+  earlier = sum_onto(field, a, b, n, 0, i, start)
+  laws(field, earlier, term, zero)
+  laws(field, earlier, zero, term)
+  laws(field, term, zero, zero)
+  laws(field, start, product_sum(field, a, b, n, 0, i), term)
 }
 
 // A sum is its first term, plus the rest.

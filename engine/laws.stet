@@ -19,6 +19,8 @@ pub spec fn obeys_laws<F: Field>(field: F, a: F.Value, b: F.Value, c: F.Value) -
     and field.is_zero(a) == identical(tidy, zero)
     and identical(if field.is_zero(a) { product } else { zero }, zero)
     and (field.is_zero(a) or identical(field.multiply(a, field.invert(a)), one))
+    and (field.is_zero(b)
+      or identical(field.divide_by_nonzero(a, b), field.multiply(a, field.invert(b))))
     and identical(field.add(one, zero), one)
     and not field.is_zero(one)
 }
@@ -98,36 +100,54 @@ pub proof fn products_are_equal<F: Field>(field: F, factor: F.Value, a: F.Value,
 // divisor·(a/divisor) = a
 pub proof fn quotient_cancels<F: Field>(field: F, divisor: F.Value, a: F.Value, quotient: F.Value) {
   require is_exact(field), not field.is_zero(divisor)
-  require are_equal(field, quotient, field.multiply(a, field.invert(divisor)))
+  require are_equal(field, quotient, field.divide_by_nonzero(a, divisor))
   claim are_equal(field, field.multiply(divisor, quotient), a)
 
   inverse = field.invert(divisor)
+  laws(field, a, divisor, a)
   products_are_equal(field, divisor, quotient, field.multiply(a, inverse))
   laws(field, divisor, inverse, a)
   laws(field, a, inverse, divisor)
   laws(field, a, field.zero(), a)
 }
 
-// divisor·((a - rest)/divisor) + rest = a
+// rest + (-(-a + rest)/divisor)·divisor = a
 pub proof fn remainder_cancels<F: Field>(
   field: F,
   divisor: F.Value,
   a: F.Value,
   rest: F.Value,
+  excess: F.Value,
   quotient: F.Value,
 ) {
   require is_exact(field), not field.is_zero(divisor)
+  require identical(field.add(excess, field.zero()), field.add(field.negate(a), rest))
+  require are_equal(field, quotient, field.divide_by_nonzero(field.negate(excess), divisor))
+  claim are_equal(field, field.add(rest, field.multiply(quotient, divisor)), a)
 
-  spec left_over = field.add(a, field.negate(rest))
-  spec term = field.add(field.multiply(divisor, quotient), field.zero())
+  (zero, left_over, term) = (field.zero(), field.negate(excess), field.multiply(quotient, divisor))
+  prove identical(field.add(rest, term), field.add(rest, left_over)) by {
+    quotient_cancels(field, divisor, left_over, quotient)
+    laws(field, quotient, divisor, zero)
+    laws(field, rest, term, zero)
+    laws(field, rest, left_over, zero)
+  }
 
-  require are_equal(field, quotient, field.multiply(left_over, field.invert(divisor)))
+  prove identical(field.add(a, excess), field.add(rest, zero)) by {
+    laws(field, a, excess, zero)
+    laws(field, a, field.negate(a), rest)
+    laws(field, rest, zero, zero)
+  }
 
-  claim are_equal(field, field.add(term, rest), a)
+  prove identical(field.add(field.add(rest, zero), left_over), field.add(rest, left_over)) by {
+    laws(field, rest, zero, left_over)
+    laws(field, zero, left_over, zero)
+    laws(field, rest, left_over, zero)
+  }
 
-  quotient_cancels(field, divisor, left_over, quotient)
-  laws(field, a, field.negate(rest), rest)
-  laws(field, rest, field.negate(rest), rest)
+  laws(field, a, excess, left_over)
+  laws(field, excess, zero, zero)
+  laws(field, a, zero, zero)
 }
 
 // (rest + divisor·a)/divisor - rest/divisor = a
@@ -140,15 +160,14 @@ pub proof fn rest_cancels<F: Field>(
 ) {
   require is_exact(field), not field.is_zero(divisor)
 
-  spec inverse = field.invert(divisor)
   spec term = field.multiply(divisor, a)
-  spec part = field.multiply(rest, inverse)
+  spec part = field.divide_by_nonzero(rest, divisor)
 
-  require are_equal(field, b, field.multiply(field.add(rest, term), inverse))
+  require are_equal(field, b, field.divide_by_nonzero(field.add(rest, term), divisor))
 
   claim are_equal(field, field.add(b, field.negate(part)), a)
 
-  (zero, minus) = (field.zero(), field.negate(part))
+  (zero, minus, inverse) = (field.zero(), field.negate(part), field.invert(divisor))
   undone = field.multiply(term, inverse)
   prove identical(undone, field.add(a, zero)) by {
     laws(field, divisor, a, inverse)
@@ -156,6 +175,8 @@ pub proof fn rest_cancels<F: Field>(
   }
 
   prove identical(field.add(b, zero), field.add(undone, part)) by {
+    laws(field, rest, divisor, rest)
+    laws(field, field.add(rest, term), divisor, rest)
     laws(field, inverse, rest, term)
     laws(field, inverse, term, rest)
     laws(field, inverse, field.add(rest, term), rest)

@@ -1,7 +1,7 @@
 // One coefficient of a product: what it needs of the two factors, and its value.
 
 import ../fields { Field }
-import ./sums { is_settled, product_sum, product_sum_trims, weighted_sum, weighted_sum_trims }
+import ./sums { is_settled, product_sum_trims, sum_onto, weighted_sum, weighted_sum_trims }
 import ./terms { Terms }
 
 // The factor that has to be worked out further.
@@ -41,7 +41,7 @@ pub spec fn are_settled<V: Owned + Copy>(left: Terms<V>, right: Terms<V>, n: Int
 }
 
 // Returns the sum of left[i]·right[n - i], over the terms whose factors are both known. If there's
-// no shortfall, that's coefficient n of the product.
+// no shortfall, that's coefficient n of the product. The terms are added to `start`, if it's given.
 //
 // A term with a zero factor is left out, and the rest are added in order of i. So even with
 // rounding or infinities, the result doesn't depend on how much more happens to be known.
@@ -50,21 +50,23 @@ pub fn convolve<F: Field>(
   left: Terms<F.Value>,
   right: Terms<F.Value>,
   n: Size,
+  take start: F.Value? = none,
 ) -> F.Value {
-  claim identical(result, product_sum(field, left, right, n, 0, n + 1))
+  spec initial = (old start) else field.zero()
+  claim identical(result, sum_onto(field, left, right, n, 0, n + 1, initial))
 
   first = max(left.leading_zeros, n + 1 - right.end())
   end = min(left.end(), n + 1 - right.leading_zeros)
-  var total = field.zero()
+  var total = start else field.zero()
   for i in first..end {
-    invariant identical(total, product_sum(field, left, right, n, first, i))
+    invariant identical(total, sum_onto(field, left, right, n, first, i, initial))
 
     if left.nonzero(i) is some(a) and right.nonzero(n - i) is some(b) {
       total = field.add(total, field.multiply(a, b))
     }
   }
 
-  proof product_sum_trims(field, left, right, n, first, end, n + 1)
+  proof product_sum_trims(field, left, right, n, first, end, n + 1, initial)
   total
 }
 

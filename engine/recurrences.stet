@@ -91,7 +91,7 @@ fn next_of_reciprocal<F: Field>(field: F, a: Terms<F.Value>, r: Terms<F.Value>) 
   claim identical(result, reciprocal_formula(field, a, r, r.size))
 
   if r.size == 0 { return inverse_at(field, a, 0) }
-  proof product_sum_trims(field, a, r, r.size, 1, r.size + 1, r.size + 1)
+  proof product_sum_trims(field, a, r, r.size, 1, r.size + 1, r.size + 1, field.zero())
   field.negate(field.multiply(convolve(field, a, r, r.size), value_at(field, r, 0)))
 }
 
@@ -108,9 +108,12 @@ fn next_of_quotient<F: Field>(
 
   k = b.leading_zeros
   at = q.size + k
-  proof product_sum_trims(field, b, q, at, k + 1, at + 1, at + 1)
-  left_over = field.add(value_at(field, a, at), field.negate(convolve(field, b, q, at)))
-  field.multiply(left_over, inverse_at(field, b, k))
+
+  // As in long division, the terms come off a one at a time. Their sum alone might need rounding.
+  minus_a = field.negate(value_at(field, a, at))
+  proof product_sum_trims(field, q, b, at, 0, q.size, at + 1, minus_a)
+  left_over = field.negate(convolve(field, q, b, at, start: minus_a))
+  divide_at(field, left_over, b, k)
 }
 
 fn next_of_composition<F: Field>(
@@ -165,7 +168,7 @@ fn next_of_integral<F: Field>(
   claim identical(result, integral_formula(field, a, indexes, n))
 
   if n == 0 { return field.zero() }
-  field.multiply(value_at(field, a, n - 1), inverse_at(field, indexes, n))
+  divide_at(field, value_at(field, a, n - 1), indexes, n)
 }
 
 // Solves e' = a'·e for e[n].
@@ -180,7 +183,7 @@ fn next_of_exponential<F: Field>(
 
   n = e.size
   if n == 0 { return field.one() }
-  field.multiply(convolve_weighted(field, indexes, a, e, n), inverse_at(field, indexes, n))
+  divide_at(field, convolve_weighted(field, indexes, a, e, n), indexes, n)
 }
 
 // Solves l'·(1 + a) = a' for l[n].
@@ -195,7 +198,7 @@ fn next_of_logarithm<F: Field>(
 
   n = l.size
   if n == 0 { return field.zero() }
-  rest = field.multiply(convolve_weighted(field, indexes, l, a, n), inverse_at(field, indexes, n))
+  rest = divide_at(field, convolve_weighted(field, indexes, l, a, n), indexes, n)
   field.add(value_at(field, a, n), field.negate(rest))
 }
 
@@ -215,12 +218,19 @@ fn next_of_power<F: Field>(
   if n == 0 { return field.one() }
   right = field.multiply(c, convolve_weighted(field, indexes, a, p, n))
   rest = convolve_weighted(field, indexes, p, a, n)
-  field.multiply(field.add(right, field.negate(rest)), inverse_at(field, indexes, n))
+  divide_at(field, field.add(right, field.negate(rest)), indexes, n)
 }
 
-// Nothing else inverts a value, so a field is never asked to invert zero.
+// Only this and `divide_at` invert or divide, so a field is never asked to divide by zero.
 fn inverse_at<F: Field>(field: F, terms: Terms<F.Value>, index: Int) -> F.Value {
   proved require terms.at(index) is not none
 
   field.invert(value_at(field, terms, index))
+}
+
+// total/terms[index]
+fn divide_at<F: Field>(field: F, total: F.Value, terms: Terms<F.Value>, index: Int) -> F.Value {
+  proved require terms.at(index) is not none
+
+  field.divide_by_nonzero(total, value_at(field, terms, index))
 }

@@ -33,11 +33,24 @@ pub spec fn product_sum<F: Field>(
   from: Int,
   to: Int,
 ) -> F.Value {
+  sum_onto(field, a, b, n, from, to, field.zero())
+}
+
+// The same terms, added to `start` one at a time.
+pub spec fn sum_onto<F: Field>(
+  field: F,
+  a: Terms<F.Value>,
+  b: Terms<F.Value>,
+  n: Int,
+  from: Int,
+  to: Int,
+  start: F.Value,
+) -> F.Value {
   decreases to - from
 
-  if to <= from { return field.zero() }
+  if to <= from { return start }
   i = to - 1
-  plus_term(field, product_sum(field, a, b, n, from, i), a.at(i), b.at(n - i))
+  plus_term(field, sum_onto(field, a, b, n, from, i, start), a.at(i), b.at(n - i))
 }
 
 // The sum of weights[i]·a[i]·b[n - i], for i in from..to.
@@ -116,15 +129,18 @@ pub proof fn product_sum_trims<F: Field>(
   from: Int,
   to: Int,
   count: Int,
+  start: F.Value,
 ) {
   require from >= 0
   require every i in 0..count { from <= i < to or a.at(i) is none or b.at(n - i) is none }
   claim identical(
-    product_sum(field, a, b, n, 0, count),
-    product_sum(field, a, b, n, from, min(to, count)),
+    sum_onto(field, a, b, n, 0, count, start),
+    sum_onto(field, a, b, n, from, min(to, count), start),
   )
 
-  if count > 0 { product_sum_trims(field, a, b, n, from, to, count - 1) }
+  if count > 0 {
+    product_sum_trims(field, a, b, n, from, to, count - 1, start)
+  }
 }
 
 // So they can with weights.
@@ -225,6 +241,7 @@ pub proof fn product_sums_agree<F: Field>(
   n: Int,
   from: Int,
   to: Int,
+  start: F.Value,
 ) {
   require a.agrees(other_a), b.agrees(other_b)
   require every i in from..to {
@@ -232,13 +249,13 @@ pub proof fn product_sums_agree<F: Field>(
   }
 
   claim identical(
-    product_sum(field, a, b, n, from, to),
-    product_sum(field, other_a, other_b, n, from, to),
+    sum_onto(field, a, b, n, from, to, start),
+    sum_onto(field, other_a, other_b, n, from, to, start),
   )
   decreases to - from
 
   if from < to {
-    product_sums_agree(field, a, b, other_a, other_b, n, from, to - 1)
+    product_sums_agree(field, a, b, other_a, other_b, n, from, to - 1, start)
   }
 }
 

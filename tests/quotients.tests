@@ -47,6 +47,27 @@ test "the field says what's zero" {
   expect shown(edit modular, residues, 8) == "1 4 1 4 1 4 1 4"
 }
 
+// README.md's field, which has only the members that every field needs.
+data Bits {}
+
+Bits is Field {
+  Value = Bool
+
+  fn zero(self) -> Bool { false }
+  fn one(self) -> Bool { true }
+  fn is_zero(self, a: Bool) -> Bool { not a }
+  fn add(self, a: Bool, b: Bool) -> Bool { a != b }
+  fn negate(self, a: Bool) -> Bool { a }
+  fn multiply(self, a: Bool, b: Bool) -> Bool { a and b }
+  fn invert(self, a: Bool) -> Bool { a }
+}
+
+test "a field needn't say how to divide" {
+  var space = Workspace.new(Bits {})
+  q = ratio(edit space, [0, 1], [0, 1, 1, 1])
+  expect space.coefficients(q, 6) == [true, true, false, true, true, false]
+}
+
 test "with floats, only an exact 0 is cancelled" {
   var space = Workspace.new(Floats {})
   a = space.polynomial([0.0, 0.5])
