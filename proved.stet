@@ -370,9 +370,12 @@ pub fn count_trees<F: Field>(
 // So the identities hold modulo any prime.
 pub proof fn residues_are_exact(field: Residues) { claim is_exact(field) }
 
-// The limit only keeps generated calls quick.
+// The limit only keeps generated calls quick. Every Rational that a caller can make is in lowest
+// terms, but its type doesn't say so, since testing that would take a gcd for each one.
 pub type ShortRational = Rational
-  where it.numerator.magnitude.limbs.size <= 4 and it.denominator.limbs.size <= 4
+  where it.numerator.magnitude.limbs.size <= 4
+    and it.denominator.limbs.size <= 4
+    and it.numerator.magnitude.gcd(it.denominator).limbs == [1]
 
 // This can't be proved, since it rests on the gcd of `big`, which is only tested itself.
 pub fn rationals_are_exact(_a: ShortRational, _b: ShortRational, _c: ShortRational) {

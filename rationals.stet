@@ -32,25 +32,46 @@ pub fn Rational.of_integers(numerator: Integer, denominator: Integer) -> Rationa
 }
 
 fn lowest_terms(take numerator: Integer, take denominator: Nat) -> Rational {
-  // Counting problems stay among whole numbers, and needn't pay for a gcd.
   if is_one(denominator) { return Rational { numerator, denominator } }
+  cancel(numerator, denominator, numerator.magnitude.gcd(denominator))
+}
 
-  common = numerator.magnitude.gcd(denominator)
+// Divides both by a factor that they have in common.
+fn cancel(take numerator: Integer, take denominator: Nat, common: Nat) -> Rational {
+  if is_one(common) { return fraction(numerator, denominator) }
+
   magnitude = quotient(numerator.magnitude, common)
-  reduced = quotient(denominator, common)
-  if reduced.is_zero() {
-    panic("a denominator is a multiple of its gcd with the numerator")
+  fraction(
+    Integer.from_sign_and_magnitude(numerator.negative, magnitude),
+    quotient(denominator, common),
+  )
+}
+
+fn fraction(take numerator: Integer, take denominator: Nat) -> Rational {
+  if denominator.is_zero() {
+    panic("a denominator is a multiple of what's cancelled from it")
   }
 
-  Rational {
-    numerator: Integer.from_sign_and_magnitude(numerator.negative, magnitude),
-    denominator: reduced,
-  }
+  Rational { numerator, denominator }
+}
+
+fn whole(take numerator: Integer) -> Rational {
+  Rational { numerator, denominator: Nat.from_u64(1) }
 }
 
 fn is_one(n: Nat) -> Bool { n.limbs == [1] }
 
+// Counting problems stay among whole numbers, and needn't pay for a gcd.
+fn are_whole(a: Rational, b: Rational) -> Bool { is_one(a.denominator) and is_one(b.denominator) }
+
+// A gcd takes time in proportion to the product of the two sizes. So reducing a result is quick if
+// its denominator is short. Otherwise it's quicker to look for common factors in the operands.
+fn have_short_denominators(a: Rational, b: Rational) -> Bool {
+  a.denominator.limbs.size == 1 and b.denominator.limbs.size == 1
+}
+
 fn quotient(n: Nat, common: Nat) -> Nat {
+  if is_one(common) { return n }
   (n.div_rem(common) else panic("a denominator's divisor isn't zero")).quotient
 }
 
@@ -66,18 +87,25 @@ pub Rationals is Field {
   fn zero(self) -> Rational { @from_int(0) }
   fn one(self) -> Rational { @from_int(1) }
   fn is_zero(self, a: Rational) -> Bool { a.numerator.is_zero() }
-
-  fn from_int(self, n: Int) -> Rational {
-    Rational { numerator: Integer.from_int(n), denominator: Nat.from_u64(1) }
-  }
+  fn from_int(self, n: Int) -> Rational { whole(Integer.from_int(n)) }
 
   fn add(self, a: Rational, b: Rational) -> Rational {
+    if are_whole(a, b) { return whole(a.numerator.add(b.numerator)) }
+    if @is_zero(a) { return b }  // Every sum of products starts so.
     if a.denominator == b.denominator {
       return lowest_terms(a.numerator.add(b.numerator), a.denominator)
     }
 
-    numerator = times(a.numerator, b.denominator).add(times(b.numerator, a.denominator))
-    lowest_terms(numerator, a.denominator.mul(b.denominator))
+    if have_short_denominators(a, b) {
+      numerator = times(a.numerator, b.denominator).add(times(b.numerator, a.denominator))
+      return lowest_terms(numerator, a.denominator.mul(b.denominator))
+    }
+
+    // Over the least common denominator, only a factor that both denominators have can cancel.
+    common = a.denominator.gcd(b.denominator)
+    (a_only, b_only) = (quotient(a.denominator, common), quotient(b.denominator, common))
+    numerator = times(a.numerator, b_only).add(times(b.numerator, a_only))
+    cancel(numerator, a_only.mul(b.denominator), numerator.magnitude.gcd(common))
   }
 
   fn negate(self, a: Rational) -> Rational {
@@ -85,7 +113,15 @@ pub Rationals is Field {
   }
 
   fn multiply(self, a: Rational, b: Rational) -> Rational {
-    lowest_terms(a.numerator.mul(b.numerator), a.denominator.mul(b.denominator))
+    if are_whole(a, b) { return whole(a.numerator.mul(b.numerator)) }
+    if have_short_denominators(a, b) {
+      return lowest_terms(a.numerator.mul(b.numerator), a.denominator.mul(b.denominator))
+    }
+
+    // A numerator can only cancel with the other fraction's denominator.
+    left = lowest_terms(a.numerator, b.denominator)
+    right = lowest_terms(b.numerator, a.denominator)
+    fraction(left.numerator.mul(right.numerator), left.denominator.mul(right.denominator))
   }
 
   fn invert(self, a: Rational) -> Rational {

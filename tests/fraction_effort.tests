@@ -5,7 +5,7 @@ import random
 import series { Series, Workspace }
 import tasks
 import ../rationals { Rational, Rationals }
-import ./helpers { exact_workspace }
+import ./helpers { exact_workspace, fraction }
 
 const terms = 80
 
@@ -23,7 +23,7 @@ type Simple =
 
 fn short_fraction(edit rng: random.Rng) -> Rational {
   (sign, low, high) = (1 - 2 * rng.below(2), 1 << 61, 1 << 62)
-  Rational.of(sign * rng.between(low, high), rng.between(low, high)) else panic("it isn't over 0")
+  fraction(sign * rng.between(low, high), rng.between(low, high))
 }
 
 fn build(edit space: Workspace<Rationals>, kind: Simple, seed: u32) -> Series {

@@ -1,8 +1,12 @@
 import series { Series, Workspace }
 import ../fields { Field }
-import ../rationals { Rationals }
+import ../rationals { Rational, Rationals }
 
 pub fn exact_workspace() -> Workspace<Rationals> { Workspace.new(Rationals {}) }
+
+pub fn fraction(numerator: Int, denominator: Int) -> Rational {
+  Rational.of(numerator, denominator) else panic("the denominator isn't zero")
+}
 
 // Returns a series' first coefficients, with a space between each two.
 pub fn shown<F: Field of Shown>(edit space: Workspace<F>, series: Series, count: Size) -> Text {

@@ -1,11 +1,6 @@
 import series { Problem, Workspace }
 import ../fields { Floats, Residues }
-import ../rationals { Rational }
-import ./helpers { exact_workspace, shown }
-
-fn fraction(numerator: Int, denominator: Int) -> Rational {
-  Rational.of(numerator, denominator) else panic("the denominator isn't zero")
-}
+import ./helpers { exact_workspace, fraction, shown }
 
 test "the powers of 1 - 4x are the binomial series" {
   var space = exact_workspace()
