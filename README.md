@@ -95,7 +95,7 @@ With floats that works for λ up to about 700, and beyond that exp(λx) overflow
 
 10,000 terms of a dense series to the power of a billion take about 4 s.
 
-**Any other exponent can give wrong numbers, with no error.** That's one that's fractional, negative or over a billion. Rounding errors, even those in the operand, can grow faster than the true coefficients. Coefficient 30 of exp(20x) to the power 1/2 comes out as −53.6, for a true 0.00377. Some such powers are fine, such as √(1 − 4x), but check yours another way, or use `Rationals`. A reciprocal is no safer than the power −1.
+**Any other exponent can give wrong numbers, with no error.** That's one that's fractional, negative or over a billion. Rounding errors, even those in the operand, can grow faster than the true coefficients. Coefficient 30 of exp(20x) to the power 1/2 comes out as −8.6, for a true 0.00377. Some such powers are fine, such as √(1 − 4x), but check yours another way, or use `Rationals`. A reciprocal is no safer than the power −1.
 
 **A large power can overflow,** and gives infinity or NaN with no error. Taking the constant out makes that likelier: (0.1 + 0.6x + 0.3x²)^c has only probabilities, but (1 + 6x + 3x²)^c overflows from c = 310. Then leave the constant in, and square the series repeatedly with `product`.
 

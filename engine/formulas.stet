@@ -4,8 +4,8 @@ import ../fields { Field }
 import ./demand { is_ready }
 import ./graph { Graph, Id }
 import ./sums {
-  held, knows_zero, nonlinear_sum, nonlinear_sums_agree, plus_term, product_sum, product_sums_agree,
-  sum_onto, weighted_sum, weighted_sums_agree,
+  exponent_sum, exponent_sums_agree, held, knows_zero, nonlinear_sum, nonlinear_sums_agree,
+  plus_term, product_sum, product_sums_agree, sum_onto, weighted_sum, weighted_sums_agree,
 }
 import ./terms { Terms, keeps_leading_zeros }
 
@@ -141,7 +141,7 @@ pub spec fn logarithm_formula<F: Field>(
   field.add(value(field, a, n), field.negate(rest))
 }
 
-// For p = (1 + a)^c, p[0] = 1, and p[n] = (c·Σ i·a[i]·p[n - i] - Σ i·p[i]·a[n - i])/n.
+// For p = (1 + a)^c, p[0] = 1, and p[n] = (Σ (c·i - (n - i))·a[i]·p[n - i])/n.
 pub spec fn power_formula<F: Field>(
   field: F,
   a: Terms<F.Value>,
@@ -151,9 +151,7 @@ pub spec fn power_formula<F: Field>(
   n: Int,
 ) -> F.Value {
   if n == 0 { return field.one() }
-  added = field.multiply(c, weighted_sum(field, indexes, a, p, n, 0, n + 1))
-  taken = weighted_sum(field, indexes, p, a, n, 0, n + 1)
-  divided(field, field.add(added, field.negate(taken)), indexes, n)
+  divided(field, exponent_sum(field, c, indexes, a, p, n, 0, n + 1), indexes, n)
 }
 
 // total/n
@@ -242,9 +240,20 @@ pub proof fn formulas_agree<F: Field>(
     prove graph.terms(b).at(n) is none or (graph.terms(a).has(1) and other.terms(a).has(1))
   } else if graph.definition(id) is :reversion(a) and n >= 2 {
     nonlinear_sums_agree(field, graph.terms(a), own, other.terms(a), other_own, n, n + 1)
-  } else if graph.definition(id) is :exponential(a, indexes)
-      | :logarithm(a, indexes)
-      | :power(a, _, indexes) {
+  } else if graph.definition(id) is :power(a, exponent, indexes) {
+    exponent_sums_agree(
+      field,
+      value(field, graph.terms(exponent), 0),
+      graph.terms(indexes),
+      graph.terms(a),
+      own,
+      other.terms(indexes),
+      other.terms(a),
+      other_own,
+      n,
+      n + 1,
+    )
+  } else if graph.definition(id) is :exponential(a, indexes) | :logarithm(a, indexes) {
     (operand, weights) = (graph.terms(a), graph.terms(indexes))
     (other_operand, other_weights) = (other.terms(a), other.terms(indexes))
     weighted_sums_agree(

@@ -1,7 +1,10 @@
 // One coefficient of a product: what it needs of the two factors, and its value.
 
 import ../fields { Field }
-import ./sums { is_settled, product_sum_trims, sum_onto, weighted_sum, weighted_sum_trims }
+import ./sums {
+  exponent_sum, exponent_sum_trims, is_settled, product_sum_trims, sum_onto, weighted_sum,
+  weighted_sum_trims,
+}
 import ./terms { Terms }
 
 // The factor that has to be worked out further.
@@ -96,5 +99,38 @@ internal fn convolve_weighted<F: Field>(
   }
 
   proof weighted_sum_trims(field, weights, left, right, n, first, end, n + 1)
+  total
+}
+
+// Like `convolve`, with term i multiplied by c·i - (n - i). It gives coefficient n of
+// x·(c·left'·right - left·right'). As two sums, that would end by subtracting two values that
+// nearly cancel, which is slow for long fractions.
+internal fn convolve_with_exponent<F: Field>(
+  field: F,
+  c: F.Value,
+  indexes: Terms<F.Value>,
+  left: Terms<F.Value>,
+  right: Terms<F.Value>,
+  n: Size,
+) -> F.Value {
+  proved require indexes.has(n)
+  claim identical(result, exponent_sum(field, c, indexes, left, right, n, 0, n + 1))
+
+  first = max(left.leading_zeros, n + 1 - right.end())
+  end = min(left.end(), n + 1 - right.leading_zeros)
+  var total = field.zero()
+  for i in first..end {
+    invariant identical(total, exponent_sum(field, c, indexes, left, right, n, first, i))
+
+    if indexes.nonzero(i) is some(index)
+        and left.nonzero(i) is some(a)
+        and right.nonzero(n - i) is some(b) {
+      var weight = field.multiply(c, index)
+      if indexes.nonzero(n - i) is some(rest) { weight = field.add(weight, field.negate(rest)) }
+      total = field.add(total, field.multiply(weight, field.multiply(a, b)))
+    }
+  }
+
+  proof exponent_sum_trims(field, c, indexes, left, right, n, first, end, n + 1)
   total
 }

@@ -8,7 +8,7 @@ import ./formulas {
 }
 import ./graph { Graph, Id }
 import ./powers { PowerTables, Powers, are_powers_of, nonlinear_part }
-import ./product { convolve, convolve_weighted }
+import ./product { convolve, convolve_weighted, convolve_with_exponent }
 import ./soundness { is_sound, stays_consistent, step_is_sound, tables_are_right }
 import ./sums { held, knows_zero, product_sum_trims }
 import ./terms { Terms, unless_zero, value_at }
@@ -203,7 +203,7 @@ fn next_of_logarithm<F: Field>(
 }
 
 // Solves p'·(1 + a) = c·a'·p for p[n]. Going by way of the logarithm would take quadratic work even
-// for a short polynomial. The two sums can nearly cancel, so rounding errors may swamp the result.
+// for a short polynomial. The terms can nearly cancel, so rounding errors may swamp the result.
 fn next_of_power<F: Field>(
   field: F,
   a: Terms<F.Value>,
@@ -216,9 +216,7 @@ fn next_of_power<F: Field>(
 
   n = p.size
   if n == 0 { return field.one() }
-  right = field.multiply(c, convolve_weighted(field, indexes, a, p, n))
-  rest = convolve_weighted(field, indexes, p, a, n)
-  divide_at(field, field.add(right, field.negate(rest)), indexes, n)
+  divide_at(field, convolve_with_exponent(field, c, indexes, a, p, n), indexes, n)
 }
 
 // Only this and `divide_at` invert or divide, so a field is never asked to divide by zero.

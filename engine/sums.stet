@@ -75,6 +75,36 @@ pub spec fn weighted_sum<F: Field>(
   }
 }
 
+// The sum of (c·i - (n - i))·a[i]·b[n - i], for i in from..to, with i and n - i from the indexes.
+pub spec fn exponent_sum<F: Field>(
+  field: F,
+  c: F.Value,
+  indexes: Terms<F.Value>,
+  a: Terms<F.Value>,
+  b: Terms<F.Value>,
+  n: Int,
+  from: Int,
+  to: Int,
+) -> F.Value {
+  decreases to - from
+
+  if to <= from { return field.zero() }
+  i = to - 1
+  total = exponent_sum(field, c, indexes, a, b, n, from, i)
+  if indexes.at(i) is some(index) and a.at(i) is some(x) and b.at(n - i) is some(y) {
+    gain = field.multiply(c, index)
+    weight = if indexes.at(n - i) is some(loss) {
+      field.add(gain, field.negate(loss))
+    } else {
+      gain
+    }
+
+    field.add(total, field.multiply(weight, field.multiply(x, y)))
+  } else {
+    total
+  }
+}
+
 // Coefficient n of inner^k, for k from 1 up.
 pub spec fn power_at<F: Field>(field: F, inner: Terms<F.Value>, k: Int, n: Int) -> F.Value? {
   decreases (k, 1, 0)
@@ -163,6 +193,30 @@ pub proof fn weighted_sum_trims<F: Field>(
 
   if count > 0 {
     weighted_sum_trims(field, weights, a, b, n, from, to, count - 1)
+  }
+}
+
+// And with an exponent.
+pub proof fn exponent_sum_trims<F: Field>(
+  field: F,
+  c: F.Value,
+  indexes: Terms<F.Value>,
+  a: Terms<F.Value>,
+  b: Terms<F.Value>,
+  n: Int,
+  from: Int,
+  to: Int,
+  count: Int,
+) {
+  require from >= 0
+  require every i in 0..count { from <= i < to or a.at(i) is none or b.at(n - i) is none }
+  claim identical(
+    exponent_sum(field, c, indexes, a, b, n, 0, count),
+    exponent_sum(field, c, indexes, a, b, n, from, min(to, count)),
+  )
+
+  if count > 0 {
+    exponent_sum_trims(field, c, indexes, a, b, n, from, to, count - 1)
   }
 }
 
@@ -284,6 +338,35 @@ pub proof fn weighted_sums_agree<F: Field>(
 
   if to > 0 {
     weighted_sums_agree(field, weights, a, b, other_weights, other_a, other_b, n, to - 1)
+  }
+}
+
+// And two sums with an exponent.
+pub proof fn exponent_sums_agree<F: Field>(
+  field: F,
+  c: F.Value,
+  indexes: Terms<F.Value>,
+  a: Terms<F.Value>,
+  b: Terms<F.Value>,
+  other_indexes: Terms<F.Value>,
+  other_a: Terms<F.Value>,
+  other_b: Terms<F.Value>,
+  n: Int,
+  to: Int,
+) {
+  require a.agrees(other_a), b.agrees(other_b)
+  require indexes.agrees(other_indexes), to <= n + 1, indexes.has(n), other_indexes.has(n)
+  require every i in 0..to {
+    is_settled(a, i, b, n - i) and is_settled(other_a, i, other_b, n - i)
+  }
+
+  claim identical(
+    exponent_sum(field, c, indexes, a, b, n, 0, to),
+    exponent_sum(field, c, other_indexes, other_a, other_b, n, 0, to),
+  )
+
+  if to > 0 {
+    exponent_sums_agree(field, c, indexes, a, b, other_indexes, other_a, other_b, n, to - 1)
   }
 }
 
