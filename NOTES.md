@@ -14,6 +14,7 @@
 8. A power that's multiplied out needs its operand just as far as any other power, and fails in the same places, with the same reason and blame.
 9. With floats, a quotient is as accurate as long division. If a has finite coefficients and a/a exists, it's exactly 1, 0, 0, …. If a is b times q, all three have whole coefficients, and no sum or product along the way passes 2^53 in size, a/b is exactly q wherever it exists.
 10. A field that I've already written works unchanged.
+11. Fractions stay in lowest terms. With rationals, a long run of a simple series takes a few seconds at most: 10,000 terms of 1/(1000 − 999x), 20,000 of (1 + x)^(1/2), or 30,000 of the harmonic numbers.
 
 ## Other rules
 - A series' coefficients are worked out in order, so if one is an error, every later one is too.

@@ -42,6 +42,20 @@ A `Series` is a small handle. **Use it only with the workspace that made it.** A
 
 Modulo a prime, 10,000 terms of T take about 0.3 s, and 1,000 terms of a dense composition or reversion about 1 s. 10,000 terms of a dense exponential or logarithm take about 0.7 s, and of a power twice that. A million terms of any of those take under 1 s for a cubic.
 
+### Times with rationals
+Fractions grow as a series goes on, so each operation costs more than the last. It's quick to multiply a long fraction by a short one, or to add a short one to it. A series that needs no more than that takes four or five times as long for twice the terms. But adding or multiplying two long fractions takes a long gcd, so any other series is slower, and above all a dense one. Whole numbers need no gcd.
+
+| Series | Terms | Time | Time for twice as many |
+|-|-|-|-|
+| The reciprocal of 1000 − 999x | 10,000 | 0.2 s | 0.8 s |
+| 1 + x to the power 1/2 | 20,000 | 0.3 s | 1.4 s |
+| −log(1 − x)/(1 − x), as a quotient | 30,000 | 0.4 s | 2 s |
+| exp(−x)/(1 − x), which adds two long fractions for each term | 5,000 | 4 s | 40 s |
+| T = 1 + xT², which is dense but whole | 2,000 | 0.6 s | 11 s |
+| The Bernoulli numbers, x/(exp(x) − 1), which is dense | 800 | 3 s | 45 s |
+
+So a dense series of fractions takes minutes for a few thousand terms. If residues will do, work modulo a prime.
+
 ## Quotients
 If b starts with exactly k zeros, `quotient(a, b)` cancels x^k from both and divides what's left. It finds k itself, so the zeros can be computed ones. Coefficient n of x/(exp(x) − 1) is the nth Bernoulli number, divided by n!:
 
@@ -201,11 +215,12 @@ A coefficient is *known* once it has been given or worked out, as `known_count` 
 - That the formulas are the ones that mathematics means, beyond the five identities. That includes that a power is exp(c·log a), and that r(a(x)) is x too, if a is suitable. Random systems of equations are compared with a plain model, and long series with a closed form.
 - How accurate a whole power is with floats. Random ones are compared with the binomial theorem and with their products written out, and a thousand terms with a closed form.
 - That multiplying a power out doesn't change how far its operand is worked out, or which error it gives. Random systems are solved both ways, modulo a prime.
-- The arithmetic of `Rationals` and `Floats`, and each field's `from_int`.
+- The arithmetic of `Rationals` and `Floats`, that fractions stay in lowest terms, and each field's `from_int`.
 - That the order of requests doesn't change whether one fails, or with which error, and that a request before a definition leaves no trace. The random systems are also built a step at a time, with requests in between.
 - The name in a `Problem`.
 - That a request only works on what it waits for, so that x·f works out one coefficient fewer of f.
 - That no arithmetic is repeated, apart from a quotient's `invert`, and that it grows as the table says. Other tests count all the work, including the search for what to compute next. That grows no faster with the number of terms, grows in step with a definition's depth, and doesn't depend on the rest of the workspace. Nested derivatives and quotients are the exception on depth, since each can need more coefficients than the last. Memory was only measured by hand.
+- That with rationals, a series whose next coefficient is the last one times a short fraction, or plus one, takes work in step with the size of its fractions. The times for other series were measured by hand.
 - That another program can add the package and be released, with the package's fields and with several of its own.
 
 ## What's checked at run time
