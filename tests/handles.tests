@@ -29,6 +29,19 @@ test "a handle whose number isn't in use is refused" {
   }) fails tasks.StopReport { reason: :panic, .. }
 }
 
+test "a difference refuses a handle whose number would be the next in use" {
+  var other = exact_workspace(), space = exact_workspace()
+  _ = other.int_polynomial([7])
+  (eight, nine) = (other.int_polynomial([8]), space.int_polynomial([9]))
+
+  sim.allow_panics(1)
+  (a, b) = each((eight, nine), (nine, eight))
+  expect tasks.isolated(() => {
+    var copied = copy space
+    _ = copied.difference(a, b)
+  }) fails tasks.StopReport { reason: :panic, .. }
+}
+
 test "a copy of a workspace keeps its handles, and then goes its own way" {
   var space = exact_workspace()
   s = space.declare("S")
