@@ -408,12 +408,29 @@ pub type Call<V: Owned + Copy> =
   | coefficients(Series, Size)
   | known_count(Series)
 
+// Whether every handle that a call is given has a number that's in use.
+spec fn knows_handles<F: Field>(space: Workspace<F>, call: Call<F.Value>) -> Bool {
+  match call {
+    :polynomial(_) | :int_polynomial(_) | :constant(_) | :one | :x | :declare(_) => true
+    :negation(a) | :reciprocal(a) | :reversion(a) | :derivative(a) | :integral(a) =>
+      space.graph.has(a.id)
+    :exponential(a) | :logarithm(a) | :power(a, _) => space.graph.has(a.id)
+    :coefficient(a, _) | :coefficients(a, _) | :known_count(a) => space.graph.has(a.id)
+    :sum(a, b) | :difference(a, b) | :product(a, b) | :quotient(a, b) =>
+      space.graph.has(a.id) and space.graph.has(b.id)
+    :composition(a, b) | :define(a, b) => space.graph.has(a.id) and space.graph.has(b.id)
+  }
+}
+
 // No call hangs or crashes, over any field whose own arithmetic doesn't. The exceptions are for a
 // handle from another workspace, and for the count of a series with over 2^56 coefficients.
 pub fn make_call<F: Field>(edit space: Workspace<F>, call: Call<F.Value>)
     fails Problem | AlreadyDefined {
   claim terminates
   claim never panics except [Workspace.refuse_foreign, count_is_full]
+
+  // A call that's given any other handle neither returns nor fails, so it panics.
+  claim knows_handles(old space, call)
 
   match call {
     :polynomial(values) => _ = space.polynomial(values)
