@@ -20,7 +20,7 @@
 - A series' coefficients are worked out in order, so if one is an error, every later one is too.
 - A zero factor delays a fault in the other factor, and does so for good if it's all zeros. So 0·(1/0) is never an error.
 - A reversion's zero linear term is reported from coefficient 1 on, so that F = x + x·reversion(F) isn't circular.
-- A handle from another workspace is the caller's mistake. It panics if its number isn't in use, and is otherwise taken for the series that has that number.
+- A handle from another workspace is the caller's mistake. Every call panics if its number isn't in use when the call begins, and otherwise it's taken for the series that has that number.
 - A composition's inner series has to have a zero constant term, even if the outer one is a polynomial.
 - An exponential's operand has to start with zero, and that of a logarithm or a power with exactly one, whatever the exponent is. Otherwise every coefficient is an error, which blames the exponential, logarithm or power.
 - Coefficient n of an integral, an exponential, a logarithm or a power is an error if n is positive but zero in the field, even if what's to be divided is zero. That's reported without asking the operand for any more.

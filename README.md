@@ -207,7 +207,8 @@ A coefficient is *known* once it has been given or worked out, as `known_count` 
 
 **No hang or crash**
 - Every call on a workspace ends, and doesn't panic, unless it's given a handle from another workspace, a series outgrows 2^56 coefficients, or memory runs out.
-- That leaves out the field's own arithmetic. The `invert` of `Residues` and of `Rationals` panics on zero, but a workspace inverts in just one place and divides in one other, and both are proved never to do so by zero.
+- A call that's given a handle whose number isn't in use when the call begins never returns or fails. It panics.
+- The first of those leaves out the field's own arithmetic. The `invert` of `Residues` and of `Rationals` panics on zero, but a workspace inverts in just one place and divides in one other, and both are proved never to do so by zero.
 
 `stet add` doesn't try the longer proofs, so it still reports some loops, guards and calls of `panic`. The proofs above cover them, apart from the panics for a foreign handle, for the count of coefficients and in the fields.
 

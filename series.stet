@@ -129,7 +129,10 @@ pub fn Workspace.difference(edit self, a: Series, b: Series) -> Series {
     and first == a.id
     and @defines(Series { id: negated }, :negation(b.id))
 
-  @sum(a, @negation(b))
+  // The handle is checked first, since a new series could take a foreign one's number.
+  id = @id_of(a)
+  minus_b = @negation(b)
+  @add(:sum(id, minus_b.id))
 }
 
 // A factor whose first k coefficients are zero, such as x for k = 1, delays the demand on the other
