@@ -47,10 +47,13 @@ test "definitions can nest deeper than the call stack" {
   expect shown(edit space, total, 2) == "0 100000"
 }
 
-test "a residue that another prime made is only reduced by arithmetic" {
+test "a residue that another prime made comes back reduced" {
   (small, large) = (Residues.new(5), Residues.new(11))
   var space = Workspace.new(small)
-  seven = space.constant(large.from_int(7))
-  expect space.coefficient(seven, 0).value == 7
-  expect space.coefficient(space.product(seven, space.one()), 0).value == 2
+  a = space.polynomial([large.from_int(7), large.from_int(10), large.from_int(9)])
+  named = space.declare("A")
+  space.define(named, a)
+  series = each(a, named, space.composition(a, space.x()), space.product(a, space.one()))
+  expect space.coefficients(series, 3) == [small.from_int(2), small.zero(), small.from_int(4)]
+  expect space.coefficient(space.constant(large.from_int(7)), 0) == small.from_int(2)
 }
