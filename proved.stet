@@ -370,6 +370,15 @@ pub fn count_trees<F: Field>(
 // So the identities hold modulo any prime.
 pub proof fn residues_are_exact(field: Residues) { claim is_exact(field) }
 
+// Modulo a prime, a polynomial's coefficient reads back as its remainder, whichever prime made it.
+pub fn read_back(edit space: Workspace<Residues>, given: [Residue], index: Size) -> Residue
+    fails Problem {
+  require index < given.size
+  claim succeeds and result.value == given[index].value % space.field.prime
+
+  space.coefficient(space.polynomial(given), index)
+}
+
 // The limit only keeps generated calls quick. Every Rational that a caller can make is in lowest
 // terms, but its type doesn't say so, since testing that would take a gcd for each one.
 pub type ShortRational = Rational

@@ -120,11 +120,14 @@ fn add_series<F: Field>(edit space: Workspace<F>, edit built: List<Series>, form
 fn build<F: Field>(edit space: Workspace<F>, formulas: [Formula]) -> List<Series> {
   var built = List<Series>()
   for formula in formulas { add_series(edit space, edit built, formula) }
+  define_names(edit space, built, formulas)
+  built
+}
+
+fn define_names<F: Field>(edit space: Workspace<F>, built: [Series], formulas: [Formula]) {
   for at, formula in formulas {
     if formula is :name(some(body)) { space.define(built[at], built[body]) }
   }
-
-  built
 }
 
 // Returns a system as it stands after each step of building it. Each name is defined at a random
@@ -220,6 +223,31 @@ test "requests between definitions get what the model makes of the system so far
     for (at, index) in shuffled_requests(edit rng) {
       check_request(edit space, built, verdict, at, index)
     }
+  }
+}
+
+// Returns a residue that a far larger prime made, and that stands for n modulo the model's prime.
+fn disguised(edit rng: random.Rng, n: Int) -> Residue {
+  Residues.new(1_000_003).from_int(n + prime * rng.between(1, 1000))
+}
+
+test "values that another prime made give the model's answers, in reduced form" (seed: u32) {
+  mix = each(Mix.all)
+  var rng = random.new(seed)
+  formulas = random_system(edit rng, mix)
+  var space = Workspace.new(Residues.new(prime)), built = List<Series>()
+  for formula in formulas {
+    match formula {
+      :polynomial(given) => built.push(space.polynomial(given.map(n => disguised(edit rng, n))))
+      :power(a, exponent) => built.push(space.power(built[a], disguised(edit rng, exponent)))
+      else => add_series(edit space, edit built, formula)
+    }
+  }
+
+  define_names(edit space, built, formulas)
+  verdict = Verdict.of(formulas)
+  for (at, index) in shuffled_requests(edit rng) {
+    check_request(edit space, built, verdict, at, index)
   }
 }
 
