@@ -30,4 +30,4 @@
 - A zero dividend hides no fault in the divisor, as a zero factor would. So 0/U is an error while U is undefined.
 - A failed request spoils nothing. One that failed for want of a definition can succeed once that's given.
 - Names are only labels for errors, so two series may have the same one.
-- Arithmetic takes a `Residue` that another prime made for its remainder, so 10 counts as zero modulo 5. One that isn't zero, and is only read back from a polynomial, comes back as it was given.
+- A `Residue` that another prime made is taken for its remainder, so 10 counts as zero modulo 5. Every coefficient that a workspace gives is reduced by its own prime.

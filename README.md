@@ -162,6 +162,8 @@ fn main() {
 
 A derivative, an integral, an exponential, a logarithm or a power calls the field's `from_int` once for each coefficient. If a field doesn't have its own, that takes about log n additions.
 
+A workspace modulo a prime reduces any `Residue` that another prime made. If your field can also be given a value that isn't in its usual form, give it `in_own_form`, which a workspace calls on each value that you pass in.
+
 If your field rounds, give it two more members, as `Floats` has.
 - `divide_by_nonzero` divides one value by another. Without it, a workspace multiplies by the inverse, which rounds twice, so a/a may not be 1.
 - With `exponent_as_count`, its whole powers are multiplied out. Without that, rounding errors can swamp any of its powers.
@@ -172,7 +174,8 @@ The proofs are for any field whose members have no effects and always return, an
 A coefficient is *known* once it has been given or worked out, as `known_count` reports. So a rule about operands that are known doesn't cover a request that has to work them out first. For that request, the rules under "Errors" still say when it may fail.
 
 **Values**
-- Each call builds the series that it names, from the values or operands that it's given. `declare` always makes a new series. A power that's multiplied out has as many factors as `exponent_as_count` says.
+- Each call builds the series that it names, from the operands that it's given, or from its values as `in_own_form` returns them. `declare` always makes a new series. A power that's multiplied out has as many factors as `exponent_as_count` says.
+- Modulo a prime, each value of a `polynomial` reads back as its remainder, whichever prime made it. That the series which are built from it have reduced coefficients too is only tested.
 - Every known coefficient was given, or is exactly what its formula in engine/formulas.stet gives, down to a float's last bit. A coefficient that isn't known is never taken for a zero. Beyond the identities below, it's only tested that those are the right formulas.
 - No call loses or changes a coefficient that's known, or replaces a definition, and a declared series stays undefined until it's passed to `define`. Asking for a known coefficient again succeeds with the same value, and leaves the workspace as it was.
 - If two copies of a workspace get different requests, and both then find a coefficient, they find the same value.

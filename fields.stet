@@ -21,6 +21,10 @@ pub trait Field: Owned {
   // Returns a/b. A field that rounds should have its own, since this one would round twice.
   divide_by_nonzero(self, a: Self.Value, b: Self.Value) -> Self.Value { @multiply(a, @invert(b)) }
 
+  // Returns a value as this field's own arithmetic would write it. A workspace calls this on each
+  // value that it's given, since another field with the same type of value may have made it.
+  in_own_form(self, take a: Self.Value) -> Self.Value { a }
+
   // Returns the sum of n ones.
   from_int(self, n: Int) -> Self.Value {
     var total = @zero(), step = if n < 0 { @negate(@one()) } else { @one() }, rest = n
@@ -113,6 +117,7 @@ pub Residues is Field {
   fn add(self, a: Residue, b: Residue) -> Residue { @reduce(u64(a.value) + u64(b.value)) }
   fn negate(self, a: Residue) -> Residue { @from_int(-Int(a.value)) }
   fn multiply(self, a: Residue, b: Residue) -> Residue { @reduce(u64(a.value) * u64(b.value)) }
+  fn in_own_form(self, take a: Residue) -> Residue { @reduce(u64(a.value)) }
   fn from_int(self, n: Int) -> Residue { Residue { value: u32(n.floor_mod(Int(@prime))) } }
 
   fn invert(self, a: Residue) -> Residue {

@@ -66,20 +66,10 @@ pub fn Workspace.new(take field: F) -> Workspace<F> {
 // The coefficients start with the constant term.
 pub fn Workspace.polynomial(edit self, coefficients: [F.Value]) -> Series {
   claim @defines(result, :polynomial(coefficients.size))
-  claim every i, value in coefficients { @was_given(result, i, value) }
+  claim every i, value in coefficients { @was_given(result, i, @field.in_own_form(value)) }
   claim not (old self).graph.has(result.id)
 
-  var terms = Terms<F.Value>.new()
-  for at, value in coefficients {
-    invariant terms.size == at
-      and every i in 0..at { identical(terms.at(i), held(@field, coefficients[i])) }
-
-    terms.push(unless_zero(@field, value))
-  }
-
-  id = @graph.add_polynomial(terms)
-  proof stays_sound(@field, (old self).graph, @graph, @tables)
-  Series { id }
+  @add_polynomial(coefficients.map(value => @field.in_own_form(value)))
 }
 
 // The coefficients start with the constant term, so [1, 0, -1] is 1 - x².
@@ -87,11 +77,11 @@ pub fn Workspace.int_polynomial(edit self, coefficients: [Int]) -> Series {
   claim @defines(result, :polynomial(coefficients.size))
   claim every i, n in coefficients { @was_given(result, i, @field.from_int(n)) }
 
-  @polynomial(coefficients.map(n => @field.from_int(n)))
+  @add_polynomial(coefficients.map(n => @field.from_int(n)))
 }
 
 pub fn Workspace.constant(edit self, take value: F.Value) -> Series {
-  claim @defines(result, :polynomial(1)) and @was_given(result, 0, old value)
+  claim @defines(result, :polynomial(1)) and @was_given(result, 0, @field.in_own_form(old value))
   claim not (old self).graph.has(result.id)
 
   @polynomial([value])
@@ -101,14 +91,14 @@ pub fn Workspace.one(edit self) -> Series {
   claim @defines(result, :polynomial(1)) and @was_given(result, 0, @field.one())
   claim not (old self).graph.has(result.id)
 
-  @constant(@field.one())
+  @add_polynomial([@field.one()])
 }
 
 pub fn Workspace.x(edit self) -> Series {
   claim @defines(result, :polynomial(2))
   claim @was_given(result, 0, @field.zero()) and @was_given(result, 1, @field.one())
 
-  @polynomial([@field.zero(), @field.one()])
+  @add_polynomial([@field.zero(), @field.one()])
 }
 
 pub fn Workspace.sum(edit self, a: Series, b: Series) -> Series {
@@ -218,14 +208,16 @@ pub fn Workspace.logarithm(edit self, a: Series) -> Series {
 // With floats, a whole exponent from 0 to a billion is as accurate as the products written out.
 // With any other, rounding errors may swamp the later coefficients.
 pub fn Workspace.power(edit self, a: Series, take exponent: F.Value) -> Series {
-  claim match @field.exponent_as_count(old exponent) {
+  spec given = (old @field).in_own_form(old exponent)
+  claim match @field.exponent_as_count(given) {
     some(count) => is_whole_power(@field, @graph, result.id, a.id, count)
-    none => is_power(@field, @graph, result.id, a.id, old exponent)
+    none => is_power(@field, @graph, result.id, a.id, given)
   }
 
+  c = @field.in_own_form(exponent)
   excess = @less_one(a)
   indexes = @add(:indexes)
-  if @field.exponent_as_count(exponent) is some(count) {
+  if @field.exponent_as_count(c) is some(count) {
     products = @multiplied_out(a, count)
     spec before = @graph
     power = @add(:whole_power(excess.id, products.id, indexes.id))
@@ -233,7 +225,7 @@ pub fn Workspace.power(edit self, a: Series, take exponent: F.Value) -> Series {
     return power
   }
 
-  constant = @constant(exponent)
+  constant = @add_polynomial([c])
   @add(:power(excess.id, constant.id, indexes.id))
 }
 
@@ -321,6 +313,26 @@ fn Workspace.add(edit self, definition: Definition) -> Series {
   require definition.fits(@graph.nodes.size, @graph.nodes.size), definition is not :polynomial(_)
 
   id = @graph.add(definition)
+  proof stays_sound(@field, (old self).graph, @graph, @tables)
+  Series { id }
+}
+
+// The coefficients have to be in the field's own form already.
+fn Workspace.add_polynomial(edit self, coefficients: [F.Value]) -> Series {
+  claim @defines(result, :polynomial(coefficients.size))
+  claim every i, value in coefficients { @was_given(result, i, value) }
+  claim not (old self).graph.has(result.id)
+  claim @graph.extends((old self).graph) and @graph.defines_no_more((old self).graph, none)
+
+  var terms = Terms<F.Value>.new()
+  for at, value in coefficients {
+    invariant terms.size == at
+      and every i in 0..at { identical(terms.at(i), held(@field, coefficients[i])) }
+
+    terms.push(unless_zero(@field, value))
+  }
+
+  id = @graph.add_polynomial(terms)
   proof stays_sound(@field, (old self).graph, @graph, @tables)
   Series { id }
 }

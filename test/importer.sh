@@ -52,6 +52,8 @@ LoggedBits is Field {
 
 // A member of Field with the same name as one of these would stop this field from building.
 fn LoggedBits.divide(self, a: Bool, _b: Bool) -> Bool { a }
+fn LoggedBits.reduce(self, a: Bool) -> Bool { a }
+fn LoggedBits.normalize(self, a: Bool) -> Bool { a }
 
 data Pair { re: F64, im: F64 }
 data Mismatch { field: Text }
@@ -105,7 +107,7 @@ fn main() {
   count_trees("record", Bits { off: Pair { re: 0.0, im: 0.0 }, on: Pair { re: 1.0, im: 0.0 } })
 
   var bits = Workspace.new(LoggedBits {})
-  _ = bits.field.divide(true, true)
+  _ = bits.field.divide(bits.field.reduce(true), bits.field.normalize(true))
   Console.print("{bits.coefficients(bits.reciprocal(bits.int_polynomial([1, -1, -1])), 4)}")
 
   var exact = Workspace.new(Rationals {})
