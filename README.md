@@ -32,7 +32,7 @@ demo/main.stet also counts labeled trees, finds the Bernoulli numbers, models a 
 | `integral(a)` | ∫a, which starts with zero. Coefficient n needs a up to n − 1 | n |
 | `exponential(a)` | exp(a), where a starts with zero | n², or n·d if a has degree d |
 | `logarithm(a)` | log(a), where a starts with exactly one | n², or n·d if a has degree d |
-| `power(a, c)` | exp(c·log a), for any value c of the field, where a starts with exactly one | n², or n·d if a has degree d. A [whole power with floats](#powers-with-floats) takes up to n²·log c, with n·log c values kept |
+| `power(a, c)` | exp(c·log a), for any value c of the field, where a starts with exactly one | n², or n·d if a has degree d. A [whole power with floats](#what-to-trust-with-floats) takes up to n²·log c, with n·log c values kept |
 | `declare(name)`, `define(series, body)` | A series to use now, and define once | |
 | `coefficient(series, index)` | One coefficient, after all the earlier ones | |
 | `coefficients(series, count)` | The first `count` of them | |
@@ -73,8 +73,7 @@ for n, value in space.coefficients(bernoulli, 7) {  // 1, -1/2, 1/12, 0, -1/720,
 - **a has to start with at least as many zeros as b.** Otherwise, as in 1/x or 1/0, every coefficient fails with `:not_a_power_series`.
 - **At most 100 zeros are cancelled,** since no search could tell that a series is all zeros. If a and b both start with more, as in 0/0, every coefficient fails with `:too_many_zeros`.
 - **Coefficient n needs both a and b up to n + k,** and no further. So F = 1 + x + x²·((F·F − 1)/x) works. But a quotient needs b from the start, so A = x/(1 − A) is circular as a quotient. Write it as x times the reciprocal of 1 − A.
-- **With floats, it's as accurate as long division.** So a/a is exactly 1, 0, 0, … if a's coefficients are finite.
-- **With floats, only an exact 0 is a zero.** If b starts with 0.1 + 0.2 − 0.3, it's divided by that rounding error, and gives huge numbers with no error. Rounding errors can also swamp a quotient's later coefficients, as they can [a reciprocal's](#powers-with-floats).
+- **With floats, it's as accurate as long division,** and only an exact 0 is cancelled. See [what to trust](#what-to-trust-with-floats).
 
 Modulo a prime, 10,000 terms with a dense divisor take about 0.2 s, and a million with a cubic one under 1 s. Each coefficient takes one division.
 
@@ -98,20 +97,52 @@ arrivals = space.product(space.constant((-rate).exp()), growth)
 Console.print(space.coefficient(arrivals, 3).to_fixed(4))  // 0.1804
 ```
 
-With floats that works for λ up to about 700, and beyond that exp(λx) overflows. Take a constant out of a logarithm or a power in the same way: √(4 + x) is 2·√(1 + x/4).
+With floats, see [what to trust](#what-to-trust-with-floats). Take a constant out of a logarithm or a power in the same way: √(4 + x) is 2·√(1 + x/4).
 
 **Modulo a prime p, an integral, an exponential, a logarithm or a power has only coefficients 0 to p − 1.** Coefficient p would be divided by p, so it and all later ones fail with `:zero_index`, even for ∫1 or (1 + x)². Choose a prime above the last index that you need, or write a whole power as a product. A derivative has no such limit.
 
-### Powers with floats
-**You can trust a power whose exponent c is a whole number from 0 to a billion.** It's multiplied out by repeated squaring, so it's as accurate as the products written out.
-- If the operand has no negative coefficient, the power has none. Each of its first thousand is then right to a relative 1e-9, unless a value overflows or underflows. With mixed signs, terms can cancel and lose digits, as in any product.
-- For a polynomial of degree d, it's exactly zero past coefficient c·d, whatever the signs are.
+## What to trust with floats
+**You can trust just these,** and only as far as their operands are right.
+- **A power whose exponent c is a whole number from 0 to a billion** is multiplied out by repeated squaring, so it's as accurate as the products written out. 10,000 terms of a dense series to the power of a billion take about 4 s.
+  - If the operand has no negative coefficient, the power has none. Each of its first thousand is then right to a relative 1e-9, unless a value overflows or underflows. With mixed signs, terms can cancel and lose digits, as in any product.
+  - For a polynomial of degree d, it's exactly zero past coefficient c·d, whatever the signs are.
+- **A quotient that comes out even** is exact, in two cases. Any other is as accurate as long division in floats, which can be far off.
+  - If a has finite coefficients and a/a exists, it's exactly 1, 0, 0, ….
+  - If a is b times q, all three have whole coefficients, and no sum or product along the way passes 2^53 in size, a/b is exactly q wherever it exists.
 
-10,000 terms of a dense series to the power of a billion take about 4 s.
+**Anything else can be ruined by rounding, overflow or underflow, with no error.** That includes a logarithm, an exponential, a composition, a reversion, a reciprocal, and any other power or quotient. Rounding errors can grow faster than the true coefficients, even where the operands are small whole numbers.
 
-**Any other exponent can give wrong numbers, with no error.** That's one that's fractional, negative or over a billion. Rounding errors, even those in the operand, can grow faster than the true coefficients. Coefficient 30 of exp(20x) to the power 1/2 comes out as −8.6, for a true 0.00377. Some such powers are fine, such as √(1 − 4x), but check yours another way, or use `Rationals`. A reciprocal is no safer than the power −1.
+| Series | Coefficient | With floats | True value |
+|-|-|-|-|
+| log((1 + x)^100) | 20 | 1.5e11 | −5 |
+| exp(50·log(1 + 6x + 3x²)) | 70 | 8.9e51 | 5.8e47 |
+| exp(20x) to the power 1/2 | 30 | −8.6 | 0.00377 |
+| x/(1 − x) composed with x/(1 + x) | 70 | −817 | 0 |
+| The reversion of x/(1 − x) | 100 | 1.1e12 | −1 |
+| The reversion of 1e200·x + 1e300·x² | 2 | 0 | −1e-300 |
 
-**A large power can overflow,** and gives infinity or NaN with no error. Taking the constant out makes that likelier: (0.1 + 0.6x + 0.3x²)^c has only probabilities, but (1 + 6x + 3x²)^c overflows from c = 310. Then leave the constant in, and square the series repeatedly with `product`.
+- **Overflow gives infinity or NaN.** exp(λx) overflows once λ is much over 700. Taking the constant out of a power makes it likelier: (0.1 + 0.6x + 0.3x²)^c has only probabilities, but (1 + 6x + 3x²)^c overflows from c = 310. Then leave the constant in, and square the series repeatedly with `product`.
+- **Only an exact 0 is a zero.** If a divisor starts with 0.1 + 0.2 − 0.3, that rounding error is divided by, which gives huge numbers.
+
+**To check an answer, build the same series with `Rationals`, and compare.** Give its inputs as the fractions that you mean, such as `Rational.of(1, 10)` for 0.1. Check the coefficient that you need, since the earlier ones can be right when it isn't. That [may be slow](#times-with-rationals), but an answer that looks plausible shows nothing.
+
+```stet
+import local/series { Workspace }
+import local/series/fields { Field, Floats }
+import local/series/rationals { Rationals }
+
+fn answer<F: Field>(take field: F) -> F.Value {
+  var space = Workspace.new(field)
+  power = space.power(space.int_polynomial([1, 1]), space.field.from_int(100))
+  space.coefficient(space.logarithm(power), 20)
+}
+
+fn main() {
+  exact = answer(Rationals {})
+  right = exact.numerator.divide_to_float(exact.denominator.to_integer()) else panic("too large")
+  Console.print("{answer(Floats {})} should be {right}")  // 152299241472 should be -5
+}
+```
 
 ## Errors
 Building a series never fails. Asking for a coefficient fails with a `Problem`, which has the series at fault and one of these reasons:
@@ -133,7 +164,7 @@ Zero times anything is zero, so a factor that starts with k zeros delays the dem
 Equations are unfolded, and not solved. A = x + A² is circular, since its constant term needs itself (and could be 0 or 1). Write it as A = x/(1 − A), with a reciprocal and not a quotient. Write a differential equation with an integral, which delays demand by one as x does: Y′ = 1 + Y² is Y = ∫(1 + Y²). A derivative looks one coefficient ahead, so F = 1 + x²·F′ works, but F = 1 + x·F′ is circular from coefficient 1.
 
 ## Fields
-`rationals` has `Rationals {}`, for exact fractions of any size. `fields` has `Floats {}`, and `Residues.new(prime)` for the integers modulo a prime that fits in a u32. For any other field, give a type the `Field` trait:
+`rationals` has `Rationals {}`, for exact fractions of any size. `fields` has `Floats {}`, which [can be far off](#what-to-trust-with-floats), and `Residues.new(prime)` for the integers modulo a prime that fits in a u32. For any other field, give a type the `Field` trait:
 
 ```stet
 import local/series { Workspace }
@@ -218,6 +249,7 @@ A coefficient is *known* once it has been given or worked out, as `known_count` 
 ## What's only tested
 - That the formulas are the ones that mathematics means, beyond the five identities. That includes that a power is exp(c·log a), and that r(a(x)) is x too, if a is suitable. Random systems of equations are compared with a plain model, and long series with a closed form.
 - How accurate a whole power is with floats. Random ones are compared with the binomial theorem and with their products written out, and a thousand terms with a closed form.
+- How accurate a quotient is with floats. Random ones are compared with long division, to the last bit, and with the exact answer where they come out even.
 - That multiplying a power out doesn't change how far its operand is worked out, or which error it gives. Random systems are solved both ways, modulo a prime.
 - The arithmetic of `Rationals` and `Floats`, that fractions stay in lowest terms, and each field's `from_int`.
 - That the order of requests doesn't change whether one fails, or with which error, and that a request before a definition leaves no trace. The random systems are also built a step at a time, with requests in between.

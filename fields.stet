@@ -45,8 +45,8 @@ pub trait Field: Owned {
 
 const max_whole_exponent = 1_000_000_000
 
-// Floating-point numbers. They round, so identities only hold approximately, and only an exact 0
-// counts as zero.
+// Floating-point numbers. Rounding, overflow or underflow can ruin an answer with no error, so see
+// README.md for what to trust. Only an exact 0 counts as zero.
 pub data Floats {}
 
 pub Floats is Field {
