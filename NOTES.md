@@ -1,7 +1,7 @@
 # Notes
 
 ## Open questions about the spec
-- Is it right to refuse a divisor that starts with over 100 zeros? The ticket for quotients says that none does, but not what 0/0 should do. No search can tell a series that's all zeros from one that starts late, and rule 4 says that every request ends. So if a and b both start with over 100 zeros, a/b fails with a reason of its own, `:too_many_zeros`, even for x^101/x^101. The limit is `max_cancelled_zeros`, in engine/demand.stet.
+None.
 
 ## Rules that must always hold
 1. Every coefficient is right. With exact arithmetic, a series times its reciprocal is one, and composed with its reversion it's x. As far as the coefficients exist, the derivative of its integral is the series, and so is the logarithm of its exponential. As far as the coefficients of a quotient a/b exist, it times b is a.
@@ -15,6 +15,7 @@
 9. With floats, a quotient is as accurate as long division. If a has finite coefficients and a/a exists, it's exactly 1, 0, 0, …. If a is b times q, all three have whole coefficients, and no sum or product along the way passes 2^53 in size, a/b is exactly q wherever it exists.
 10. A field that I've already written works unchanged.
 11. Fractions stay in lowest terms. With rationals, a long run of a simple series takes a few seconds at most: 10,000 terms of 1/(1000 − 999x), 20,000 of (1 + x)^(1/2), or 30,000 of the harmonic numbers.
+12. If a and b both start with over 100 zeros, a/b is refused with `:too_many_zeros`, even for x^101/x^101.
 
 ## Other rules
 - A series' coefficients are worked out in order, so if one is an error, every later one is too.
