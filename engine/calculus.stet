@@ -217,6 +217,5 @@ proof fn weighted_sum_grows<F: Field>(
   }
 
   laws(field, zero, x, zero)
-  laws(field, zero, y, zero)
   laws(field, zero, weight, zero)
 }

@@ -48,7 +48,6 @@ pub proof fn times_reciprocal_is_one<F: Field>(
     solution_cancels(field, constant, rest)
     prove field.is_zero(product_sum(field, operand, own, n, 0, n + 1)) by {
       term = field.multiply(constant, value(field, own, n))
-      laws(field, field.zero(), term, rest)
       laws(field, field.zero(), constant, rest)
       laws(field, term, field.zero(), rest)
       laws(field, rest, field.zero(), rest)
@@ -74,7 +73,6 @@ pub proof fn times_divisor_is_dividend<F: Field>(
 
   (dividend, divisor, own) = (graph.terms(a), graph.terms(b), graph.terms(q))
   k = divisor.leading_zeros
-  zero_is_zero(field)
   prove is_right(field, graph, product, n)
   prove is_right(field, graph, q, 0)
   product_sum_commutes(field, divisor, own, n, 0, n + 1)
@@ -186,7 +184,7 @@ proof fn product_sum_splits<F: Field>(
   decreases to - from
 
   if to == from + 1 {
-    zero_is_zero(field)
+    zero_is_zero(field)  // With one term, the rest is zero.
   } else {
     product_sum_splits(field, a, b, n, from, to - 1)
   }

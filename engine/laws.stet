@@ -142,12 +142,10 @@ pub proof fn remainder_cancels<F: Field>(
   prove identical(field.add(field.add(rest, zero), left_over), field.add(rest, left_over)) by {
     laws(field, rest, zero, left_over)
     laws(field, zero, left_over, zero)
-    laws(field, rest, left_over, zero)
   }
 
   laws(field, a, excess, left_over)
   laws(field, excess, zero, zero)
-  laws(field, a, zero, zero)
 }
 
 // (rest + divisor·a)/divisor - rest/divisor = a

@@ -219,7 +219,6 @@ proof fn less_one_goes_on<F: Field>(field: F, graph: Graph<F.Value>, excess: Id,
   operands_are_stuck(graph, negated)
   if graph.knows(excess, 0) {
     prove is_right(field, graph, excess, 0)
-    prove is_right(field, graph, negated, 0)
     minus_one = field.negate(field.one())
     zero_is_zero(field)
     laws(field, field.one(), minus_one, field.zero())
