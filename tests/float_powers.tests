@@ -58,6 +58,11 @@ test "an exponent can be a billion" {
   expect is_close(found[20], 4.30997959329e-13)
 }
 
+test "a whole exponent can be past a billion" {
+  found = power_of([1.0, 1.0], 2e9, 3)
+  for n, right in [1.0, 2e9, 1.999999999e18] { expect (found[n] - right).abs() <= 1e-14 * right }
+}
+
 test "a series can refer to its own whole power" {
   var space = Workspace.new(Floats {})
   t = space.declare("T")

@@ -1,6 +1,6 @@
 import sim
 import tasks
-import ./helpers { exact_workspace, shown }
+import ./helpers { exact_workspace, fraction, shown }
 
 test "a handle whose number isn't in use is refused" {
   var space = exact_workspace(), other = exact_workspace()
@@ -40,6 +40,13 @@ test "a difference refuses a handle whose number would be the next in use" {
     var copied = copy space
     _ = copied.difference(a, b)
   }) fails tasks.StopReport { reason: :panic, .. }
+}
+
+test "a foreign handle whose number is in use is taken for the series that has it" {
+  var first = exact_workspace(), second = exact_workspace()
+  seven = first.constant(fraction(7, 1))
+  _ = second.constant(fraction(9, 1))
+  expect second.coefficient(seven, 0) == fraction(9, 1)
 }
 
 test "a copy of a workspace keeps its handles, and then goes its own way" {

@@ -59,3 +59,13 @@ test "a zero index is reported without asking the operand for more" {
   area = space.integral(a)
   expect space.coefficient(area, 2) fails Problem { reason: :zero_index, series: area, name: none }
 }
+
+test "S = ∫C and C = 1 - ∫S are the sine and cosine, and give the tangent and arcsine" {
+  var space = exact_workspace()
+  (s, c) = (space.declare("S"), space.declare("C"))
+  space.define(s, space.integral(c))
+  space.define(c, space.difference(space.one(), space.integral(s)))
+  expect shown(edit space, s, 8) == "0 1 0 -1/6 0 1/120 0 -1/5040"
+  expect shown(edit space, space.quotient(s, c), 8) == "0 1 0 1/3 0 2/15 0 17/315"
+  expect shown(edit space, space.reversion(s), 8) == "0 1 0 1/6 0 3/40 0 5/112"
+}

@@ -59,3 +59,16 @@ test "even a whole power stops where the index is zero in the field" {
 
   expect shown(edit space, p, 5) == "1 2 1 0 0"
 }
+
+test "an operand can have a gap" {
+  var space = exact_workspace()
+  p = space.power(space.int_polynomial([1, 0, 3, 3]), fraction(2, 3))
+  expect shown(edit space, p, 8) == "1 0 2 2 -1 -2 1/3 4"
+}
+
+test "modulo 7, where 2/3 is 3, the same power stops at coefficient 7" {
+  var space = Workspace.new(Residues.new(7))
+  p = space.power(space.int_polynomial([1, 0, 3, 3]), space.field.from_int(3))
+  expect shown(edit space, p, 7) == "1 0 2 2 6 5 5"
+  expect space.coefficient(p, 7) fails Problem { reason: :zero_index, series: p, name: none }
+}

@@ -39,3 +39,10 @@ test "a zero times an infinity is zero, however much is already known" {
   _ = space.coefficients(f, each(0..4))
   expect space.coefficients(space.product(space.x(), f), 2) == [0.0, -1.0]
 }
+
+test "with floats, the terms are added in the order of the left factor's coefficients" {
+  var space = Workspace.new(Floats {})
+  (a, b) = (space.polynomial([1e16, 1.0, 1.0]), space.polynomial([1.0, 1.0, 1.0]))
+  expect space.coefficient(space.product(a, b), 2) == 1e16
+  expect space.coefficient(space.product(b, a), 2) == 1e16 + 2.0
+}

@@ -113,6 +113,22 @@ test "an undefined operand is named, and can be defined later" {
   expect shown(edit space, same, 3) == "1 -1 0" and shown(edit space, zero, 3) == "0 0 0"
 }
 
+test "a quotient with two faults reports its dividend's" {
+  var space = exact_workspace()
+  (u, v, r) = (space.declare("U"), space.declare("V"), space.reciprocal(space.x()))
+  expect space.coefficient(space.quotient(u, each(v, r)), 0) fails Problem {
+    reason: :undefined,
+    series: u,
+    name: "U",
+  }
+
+  expect space.coefficient(space.quotient(r, u), 0) fails Problem {
+    reason: :zero_constant_term,
+    series: r,
+    name: none,
+  }
+}
+
 test "a later fault in either operand is reported k coefficients sooner" {
   var space = exact_workspace()
   (square, bad) = (shifted(edit space, 2, [1]), space.reciprocal(space.x()))

@@ -93,9 +93,13 @@ test "a long cycle is reported" {
   expect space.coefficient(t, 0) fails Problem { reason: :circular, series: t, name: "T" }
 }
 
-test "a problem's message names the series" {
+test "two series can have one name" {
   var space = exact_workspace()
-  t = space.declare("T")
-  expect "{Problem { reason: :circular, series: t, name: "T" }}"
-    == "T: a coefficient needs its own value"
+  (first, second) = (space.declare("A"), space.declare("A"))
+  space.define(first, space.x())
+  total = space.sum(first, second)
+  expect space.coefficient(total, 0) fails Problem { reason: :undefined, series: second, name: "A" }
+
+  space.define(second, space.x())
+  expect shown(edit space, total, 3) == "0 2 0"
 }
