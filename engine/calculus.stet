@@ -147,11 +147,11 @@ proof fn next_term_is_undone<F: Field>(
   claim are_equal(field, logarithm_formula(field, excess, l, own_indexes, n), value(field, a, n))
 
   (given, index) = (value(field, a, n), value(field, indexes, n))
-  rest = weighted_sum(field, indexes, a, e, n, 0, n)
+  rest = weighted_sum(field, :by_index(indexes), a, e, n, n)
   weighted_sums_are_equal(field, indexes, a, e, own_indexes, l, excess, n, n)
 
   // The logarithm's sum has no term n, as the excess starts with zero.
-  prove identical(weighted_sum(field, own_indexes, l, excess, n, 0, n + 1), rest)
+  prove identical(weighted_sum(field, :by_index(own_indexes), l, excess, n, n + 1), rest)
   weighted_sum_grows(field, indexes, a, e, n, n)
   laws(field, given, field.zero(), given)
   rest_cancels(field, index, field.multiply(given, field.one()), rest, value(field, excess, n))
@@ -173,8 +173,8 @@ proof fn weighted_sums_are_equal<F: Field>(
     every i in 0..to { identical(weights.at(i), other_weights.at(i)) }
   require are_equal_in(field, other_a, a, 0, to), are_equal_in(field, other_b, b, 1, n + 1)
   claim identical(
-    weighted_sum(field, weights, a, b, n, 0, to),
-    weighted_sum(field, other_weights, other_a, other_b, n, 0, to),
+    weighted_sum(field, :by_index(weights), a, b, n, to),
+    weighted_sum(field, :by_index(other_weights), other_a, other_b, n, to),
   )
 
   if to <= 0 { return }
@@ -185,7 +185,8 @@ proof fn weighted_sums_are_equal<F: Field>(
 
   (x, y) = (value(field, a, i), value(field, b, n - i))
   (other_x, other_y) = (value(field, other_a, i), value(field, other_b, n - i))
-  (weight, earlier) = (value(field, weights, i), weighted_sum(field, weights, a, b, n, 0, i))
+  (weight, earlier) =
+    (value(field, weights, i), weighted_sum(field, :by_index(weights), a, b, n, i))
   (pair, other_pair) = (field.multiply(x, y), field.multiply(other_x, other_y))
   products_are_equal(field, y, other_x, x)
   products_are_equal(field, other_x, other_y, y)
@@ -206,9 +207,9 @@ proof fn weighted_sum_grows<F: Field>(
   require is_exact(field), i >= 0
 
   spec (weight, x, y) = (value(field, weights, i), value(field, a, i), value(field, b, n - i))
-  spec earlier = weighted_sum(field, weights, a, b, n, 0, i)
+  spec earlier = weighted_sum(field, :by_index(weights), a, b, n, i)
   spec term = field.multiply(weight, field.multiply(x, y))
-  claim identical(weighted_sum(field, weights, a, b, n, 0, i + 1), field.add(earlier, term))
+  claim identical(weighted_sum(field, :by_index(weights), a, b, n, i + 1), field.add(earlier, term))
 
   zero = field.zero()
   zero_is_zero(field)

@@ -4,7 +4,7 @@ import ../fields { Field }
 import ./formulas { are_right, is_right }
 import ./graph { Graph, Id }
 import ./shapes { factor_count, has_factors, is_whole_power }
-import ./sums { knows_zero, product_sum_trims }
+import ./sums { knows_zero, sum_trims }
 import ./terms { Terms }
 
 // Whether every known coefficient past this degree is zero.
@@ -68,6 +68,6 @@ proof fn product_ends<F: Field>(
   prove every n in 0..graph.terms(id).size {
     if n > a_degree + b_degree { graph.terms(id).at(n) is none }
   } by {
-    product_sum_trims(field, graph.terms(a), graph.terms(b), n, 0, 0, n + 1, field.zero())
+    sum_trims(field, graph.terms(a), graph.terms(b), n, 0, 0, n + 1)
   }
 }

@@ -4,8 +4,8 @@ import ../fields { Field }
 import ./demand { is_ready }
 import ./graph { Graph, Id }
 import ./sums {
-  exponent_sum, exponent_sums_agree, held, knows_zero, nonlinear_sum, nonlinear_sums_agree,
-  plus_term, product_sum, product_sums_agree, sum_onto, weighted_sum, weighted_sums_agree,
+  held, knows_zero, nonlinear_sum, nonlinear_sums_agree, product_sum, sum_onto, sums_agree,
+  weighted_sum,
 }
 import ./terms { Terms, keeps_leading_zeros }
 
@@ -64,7 +64,7 @@ pub spec fn quotient_formula<F: Field>(
 ) -> F.Value {
   k = b.leading_zeros
   minus_a = field.negate(value(field, a, n + k))
-  left_over = field.negate(sum_onto(field, q, b, n + k, 0, n, minus_a))
+  left_over = field.negate(sum_onto(field, minus_a, :unweighted, q, b, n + k, 0, n))
   field.divide_by_nonzero(left_over, value(field, b, k))
 }
 
@@ -125,7 +125,7 @@ pub spec fn exponential_formula<F: Field>(
   n: Int,
 ) -> F.Value {
   if n == 0 { return field.one() }
-  divided(field, weighted_sum(field, indexes, a, e, n, 0, n + 1), indexes, n)
+  divided(field, weighted_sum(field, :by_index(indexes), a, e, n, n + 1), indexes, n)
 }
 
 // For l = log(1 + a), l[0] = 0, and l[n] = a[n] - (1·l[1]·a[n - 1] + … + (n - 1)·l[n - 1]·a[1])/n.
@@ -137,7 +137,7 @@ pub spec fn logarithm_formula<F: Field>(
   n: Int,
 ) -> F.Value {
   if n == 0 { return field.zero() }
-  rest = divided(field, weighted_sum(field, indexes, l, a, n, 0, n + 1), indexes, n)
+  rest = divided(field, weighted_sum(field, :by_index(indexes), l, a, n, n + 1), indexes, n)
   field.add(value(field, a, n), field.negate(rest))
 }
 
@@ -151,7 +151,7 @@ pub spec fn power_formula<F: Field>(
   n: Int,
 ) -> F.Value {
   if n == 0 { return field.one() }
-  divided(field, exponent_sum(field, c, indexes, a, p, n, 0, n + 1), indexes, n)
+  divided(field, weighted_sum(field, :by_exponent(c, indexes), a, p, n, n + 1), indexes, n)
 }
 
 // total/n
@@ -198,34 +198,13 @@ pub proof fn formulas_agree<F: Field>(
 
   (own, other_own) = (graph.terms(id), other.terms(id))
   if graph.definition(id) is :product(a, b) {
-    product_sums_agree(
-      field,
-      graph.terms(a),
-      graph.terms(b),
-      other.terms(a),
-      other.terms(b),
-      n,
-      0,
-      n + 1,
-      field.zero(),
-    )
+    sums_agree(field, graph.terms(a), graph.terms(b), other.terms(a), other.terms(b), n, 0, n + 1)
   } else if graph.definition(id) is :reciprocal(a) {
-    product_sums_agree(
-      field,
-      graph.terms(a),
-      own,
-      other.terms(a),
-      other_own,
-      n,
-      1,
-      n + 1,
-      field.zero(),
-    )
-  } else if graph.definition(id) is :quotient(a, b) {
+    sums_agree(field, graph.terms(a), own, other.terms(a), other_own, n, 1, n + 1)
+  } else if graph.definition(id) is :quotient(_, b) {
     k = graph.terms(b).leading_zeros
     prove other.terms(b).leading_zeros == k
-    minus_a = field.negate(value(field, graph.terms(a), n + k))
-    product_sums_agree(field, own, graph.terms(b), other_own, other.terms(b), n + k, 0, n, minus_a)
+    sums_agree(field, own, graph.terms(b), other_own, other.terms(b), n + k, 0, n)
   } else if graph.definition(id) is :composition(a, b) {
     nonlinear_sums_agree(
       field,
@@ -240,44 +219,10 @@ pub proof fn formulas_agree<F: Field>(
     prove graph.terms(b).at(n) is none or (graph.terms(a).has(1) and other.terms(a).has(1))
   } else if graph.definition(id) is :reversion(a) and n >= 2 {
     nonlinear_sums_agree(field, graph.terms(a), own, other.terms(a), other_own, n, n + 1)
-  } else if graph.definition(id) is :power(a, exponent, indexes) {
-    exponent_sums_agree(
-      field,
-      value(field, graph.terms(exponent), 0),
-      graph.terms(indexes),
-      graph.terms(a),
-      own,
-      other.terms(indexes),
-      other.terms(a),
-      other_own,
-      n,
-      n + 1,
-    )
-  } else if graph.definition(id) is :exponential(a, indexes) | :logarithm(a, indexes) {
-    (operand, weights) = (graph.terms(a), graph.terms(indexes))
-    (other_operand, other_weights) = (other.terms(a), other.terms(indexes))
-    weighted_sums_agree(
-      field,
-      weights,
-      operand,
-      own,
-      other_weights,
-      other_operand,
-      other_own,
-      n,
-      n + 1,
-    )
-    weighted_sums_agree(
-      field,
-      weights,
-      own,
-      operand,
-      other_weights,
-      other_own,
-      other_operand,
-      n,
-      n + 1,
-    )
+  } else if graph.definition(id) is :exponential(a, _) | :power(a, _, _) {
+    sums_agree(field, graph.terms(a), own, other.terms(a), other_own, n, 0, n + 1)
+  } else if graph.definition(id) is :logarithm(a, _) {
+    sums_agree(field, own, graph.terms(a), other_own, other.terms(a), n, 0, n + 1)
   }
 }
 

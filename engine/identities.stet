@@ -8,7 +8,7 @@ import ./laws {
   are_equal, held_is_equal, inverse_is_nonzero, is_exact, laws, remainder_cancels, solution_cancels,
   zero_is_zero,
 }
-import ./sums { is_settled, nonlinear_sum, plus_term, product_sum, product_sum_trims, sum_onto }
+import ./sums { is_settled, nonlinear_sum, plus_term, product_sum, sum_trims, sum_onto }
 import ./terms { Terms }
 
 // Coefficient n of x to this power.
@@ -76,7 +76,7 @@ pub proof fn times_divisor_is_dividend<F: Field>(
   prove is_right(field, graph, product, n)
   prove is_right(field, graph, q, 0)
   product_sum_commutes(field, divisor, own, n, 0, n + 1)
-  product_sum_trims(field, own, divisor, n, 0, n - k + 1, n + 1, field.zero())
+  sum_trims(field, own, divisor, n, 0, n - k + 1, n + 1)
   held_is_equal(field, product_sum(field, divisor, own, n, 0, n + 1))
   if n >= k {
     // As b[k] isn't zero, the product has waited for q[n - k].
@@ -110,7 +110,7 @@ proof fn quotient_term_fits<F: Field>(
   }
 
   minus_a = field.negate(value(field, a, n))
-  excess = sum_onto(field, q, b, n, 0, n - k, minus_a)
+  excess = sum_onto(field, minus_a, :unweighted, q, b, n, 0, n - k)
   start_is_added(field, q, b, n, n - k, minus_a)
   remainder_cancels(field, leading, value(field, a, n), rest, excess, found)
 }
@@ -149,7 +149,7 @@ proof fn start_is_added<F: Field>(
 ) {
   require is_exact(field)
   claim identical(
-    field.add(sum_onto(field, a, b, n, 0, to, start), field.zero()),
+    field.add(sum_onto(field, start, :unweighted, a, b, n, 0, to), field.zero()),
     field.add(start, product_sum(field, a, b, n, 0, to)),
   )
 
@@ -157,7 +157,7 @@ proof fn start_is_added<F: Field>(
   i = to - 1
   start_is_added(field, a, b, n, i, start)
   (zero, term) = (field.zero(), field.multiply(value(field, a, i), value(field, b, n - i)))
-  earlier = sum_onto(field, a, b, n, 0, i, start)
+  earlier = sum_onto(field, start, :unweighted, a, b, n, 0, i)
   laws(field, earlier, term, zero)
   laws(field, earlier, zero, term)
   laws(field, term, zero, zero)

@@ -1,10 +1,7 @@
 // One coefficient of a product: what it needs of the two factors, and its value.
 
 import ../fields { Field }
-import ./sums {
-  exponent_sum, exponent_sum_trims, is_settled, product_sum_trims, sum_onto, weighted_sum,
-  weighted_sum_trims,
-}
+import ./sums { is_settled, product_sum, sum_onto, sum_trims }
 import ./terms { Terms }
 
 // The factor that has to be worked out further.
@@ -43,94 +40,88 @@ pub spec fn are_settled<V: Owned + Copy>(left: Terms<V>, right: Terms<V>, n: Int
   every i in 0..=n { is_settled(left, i, right, n - i) }
 }
 
+// What each term left[i]·right[n - i] of a sum is multiplied by. A weight reads i and n - i
+// from the terms of an :indexes series.
+pub type Weight<V: Owned + Copy> =
+  | unweighted
+  // By i, which gives coefficient n of x·left'·right.
+  | by_index(read Terms<V>)
+  // By c·i - (n - i), which gives coefficient n of x·(c·left'·right - left·right'). As two sums,
+  // that would end by subtracting two values that nearly cancel, which is slow for long fractions.
+  | by_exponent(V, read Terms<V>)
+
+// Whether the weights of all the terms for coefficient n are known.
+pub spec fn Weight.is_known(self, n: Int) -> Bool {
+  match self {
+    :unweighted => true
+    :by_index(indexes) | :by_exponent(_, indexes) => n < indexes.size
+  }
+}
+
 // Returns the sum of left[i]·right[n - i], over the terms whose factors are both known. If there's
-// no shortfall, that's coefficient n of the product. The terms are added to `start`, if it's given.
-//
-// A term with a zero factor is left out, and the rest are added in order of i. So even with
-// rounding or infinities, the result doesn't depend on how much more happens to be known.
+// no shortfall, that's coefficient n of the product.
 pub fn convolve<F: Field>(
   field: F,
   left: Terms<F.Value>,
   right: Terms<F.Value>,
   n: Size,
-  take start: F.Value? = none,
 ) -> F.Value {
-  spec initial = (old start) else field.zero()
-  claim identical(result, sum_onto(field, left, right, n, 0, n + 1, initial))
+  claim identical(result, product_sum(field, left, right, n, 0, n + 1))
+
+  convolve_onto(field, field.zero(), :unweighted, left, right, n)
+}
+
+// Adds the same terms to `start` one at a time, each times its weight. It's inline so that each
+// caller gets a loop for just its own kind of weight.
+//
+// A term with a zero factor is left out, and the rest are added in order of i. So even with
+// rounding or infinities, the result doesn't depend on how much more happens to be known.
+internal inline fn convolve_onto<F: Field>(
+  field: F,
+  take start: F.Value,
+  weight: Weight<F.Value>,
+  left: Terms<F.Value>,
+  right: Terms<F.Value>,
+  n: Size,
+) -> F.Value {
+  proved require weight.is_known(n)
+  spec initial = old start
+  claim identical(result, sum_onto(field, initial, weight, left, right, n, 0, n + 1))
 
   first = max(left.leading_zeros, n + 1 - right.end())
   end = min(left.end(), n + 1 - right.leading_zeros)
-  var total = start else field.zero()
+  var total = start
   for i in first..end {
-    invariant identical(total, sum_onto(field, left, right, n, first, i, initial))
+    invariant identical(total, sum_onto(field, initial, weight, left, right, n, first, i))
 
     if left.nonzero(i) is some(a) and right.nonzero(n - i) is some(b) {
-      total = field.add(total, field.multiply(a, b))
+      total = field.add(total, weighted_term(field, weight, a, i, b, n - i) else continue)
     }
   }
 
-  proof product_sum_trims(field, left, right, n, first, end, n + 1, initial)
+  proof sum_trims(field, left, right, n, first, end, n + 1)
   total
 }
 
-// Like `convolve`, with term i multiplied by weights[i]. If those are the indexes, it gives
-// coefficient n of x·left'·right.
-internal fn convolve_weighted<F: Field>(
+// Returns a·b times its weight, where a is left[i] and b is right[j]. A weighted term is left out
+// if i is zero in the field.
+inline fn weighted_term<F: Field>(
   field: F,
-  weights: Terms<F.Value>,
-  left: Terms<F.Value>,
-  right: Terms<F.Value>,
-  n: Size,
-) -> F.Value {
-  proved require weights.has(n)
-  claim identical(result, weighted_sum(field, weights, left, right, n, 0, n + 1))
+  weight: Weight<F.Value>,
+  a: F.Value,
+  i: Int,
+  b: F.Value,
+  j: Int,
+) -> F.Value? {
+  proved require i >= 0, j >= 0, weight.is_known(i + j)
 
-  first = max(left.leading_zeros, n + 1 - right.end())
-  end = min(left.end(), n + 1 - right.leading_zeros)
-  var total = field.zero()
-  for i in first..end {
-    invariant identical(total, weighted_sum(field, weights, left, right, n, first, i))
-
-    if weights.nonzero(i) is some(weight)
-        and left.nonzero(i) is some(a)
-        and right.nonzero(n - i) is some(b) {
-      total = field.add(total, field.multiply(weight, field.multiply(a, b)))
+  match weight {
+    :unweighted => field.multiply(a, b)
+    :by_index(indexes) => field.multiply(try indexes.nonzero(i), field.multiply(a, b))
+    :by_exponent(c, indexes) => {
+      var factor = field.multiply(c, try indexes.nonzero(i))
+      if indexes.nonzero(j) is some(rest) { factor = field.add(factor, field.negate(rest)) }
+      field.multiply(factor, field.multiply(a, b))
     }
   }
-
-  proof weighted_sum_trims(field, weights, left, right, n, first, end, n + 1)
-  total
-}
-
-// Like `convolve`, with term i multiplied by c·i - (n - i). It gives coefficient n of
-// x·(c·left'·right - left·right'). As two sums, that would end by subtracting two values that
-// nearly cancel, which is slow for long fractions.
-internal fn convolve_with_exponent<F: Field>(
-  field: F,
-  c: F.Value,
-  indexes: Terms<F.Value>,
-  left: Terms<F.Value>,
-  right: Terms<F.Value>,
-  n: Size,
-) -> F.Value {
-  proved require indexes.has(n)
-  claim identical(result, exponent_sum(field, c, indexes, left, right, n, 0, n + 1))
-
-  first = max(left.leading_zeros, n + 1 - right.end())
-  end = min(left.end(), n + 1 - right.leading_zeros)
-  var total = field.zero()
-  for i in first..end {
-    invariant identical(total, exponent_sum(field, c, indexes, left, right, n, first, i))
-
-    if indexes.nonzero(i) is some(index)
-        and left.nonzero(i) is some(a)
-        and right.nonzero(n - i) is some(b) {
-      var weight = field.multiply(c, index)
-      if indexes.nonzero(n - i) is some(rest) { weight = field.add(weight, field.negate(rest)) }
-      total = field.add(total, field.multiply(weight, field.multiply(a, b)))
-    }
-  }
-
-  proof exponent_sum_trims(field, c, indexes, left, right, n, first, end, n + 1)
-  total
 }

@@ -8,9 +8,9 @@ import ./formulas {
 }
 import ./graph { Graph, Id }
 import ./powers { PowerTables, Powers, are_powers_of, nonlinear_part }
-import ./product { convolve, convolve_weighted, convolve_with_exponent }
+import ./product { convolve, convolve_onto }
 import ./soundness { is_sound, stays_consistent, step_is_sound, tables_are_right }
-import ./sums { held, knows_zero, product_sum_trims }
+import ./sums { held, knows_zero, sum_trims }
 import ./terms { Terms, unless_zero, value_at }
 
 // Works out a series' next coefficient and stores it.
@@ -91,7 +91,7 @@ fn next_of_reciprocal<F: Field>(field: F, a: Terms<F.Value>, r: Terms<F.Value>) 
   claim identical(result, reciprocal_formula(field, a, r, r.size))
 
   if r.size == 0 { return inverse_at(field, a, 0) }
-  proof product_sum_trims(field, a, r, r.size, 1, r.size + 1, r.size + 1, field.zero())
+  proof sum_trims(field, a, r, r.size, 1, r.size + 1, r.size + 1)
   field.negate(field.multiply(convolve(field, a, r, r.size), value_at(field, r, 0)))
 }
 
@@ -111,8 +111,8 @@ fn next_of_quotient<F: Field>(
 
   // As in long division, the terms come off a one at a time. Their sum alone might need rounding.
   minus_a = field.negate(value_at(field, a, at))
-  proof product_sum_trims(field, q, b, at, 0, q.size, at + 1, minus_a)
-  left_over = field.negate(convolve(field, q, b, at, start: minus_a))
+  proof sum_trims(field, q, b, at, 0, q.size, at + 1)
+  left_over = field.negate(convolve_onto(field, minus_a, :unweighted, q, b, at))
   divide_at(field, left_over, b, k)
 }
 
@@ -183,7 +183,8 @@ fn next_of_exponential<F: Field>(
 
   n = e.size
   if n == 0 { return field.one() }
-  divide_at(field, convolve_weighted(field, indexes, a, e, n), indexes, n)
+  total = convolve_onto(field, field.zero(), :by_index(indexes), a, e, n)
+  divide_at(field, total, indexes, n)
 }
 
 // Solves l'·(1 + a) = a' for l[n].
@@ -198,7 +199,8 @@ fn next_of_logarithm<F: Field>(
 
   n = l.size
   if n == 0 { return field.zero() }
-  rest = divide_at(field, convolve_weighted(field, indexes, l, a, n), indexes, n)
+  total = convolve_onto(field, field.zero(), :by_index(indexes), l, a, n)
+  rest = divide_at(field, total, indexes, n)
   field.add(value_at(field, a, n), field.negate(rest))
 }
 
@@ -207,16 +209,17 @@ fn next_of_logarithm<F: Field>(
 fn next_of_power<F: Field>(
   field: F,
   a: Terms<F.Value>,
-  c: F.Value,
+  take c: F.Value,
   p: Terms<F.Value>,
   indexes: Terms<F.Value>,
 ) -> F.Value {
   proved require can_expand(a, indexes, p.size)
-  claim identical(result, power_formula(field, a, c, p, indexes, p.size))
+  claim identical(result, power_formula(field, a, old c, p, indexes, p.size))
 
   n = p.size
   if n == 0 { return field.one() }
-  divide_at(field, convolve_with_exponent(field, c, indexes, a, p, n), indexes, n)
+  total = convolve_onto(field, field.zero(), :by_exponent(c, indexes), a, p, n)
+  divide_at(field, total, indexes, n)
 }
 
 // Only this and `divide_at` invert or divide, so a field is never asked to divide by zero.

@@ -4,6 +4,7 @@
 // is left out if it has a factor that's zero or isn't known.
 
 import ../fields { Field }
+import ./product { Weight }
 import ./terms { Terms }
 
 // The one law that the formulas need of a field.
@@ -33,75 +34,73 @@ pub spec fn product_sum<F: Field>(
   from: Int,
   to: Int,
 ) -> F.Value {
-  sum_onto(field, a, b, n, from, to, field.zero())
+  sum_onto(field, field.zero(), :unweighted, a, b, n, from, to)
 }
 
-// The same terms, added to `start` one at a time.
+// The sum of those terms for i in 0..to, each times its weight.
+pub spec fn weighted_sum<F: Field>(
+  field: F,
+  weight: Weight<F.Value>,
+  a: Terms<F.Value>,
+  b: Terms<F.Value>,
+  n: Int,
+  to: Int,
+) -> F.Value {
+  sum_onto(field, field.zero(), weight, a, b, n, 0, to)
+}
+
+// The terms for i in from..to, each times its weight, added to `start` one at a time.
 pub spec fn sum_onto<F: Field>(
   field: F,
+  start: F.Value,
+  weight: Weight<F.Value>,
   a: Terms<F.Value>,
   b: Terms<F.Value>,
   n: Int,
   from: Int,
   to: Int,
-  start: F.Value,
 ) -> F.Value {
   decreases to - from
 
   if to <= from { return start }
   i = to - 1
-  plus_term(field, sum_onto(field, a, b, n, from, i, start), a.at(i), b.at(n - i))
-}
-
-// The sum of weights[i]·a[i]·b[n - i], for i in from..to.
-pub spec fn weighted_sum<F: Field>(
-  field: F,
-  weights: Terms<F.Value>,
-  a: Terms<F.Value>,
-  b: Terms<F.Value>,
-  n: Int,
-  from: Int,
-  to: Int,
-) -> F.Value {
-  decreases to - from
-
-  if to <= from { return field.zero() }
-  i = to - 1
-  total = weighted_sum(field, weights, a, b, n, from, i)
-  if weights.at(i) is some(weight) and a.at(i) is some(x) and b.at(n - i) is some(y) {
-    field.add(total, field.multiply(weight, field.multiply(x, y)))
+  total = sum_onto(field, start, weight, a, b, n, from, i)
+  if a.at(i) is some(x)
+      and b.at(n - i) is some(y)
+      and weighted(field, weight, field.multiply(x, y), i, n - i) is some(term) {
+    field.add(total, term)
   } else {
     total
   }
 }
 
-// The sum of (c·i - (n - i))·a[i]·b[n - i], for i in from..to, with i and n - i from the indexes.
-pub spec fn exponent_sum<F: Field>(
+// The term a[i]·b[j] times its weight, or none if it's left out because i is zero in the field.
+spec fn weighted<F: Field>(
   field: F,
-  c: F.Value,
-  indexes: Terms<F.Value>,
-  a: Terms<F.Value>,
-  b: Terms<F.Value>,
-  n: Int,
-  from: Int,
-  to: Int,
-) -> F.Value {
-  decreases to - from
-
-  if to <= from { return field.zero() }
-  i = to - 1
-  total = exponent_sum(field, c, indexes, a, b, n, from, i)
-  if indexes.at(i) is some(index) and a.at(i) is some(x) and b.at(n - i) is some(y) {
-    gain = field.multiply(c, index)
-    weight = if indexes.at(n - i) is some(loss) {
-      field.add(gain, field.negate(loss))
-    } else {
-      gain
+  weight: Weight<F.Value>,
+  term: F.Value,
+  i: Int,
+  j: Int,
+) -> F.Value? {
+  match weight {
+    :unweighted => term
+    :by_index(indexes) => field.multiply(try indexes.at(i), term)
+    :by_exponent(c, indexes) => {
+      gain = field.multiply(c, try indexes.at(i))
+      net = if indexes.at(j) is some(loss) { field.add(gain, field.negate(loss)) } else { gain }
+      field.multiply(net, term)
     }
+  }
+}
 
-    field.add(total, field.multiply(weight, field.multiply(x, y)))
-  } else {
-    total
+// Whether two weights are the same, and both are known for coefficient n.
+spec fn weights_agree<V: Owned + Copy>(weight: Weight<V>, other: Weight<V>, n: Int) -> Bool {
+  weight.is_known(n) and other.is_known(n) and match (weight, other) {
+    (:unweighted, :unweighted) => true
+    (:by_index(indexes), :by_index(others)) => indexes.agrees(others)
+    (:by_exponent(c, indexes), :by_exponent(d, others)) =>
+      identical(c, d) and indexes.agrees(others)
+    else => false
   }
 }
 
@@ -150,33 +149,9 @@ pub spec fn nonlinear_sum<F: Field>(
   )
 }
 
-// Terms that are zero can be left off either end of a product's sum.
-pub proof fn product_sum_trims<F: Field>(
+// Terms that are zero can be left off either end of a sum, whatever its start and its weight are.
+pub proof fn sum_trims<F: Field>(
   field: F,
-  a: Terms<F.Value>,
-  b: Terms<F.Value>,
-  n: Int,
-  from: Int,
-  to: Int,
-  count: Int,
-  start: F.Value,
-) {
-  require from >= 0
-  require every i in 0..count { from <= i < to or a.at(i) is none or b.at(n - i) is none }
-  claim identical(
-    sum_onto(field, a, b, n, 0, count, start),
-    sum_onto(field, a, b, n, from, min(to, count), start),
-  )
-
-  if count > 0 {
-    product_sum_trims(field, a, b, n, from, to, count - 1, start)
-  }
-}
-
-// So they can with weights.
-pub proof fn weighted_sum_trims<F: Field>(
-  field: F,
-  weights: Terms<F.Value>,
   a: Terms<F.Value>,
   b: Terms<F.Value>,
   n: Int,
@@ -186,38 +161,14 @@ pub proof fn weighted_sum_trims<F: Field>(
 ) {
   require from >= 0
   require every i in 0..count { from <= i < to or a.at(i) is none or b.at(n - i) is none }
-  claim identical(
-    weighted_sum(field, weights, a, b, n, 0, count),
-    weighted_sum(field, weights, a, b, n, from, min(to, count)),
-  )
-
-  if count > 0 {
-    weighted_sum_trims(field, weights, a, b, n, from, to, count - 1)
+  claim every start: F.Value, weight: Weight<F.Value> {
+    identical(
+      sum_onto(field, start, weight, a, b, n, 0, count),
+      sum_onto(field, start, weight, a, b, n, from, min(to, count)),
+    )
   }
-}
 
-// And with an exponent.
-pub proof fn exponent_sum_trims<F: Field>(
-  field: F,
-  c: F.Value,
-  indexes: Terms<F.Value>,
-  a: Terms<F.Value>,
-  b: Terms<F.Value>,
-  n: Int,
-  from: Int,
-  to: Int,
-  count: Int,
-) {
-  require from >= 0
-  require every i in 0..count { from <= i < to or a.at(i) is none or b.at(n - i) is none }
-  claim identical(
-    exponent_sum(field, c, indexes, a, b, n, 0, count),
-    exponent_sum(field, c, indexes, a, b, n, from, min(to, count)),
-  )
-
-  if count > 0 {
-    exponent_sum_trims(field, c, indexes, a, b, n, from, to, count - 1)
-  }
+  if count > 0 { sum_trims(field, a, b, n, from, to, count - 1) }
 }
 
 // A power's sum is a product's, if `lower` has the power before it.
@@ -285,8 +236,8 @@ pub proof fn nonlinear_sum_trims<F: Field>(
   }
 }
 
-// Two products' sums are the same if each term is, or is left out of both.
-pub proof fn product_sums_agree<F: Field>(
+// Two sums with the same start and weights are the same if each term is, or is left out of both.
+pub proof fn sums_agree<F: Field>(
   field: F,
   a: Terms<F.Value>,
   b: Terms<F.Value>,
@@ -295,79 +246,23 @@ pub proof fn product_sums_agree<F: Field>(
   n: Int,
   from: Int,
   to: Int,
-  start: F.Value,
 ) {
   require a.agrees(other_a), b.agrees(other_b)
   require every i in from..to {
     is_settled(a, i, b, n - i) and is_settled(other_a, i, other_b, n - i)
   }
 
-  claim identical(
-    sum_onto(field, a, b, n, from, to, start),
-    sum_onto(field, other_a, other_b, n, from, to, start),
-  )
   decreases to - from
-
-  if from < to {
-    product_sums_agree(field, a, b, other_a, other_b, n, from, to - 1, start)
-  }
-}
-
-// So are two weighted sums.
-pub proof fn weighted_sums_agree<F: Field>(
-  field: F,
-  weights: Terms<F.Value>,
-  a: Terms<F.Value>,
-  b: Terms<F.Value>,
-  other_weights: Terms<F.Value>,
-  other_a: Terms<F.Value>,
-  other_b: Terms<F.Value>,
-  n: Int,
-  to: Int,
-) {
-  require a.agrees(other_a), b.agrees(other_b)
-  require weights.agrees(other_weights), to <= weights.size, to <= other_weights.size
-  require every i in 0..to {
-    is_settled(a, i, b, n - i) and is_settled(other_a, i, other_b, n - i)
+  claim every start: F.Value, weight: Weight<F.Value>, other_weight: Weight<F.Value> {
+    if weights_agree(weight, other_weight, n) {
+      identical(
+        sum_onto(field, start, weight, a, b, n, from, to),
+        sum_onto(field, start, other_weight, other_a, other_b, n, from, to),
+      )
+    }
   }
 
-  claim identical(
-    weighted_sum(field, weights, a, b, n, 0, to),
-    weighted_sum(field, other_weights, other_a, other_b, n, 0, to),
-  )
-
-  if to > 0 {
-    weighted_sums_agree(field, weights, a, b, other_weights, other_a, other_b, n, to - 1)
-  }
-}
-
-// And two sums with an exponent.
-pub proof fn exponent_sums_agree<F: Field>(
-  field: F,
-  c: F.Value,
-  indexes: Terms<F.Value>,
-  a: Terms<F.Value>,
-  b: Terms<F.Value>,
-  other_indexes: Terms<F.Value>,
-  other_a: Terms<F.Value>,
-  other_b: Terms<F.Value>,
-  n: Int,
-  to: Int,
-) {
-  require a.agrees(other_a), b.agrees(other_b)
-  require indexes.agrees(other_indexes), to <= n + 1, indexes.has(n), other_indexes.has(n)
-  require every i in 0..to {
-    is_settled(a, i, b, n - i) and is_settled(other_a, i, other_b, n - i)
-  }
-
-  claim identical(
-    exponent_sum(field, c, indexes, a, b, n, 0, to),
-    exponent_sum(field, c, other_indexes, other_a, other_b, n, 0, to),
-  )
-
-  if to > 0 {
-    exponent_sums_agree(field, c, indexes, a, b, other_indexes, other_a, other_b, n, to - 1)
-  }
+  if from < to { sums_agree(field, a, b, other_a, other_b, n, from, to - 1) }
 }
 
 // If a series starts with a zero, coefficient n of a higher power only rests on those before n.
