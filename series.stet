@@ -8,7 +8,7 @@ pub module
 import ./engine/demand
 import ./engine/diagnosis { is_to_blame }
 import ./engine/graph { Definition, Graph, Id }
-import ./engine/powers { PowerTables }
+import ./engine/inner_powers { InnerPowerTables }
 import ./engine/scheduler
 import ./engine/shapes {
   factors_add, has_factors, is_exponential, is_integral, is_less_one, is_logarithm, is_power,
@@ -48,7 +48,7 @@ AlreadyDefined is Shown {
 pub type Workspace<F: Field> {
   pub readonly field: F,
   internal readonly graph: Graph<F.Value>,
-  internal readonly tables: PowerTables<F.Value>,
+  internal readonly tables: InnerPowerTables<F.Value>,
   names: Map<Id, Text>,
 }
   // Every known coefficient is what its series' formula gives.

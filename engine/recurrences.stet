@@ -7,7 +7,7 @@ import ./formulas {
   power_formula, quotient_formula, reciprocal_formula, reversion_formula,
 }
 import ./graph { Graph, Id }
-import ./powers { PowerTables, Powers, are_powers_of, nonlinear_part }
+import ./inner_powers { InnerPowerTables, InnerPowers, are_inner_powers, nonlinear_part }
 import ./product { convolve, convolve_onto }
 import ./soundness { is_sound, stays_consistent, step_is_sound, tables_are_right }
 import ./sums { held, knows_zero, sum_trims }
@@ -17,7 +17,7 @@ import ./terms { Terms, unless_zero, value_at }
 internal fn compute_next<F: Field>(
   field: F,
   edit graph: Graph<F.Value>,
-  edit tables: PowerTables<F.Value>,
+  edit tables: InnerPowerTables<F.Value>,
   id: Id,
 ) {
   require graph.has(id)
@@ -37,7 +37,7 @@ internal fn compute_next<F: Field>(
 fn next_value<F: Field>(
   field: F,
   graph: Graph<F.Value>,
-  edit tables: PowerTables<F.Value>,
+  edit tables: InnerPowerTables<F.Value>,
   id: Id,
 ) -> F.Value? {
   proved require graph.has(id)
@@ -57,13 +57,13 @@ fn next_value<F: Field>(
     :reciprocal(a) => next_of_reciprocal(field, graph.terms(a), graph.terms(id))
     :quotient(a, b) => next_of_quotient(field, graph.terms(a), graph.terms(b), graph.terms(id))
     :composition(outer, inner) => {
-      edit powers = tables.get_or_insert(id, Powers.new())
+      edit powers = tables.get_or_insert(id, InnerPowers.new())
       next_of_composition(field, edit powers, graph.terms(outer), graph.terms(inner), n)
     }
     // The later coefficients rely on this zero, so it isn't left to the field's is_zero.
     :reversion(_) if n == 0 => return none
     :reversion(a) => {
-      edit powers = tables.get_or_insert(id, Powers.new())
+      edit powers = tables.get_or_insert(id, InnerPowers.new())
       next_of_reversion(field, edit powers, graph.terms(a), graph.terms(id))
     }
     :derivative(a) => field.multiply(field.from_int(n + 1), value_at(field, graph.terms(a), n + 1))
@@ -118,14 +118,14 @@ fn next_of_quotient<F: Field>(
 
 fn next_of_composition<F: Field>(
   field: F,
-  edit powers: Powers<F.Value>,
+  edit powers: InnerPowers<F.Value>,
   outer: Terms<F.Value>,
   inner: Terms<F.Value>,
   n: Size,
 ) -> F.Value {
   proved require can_substitute(outer, inner, n)
-  claim if knows_zero(field) and are_powers_of(field, old powers, inner) {
-    are_powers_of(field, powers, inner)
+  claim if knows_zero(field) and are_inner_powers(field, old powers, inner) {
+    are_inner_powers(field, powers, inner)
       and identical(result, composition_formula(field, outer, inner, n))
   }
 
@@ -143,13 +143,13 @@ fn next_of_composition<F: Field>(
 // by n, and so wouldn't work in a field where n is zero.
 fn next_of_reversion<F: Field>(
   field: F,
-  edit powers: Powers<F.Value>,
+  edit powers: InnerPowers<F.Value>,
   a: Terms<F.Value>,
   r: Terms<F.Value>,
 ) -> F.Value {
   proved require a.has(r.size), a.at(1) is not none, r.has_zero_at(0)
-  claim if knows_zero(field) and are_powers_of(field, old powers, r) {
-    are_powers_of(field, powers, r) and identical(result, reversion_formula(field, a, r, r.size))
+  claim if knows_zero(field) and are_inner_powers(field, old powers, r) {
+    are_inner_powers(field, powers, r) and identical(result, reversion_formula(field, a, r, r.size))
   }
 
   if r.size == 1 { return inverse_at(field, a, 1) }

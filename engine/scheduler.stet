@@ -11,7 +11,7 @@ import ./agenda { Agenda }
 import ./demand { Need, max_cancelled_zeros, next_need }
 import ./diagnosis { Fault, find_fault, is_to_blame }
 import ./graph { Graph, Id }
-import ./powers { PowerTables }
+import ./inner_powers { InnerPowerTables }
 import ./recurrences { compute_next }
 import ./soundness { is_sound, stays_consistent }
 import ./waiting { is_closed, is_stuck, need_remains, waits, waits_within }
@@ -20,7 +20,7 @@ import ./waiting { is_closed, is_stuck, need_remains, waits, waits_within }
 pub fn advance<F: Field>(
   field: F,
   edit graph: Graph<F.Value>,
-  edit tables: PowerTables<F.Value>,
+  edit tables: InnerPowerTables<F.Value>,
   goal: Id,
 ) fails Fault {
   require graph.has(goal)

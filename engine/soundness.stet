@@ -4,7 +4,7 @@ import ../fields { Field }
 import ./demand { is_ready }
 import ./formulas { are_right, formula, formulas_agree, is_right, stays_ready, stays_right }
 import ./graph { Graph, Id }
-import ./powers { PowerTables, are_powers_of, powers_remain }
+import ./inner_powers { InnerPowerTables, are_inner_powers, inner_powers_remain }
 import ./sums { held, knows_zero }
 
 // Whether every known coefficient and every stored power is right. It asks nothing of a field whose
@@ -12,7 +12,7 @@ import ./sums { held, knows_zero }
 pub spec fn is_sound<F: Field>(
   field: F,
   graph: Graph<F.Value>,
-  tables: PowerTables<F.Value>,
+  tables: InnerPowerTables<F.Value>,
 ) -> Bool {
   opaque
   not knows_zero(field) or (are_right(field, graph) and tables_are_right(field, graph, tables))
@@ -21,12 +21,12 @@ pub spec fn is_sound<F: Field>(
 pub spec fn tables_are_right<F: Field>(
   field: F,
   graph: Graph<F.Value>,
-  tables: PowerTables<F.Value>,
+  tables: InnerPowerTables<F.Value>,
 ) -> Bool {
   every id, powers in tables {
     substituted(graph, id) is some(inner)
       and graph.terms(inner).has_zero_at(0)
-      and are_powers_of(field, powers, graph.terms(inner))
+      and are_inner_powers(field, powers, graph.terms(inner))
   }
 }
 
@@ -43,7 +43,7 @@ spec fn substituted<V: Owned + Copy>(graph: Graph<V>, id: Id) -> Id? {
 pub proof fn sound_is_right<F: Field>(
   field: F,
   graph: Graph<F.Value>,
-  tables: PowerTables<F.Value>,
+  tables: InnerPowerTables<F.Value>,
 ) {
   require is_sound(field, graph, tables), knows_zero(field)
   claim are_right(field, graph)
@@ -54,7 +54,7 @@ pub proof fn stays_sound<F: Field>(
   field: F,
   graph: Graph<F.Value>,
   later: Graph<F.Value>,
-  tables: PowerTables<F.Value>,
+  tables: InnerPowerTables<F.Value>,
 ) {
   require is_sound(field, graph, tables), later.extends(graph)
   require every id: Id, n: Int {
@@ -73,10 +73,12 @@ pub proof fn stays_sound<F: Field>(
     }
 
     prove every id, powers in tables {
-      if substituted(graph, id) is some(inner) { are_powers_of(field, powers, later.terms(inner)) }
+      if substituted(graph, id) is some(inner) {
+        are_inner_powers(field, powers, later.terms(inner))
+      }
     } by {
       if substituted(graph, id) is some(inner) {
-        powers_remain(field, powers, graph.terms(inner), later.terms(inner))
+        inner_powers_remain(field, powers, graph.terms(inner), later.terms(inner))
       }
     }
   }
@@ -86,7 +88,7 @@ pub proof fn step_is_sound<F: Field>(
   field: F,
   graph: Graph<F.Value>,
   later: Graph<F.Value>,
-  tables: PowerTables<F.Value>,
+  tables: InnerPowerTables<F.Value>,
   id: Id,
 ) {
   require later.is_one_step_after(graph, id), is_sound(field, graph, tables)

@@ -105,14 +105,14 @@ spec fn weights_agree<V: Owned + Copy>(weight: Weight<V>, other: Weight<V>, n: I
 }
 
 // Coefficient n of inner^k, for k from 1 up.
-pub spec fn power_at<F: Field>(field: F, inner: Terms<F.Value>, k: Int, n: Int) -> F.Value? {
+pub spec fn inner_power_at<F: Field>(field: F, inner: Terms<F.Value>, k: Int, n: Int) -> F.Value? {
   decreases (k, 1, 0)
 
-  if k <= 1 { inner.at(n) } else { held(field, power_sum(field, inner, k, n, n + 1)) }
+  if k <= 1 { inner.at(n) } else { held(field, inner_power_sum(field, inner, k, n, n + 1)) }
 }
 
 // The sum of inner^(k - 1)[i]·inner[n - i], for i in 0..to.
-pub spec fn power_sum<F: Field>(
+pub spec fn inner_power_sum<F: Field>(
   field: F,
   inner: Terms<F.Value>,
   k: Int,
@@ -125,8 +125,8 @@ pub spec fn power_sum<F: Field>(
   i = to - 1
   plus_term(
     field,
-    power_sum(field, inner, k, n, i),
-    power_at(field, inner, k - 1, i),
+    inner_power_sum(field, inner, k, n, i),
+    inner_power_at(field, inner, k - 1, i),
     inner.at(n - i),
   )
 }
@@ -145,7 +145,7 @@ pub spec fn nonlinear_sum<F: Field>(
     field,
     nonlinear_sum(field, outer, inner, n, k),
     outer.at(k),
-    power_at(field, inner, k, n),
+    inner_power_at(field, inner, k, n),
   )
 }
 
@@ -172,7 +172,7 @@ pub proof fn sum_trims<F: Field>(
 }
 
 // A power's sum is a product's, if `lower` has the power before it.
-pub proof fn power_sum_is_product<F: Field>(
+pub proof fn inner_power_sum_is_product<F: Field>(
   field: F,
   lower: Terms<F.Value>,
   inner: Terms<F.Value>,
@@ -180,37 +180,52 @@ pub proof fn power_sum_is_product<F: Field>(
   n: Int,
   to: Int,
 ) {
-  require k >= 2, every i in 0..to { identical(lower.at(i), power_at(field, inner, k - 1, i)) }
-  claim identical(power_sum(field, inner, k, n, to), product_sum(field, lower, inner, n, 0, to))
+  require k >= 2,
+    every i in 0..to {
+      identical(lower.at(i), inner_power_at(field, inner, k - 1, i))
+    }
 
-  if to > 0 { power_sum_is_product(field, lower, inner, k, n, to - 1) }
+  claim identical(
+    inner_power_sum(field, inner, k, n, to),
+    product_sum(field, lower, inner, n, 0, to),
+  )
+
+  if to > 0 {
+    inner_power_sum_is_product(field, lower, inner, k, n, to - 1)
+  }
 }
 
 // If a series starts with z zeros, its kth power starts with k·z.
-pub proof fn power_starts_late<F: Field>(field: F, inner: Terms<F.Value>, k: Int, n: Int) {
+pub proof fn inner_power_starts_late<F: Field>(field: F, inner: Terms<F.Value>, k: Int, n: Int) {
   require knows_zero(field), k >= 1, n < k * inner.leading_zeros
-  claim power_at(field, inner, k, n) is none
+  claim inner_power_at(field, inner, k, n) is none
   decreases k
 
   if k >= 2 {
     prove every i in 0..=n {
-      power_at(field, inner, k - 1, i) is none or inner.at(n - i) is none
+      inner_power_at(field, inner, k - 1, i) is none or inner.at(n - i) is none
     } by {
-      if n - i >= inner.leading_zeros { power_starts_late(field, inner, k - 1, i) }
+      if n - i >= inner.leading_zeros { inner_power_starts_late(field, inner, k - 1, i) }
     }
 
-    power_sum_is_zero(field, inner, k, n, n + 1)
+    inner_power_sum_is_zero(field, inner, k, n, n + 1)
   }
 }
 
-proof fn power_sum_is_zero<F: Field>(field: F, inner: Terms<F.Value>, k: Int, n: Int, to: Int) {
+proof fn inner_power_sum_is_zero<F: Field>(
+  field: F,
+  inner: Terms<F.Value>,
+  k: Int,
+  n: Int,
+  to: Int,
+) {
   require every i in 0..to {
-    power_at(field, inner, k - 1, i) is none or inner.at(n - i) is none
+    inner_power_at(field, inner, k - 1, i) is none or inner.at(n - i) is none
   }
 
-  claim identical(power_sum(field, inner, k, n, to), field.zero())
+  claim identical(inner_power_sum(field, inner, k, n, to), field.zero())
 
-  if to > 0 { power_sum_is_zero(field, inner, k, n, to - 1) }
+  if to > 0 { inner_power_sum_is_zero(field, inner, k, n, to - 1) }
 }
 
 // Terms that are zero can be left off the end of a composition's sum.
@@ -232,7 +247,7 @@ pub proof fn nonlinear_sum_trims<F: Field>(
 
   if to < count and count > 2 {
     nonlinear_sum_trims(field, outer, inner, n, to, count - 1)
-    if outer.at(count - 1) is not none { power_starts_late(field, inner, count - 1, n) }
+    if outer.at(count - 1) is not none { inner_power_starts_late(field, inner, count - 1, n) }
   }
 }
 
@@ -266,7 +281,7 @@ pub proof fn sums_agree<F: Field>(
 }
 
 // If a series starts with a zero, coefficient n of a higher power only rests on those before n.
-pub proof fn powers_agree<F: Field>(
+pub proof fn inner_powers_agree<F: Field>(
   field: F,
   inner: Terms<F.Value>,
   other: Terms<F.Value>,
@@ -275,19 +290,19 @@ pub proof fn powers_agree<F: Field>(
 ) {
   require knows_zero(field), inner.has_zero_at(0), other.has_zero_at(0), inner.agrees(other)
   require k >= 2, inner.has(n - 1), other.has(n - 1)
-  claim identical(power_at(field, inner, k, n), power_at(field, other, k, n))
+  claim identical(inner_power_at(field, inner, k, n), inner_power_at(field, other, k, n))
   decreases k
 
   prove every i in 1..n {
-    identical(power_at(field, inner, k - 1, i), power_at(field, other, k - 1, i))
+    identical(inner_power_at(field, inner, k - 1, i), inner_power_at(field, other, k - 1, i))
   } by {
-    if k > 2 { powers_agree(field, inner, other, k - 1, i) }
+    if k > 2 { inner_powers_agree(field, inner, other, k - 1, i) }
   }
 
-  power_sums_agree(field, inner, other, k, n, n + 1)
+  inner_power_sums_agree(field, inner, other, k, n, n + 1)
 }
 
-proof fn power_sums_agree<F: Field>(
+proof fn inner_power_sums_agree<F: Field>(
   field: F,
   inner: Terms<F.Value>,
   other: Terms<F.Value>,
@@ -296,15 +311,16 @@ proof fn power_sums_agree<F: Field>(
   to: Int,
 ) {
   require inner.at(0) is none, other.at(0) is none, to <= n + 1
-  require power_at(field, inner, k - 1, 0) is none, power_at(field, other, k - 1, 0) is none
+  require inner_power_at(field, inner, k - 1, 0) is none,
+    inner_power_at(field, other, k - 1, 0) is none
   require every i in 1..n {
-    identical(power_at(field, inner, k - 1, i), power_at(field, other, k - 1, i))
+    identical(inner_power_at(field, inner, k - 1, i), inner_power_at(field, other, k - 1, i))
       and identical(inner.at(n - i), other.at(n - i))
   }
 
-  claim identical(power_sum(field, inner, k, n, to), power_sum(field, other, k, n, to))
+  claim identical(inner_power_sum(field, inner, k, n, to), inner_power_sum(field, other, k, n, to))
 
-  if to > 0 { power_sums_agree(field, inner, other, k, n, to - 1) }
+  if to > 0 { inner_power_sums_agree(field, inner, other, k, n, to - 1) }
 }
 
 pub proof fn nonlinear_sums_agree<F: Field>(
@@ -329,7 +345,7 @@ pub proof fn nonlinear_sums_agree<F: Field>(
   if to > 2 {
     k = to - 1
     nonlinear_sums_agree(field, outer, inner, other_outer, other_inner, n, k)
-    powers_agree(field, inner, other_inner, k, n)
-    if k >= outer.size { power_starts_late(field, inner, k, n) }
+    inner_powers_agree(field, inner, other_inner, k, n)
+    if k >= outer.size { inner_power_starts_late(field, inner, k, n) }
   }
 }
