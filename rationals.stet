@@ -40,10 +40,10 @@ fn lowest_terms(take numerator: Integer, take denominator: Nat) -> Rational {
 fn cancel(take numerator: Integer, take denominator: Nat, common: Nat) -> Rational {
   if is_one(common) { return fraction(numerator, denominator) }
 
-  magnitude = quotient(numerator.magnitude, common)
+  magnitude = without_factor(numerator.magnitude, common)
   fraction(
     Integer.from_sign_and_magnitude(numerator.negative, magnitude),
-    quotient(denominator, common),
+    without_factor(denominator, common),
   )
 }
 
@@ -70,9 +70,10 @@ fn have_short_denominators(a: Rational, b: Rational) -> Bool {
   a.denominator.limbs.size == 1 and b.denominator.limbs.size == 1
 }
 
-fn quotient(n: Nat, common: Nat) -> Nat {
-  if is_one(common) { return n }
-  (n.div_rem(common) else panic("a denominator's divisor isn't zero")).quotient
+// Divides n by one of its factors.
+fn without_factor(n: Nat, factor: Nat) -> Nat {
+  if is_one(factor) { return n }
+  (n.div_rem(factor) else panic("a denominator's divisor isn't zero")).quotient
 }
 
 fn times(n: Integer, factor: Nat) -> Integer {
@@ -103,7 +104,8 @@ pub Rationals is Field {
 
     // Over the least common denominator, only a factor that both denominators have can cancel.
     common = a.denominator.gcd(b.denominator)
-    (a_only, b_only) = (quotient(a.denominator, common), quotient(b.denominator, common))
+    a_only = without_factor(a.denominator, common)
+    b_only = without_factor(b.denominator, common)
     numerator = times(a.numerator, b_only).add(times(b.numerator, a_only))
     cancel(numerator, a_only.mul(b.denominator), numerator.magnitude.gcd(common))
   }

@@ -66,12 +66,12 @@ pub spec fn is_ready<V: Owned + Copy>(graph: Graph<V>, id: Id, n: Int) -> Bool {
       and (n == 0 or graph.terms(a).at(1) is not none)
     :derivative(a) => n + 1 < graph.terms(a).size
     :integral(a, indexes) => n <= graph.terms(a).size and can_divide(graph.terms(indexes), n)
-    :exponential(a, indexes) | :logarithm(a, indexes) =>
-      can_expand(graph.terms(a), graph.terms(indexes), n)
-    :power(a, exponent, indexes) =>
-      graph.terms(exponent).size > 0 and can_expand(graph.terms(a), graph.terms(indexes), n)
-    :whole_power(a, products, indexes) =>
-      can_expand(graph.terms(a), graph.terms(indexes), n) and n < graph.terms(products).size
+    :exponential(a, indexes) => can_expand(graph.terms(a), graph.terms(indexes), n)
+    :logarithm(excess, indexes) => can_expand(graph.terms(excess), graph.terms(indexes), n)
+    :power(excess, exponent, indexes) =>
+      graph.terms(exponent).size > 0 and can_expand(graph.terms(excess), graph.terms(indexes), n)
+    :whole_power(excess, products, indexes) =>
+      can_expand(graph.terms(excess), graph.terms(indexes), n) and n < graph.terms(products).size
     :named(none) => false
   }
 }
@@ -117,12 +117,12 @@ spec fn lacks<V: Owned + Copy>(graph: Graph<V>, id: Id, n: Int, operand: Id) -> 
       or (operand == outer and missing * graph.terms(inner).leading_zeros <= n)
     :derivative(a) => operand == a and missing <= n + 1
     :integral(a, indexes) => (operand == a and missing < n) or (operand == indexes and missing <= n)
-    :exponential(a, indexes) | :logarithm(a, indexes) =>
-      (operand == a or operand == indexes) and missing <= n
-    :power(a, exponent, indexes) => ((operand == a or operand == indexes) and missing <= n)
-      or (operand == exponent and missing == 0)
-    :whole_power(a, products, indexes) =>
-      (operand == a or operand == products or operand == indexes) and missing <= n
+    :exponential(a, indexes) => (operand == a or operand == indexes) and missing <= n
+    :logarithm(excess, indexes) => (operand == excess or operand == indexes) and missing <= n
+    :power(excess, exponent, indexes) => (operand == exponent and missing == 0)
+      or ((operand == excess or operand == indexes) and missing <= n)
+    :whole_power(excess, products, indexes) =>
+      (operand == excess or operand == products or operand == indexes) and missing <= n
   }
 }
 
@@ -141,8 +141,10 @@ pub spec fn has_flaw<V: Owned + Copy>(graph: Graph<V>, id: Id, reason: Reason) -
       n > 0 and graph.terms(indexes).has_zero_at(n)
     (:zero_index, :power(_, _, indexes) | :whole_power(_, _, indexes)) =>
       n > 0 and graph.terms(indexes).has_zero_at(n)
-    (:constant_term_not_one, :logarithm(a, _) | :power(a, _, _) | :whole_power(a, _, _)) =>
-      graph.terms(a).at(0) is not none
+    // The excess is the user's series less one, so it starts with zero if that starts with one.
+    (:constant_term_not_one, :logarithm(excess, _)) => graph.terms(excess).at(0) is not none
+    (:constant_term_not_one, :power(excess, _, _) | :whole_power(excess, _, _)) =>
+      graph.terms(excess).at(0) is not none
     (:not_a_power_series, :quotient(a, b)) => not graph.terms(a).is_all_zeros()
       and graph.terms(a).leading_zeros < graph.terms(b).leading_zeros
     (:too_many_zeros, :quotient(a, b)) =>
@@ -189,12 +191,12 @@ internal fn next_need<V: Owned + Copy>(graph: Graph<V>, id: Id) -> Need {
     :derivative(a) => lacking(graph, a, n + 1) else :ready
     :integral(a, indexes) => index_need(graph, indexes, n) else lacking(graph, a, n - 1) else :ready
     :exponential(a, indexes) => expansion_need(graph, a, indexes, n, :nonzero_constant_term)
-    :logarithm(a, indexes) => expansion_need(graph, a, indexes, n, :constant_term_not_one)
-    :power(a, exponent, indexes) =>
-      lacking(graph, exponent, 0) else expansion_need(graph, a, indexes, n, :constant_term_not_one)
+    :logarithm(excess, indexes) => expansion_need(graph, excess, indexes, n, :constant_term_not_one)
+    :power(excess, exponent, indexes) => lacking(graph, exponent, 0)
+      else expansion_need(graph, excess, indexes, n, :constant_term_not_one)
     // The products come last. By then they have all that they need, so they never meet a fault.
-    :whole_power(a, products, indexes) => {
-      need = expansion_need(graph, a, indexes, n, :constant_term_not_one)
+    :whole_power(excess, products, indexes) => {
+      need = expansion_need(graph, excess, indexes, n, :constant_term_not_one)
       if need is :ready { lacking(graph, products, n) else :ready } else { need }
     }
     :named(some(body)) => lacking(graph, body, n) else :ready
@@ -254,7 +256,8 @@ fn reversion_need<V: Owned + Copy>(operand: Terms<V>, n: Size) -> Need {
   :ready
 }
 
-// `unsuitable` is what to report if the operand doesn't start with zero.
+// `a` is an exponential's operand, or the excess of a logarithm or a power. `unsuitable` is what to
+// report if it doesn't start with zero.
 fn expansion_need<V: Owned + Copy>(
   graph: Graph<V>,
   a: Id,

@@ -33,10 +33,11 @@ pub spec fn formula<F: Field>(field: F, graph: Graph<F.Value>, id: Id, n: Int) -
     :integral(a, indexes) => integral_formula(field, graph.terms(a), graph.terms(indexes), n)
     :exponential(a, indexes) =>
       exponential_formula(field, graph.terms(a), own, graph.terms(indexes), n)
-    :logarithm(a, indexes) => logarithm_formula(field, graph.terms(a), own, graph.terms(indexes), n)
-    :power(a, exponent, indexes) => {
+    :logarithm(excess, indexes) =>
+      logarithm_formula(field, graph.terms(excess), own, graph.terms(indexes), n)
+    :power(excess, exponent, indexes) => {
       c = value(field, graph.terms(exponent), 0)
-      power_formula(field, graph.terms(a), c, own, graph.terms(indexes), n)
+      power_formula(field, graph.terms(excess), c, own, graph.terms(indexes), n)
     }
     :whole_power(_, products, _) => value(field, graph.terms(products), n)
     :named(some(body)) => value(field, graph.terms(body), n)
@@ -128,30 +129,30 @@ pub spec fn exponential_formula<F: Field>(
   divided(field, weighted_sum(field, :by_index(indexes), a, e, n, n + 1), indexes, n)
 }
 
-// For l = log(1 + a), l[0] = 0, and l[n] = a[n] - (1·l[1]·a[n - 1] + … + (n - 1)·l[n - 1]·a[1])/n.
+// For l = log(1 + excess), l[0] = 0, and l[n] = excess[n] - (Σ i·l[i]·excess[n - i])/n.
 pub spec fn logarithm_formula<F: Field>(
   field: F,
-  a: Terms<F.Value>,
+  excess: Terms<F.Value>,
   l: Terms<F.Value>,
   indexes: Terms<F.Value>,
   n: Int,
 ) -> F.Value {
   if n == 0 { return field.zero() }
-  rest = divided(field, weighted_sum(field, :by_index(indexes), l, a, n, n + 1), indexes, n)
-  field.add(value(field, a, n), field.negate(rest))
+  rest = divided(field, weighted_sum(field, :by_index(indexes), l, excess, n, n + 1), indexes, n)
+  field.add(value(field, excess, n), field.negate(rest))
 }
 
-// For p = (1 + a)^c, p[0] = 1, and p[n] = (Σ (c·i - (n - i))·a[i]·p[n - i])/n.
+// For p = (1 + excess)^c, p[0] = 1, and p[n] = (Σ (c·i - (n - i))·excess[i]·p[n - i])/n.
 pub spec fn power_formula<F: Field>(
   field: F,
-  a: Terms<F.Value>,
+  excess: Terms<F.Value>,
   c: F.Value,
   p: Terms<F.Value>,
   indexes: Terms<F.Value>,
   n: Int,
 ) -> F.Value {
   if n == 0 { return field.one() }
-  divided(field, weighted_sum(field, :by_exponent(c, indexes), a, p, n, n + 1), indexes, n)
+  divided(field, weighted_sum(field, :by_exponent(c, indexes), excess, p, n, n + 1), indexes, n)
 }
 
 // total/n
@@ -219,10 +220,12 @@ pub proof fn formulas_agree<F: Field>(
     prove graph.terms(b).at(n) is none or (graph.terms(a).has(1) and other.terms(a).has(1))
   } else if graph.definition(id) is :reversion(a) and n >= 2 {
     nonlinear_sums_agree(field, graph.terms(a), own, other.terms(a), other_own, n, n + 1)
-  } else if graph.definition(id) is :exponential(a, _) | :power(a, _, _) {
+  } else if graph.definition(id) is :exponential(a, _) {
     sums_agree(field, graph.terms(a), own, other.terms(a), other_own, n, 0, n + 1)
-  } else if graph.definition(id) is :logarithm(a, _) {
-    sums_agree(field, own, graph.terms(a), other_own, other.terms(a), n, 0, n + 1)
+  } else if graph.definition(id) is :power(excess, _, _) {
+    sums_agree(field, graph.terms(excess), own, other.terms(excess), other_own, n, 0, n + 1)
+  } else if graph.definition(id) is :logarithm(excess, _) {
+    sums_agree(field, own, graph.terms(excess), other_own, other.terms(excess), n, 0, n + 1)
   }
 }
 

@@ -23,12 +23,13 @@ pub type Definition =
   | indexes
   | integral(Id, Id)
   | exponential(Id, Id)
-  // log(1 + a). With the one taken off, a suitable operand is one that starts with zero.
+  // log(1 + excess). The first operand of a logarithm or a power is the excess, which is the user's
+  // series less one. It starts with zero if that starts with one, which takes no arithmetic to see.
   | logarithm(Id, Id)
-  // (1 + a)^c, where c is the constant term of the second operand.
+  // (1 + excess)^c, where c is the constant term of the second operand.
   | power(Id, Id, Id)
-  // A power of 1 + a that has been multiplied out, as the second operand. It has that series'
-  // coefficients, but needs as much of a as any power does, and has the same faults.
+  // A power of 1 + excess that has been multiplied out, as the second operand. It has that series'
+  // coefficients, but needs as much of the excess as any power does, and has the same faults.
   | whole_power(Id, Id, Id)
   // It has the coefficients of the series that it's defined as, once it has been.
   | named(Id?)

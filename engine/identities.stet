@@ -110,9 +110,9 @@ proof fn quotient_term_fits<F: Field>(
   }
 
   minus_a = field.negate(value(field, a, n))
-  excess = sum_onto(field, minus_a, :unweighted, q, b, n, 0, n - k)
+  overshoot = sum_onto(field, minus_a, :unweighted, q, b, n, 0, n - k)
   start_is_added(field, q, b, n, n - k, minus_a)
-  remainder_cancels(field, leading, value(field, a, n), rest, excess, found)
+  remainder_cancels(field, leading, value(field, a, n), rest, overshoot, found)
 }
 
 pub proof fn of_reversion_is_x<F: Field>(

@@ -117,15 +117,16 @@ pub proof fn remainder_cancels<F: Field>(
   divisor: F.Value,
   a: F.Value,
   rest: F.Value,
-  excess: F.Value,
+  overshoot: F.Value,
   quotient: F.Value,
 ) {
   require is_exact(field), not field.is_zero(divisor)
-  require identical(field.add(excess, field.zero()), field.add(field.negate(a), rest))
-  require are_equal(field, quotient, field.divide_by_nonzero(field.negate(excess), divisor))
+  require identical(field.add(overshoot, field.zero()), field.add(field.negate(a), rest))
+  require are_equal(field, quotient, field.divide_by_nonzero(field.negate(overshoot), divisor))
   claim are_equal(field, field.add(rest, field.multiply(quotient, divisor)), a)
 
-  (zero, left_over, term) = (field.zero(), field.negate(excess), field.multiply(quotient, divisor))
+  (zero, left_over, term) =
+    (field.zero(), field.negate(overshoot), field.multiply(quotient, divisor))
   prove identical(field.add(rest, term), field.add(rest, left_over)) by {
     quotient_cancels(field, divisor, left_over, quotient)
     laws(field, quotient, divisor, zero)
@@ -133,8 +134,8 @@ pub proof fn remainder_cancels<F: Field>(
     laws(field, rest, left_over, zero)
   }
 
-  prove identical(field.add(a, excess), field.add(rest, zero)) by {
-    laws(field, a, excess, zero)
+  prove identical(field.add(a, overshoot), field.add(rest, zero)) by {
+    laws(field, a, overshoot, zero)
     laws(field, a, field.negate(a), rest)
     laws(field, rest, zero, zero)
   }
@@ -144,8 +145,8 @@ pub proof fn remainder_cancels<F: Field>(
     laws(field, zero, left_over, zero)
   }
 
-  laws(field, a, excess, left_over)
-  laws(field, excess, zero, zero)
+  laws(field, a, overshoot, left_over)
+  laws(field, overshoot, zero, zero)
 }
 
 // (rest + divisor·a)/divisor - rest/divisor = a

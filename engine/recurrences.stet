@@ -71,11 +71,11 @@ fn next_value<F: Field>(
     :integral(a, indexes) => next_of_integral(field, graph.terms(a), graph.terms(indexes), n)
     :exponential(a, indexes) =>
       next_of_exponential(field, graph.terms(a), graph.terms(id), graph.terms(indexes))
-    :logarithm(a, indexes) =>
-      next_of_logarithm(field, graph.terms(a), graph.terms(id), graph.terms(indexes))
-    :power(a, exponent, indexes) => {
+    :logarithm(excess, indexes) =>
+      next_of_logarithm(field, graph.terms(excess), graph.terms(id), graph.terms(indexes))
+    :power(excess, exponent, indexes) => {
       c = value_at(field, graph.terms(exponent), 0)
-      next_of_power(field, graph.terms(a), c, graph.terms(id), graph.terms(indexes))
+      next_of_power(field, graph.terms(excess), c, graph.terms(id), graph.terms(indexes))
     }
     :whole_power(_, products, _) => value_at(field, graph.terms(products), n)
     :named(some(body)) => value_at(field, graph.terms(body), n)
@@ -187,38 +187,39 @@ fn next_of_exponential<F: Field>(
   divide_at(field, total, indexes, n)
 }
 
-// Solves l'·(1 + a) = a' for l[n].
+// Solves l'·(1 + excess) = excess' for l[n].
 fn next_of_logarithm<F: Field>(
   field: F,
-  a: Terms<F.Value>,
+  excess: Terms<F.Value>,
   l: Terms<F.Value>,
   indexes: Terms<F.Value>,
 ) -> F.Value {
-  proved require can_expand(a, indexes, l.size)
-  claim identical(result, logarithm_formula(field, a, l, indexes, l.size))
+  proved require can_expand(excess, indexes, l.size)
+  claim identical(result, logarithm_formula(field, excess, l, indexes, l.size))
 
   n = l.size
   if n == 0 { return field.zero() }
-  total = convolve_onto(field, field.zero(), :by_index(indexes), l, a, n)
+  total = convolve_onto(field, field.zero(), :by_index(indexes), l, excess, n)
   rest = divide_at(field, total, indexes, n)
-  field.add(value_at(field, a, n), field.negate(rest))
+  field.add(value_at(field, excess, n), field.negate(rest))
 }
 
-// Solves p'·(1 + a) = c·a'·p for p[n]. Going by way of the logarithm would take quadratic work even
-// for a short polynomial. The terms can nearly cancel, so rounding errors may swamp the result.
+// Solves p'·(1 + excess) = c·excess'·p for p[n]. Going by way of the logarithm would take quadratic
+// work even for a short polynomial. The terms can nearly cancel, so rounding errors may swamp the
+// result.
 fn next_of_power<F: Field>(
   field: F,
-  a: Terms<F.Value>,
+  excess: Terms<F.Value>,
   take c: F.Value,
   p: Terms<F.Value>,
   indexes: Terms<F.Value>,
 ) -> F.Value {
-  proved require can_expand(a, indexes, p.size)
-  claim identical(result, power_formula(field, a, old c, p, indexes, p.size))
+  proved require can_expand(excess, indexes, p.size)
+  claim identical(result, power_formula(field, excess, old c, p, indexes, p.size))
 
   n = p.size
   if n == 0 { return field.one() }
-  total = convolve_onto(field, field.zero(), :by_exponent(c, indexes), a, p, n)
+  total = convolve_onto(field, field.zero(), :by_exponent(c, indexes), excess, p, n)
   divide_at(field, total, indexes, n)
 }
 

@@ -71,7 +71,7 @@ fn deduce(formula: Formula, own: [Int], known: [List<Int>]) -> Int? {
     }
     :derivative(a) => (n + 1) * (try known[a].get(n + 1))
     :integral(_) if n == 0 => 0
-    :integral(a) => quotient(try known[a].get(n - 1), n)
+    :integral(a) => divide(try known[a].get(n - 1), n)
     :exponential(a) => exponential_at(known[a], n)
     :logarithm(a) => logarithm_at(known[a], n)
     :power(a, exponent) => power_at(known[a], exponent, n)
@@ -88,7 +88,7 @@ fn quotient_at(a: [Int], b: [Int], own: [Int]) -> Int? {
 // 1 + a + a²/2! + …
 fn exponential_at(a: [Int], n: Int) -> Int? {
   var outer: List<Int> = [1]
-  for k in 1..=n { outer.push(try quotient(outer[k - 1], k)) }
+  for k in 1..=n { outer.push(try divide(outer[k - 1], k)) }
   composition_at(outer, a, n)
 }
 
@@ -98,7 +98,7 @@ fn logarithm_at(a: [Int], n: Int) -> Int? {
 
   var outer: List<Int> = [0]
   for k in 1..=n {
-    outer.push(try quotient(if k % 2 == 1 { 1 } else { -1 }, k))
+    outer.push(try divide(if k % 2 == 1 { 1 } else { -1 }, k))
   }
 
   composition_at(outer, [0].list() + a[1..], n)
@@ -114,7 +114,7 @@ fn power_at(a: [Int], exponent: Int, n: Int) -> Int? {
   exponential_at(scaled, n)
 }
 
-fn quotient(dividend: Int, divisor: Int) -> Int? {
+fn divide(dividend: Int, divisor: Int) -> Int? {
   if divisor % prime == 0 { return none }
   search([], guess => (guess[0] * divisor - dividend) % prime == 0)
 }
