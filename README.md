@@ -207,14 +207,14 @@ A coefficient is *known* once it has been given or worked out, as `known_count` 
 **Values**
 - Each call builds the series that it names, from the operands that it's given, or from its values as `in_own_form` returns them. `declare` always makes a new series. A power that's multiplied out has as many factors as `exponent_as_count` says.
 - Modulo a prime, each value of a `polynomial` reads back as its remainder, whichever prime made it. That the series which are built from it have reduced coefficients too is only tested.
-- Every known coefficient was given, or is exactly what its formula in engine/formulas.stet gives, down to a float's last bit. A coefficient that isn't known is never taken for a zero. Beyond the identities below, it's only tested that those are the right formulas.
+- Every known coefficient was given, or is exactly what its formula in engine/specs/formulas.stet gives, down to a float's last bit. A coefficient that isn't known is never taken for a zero. Beyond the identities below, it's only tested that those are the right formulas.
 - No call loses or changes a coefficient that's known, or replaces a definition, and a declared series stays undefined until it's passed to `define`. Asking for a known coefficient again succeeds with the same value, and leaves the workspace as it was.
 - If two copies of a workspace get different requests, and both then find a coefficient, they find the same value.
 - With floats and a whole exponent c from 0 to a billion, a power has no negative coefficient unless its operand has one, though it can overflow. If the operand is a `polynomial` of d + 1 values, each coefficient that's found past c·d is exactly zero. Nothing else is proved about how accurate floats are.
 
 **Identities, with exact arithmetic**
 
-"Exact" means the laws in engine/laws.stet. They're proved for `Residues`, with any prime. For `Rationals` they're only tested, so there the identities rest on those tests.
+"Exact" means the laws in engine/theorems/laws.stet. They're proved for `Residues`, with any prime. For `Rationals` they're only tested, so there the identities rest on those tests.
 
 | Each coefficient that's found of | Equals that of | Coefficient n is sure to be found if |
 |-|-|-|

@@ -4,24 +4,24 @@
 // releases prove the guards again for their own fields, which can fail.
 must only panic explicitly
 
-import ./engine/calculus { derivative_undoes_integral, logarithm_undoes_exponential }
-import ./engine/degrees { whole_power_ends }
 import ./engine/demand { can_cancel }
-import ./engine/formulas { value }
-import ./engine/identities {
+import ./engine/specs/formulas { value }
+import ./engine/specs/shapes { stays_logarithm, stays_whole_power }
+import ./engine/specs/soundness { runs_agree, sound_is_right, stays_consistent }
+import ./engine/specs/sums { knows_zero }
+import ./engine/terms { count_is_full }
+import ./engine/theorems/calculus { derivative_undoes_integral, logarithm_undoes_exponential }
+import ./engine/theorems/degrees { whole_power_ends }
+import ./engine/theorems/identities {
   monomial, of_reversion_is_x, times_divisor_is_dividend, times_reciprocal_is_one,
 }
-import ./engine/laws { are_equal, is_exact, obeys_laws, zero_is_zero }
-import ./engine/progress {
+import ./engine/theorems/laws { are_equal, is_exact, obeys_laws, zero_is_zero }
+import ./engine/theorems/progress {
   can_divide_up_to, derivative_of_integral_goes_on, logarithm_of_exponential_goes_on,
   of_reversion_goes_on, quotient_goes_on, quotient_is_refused, starts_sooner, times_divisor_goes_on,
   times_reciprocal_goes_on, trees_go_on,
 }
-import ./engine/shapes { stays_logarithm, stays_whole_power }
-import ./engine/signs { has_no_negative, whole_power_keeps_sign }
-import ./engine/soundness { runs_agree, sound_is_right, stays_consistent }
-import ./engine/sums { knows_zero }
-import ./engine/terms { count_is_full }
+import ./engine/theorems/signs { has_no_negative, whole_power_keeps_sign }
 import ./fields { Field, Floats, Residue, Residues }
 import ./rationals { Rational, Rationals }
 import ./series { AlreadyDefined, Problem, Series, Workspace }

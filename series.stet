@@ -10,14 +10,14 @@ import ./engine/diagnosis { is_to_blame }
 import ./engine/graph { Definition, Graph, Id }
 import ./engine/inner_powers { InnerPowerTables }
 import ./engine/scheduler
-import ./engine/shapes {
+import ./engine/specs/shapes {
   factors_add, has_factors, is_exponential, is_integral, is_less_one, is_logarithm, is_power,
   is_whole_power, keeps_factors,
 }
-import ./engine/soundness { is_sound, stays_consistent, stays_sound }
-import ./engine/sums { held }
+import ./engine/specs/soundness { is_sound, stays_consistent, stays_sound }
+import ./engine/specs/sums { held }
+import ./engine/specs/waiting { is_stuck }
 import ./engine/terms { Terms, unless_zero }
-import ./engine/waiting { is_stuck }
 import ./fields { Field }
 
 // A handle for a series. Nothing ties it to one workspace, so use it only with the one that made

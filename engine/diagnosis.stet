@@ -3,7 +3,7 @@
 
 import ./demand { Reason, has_flaw, next_need }
 import ./graph { Graph, Id }
-import ./waiting { depends_on, is_closed, is_stuck, leads_to, waits, waits_within }
+import ./specs/waiting { depends_on, is_closed, is_stuck, leads_to, waits, waits_within }
 
 // What keeps a coefficient from being computed, and the series where that lies.
 pub data Fault { reason: Reason, id: Id }

@@ -5,7 +5,7 @@
 import ../fields { Field }
 import ./graph { Id }
 import ./product { convolve }
-import ./sums {
+import ./specs/sums {
   knows_zero, nonlinear_sum, nonlinear_sum_trims, inner_power_at, inner_power_sum_is_product,
   inner_powers_agree,
 }

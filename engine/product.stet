@@ -1,7 +1,7 @@
 // One coefficient of a product: what it needs of the two factors, and its value.
 
 import ../fields { Field }
-import ./sums { is_settled, product_sum, sum_onto, sum_trims }
+import ./specs/sums { is_settled, product_sum, sum_onto, sum_trims }
 import ./terms { Terms }
 
 // The factor that has to be worked out further.

@@ -2,15 +2,15 @@
 
 import ../fields { Field }
 import ./demand { can_cancel, can_divide, can_expand, can_substitute, is_ready }
-import ./formulas {
-  composition_formula, exponential_formula, formula, integral_formula, logarithm_formula,
-  power_formula, quotient_formula, reciprocal_formula, reversion_formula,
-}
 import ./graph { Graph, Id }
 import ./inner_powers { InnerPowerTables, InnerPowers, are_inner_powers, nonlinear_part }
 import ./product { convolve, convolve_onto }
-import ./soundness { is_sound, stays_consistent, step_is_sound, tables_are_right }
-import ./sums { held, knows_zero, sum_trims }
+import ./specs/formulas {
+  composition_formula, exponential_formula, formula, integral_formula, logarithm_formula,
+  power_formula, quotient_formula, reciprocal_formula, reversion_formula,
+}
+import ./specs/soundness { is_sound, stays_consistent, step_is_sound, tables_are_right }
+import ./specs/sums { held, knows_zero, sum_trims }
 import ./terms { Terms, unless_zero, value_at }
 
 // Works out a series' next coefficient and stores it.

@@ -13,8 +13,8 @@ import ./diagnosis { Fault, find_fault, is_to_blame }
 import ./graph { Graph, Id }
 import ./inner_powers { InnerPowerTables }
 import ./recurrences { compute_next }
-import ./soundness { is_sound, stays_consistent }
-import ./waiting { is_closed, is_stuck, need_remains, waits, waits_within }
+import ./specs/soundness { is_sound, stays_consistent }
+import ./specs/waiting { is_closed, is_stuck, need_remains, waits, waits_within }
 
 // Computes the goal's next coefficient, after whatever that needs.
 pub fn advance<F: Field>(

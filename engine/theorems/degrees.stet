@@ -1,11 +1,11 @@
 // A polynomial's power that's multiplied out ends where it should, even in a field that rounds.
 
-import ../fields { Field }
-import ./formulas { are_right, is_right }
-import ./graph { Graph, Id }
-import ./shapes { factor_count, has_factors, is_whole_power }
-import ./sums { knows_zero, sum_trims }
-import ./terms { Terms }
+import ../../fields { Field }
+import ../graph { Graph, Id }
+import ../specs/formulas { are_right, is_right }
+import ../specs/shapes { factor_count, has_factors, is_whole_power }
+import ../specs/sums { knows_zero, sum_trims }
+import ../terms { Terms }
 
 // Whether every known coefficient past this degree is zero.
 spec fn ends_by<V: Owned + Copy>(terms: Terms<V>, degree: Int) -> Bool {

@@ -1,15 +1,15 @@
 // The identities for reciprocals, quotients and reversions follow from the formulas, in any field
 // that's exact.
 
-import ../fields { Field }
-import ./formulas { are_right, is_right, quotient_formula, value }
-import ./graph { Graph, Id }
+import ../../fields { Field }
+import ../graph { Graph, Id }
+import ../specs/formulas { are_right, is_right, quotient_formula, value }
+import ../specs/sums { is_settled, nonlinear_sum, plus_term, product_sum, sum_trims, sum_onto }
+import ../terms { Terms }
 import ./laws {
   are_equal, held_is_equal, inverse_is_nonzero, is_exact, laws, remainder_cancels, solution_cancels,
   zero_is_zero,
 }
-import ./sums { is_settled, nonlinear_sum, plus_term, product_sum, sum_trims, sum_onto }
-import ./terms { Terms }
 
 // Coefficient n of x to this power.
 pub spec fn monomial<F: Field>(field: F, power: Int, n: Int) -> F.Value {

@@ -1,10 +1,10 @@
 // The rule that a workspace keeps about all that it remembers, and how each change keeps it.
 
-import ../fields { Field }
-import ./demand { is_ready }
+import ../../fields { Field }
+import ../demand { is_ready }
+import ../graph { Graph, Id }
+import ../inner_powers { InnerPowerTables, are_inner_powers, inner_powers_remain }
 import ./formulas { are_right, formula, formulas_agree, is_right, stays_ready, stays_right }
-import ./graph { Graph, Id }
-import ./inner_powers { InnerPowerTables, are_inner_powers, inner_powers_remain }
 import ./sums { held, knows_zero }
 
 // Whether every known coefficient and every stored power is right. It asks nothing of a field whose

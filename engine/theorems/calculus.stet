@@ -1,15 +1,15 @@
 // A derivative undoes an integral, and a logarithm an exponential, in any field that's exact.
 
-import ../fields { Field }
-import ./formulas { are_right, exponential_formula, is_right, logarithm_formula, value }
-import ./graph { Graph, Id }
+import ../../fields { Field }
+import ../graph { Graph, Id }
+import ../specs/formulas { are_right, exponential_formula, is_right, logarithm_formula, value }
+import ../specs/shapes { is_exponential, is_integral, is_less_one, is_logarithm }
+import ../specs/sums { weighted_sum }
+import ../terms { Terms }
 import ./laws {
   are_equal, held_is_equal, inverse_is_nonzero, is_exact, laws, products_are_equal,
   quotient_cancels, rest_cancels, zero_is_zero,
 }
-import ./shapes { is_exponential, is_integral, is_less_one, is_logarithm }
-import ./sums { weighted_sum }
-import ./terms { Terms }
 
 pub proof fn derivative_undoes_integral<F: Field>(
   field: F,

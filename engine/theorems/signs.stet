@@ -1,11 +1,11 @@
 // With floats, a power that's multiplied out has no negative coefficient if its operand has none.
 
-import ../fields { Floats }
-import ./formulas { are_right, is_right }
-import ./graph { Graph, Id }
-import ./shapes { factor_count, is_whole_power }
-import ./sums { product_sum }
-import ./terms { Terms }
+import ../../fields { Floats }
+import ../graph { Graph, Id }
+import ../specs/formulas { are_right, is_right }
+import ../specs/shapes { factor_count, is_whole_power }
+import ../specs/sums { product_sum }
+import ../terms { Terms }
 
 // Whether no known coefficient is negative.
 pub spec fn has_no_negative(terms: Terms<F64>) -> Bool {

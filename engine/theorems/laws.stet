@@ -1,7 +1,7 @@
 // What it means for a field's arithmetic to be exact, and the algebra that the identities need.
 
-import ../fields { Field }
-import ./sums { held }
+import ../../fields { Field }
+import ../specs/sums { held }
 
 // The laws of a field, for three values. A type may have values that its field never returns, such
 // as 2/4, so no law says that a result is identical to an operand. Adding zero tidies such a value.

@@ -3,9 +3,9 @@
 // They use only the field's own arithmetic, in a fixed order, so they hold of floats too. A term
 // is left out if it has a factor that's zero or isn't known.
 
-import ../fields { Field }
-import ./product { Weight }
-import ./terms { Terms }
+import ../../fields { Field }
+import ../product { Weight }
+import ../terms { Terms }
 
 // The one law that the formulas need of a field.
 pub spec fn knows_zero<F: Field>(field: F) -> Bool { field.is_zero(field.zero()) }

@@ -1,7 +1,7 @@
 // What the series that have hidden operands look like in a graph, for claims.
 
-import ../fields { Field }
-import ./graph { Graph, Id }
+import ../../fields { Field }
+import ../graph { Graph, Id }
 import ./sums { held }
 
 pub spec fn is_integral<V: Owned + Copy>(graph: Graph<V>, id: Id, a: Id) -> Bool {

@@ -1,8 +1,8 @@
 // Words and lemmas for proofs about which series wait for which. Nothing here runs.
 
-import ./demand { is_ready, next_need }
-import ./graph { Graph, Id }
-import ./terms { keeps_leading_zeros }
+import ../demand { is_ready, next_need }
+import ../graph { Graph, Id }
+import ../terms { keeps_leading_zeros }
 
 // Whether one series' next coefficient is waiting for that of one of its operands.
 pub spec fn waits<V: Owned + Copy>(graph: Graph<V>, id: Id, operand: Id) -> Bool {

@@ -1,13 +1,13 @@
 // What it means for a coefficient to be right, and why it stays so as more become known.
 
-import ../fields { Field }
-import ./demand { is_ready }
-import ./graph { Graph, Id }
+import ../../fields { Field }
+import ../demand { is_ready }
+import ../graph { Graph, Id }
+import ../terms { Terms, keeps_leading_zeros }
 import ./sums {
   held, knows_zero, nonlinear_sum, nonlinear_sums_agree, product_sum, sum_onto, sums_agree,
   weighted_sum,
 }
-import ./terms { Terms, keeps_leading_zeros }
 
 pub spec fn value<F: Field>(field: F, terms: Terms<F.Value>, n: Int) -> F.Value {
   terms.at(n) else field.zero()

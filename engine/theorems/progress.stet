@@ -1,17 +1,17 @@
 // Definitions that can't get stuck, and so whose requests are proved to succeed, and a quotient
 // that always does.
 
-import ../fields { Field }
-import ./demand { can_cancel, has_flaw, is_ready, Reason }
-import ./formulas { are_right, index_value, is_right }
-import ./graph { Graph, Id }
-import ./laws { is_exact, laws, zero_is_zero }
-import ./shapes { is_exponential, is_integral, is_less_one, is_logarithm }
-import ./sums { held, knows_zero }
-import ./terms { Terms, keeps_leading_zeros }
-import ./waiting {
+import ../../fields { Field }
+import ../demand { can_cancel, has_flaw, is_ready, Reason }
+import ../graph { Graph, Id }
+import ../specs/formulas { are_right, index_value, is_right }
+import ../specs/shapes { is_exponential, is_integral, is_less_one, is_logarithm }
+import ../specs/sums { held, knows_zero }
+import ../specs/waiting {
   a_factor_is_stuck, is_closed, is_stuck, leads_to, operands_are_stuck, waits_within,
 }
+import ../terms { Terms, keeps_leading_zeros }
+import ./laws { is_exact, laws, zero_is_zero }
 
 pub spec fn is_product<V: Owned + Copy>(graph: Graph<V>, id: Id, a: Id, b: Id) -> Bool {
   graph.has(id)
