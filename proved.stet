@@ -10,10 +10,10 @@ import ./engine/specs/shapes { stays_logarithm, stays_whole_power }
 import ./engine/specs/soundness { runs_agree, sound_is_right, stays_consistent }
 import ./engine/specs/sums { knows_zero }
 import ./engine/terms { count_is_full }
-import ./engine/theorems/calculus { derivative_undoes_integral, logarithm_undoes_exponential }
 import ./engine/theorems/degrees { whole_power_ends }
 import ./engine/theorems/identities {
-  monomial, of_reversion_is_x, times_divisor_is_dividend, times_reciprocal_is_one,
+  derivative_undoes_integral, logarithm_undoes_exponential, monomial, of_reversion_is_x,
+  times_divisor_is_dividend, times_reciprocal_is_one,
 }
 import ./engine/theorems/laws { are_equal, is_exact, obeys_laws, zero_is_zero }
 import ./engine/theorems/progress {

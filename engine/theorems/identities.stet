@@ -1,14 +1,23 @@
-// The identities for reciprocals, quotients and reversions follow from the formulas, in any field
-// that's exact.
+// The five identities in README.md follow from the formulas, in any field that's exact. That their
+// coefficients are found at all is shown in progress.stet.
 
 import ../../fields { Field }
 import ../graph { Graph, Id }
-import ../specs/formulas { are_right, is_right, quotient_formula, value }
-import ../specs/sums { is_settled, nonlinear_sum, plus_term, product_sum, sum_trims, sum_onto }
+import ../specs/formulas {
+  are_right, exponential_formula, is_right, logarithm_formula, quotient_formula, value,
+}
+import ../specs/shapes { is_exponential, is_integral, is_less_one, is_logarithm }
+import ../specs/sums {
+  is_settled, nonlinear_sum, plus_term, product_sum, sum_onto, sum_trims, weighted_sum,
+}
 import ../terms { Terms }
+import ./exact_sums {
+  are_equal_in, product_sum_commutes, product_sum_splits, start_is_added, weighted_sum_grows,
+  weighted_sums_are_equal,
+}
 import ./laws {
-  are_equal, held_is_equal, inverse_is_nonzero, is_exact, laws, remainder_cancels, solution_cancels,
-  zero_is_zero,
+  are_equal, held_is_equal, inverse_is_nonzero, is_exact, laws, quotient_cancels, remainder_cancels,
+  rest_cancels, solution_cancels, zero_is_zero,
 }
 
 // Coefficient n of x to this power.
@@ -138,87 +147,138 @@ pub proof fn of_reversion_is_x<F: Field>(
   }
 }
 
-// Adding the terms to a value one at a time is the same as adding their sum.
-proof fn start_is_added<F: Field>(
+pub proof fn derivative_undoes_integral<F: Field>(
   field: F,
-  a: Terms<F.Value>,
-  b: Terms<F.Value>,
-  n: Int,
-  to: Int,
-  start: F.Value,
+  graph: Graph<F.Value>,
+  a: Id,
+  integral: Id,
+  derivative: Id,
+  n: Size,
 ) {
-  require is_exact(field)
-  claim identical(
-    field.add(sum_onto(field, start, :unweighted, a, b, n, 0, to), field.zero()),
-    field.add(start, product_sum(field, a, b, n, 0, to)),
-  )
+  require is_exact(field), are_right(field, graph), graph.knows(derivative, n)
+  require graph.definition(derivative) == :derivative(integral)
+  require is_integral(graph, integral, a)
+  claim graph.knows(a, n)
+  claim are_equal(field, value(field, graph.terms(derivative), n), value(field, graph.terms(a), n))
 
-  if to <= 0 { return }
-  i = to - 1
-  start_is_added(field, a, b, n, i, start)
-  (zero, term) = (field.zero(), field.multiply(value(field, a, i), value(field, b, n - i)))
-  earlier = sum_onto(field, start, :unweighted, a, b, n, 0, i)
-  laws(field, earlier, term, zero)
-  laws(field, earlier, zero, term)
-  laws(field, term, zero, zero)
-  laws(field, start, product_sum(field, a, b, n, 0, i), term)
+  prove is_right(field, graph, derivative, n)
+  prove is_right(field, graph, integral, n + 1)
+
+  if graph.definition(integral) is :integral(_, indexes) {
+    prove is_right(field, graph, indexes, n + 1)
+  }
+
+  (index, given) = (field.from_int(n + 1), value(field, graph.terms(a), n))
+  quotient = value(field, graph.terms(integral), n + 1)
+  held_is_equal(field, field.divide_by_nonzero(given, index))
+  held_is_equal(field, field.multiply(index, quotient))
+  quotient_cancels(field, index, given, quotient)
 }
 
-// A sum is its first term, plus the rest.
-proof fn product_sum_splits<F: Field>(
+pub proof fn logarithm_undoes_exponential<F: Field>(
   field: F,
-  a: Terms<F.Value>,
-  b: Terms<F.Value>,
+  graph: Graph<F.Value>,
+  a: Id,
+  e: Id,
+  l: Id,
   n: Int,
-  from: Int,
-  to: Int,
 ) {
-  require is_exact(field), from < to
+  require is_exact(field), are_right(field, graph), graph.knows(l, n)
+  require is_exponential(graph, e, a), is_logarithm(field, graph, l, e)
+  claim graph.knows(a, n) and are_equal_in(field, graph.terms(l), graph.terms(a), 0, n + 1)
+  decreases n
 
-  spec first = plus_term(field, field.zero(), a.at(from), b.at(n - from))
-  claim identical(
-    product_sum(field, a, b, n, from, to),
-    field.add(first, product_sum(field, a, b, n, from + 1, to)),
-  )
+  :exponential(_, indexes) = graph.definition(e) else return
+  :logarithm(excess, own_indexes) = graph.definition(l) else return
+  prove is_right(field, graph, l, n) and graph.knows(excess, n)
+  prove is_right(field, graph, e, n) and is_right(field, graph, e, 0)
+  if n == 0 { return }
 
-  decreases to - from
-
-  if to == from + 1 {
-    zero_is_zero(field)  // With one term, the rest is zero.
-  } else {
-    product_sum_splits(field, a, b, n, from, to - 1)
+  logarithm_undoes_exponential(field, graph, a, e, l, n - 1)
+  prove are_equal_in(field, graph.terms(excess), graph.terms(e), 1, n + 1) by {
+    prove every i in 1..=n {
+      are_equal(field, value(field, graph.terms(excess), i), value(field, graph.terms(e), i))
+    } by {
+      taking_one_leaves_the_rest(field, graph, excess, e, i)
+    }
   }
+
+  prove every i in 0..=n {
+    identical(graph.terms(indexes).at(i), graph.terms(own_indexes).at(i))
+  } by {
+    prove is_right(field, graph, indexes, i) and is_right(field, graph, own_indexes, i)
+  }
+
+  laws(field, field.one(), field.one(), field.one())
+  prove is_right(field, graph, indexes, n)
+  held_is_equal(
+    field,
+    exponential_formula(field, graph.terms(a), graph.terms(e), graph.terms(indexes), n),
+  )
+  held_is_equal(
+    field,
+    logarithm_formula(field, graph.terms(excess), graph.terms(l), graph.terms(own_indexes), n),
+  )
+  next_term_is_undone(
+    field,
+    graph.terms(a),
+    graph.terms(e),
+    graph.terms(indexes),
+    graph.terms(excess),
+    graph.terms(l),
+    graph.terms(own_indexes),
+    n,
+  )
 }
 
-// Swapping the factors only reverses the order of the terms.
-proof fn product_sum_commutes<F: Field>(
+proof fn taking_one_leaves_the_rest<F: Field>(
+  field: F,
+  graph: Graph<F.Value>,
+  excess: Id,
+  a: Id,
+  n: Int,
+) {
+  require is_exact(field), are_right(field, graph), is_less_one(field, graph, excess, a)
+  require n > 0, graph.knows(excess, n)
+  claim are_equal(field, value(field, graph.terms(excess), n), value(field, graph.terms(a), n))
+
+  :sum(_, negated) = graph.definition(excess) else return
+  :negation(one) = graph.definition(negated) else return
+  prove is_right(field, graph, excess, n)
+  prove is_right(field, graph, negated, n)
+  prove is_right(field, graph, one, n)
+  (zero, given) = (field.zero(), value(field, graph.terms(a), n))
+  laws(field, zero, field.negate(zero), zero)
+  laws(field, field.negate(zero), zero, zero)
+  laws(field, given, zero, zero)
+  held_is_equal(field, field.add(given, zero))
+}
+
+// The exponential's sum is the logarithm's, with one more term, which is n·a[n].
+proof fn next_term_is_undone<F: Field>(
   field: F,
   a: Terms<F.Value>,
-  b: Terms<F.Value>,
+  e: Terms<F.Value>,
+  indexes: Terms<F.Value>,
+  excess: Terms<F.Value>,
+  l: Terms<F.Value>,
+  own_indexes: Terms<F.Value>,
   n: Int,
-  from: Int,
-  to: Int,
 ) {
-  require is_exact(field)
-  claim identical(
-    product_sum(field, a, b, n, from, to),
-    product_sum(field, b, a, n, n + 1 - to, n + 1 - from),
-  )
-  claim identical(
-    field.add(product_sum(field, a, b, n, from, to), field.zero()),
-    product_sum(field, a, b, n, from, to),
-  )
-  decreases to - from
+  require is_exact(field), n > 0, not field.is_zero(value(field, indexes, n))
+  require every i in 0..=n { identical(indexes.at(i), own_indexes.at(i)) }
+  require are_equal_in(field, l, a, 0, n), are_equal_in(field, excess, e, 1, n + 1)
+  require identical(value(field, e, 0), field.one()), excess.at(0) is none
+  require are_equal(field, value(field, e, n), exponential_formula(field, a, e, indexes, n))
+  claim are_equal(field, logarithm_formula(field, excess, l, own_indexes, n), value(field, a, n))
 
-  if from < to {
-    product_sum_commutes(field, a, b, n, from, to - 1)
-    product_sum_splits(field, b, a, n, n + 1 - to, n + 1 - from)
-    (x, y) = (value(field, a, to - 1), value(field, b, n - (to - 1)))
-    (earlier, last) = (product_sum(field, a, b, n, from, to - 1), field.multiply(x, y))
-    laws(field, x, y, x)
-    laws(field, field.zero(), last, earlier)
-    laws(field, earlier, last, earlier)
-    laws(field, field.add(last, earlier), field.zero(), earlier)
-    laws(field, earlier, field.zero(), earlier)
-  }
+  (given, index) = (value(field, a, n), value(field, indexes, n))
+  rest = weighted_sum(field, :by_index(indexes), a, e, n, n)
+  weighted_sums_are_equal(field, indexes, a, e, own_indexes, l, excess, n, n)
+
+  // The logarithm's sum has no term n, as the excess starts with zero.
+  prove identical(weighted_sum(field, :by_index(own_indexes), l, excess, n, n + 1), rest)
+  weighted_sum_grows(field, indexes, a, e, n, n)
+  laws(field, given, field.zero(), given)
+  rest_cancels(field, index, field.multiply(given, field.one()), rest, value(field, excess, n))
 }
