@@ -1,14 +1,17 @@
-// This file is only here for its proofs, and the package's users can't import it.
+// This file is only here for its proofs, and the package's users can't import it. README.md's
+// promises rest on its `pub` functions, so they have to stay, even though no other code calls them.
 
 // This covers the whole package. In a module that users import, it would make each of their
 // releases prove the guards again for their own fields, which can fail.
 must only panic explicitly
 
-import ./engine/demand { can_cancel }
+import ./engine/demand { can_cancel, is_ready }
+import ./engine/graph { Graph, Id }
 import ./engine/specs/formulas { value }
 import ./engine/specs/shapes { stays_logarithm, stays_whole_power }
 import ./engine/specs/soundness { runs_agree, sound_is_right, stays_consistent }
 import ./engine/specs/sums { knows_zero }
+import ./engine/specs/waiting { is_stuck, leads_to, need_remains }
 import ./engine/terms { count_is_full }
 import ./engine/theorems/degrees { whole_power_ends }
 import ./engine/theorems/identities {
@@ -18,9 +21,10 @@ import ./engine/theorems/identities {
 import ./engine/theorems/laws { are_equal, is_exact, obeys_laws, zero_is_zero }
 import ./engine/theorems/progress {
   can_divide_up_to, derivative_of_integral_goes_on, logarithm_of_exponential_goes_on,
-  of_reversion_goes_on, quotient_goes_on, quotient_is_refused, starts_sooner, times_divisor_goes_on,
-  times_reciprocal_goes_on, trees_go_on,
+  of_reversion_goes_on, quotient_goes_on, times_divisor_goes_on, times_reciprocal_goes_on,
+  trees_go_on,
 }
+import ./engine/theorems/refusals { quotient_is_refused, starts_sooner }
 import ./engine/theorems/signs { has_no_negative, whole_power_keeps_sign }
 import ./fields { Field, Floats, Residue, Residues }
 import ./rationals { Rational, Rationals }
@@ -73,6 +77,23 @@ fn ask_all<F: Field>(edit space: Workspace<F>, requests: [(Series, Size)]) {
   for (series, index) in requests {
     _ = space.coefficient(series, index) catch _ { continue }
   }
+}
+
+// README.md promises that no work on other series would help a request that fails. `coefficient`
+// claims that such a request is stuck, and this is the rest. However far the other series are
+// worked out, none of those that it waits for becomes ready, and so none can be the first to go on.
+pub proof fn stays_stuck<V: Owned + Copy>(graph: Graph<V>, later: Graph<V>, goal: Id, id: Id) {
+  require is_stuck(graph, goal), leads_to(graph, goal, id), later.extends(graph)
+  require every other: Id {
+    if graph.has(other) and leads_to(graph, goal, other) {
+      later.nodes[other].definition == graph.nodes[other].definition
+        and later.nodes[other].terms.size == graph.nodes[other].terms.size
+    }
+  }
+
+  claim not is_ready(later, id, later.nodes[id].terms.size)
+
+  need_remains(graph, later, id)
 }
 
 // With exact arithmetic, a series that has a reciprocal, times that reciprocal, is one.

@@ -1,4 +1,4 @@
-// Words and lemmas for proofs about which series wait for which. Nothing here runs.
+// Words and lemmas for proofs about which series wait for which.
 
 import ../demand { is_ready, next_need }
 import ../graph { Graph, Id }
@@ -56,22 +56,6 @@ pub proof fn need_remains<V: Owned + Copy>(graph: Graph<V>, later: Graph<V>, id:
     keeps_leading_zeros(graph.terms(a), later.terms(a))
     keeps_leading_zeros(graph.terms(b), later.terms(b))
   }
-}
-
-// No other order of work would help a stuck series. However far the rest of the graph is worked
-// out, none of the series that it waits for becomes ready, and so none can be the first to go on.
-pub proof fn stays_stuck<V: Owned + Copy>(graph: Graph<V>, later: Graph<V>, goal: Id, id: Id) {
-  require is_stuck(graph, goal), leads_to(graph, goal, id), later.extends(graph)
-  require every other: Id {
-    if graph.has(other) and leads_to(graph, goal, other) {
-      later.definition(other) == graph.definition(other)
-        and later.terms(other).size == graph.terms(other).size
-    }
-  }
-
-  claim not is_ready(later, id, later.terms(id).size)
-
-  need_remains(graph, later, id)
 }
 
 // A stuck series is refused, or else all that it waits for is stuck too.

@@ -1,16 +1,12 @@
-// Definitions that can't get stuck, and so whose requests are proved to succeed, and a quotient
-// that always does.
+// Definitions that can't get stuck, and so whose requests are proved to succeed.
 
 import ../../fields { Field }
-import ../demand { can_cancel, has_flaw, is_ready, Reason }
+import ../demand { can_cancel }
 import ../graph { Graph, Id }
 import ../specs/formulas { are_right, index_value, is_right }
 import ../specs/shapes { is_exponential, is_integral, is_less_one, is_logarithm }
 import ../specs/sums { held, knows_zero }
-import ../specs/waiting {
-  a_factor_is_stuck, is_closed, is_stuck, leads_to, operands_are_stuck, waits_within,
-}
-import ../terms { Terms, keeps_leading_zeros }
+import ../specs/waiting { a_factor_is_stuck, is_stuck, operands_are_stuck }
 import ./laws { is_exact, laws, zero_is_zero }
 
 pub spec fn is_product<V: Owned + Copy>(graph: Graph<V>, id: Id, a: Id, b: Id) -> Bool {
@@ -102,34 +98,6 @@ pub proof fn times_divisor_goes_on<V: Owned + Copy>(
   if later.definition(product) is :product(left, right) {
     a_factor_is_stuck(later, product, left, right)
   }
-}
-
-// Whether a is known to start with fewer zeros than b, and with at most a hundred.
-pub spec fn starts_sooner<V: Owned + Copy>(a: Terms<V>, b: Terms<V>) -> Bool {
-  not a.is_all_zeros() and a.leading_zeros < b.leading_zeros and a.leading_zeros <= 100
-}
-
-// Such a quotient is never ready, waits for nothing, and has just the one fault.
-pub proof fn quotient_is_refused<V: Owned + Copy>(
-  graph: Graph<V>,
-  later: Graph<V>,
-  a: Id,
-  b: Id,
-  q: Id,
-) {
-  require graph.has(a), graph.has(b), starts_sooner(graph.terms(a), graph.terms(b))
-  require later.extends(graph), later.has(q), later.definition(q) == :quotient(a, b)
-  claim every n: Int { not is_ready(later, q, n) }
-  claim every id: Id {
-    if leads_to(later, q, id) { id == q }
-  }
-
-  claim every reason: Reason {
-    if has_flaw(later, q, reason) { reason is :not_a_power_series }
-  }
-
-  keeps_leading_zeros(graph.terms(a), later.terms(a))
-  prove is_closed(later, Set<Id>()) and waits_within(later, q, Set<Id>())
 }
 
 pub proof fn of_reversion_goes_on<V: Owned + Copy>(
