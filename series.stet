@@ -11,8 +11,8 @@ import ./engine/graph { Definition, Graph, Id }
 import ./engine/inner_powers { InnerPowerTables }
 import ./engine/scheduler
 import ./engine/specs/shapes {
-  factors_add, has_factors, is_exponential, is_integral, is_less_one, is_logarithm, is_power,
-  is_whole_power, keeps_factors,
+  factors_add, has_factors, is_any_power, is_difference, is_exponential, is_integral, is_less_one,
+  is_logarithm, keeps_factors,
 }
 import ./engine/specs/soundness { is_sound, stays_consistent, stays_sound }
 import ./engine/specs/sums { held }
@@ -114,15 +114,9 @@ pub fn Workspace.negation(edit self, a: Series) -> Series {
 }
 
 pub fn Workspace.difference(edit self, a: Series, b: Series) -> Series {
-  claim @graph.has(result.id)
-    and @graph.nodes[result.id].definition is :sum(first, negated)
-    and first == a.id
-    and @defines(Series { id: negated }, :negation(b.id))
+  claim is_difference(@graph, result.id, a.id, b.id)
 
-  // The handle is checked first, since a new series could take a foreign one's number.
-  id = @id_of(a)
-  minus_b = @negation(b)
-  @add(:sum(id, minus_b.id))
+  @add_difference(@id_of(a), @id_of(b))
 }
 
 // A factor whose first k coefficients are zero, such as x for k = 1, delays the demand on the other
@@ -176,9 +170,7 @@ pub fn Workspace.derivative(edit self, a: Series) -> Series {
 pub fn Workspace.integral(edit self, a: Series) -> Series {
   claim is_integral(@graph, result.id, a.id)
 
-  id = @id_of(a)
-  indexes = @add(:indexes)
-  @add(:integral(id, indexes.id))
+  @add_integral(@id_of(a))
 }
 
 // exp(a). The constant term of a has to be zero. It has no coefficients from the first positive
@@ -186,9 +178,7 @@ pub fn Workspace.integral(edit self, a: Series) -> Series {
 pub fn Workspace.exponential(edit self, a: Series) -> Series {
   claim is_exponential(@graph, result.id, a.id)
 
-  id = @id_of(a)
-  indexes = @add(:indexes)
-  @add(:exponential(id, indexes.id))
+  @add_exponential(@id_of(a))
 }
 
 // log(a). The constant term of a has to be exactly one. It has no coefficients from the first
@@ -196,9 +186,7 @@ pub fn Workspace.exponential(edit self, a: Series) -> Series {
 pub fn Workspace.logarithm(edit self, a: Series) -> Series {
   claim is_logarithm(@field, @graph, result.id, a.id)
 
-  excess = @less_one(a)
-  indexes = @add(:indexes)
-  @add(:logarithm(excess.id, indexes.id))
+  @add_logarithm(@id_of(a))
 }
 
 // exp(exponent·log(a)), so 1/2 gives a square root. Whatever the exponent is, the constant term of
@@ -208,25 +196,9 @@ pub fn Workspace.logarithm(edit self, a: Series) -> Series {
 // With floats, a whole exponent from 0 to a billion is as accurate as the products written out.
 // With any other, rounding errors may swamp the later coefficients.
 pub fn Workspace.power(edit self, a: Series, take exponent: F.Value) -> Series {
-  spec given = (old @field).in_own_form(old exponent)
-  claim match @field.exponent_as_count(given) {
-    some(count) => is_whole_power(@field, @graph, result.id, a.id, count)
-    none => is_power(@field, @graph, result.id, a.id, given)
-  }
+  claim is_any_power(@field, @graph, result.id, a.id, @field.in_own_form(old exponent))
 
-  c = @field.in_own_form(exponent)
-  excess = @less_one(a)
-  indexes = @add(:indexes)
-  if @field.exponent_as_count(c) is some(count) {
-    products = @multiplied_out(a, count)
-    spec before = @graph
-    power = @add(:whole_power(excess.id, products.id, indexes.id))
-    proof keeps_factors(@field, before, @graph, products.id, a.id)
-    return power
-  }
-
-  constant = @add_polynomial([c])
-  @add(:power(excess.id, constant.id, indexes.id))
+  @add_power(@id_of(a), @field.in_own_form(exponent))
 }
 
 // Returns a series that can be used at once and defined later, so that its definition can refer to
@@ -337,43 +309,92 @@ fn Workspace.add_polynomial(edit self, coefficients: [F.Value]) -> Series {
   Series { id }
 }
 
-// a - 1
-fn Workspace.less_one(edit self, a: Series) -> Series {
-  claim is_less_one(@field, @graph, result.id, a.id)
+// These next functions add hidden series, and one of those could take a foreign handle's number. So
+// they take Ids, and a call has checked all of its handles, by `id_of`, before it adds anything.
 
-  // The handle is checked first, since a new series could take a foreign one's number.
-  id = @id_of(a)
-  minus_one = @negation(@one())
-  @add(:sum(id, minus_one.id))
+fn Workspace.add_difference(edit self, a: Id, b: Id) -> Series {
+  require @graph.has(a), @graph.has(b)
+
+  minus_b = @add(:negation(b))
+  @add(:sum(a, minus_b.id))
+}
+
+fn Workspace.add_integral(edit self, a: Id) -> Series {
+  require @graph.has(a)
+
+  indexes = @add(:indexes)
+  @add(:integral(a, indexes.id))
+}
+
+fn Workspace.add_exponential(edit self, a: Id) -> Series {
+  require @graph.has(a)
+
+  indexes = @add(:indexes)
+  @add(:exponential(a, indexes.id))
+}
+
+fn Workspace.add_logarithm(edit self, a: Id) -> Series {
+  require @graph.has(a)
+
+  excess = @add_less_one(a)
+  indexes = @add(:indexes)
+  @add(:logarithm(excess.id, indexes.id))
+}
+
+// The exponent has to be in the field's own form already.
+fn Workspace.add_power(edit self, a: Id, take exponent: F.Value) -> Series {
+  require @graph.has(a)
+  claim is_any_power(@field, @graph, result.id, a, old exponent)
+  claim @graph.extends((old self).graph) and @graph.defines_no_more((old self).graph, none)
+
+  excess = @add_less_one(a)
+  indexes = @add(:indexes)
+  if @field.exponent_as_count(exponent) is some(count) {
+    products = @add_products(a, count)
+    spec before = @graph
+    power = @add(:whole_power(excess.id, products.id, indexes.id))
+    proof keeps_factors(@field, before, @graph, products.id, a)
+    return power
+  }
+
+  constant = @add_polynomial([exponent])
+  @add(:power(excess.id, constant.id, indexes.id))
+}
+
+fn Workspace.add_less_one(edit self, a: Id) -> Series {
+  require @graph.has(a)
+  claim is_less_one(@field, @graph, result.id, a)
+
+  @add_difference(a, @one().id)
 }
 
 // The product of `count` factors that are all a, by repeated squaring.
-fn Workspace.multiplied_out(edit self, a: Series, count: Size) -> Series {
-  require @graph.has(a.id)
-  claim has_factors(@field, @graph, result.id, a.id, count)
+fn Workspace.add_products(edit self, a: Id, count: Size) -> Series {
+  require @graph.has(a)
+  claim has_factors(@field, @graph, result.id, a, count)
   claim @graph.extends((old self).graph) and @graph.defines_no_more((old self).graph, none)
 
-  var total = @one(), square = a, rest = count
+  var total = @one(), square = Series { id: a }, rest = count
   spec var in_total = 0
   spec var in_square = 1
   while rest > 0 {
     invariant @graph.extends((old self).graph) and @graph.defines_no_more((old self).graph, none)
-    invariant has_factors(@field, @graph, total.id, a.id, in_total)
-    invariant has_factors(@field, @graph, square.id, a.id, in_square)
+    invariant has_factors(@field, @graph, total.id, a, in_total)
+    invariant has_factors(@field, @graph, square.id, a, in_square)
     invariant in_total + rest * in_square == count
 
     spec before = @graph
     if rest % 2 == 1 {
       total = @product(total, square)
       rest -= 1
-      proof factors_add(@field, before, @graph, total.id, a.id, in_total, in_square)
-      proof keeps_factors(@field, before, @graph, square.id, a.id)
+      proof factors_add(@field, before, @graph, total.id, a, in_total, in_square)
+      proof keeps_factors(@field, before, @graph, square.id, a)
       spec in_total += in_square
     } else {
       square = @product(square, square)
       rest /= 2
-      proof factors_add(@field, before, @graph, square.id, a.id, in_square, in_square)
-      proof keeps_factors(@field, before, @graph, total.id, a.id)
+      proof factors_add(@field, before, @graph, square.id, a, in_square, in_square)
+      proof keeps_factors(@field, before, @graph, total.id, a)
       spec in_square *= 2
     }
   }

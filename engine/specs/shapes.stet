@@ -4,6 +4,23 @@ import ../../fields { Field }
 import ../graph { Graph, Id }
 import ./sums { held }
 
+// Whether a series is a - b, which is a plus a hidden negation of b.
+pub spec fn is_difference<V: Owned + Copy>(graph: Graph<V>, id: Id, a: Id, b: Id) -> Bool {
+  subtracted(graph, id, a) == b
+}
+
+// What's taken from a to make this series, if it's such a difference.
+spec fn subtracted<V: Owned + Copy>(graph: Graph<V>, id: Id, a: Id) -> Id? {
+  if graph.has(id)
+      and graph.definition(id) is :sum(first, negated)
+      and first == a
+      and graph.definition(negated) is :negation(b) {
+    b
+  } else {
+    none
+  }
+}
+
 pub spec fn is_integral<V: Owned + Copy>(graph: Graph<V>, id: Id, a: Id) -> Bool {
   graph.has(id)
     and graph.definition(id) is :integral(operand, indexes)
@@ -25,7 +42,21 @@ pub spec fn is_logarithm<F: Field>(field: F, graph: Graph<F.Value>, id: Id, a: I
     and graph.definition(indexes) is :indexes
 }
 
-pub spec fn is_power<F: Field>(field: F, graph: Graph<F.Value>, id: Id, a: Id, c: F.Value) -> Bool {
+// Whether a series is a^c, of the kind that the field chooses for c.
+pub spec fn is_any_power<F: Field>(
+  field: F,
+  graph: Graph<F.Value>,
+  id: Id,
+  a: Id,
+  c: F.Value,
+) -> Bool {
+  match field.exponent_as_count(c) {
+    some(count) => is_whole_power(field, graph, id, a, count)
+    none => is_power(field, graph, id, a, c)
+  }
+}
+
+spec fn is_power<F: Field>(field: F, graph: Graph<F.Value>, id: Id, a: Id, c: F.Value) -> Bool {
   graph.has(id)
     and graph.definition(id) is :power(excess, exponent, indexes)
     and is_less_one(field, graph, excess, a)
@@ -137,11 +168,7 @@ pub proof fn stays_logarithm<F: Field>(
 
 // Whether a series is a - 1.
 pub spec fn is_less_one<F: Field>(field: F, graph: Graph<F.Value>, id: Id, a: Id) -> Bool {
-  graph.has(id)
-    and graph.definition(id) is :sum(first, negated)
-    and first == a
-    and graph.definition(negated) is :negation(one)
-    and is_constant(field, graph, one, field.one())
+  subtracted(graph, id, a) is some(one) and is_constant(field, graph, one, field.one())
 }
 
 spec fn is_constant<F: Field>(field: F, graph: Graph<F.Value>, id: Id, c: F.Value) -> Bool {
