@@ -6,12 +6,17 @@ import ./model { Formula, length, prime }
 const name_count = 3
 const formula_count = 16
 
+// A system starts with its names, and then x. Depending on the mix, zero may come next, or else a
+// unit, which here is a series that starts with one. Few series are either by chance.
+const x_position = name_count
+const zero_position = x_position + 1
+const unit_position = x_position + 1
+
 // Which kinds of series a system is drawn from. With calculus, it has the algebraic ones too.
 // To look ahead is to have many derivatives, and many zeros that may spare them.
 // With division, it has many quotients, and many operands that start with zeros.
 pub type Mix = algebra | calculus | look_ahead | division
 
-// The names come first, and then x.
 pub fn random_system(edit rng: random.Rng, mix: Mix) -> List<Formula> {
   var formulas = List<Formula>()
   for _ in 0..name_count {
@@ -19,19 +24,21 @@ pub fn random_system(edit rng: random.Rng, mix: Mix) -> List<Formula> {
   }
 
   formulas.push(:polynomial([0, 1]))
+  match mix {
+    :algebra => {}
+    :look_ahead => formulas.push(:polynomial([]))
+    :calculus | :division => formulas.push(:polynomial([1, rng.below(prime), rng.below(prime)]))
+  }
+
   for at in formulas.size..formula_count {
-    (a, b) = (rng.below(at), rng.below(at))
+    (a, b, previous) = (rng.below(at), rng.below(at), at - 1)
     formulas.push(match mix {
-      // Few series start with one by chance, so this often makes one that does.
-      :calculus if at == name_count + 1 => :polynomial([1, rng.below(prime), rng.below(prime)])
-      :calculus if formulas[at - 1] is :integral(_) => :sum(name_count + 1, at - 1)
+      :calculus if formulas[previous] is :integral(_) => :sum(unit_position, previous)
       :calculus if rng.below(2) == 0 =>
-        calculus_formula(edit rng, if rng.below(2) == 0 { a } else { at - 1 })
+        calculus_formula(edit rng, if rng.below(2) == 0 { a } else { previous })
       :algebra | :calculus => algebraic_formula(edit rng, a, b)
-      :look_ahead if at == name_count + 1 => :polynomial([])
-      :look_ahead => look_ahead_formula(edit rng, a, b, at - 1)
-      :division if at == name_count + 1 => :polynomial([1, rng.below(prime), rng.below(prime)])
-      :division => division_formula(edit rng, a, b, at - 1)
+      :look_ahead => look_ahead_formula(edit rng, a, b, previous)
+      :division => division_formula(edit rng, a, b, previous)
     })
   }
 
@@ -44,8 +51,8 @@ fn algebraic_formula(edit rng: random.Rng, a: Int, b: Int) -> Formula {
     2 | 3 => :sum(a, b)
     4 => :difference(a, b)
     5 | 6 => :product(a, b)
-    7 => :product(name_count, a)
-    8 => :product(a, name_count)
+    7 => :product(x_position, a)
+    8 => :product(a, x_position)
     9 => :reciprocal(a)
     10 => :composition(a, b)
     else => :reversion(a)
@@ -62,28 +69,27 @@ fn calculus_formula(edit rng: random.Rng, a: Int) -> Formula {
   }
 }
 
-// It expects zero to come after x.
 fn look_ahead_formula(edit rng: random.Rng, a: Int, b: Int, previous: Int) -> Formula {
   match rng.below(8) {
     0 => :derivative(a)
     1 | 2 => :derivative(previous)
-    3 | 4 => :product(a, name_count + 1)
+    3 | 4 => :product(a, zero_position)
     5 => :product(a, b)
-    6 => :product(name_count, a)
+    6 => :product(x_position, a)
     else => :sum(a, previous)
   }
 }
 
-// It expects a series that starts with one to come after x. It draws no composition or reversion,
-// since 0/0 can ask for a hundred terms, and the model's would take too long.
+// It draws no composition or reversion, since 0/0 can ask for a hundred terms, and the model's
+// would take too long.
 fn division_formula(edit rng: random.Rng, a: Int, b: Int, previous: Int) -> Formula {
   match rng.below(12) {
     0 => :quotient(a, b)
     1 => :quotient(previous, a)
-    2 => :quotient(previous, name_count)
-    3 | 4 => :product(name_count, previous)
+    2 => :quotient(previous, x_position)
+    3 | 4 => :product(x_position, previous)
     5 => :product(a, b)
-    6 => :sum(name_count + 1, previous)
+    6 => :sum(unit_position, previous)
     7 => :sum(a, previous)
     8 => :difference(a, b)
     9 => :reciprocal(a)
