@@ -4,7 +4,7 @@ import random
 import series { Series, Workspace }
 import series/fields { Residue, Residues }
 import ./blame { Flaw, Verdict }
-import ./building { add_series, build, define_names, take_step }
+import ./building { add_series, ask, build, define_names, take_step }
 import ./drawing { Mix, random_stages, random_system, shuffled_requests }
 import ./model { Formula, length, prime }
 
@@ -19,15 +19,14 @@ fn check_request(
   at: Int,
   index: Size,
 ) {
-  found = space.coefficient(built[at], index) catch problem {
-    blamed = built.find(problem.series) else panic("a hidden series is never at fault")
-    flaw = Flaw.from_name(problem.reason.name) else panic("the model has every reason")
-    expect verdict.known[at].size <= index and verdict.may_blame(at, blamed, flaw)
-    expect problem.name == if flaw is :circular | :undefined { "S{blamed}" } else { none }
-    return
+  match ask(edit space, built, at, index) {
+    :value(found) => expect verdict.known[at].get(index) == Int(found)
+    :fault(fault) => {
+      flaw = Flaw.from_name(fault.reason.name) else panic("the model has every reason")
+      expect verdict.known[at].size <= index and verdict.may_blame(at, fault.blamed, flaw)
+      expect fault.name == if flaw is :circular | :undefined { "S{fault.blamed}" } else { none }
+    }
   }
-
-  expect verdict.known[at].get(index) == Int(found.value)
 }
 
 test "requests in any order get the model's values, and fail just where it has none" (seed: u32) {

@@ -1,7 +1,8 @@
-// Builds a system of equations in a workspace. `built` has the series for each of its formulas.
+// Builds a system of equations in a workspace, and asks for its coefficients. `built` has the
+// series for each of its formulas.
 
-import series { Series, Workspace }
-import series/fields { Field }
+import series { Reason, Series, Workspace }
+import series/fields { Field, Residue }
 import ./model { Formula }
 
 // Adds the series for the next formula. A name is left undefined.
@@ -50,4 +51,34 @@ pub fn take_step<F: Field>(
       space.define(built[at], built[body])
     }
   }
+}
+
+// A value is given by its bits, so that == tells floats apart exactly.
+pub type Outcome = value(u64) | fault(Fault)
+
+// The series that's blamed is given by its position, since hidden series change its handle.
+pub data Fault { reason: Reason, blamed: Int, name: Text? }
+
+pub trait HasBits { to_bits(self) -> u64 }
+
+pub F64 is HasBits {
+  fn to_bits(self) -> u64 { @bits() }
+}
+
+pub Residue is HasBits {
+  fn to_bits(self) -> u64 { @value }
+}
+
+pub fn ask<F: Field of HasBits>(
+  edit space: Workspace<F>,
+  built: [Series],
+  at: Int,
+  index: Size,
+) -> Outcome {
+  value = space.coefficient(built[at], index) catch problem {
+    blamed = built.find(problem.series) else panic("a hidden series is never at fault")
+    return :fault(Fault { reason: problem.reason, blamed, name: problem.name })
+  }
+
+  :value(value.to_bits())
 }

@@ -1,20 +1,13 @@
 // A random system gives the same answers if it's worked out in two different ways.
 
 import random
-import series { Problem, Reason, Series, Workspace }
+import series { Series, Workspace }
 import series/fields { Field, Floats, Residue, Residues }
-import ./building { build, take_step }
+import ./building { ask, build, take_step }
 import ./drawing { Mix, random_stages, random_system, rounding_system, shuffled_requests }
 import ./model { Formula, length }
 
 const systems_per_seed = 10
-
-type Answer = bits(u64) | problem(Problem)
-
-fn ask(edit space: Workspace<Floats>, series: Series, index: Size) -> Answer {
-  value = space.coefficient(series, index) catch problem { return :problem(problem) }
-  :bits(value.bits())
-}
 
 test "earlier requests change neither an error nor a float's last bit" (seed: u32) {
   mix = each(Mix.all)
@@ -25,14 +18,9 @@ test "earlier requests change neither an error nor a float's last bit" (seed: u3
     untouched = copy space
     for (at, index) in shuffled_requests(edit rng) {
       var fresh = copy untouched
-      expect ask(edit space, built[at], index) == ask(edit fresh, built[at], index)
+      expect ask(edit space, built, at, index) == ask(edit fresh, built, at, index)
     }
   }
-}
-
-fn problem_of(edit space: Workspace<Residues>, series: Series, index: Size) -> Problem? {
-  _ = space.coefficient(series, index) catch problem { return problem }
-  none
 }
 
 // The model allows any true fault, and no index is zero in the floats.
@@ -45,7 +33,7 @@ test "earlier requests don't change which fault is reported where indexes can be
     untouched = copy space
     for (at, index) in shuffled_requests(edit rng) {
       var fresh = copy untouched
-      expect problem_of(edit space, built[at], index) == problem_of(edit fresh, built[at], index)
+      expect ask(edit space, built, at, index) == ask(edit fresh, built, at, index)
     }
   }
 }
@@ -75,27 +63,11 @@ test "multiplying powers out changes no value, error or demand" (seed: u32) {
     var usual = Workspace.new(field), space = Workspace.new(Multiplying { inner: field })
     (usual_built, built) = (build(edit usual, formulas), build(edit space, formulas))
     for (at, index) in shuffled_requests(edit rng) {
-      expect outcome(edit space, built, at, index) == outcome(edit usual, usual_built, at, index)
+      expect ask(edit space, built, at, index) == ask(edit usual, usual_built, at, index)
       expect built.map(series => space.known_count(series))
         == usual_built.map(series => usual.known_count(series))
     }
   }
-}
-
-// The series that's blamed is given by its position, since hidden series change its handle.
-type Outcome = value(Residue) | fault(Reason, Int?)
-
-fn outcome<F: Field of Residue>(
-  edit space: Workspace<F>,
-  built: [Series],
-  at: Int,
-  index: Size,
-) -> Outcome {
-  value = space.coefficient(built[at], index) catch problem {
-    return :fault(problem.reason, built.find(problem.series))
-  }
-
-  :value(value)
 }
 
 test "requests that came before a definition leave no trace in later answers" (seed: u32) {
@@ -109,7 +81,8 @@ test "requests that came before a definition leave no trace in later answers" (s
         (at, index) = (rng.below(stage.size), rng.below(length))
         var fresh = Workspace.new(Floats {})
         rebuilt = build(edit fresh, stage)
-        expect ask(edit space, built[at], index) == ask(edit fresh, rebuilt[at], index)
+        expect rebuilt == built
+        expect ask(edit space, built, at, index) == ask(edit fresh, rebuilt, at, index)
       }
 
       before = stage
