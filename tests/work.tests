@@ -1,46 +1,10 @@
 // Counts the arithmetic that requests cost.
 
 import series { Series, Workspace }
-import ../fields { Field, Residue, Residues }
-
-port Meter {
-  tick()
-  reading() -> Int
-}
-
-type Counter { ticks: Int = 0 }
-
-Counter is Meter {
-  fn tick(edit self) { @ticks += 1 }
-  fn reading(self) -> Int { @ticks }
-}
+import ../fields { Residues }
+import ./metered { Counter, Meter, Metered }
 
 with Meter = Counter {}
-
-// A prime field that ticks the meter for each operation.
-data Metered { inner: Residues, multiplies_out: Bool = false }
-
-Metered is Field {
-  Value = Residue
-
-  fn zero(self) -> Residue { @inner.zero() }
-  fn one(self) -> Residue { @inner.one() }
-  fn from_int(self, n: Int) -> Residue { @inner.from_int(n) }
-  fn is_zero(self, a: Residue) -> Bool { @inner.is_zero(a) }
-  fn add(self, a: Residue, b: Residue) -> Residue { ticked(@inner.add(a, b)) }
-  fn negate(self, a: Residue) -> Residue { ticked(@inner.negate(a)) }
-  fn multiply(self, a: Residue, b: Residue) -> Residue { ticked(@inner.multiply(a, b)) }
-  fn invert(self, a: Residue) -> Residue { ticked(@inner.invert(a)) }
-
-  fn exponent_as_count(self, exponent: Residue) -> Size? {
-    if @multiplies_out { exponent.value } else { none }
-  }
-}
-
-fn ticked(value: Residue) -> Residue {
-  Meter.tick()
-  value
-}
 
 type Job =
   | product

@@ -2,12 +2,15 @@
 
 import random
 import series { Series, Workspace }
-import series/fields { Field, Floats, Residue, Residues }
+import series/fields { Floats, Residues }
+import ../metered { Counter, Meter, Metered }
 import ./building { ask, build, take_step }
 import ./drawing { Mix, random_stages, random_system, rounding_system, shuffled_requests }
 import ./model { Formula, length }
 
 const systems_per_seed = 10
+
+with Meter = Counter {}
 
 test "earlier requests change neither an error nor a float's last bit" (seed: u32) {
   mix = each(Mix.all)
@@ -38,29 +41,13 @@ test "earlier requests don't change which fault is reported where indexes can be
   }
 }
 
-// A prime field whose powers are all multiplied out, as the whole powers of floats are. It doesn't
-// round, so its answers can be compared exactly with those of Residues.
-data Multiplying { inner: Residues }
-
-Multiplying is Field {
-  Value = Residue
-
-  fn zero(self) -> Residue { @inner.zero() }
-  fn one(self) -> Residue { @inner.one() }
-  fn is_zero(self, a: Residue) -> Bool { @inner.is_zero(a) }
-  fn add(self, a: Residue, b: Residue) -> Residue { @inner.add(a, b) }
-  fn negate(self, a: Residue) -> Residue { @inner.negate(a) }
-  fn multiply(self, a: Residue, b: Residue) -> Residue { @inner.multiply(a, b) }
-  fn invert(self, a: Residue) -> Residue { @inner.invert(a) }
-  fn exponent_as_count(self, exponent: Residue) -> Size? { exponent.value }
-}
-
-test "multiplying powers out changes no value, error or demand" (seed: u32) {
-  field = Residues.new(each(3, 11))
+fn compare_multiplied_out(prime: u32, seed: u32) {
+  field = Residues.new(prime)
   var rng = random.new(seed)
   for _ in 0..systems_per_seed {
     formulas = random_system(edit rng, :calculus)
-    var usual = Workspace.new(field), space = Workspace.new(Multiplying { inner: field })
+    var usual = Workspace.new(field)
+    var space = Workspace.new(Metered { inner: field, multiplies_out: true })
     (usual_built, built) = (build(edit usual, formulas), build(edit space, formulas))
     for (at, index) in shuffled_requests(edit rng) {
       expect ask(edit space, built, at, index) == ask(edit usual, usual_built, at, index)
@@ -68,6 +55,15 @@ test "multiplying powers out changes no value, error or demand" (seed: u32) {
         == usual_built.map(series => usual.known_count(series))
     }
   }
+}
+
+// A test gets only so many steps, and the meter takes some, so each prime has a test of its own.
+test "multiplying powers out changes no value, error or demand modulo 3" (seed: u32) {
+  compare_multiplied_out(3, seed)
+}
+
+test "multiplying powers out changes no value, error or demand modulo 11" (seed: u32) {
+  compare_multiplied_out(11, seed)
 }
 
 test "requests that came before a definition leave no trace in later answers" (seed: u32) {
