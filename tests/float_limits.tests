@@ -2,7 +2,10 @@
 
 import series { Series, Workspace }
 import ../fields { Field, Floats }
-import ./helpers { exact_workspace }
+import ./helpers { exact_workspace, is_close }
+
+// README.md rounds its numbers to about two digits.
+const tolerance = 0.05
 
 type Example = logarithm | exponential | power | composition | reversion
 
@@ -29,15 +32,10 @@ fn with_floats(example: Example, index: Size) -> F64 {
   space.coefficient(build(edit space, example), index)
 }
 
-fn with_rationals(example: Example, index: Size) -> F64? {
+fn with_rationals(example: Example, index: Size) -> F64 {
   var space = exact_workspace()
   value = space.coefficient(build(edit space, example), index)
-  value.numerator.divide_to_float(value.denominator.to_integer())
-}
-
-// README.md rounds its numbers to about two digits.
-fn is_about(found: F64?, shown: F64) -> Bool {
-  found is some(value) and (value - shown).abs() <= 0.05 * shown.abs()
+  value.numerator.divide_to_float(value.denominator.to_integer()) else panic("it fits in a float")
 }
 
 test "rounding ruins these answers with no error, and rationals show it" {
@@ -49,8 +47,8 @@ test "rounding ruins these answers with no error, and rationals show it" {
     (Example.reversion, 100, 1.1e12, -1.0),
   )
 
-  expect is_about(with_floats(example, index), rough)
-  expect is_about(with_rationals(example, index), right)
+  expect is_close(with_floats(example, index), rough, tolerance)
+  expect is_close(with_rationals(example, index), right, tolerance)
 }
 
 test "underflow and overflow give no error either" {

@@ -3,13 +3,13 @@
 import random
 import series { Problem, Workspace }
 import ../fields { Floats }
+import ./helpers { is_close }
 
-// So a zero has to be exact.
-fn is_close(found: F64, right: F64) -> Bool { (found - right).abs() <= 1e-9 * right.abs() }
+const tolerance = 1e-9
 
 fn expect_close(found: [F64], right: [F64]) {
   expect found.size == right.size
-  for n, value in right { expect is_close(found[n], value) }
+  for n, value in right { expect is_close(found[n], value, tolerance) }
 }
 
 // Returns the first coefficients of a polynomial's power.
@@ -27,12 +27,12 @@ test "the total of fifty batches has true probabilities" {
     [9.39238775573e-2, 8.94210424428e-7, 9.01103248856e-14, 7.17897987692e-27],
   )
 
-  expect found[101..].all(value => value == 0.0) and is_close(found.sum(), 1.0)
+  expect found[101..].all(value => value == 0.0) and is_close(found.sum(), 1.0, tolerance)
 }
 
 test "a hundred dice have as many high totals as low ones" {
   found = power_of([1.0; 6], 100.0, 502)
-  expect is_close(found[each(50, 450)], 1.19157468337e40)
+  expect is_close(found[each(50, 450)], 1.19157468337e40, tolerance)
   expect_close(found[499..], [100.0, 1.0, 0.0])
 }
 
@@ -48,19 +48,19 @@ test "the small powers of a quadratic end" {
 test "Poisson arrivals can be squared" {
   var space = Workspace.new(Floats {})
   twice = space.power(space.exponential(space.polynomial([0.0, 20.0])), 2.0)
-  expect is_close(space.coefficient(twice, 60), 1.59744027695e14)
-  expect is_close(space.coefficient(twice, 100), 172.185064680)
+  expect is_close(space.coefficient(twice, 60), 1.59744027695e14, tolerance)
+  expect is_close(space.coefficient(twice, 100), 172.185064680, tolerance)
 }
 
 test "an exponent can be a billion" {
   found = power_of([1.0, 2e-9], 1e9, 21)
   expect_close(found[..5], [1.0, 2.0, 1.999999998, 1.333333329333, 0.666666662667])
-  expect is_close(found[20], 4.30997959329e-13)
+  expect is_close(found[20], 4.30997959329e-13, tolerance)
 }
 
 test "a whole exponent can be past a billion" {
   found = power_of([1.0, 1.0], 2e9, 3)
-  for n, right in [1.0, 2e9, 1.999999999e18] { expect (found[n] - right).abs() <= 1e-14 * right }
+  for n, right in [1.0, 2e9, 1.999999999e18] { expect is_close(found[n], right, 1e-14) }
 }
 
 test "a series can refer to its own whole power" {

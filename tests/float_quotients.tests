@@ -3,6 +3,9 @@
 import random
 import series { Workspace }
 import ../fields { Floats }
+import ./helpers { is_close }
+
+const tolerance = 1e-14
 
 // Returns the first coefficients of one polynomial divided by another.
 fn quotient_of(a: [F64], b: [F64], count: Size) -> List<F64> {
@@ -13,8 +16,6 @@ fn quotient_of(a: [F64], b: [F64], count: Size) -> List<F64> {
 fn padded(values: [F64], count: Size) -> List<F64> {
   List.filled_by(count, n => values.get(n) else 0.0)
 }
-
-fn is_close(found: F64, right: F64) -> Bool { (found - right).abs() <= 1e-14 * right.abs() }
 
 test "n + 10n·x divided by itself is exactly one" {
   for n in 1..=1000 {
@@ -38,14 +39,16 @@ test "(49 + x)/49 has a logarithm" {
   var space = Workspace.new(Floats {})
   q = space.quotient(space.int_polynomial([49, 1]), space.constant(49.0))
   found = space.coefficients(space.logarithm(q), 3)
-  expect found[0] == 0.0 and is_close(found[1], 1.0 / 49.0) and is_close(found[2], -1.0 / 4802.0)
+  expect found[0] == 0.0
+    and is_close(found[1], 1.0 / 49.0, tolerance)
+    and is_close(found[2], -1.0 / 4802.0, tolerance)
 }
 
 test "x/((49x + x²)/49x - 1) is 49" {
   var space = Workspace.new(Floats {})
   q = space.quotient(space.int_polynomial([0, 49, 1]), space.int_polynomial([0, 49]))
   found = space.coefficients(space.quotient(space.x(), space.difference(q, space.one())), 3)
-  expect is_close(found[0], 49.0) and found[1..] == [0.0, 0.0]
+  expect is_close(found[0], 49.0, tolerance) and found[1..] == [0.0, 0.0]
 }
 
 // Random bits give every size of float, from those too small to invert to those that overflow.

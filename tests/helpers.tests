@@ -12,3 +12,8 @@ pub fn fraction(numerator: Int, denominator: Int) -> Rational {
 pub fn shown<F: Field of Shown>(edit space: Workspace<F>, series: Series, count: Size) -> Text {
   space.coefficients(series, count).map(value => "{value}").join(" ")
 }
+
+// The tolerance is relative, so a zero has to be exact.
+pub fn is_close(found: F64, right: F64, tolerance: F64) -> Bool {
+  (found - right).abs() <= tolerance * right.abs()
+}
