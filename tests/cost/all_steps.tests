@@ -6,7 +6,7 @@
 import series { Series, Workspace }
 import sim
 import tasks
-import ../fields { Residues }
+import series/fields { Residues }
 
 // Doubling the number of terms may multiply a job's work by `growth`.
 table Job     | growth: Int | terms: Size {

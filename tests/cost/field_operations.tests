@@ -1,12 +1,12 @@
-// Counts the arithmetic that requests cost.
+// Counts how often requests call the field's arithmetic.
 
 import series { Series, Workspace }
-import ../fields { Residues }
-import ./metered { Counter, Meter, Metered }
+import series/fields { Residues }
+import ../metered { Counter, Meter, Metered }
 
 with Meter = Counter {}
 
-type Job =
+type Sample =
   | product
   | times_x
   | reciprocal
@@ -26,20 +26,20 @@ type Job =
   | power_of_cubic
 
 // Returns the operations that it takes to answer these requests, in a new workspace.
-fn cost(job: Job, indexes: [Size]) -> Int {
+fn cost(sample: Sample, indexes: [Size]) -> Int {
   var space = Workspace.new(Metered { inner: Residues.new(1_000_003) })
-  series = build(edit space, job)
+  series = build(edit space, sample)
   before = Meter.reading()
   for index in indexes { _ = space.coefficient(series, index) }
   Meter.reading() - before
 }
 
 // The operands are long polynomials, which cost nothing themselves.
-fn build(edit space: Workspace<Metered>, job: Job) -> Series {
+fn build(edit space: Workspace<Metered>, sample: Sample) -> Series {
   f = space.int_polynomial(List.filled_by(100, i => i * i + 3))
   g = space.int_polynomial(List.filled_by(100, i => i * i * i))
   h = space.int_polynomial(List.filled_by(100, i => i * i + 1))
-  match job {
+  match sample {
     :product => space.product(f, f)
     :times_x => space.product(f, space.x())
     :reciprocal => space.reciprocal(f)
@@ -70,20 +70,20 @@ test "each term of a product is multiplied and added exactly once" {
 
 test "building a series does no arithmetic" {
   var space = Workspace.new(Metered { inner: Residues.new(1_000_003) })
-  series = build(edit space, each(Job.all))
+  series = build(edit space, each(Sample.all))
   expect Meter.reading() == 0 and space.known_count(series) == 0
 }
 
 test "repeated and reordered requests cost no more than one for the last coefficient" {
-  job = each(Job.all)
+  sample = each(Sample.all)
   upward = List.filled_by(12, i => Size(i))
-  expect cost(job, each(upward, upward.reversed(), upward + upward)) == cost(job, [11])
+  expect cost(sample, each(upward, upward.reversed(), upward + upward)) == cost(sample, [11])
 }
 
 test "work grows no faster than promised" {
-  job = each(Job.all)
+  sample = each(Sample.all)
   n = each(24, 48)
-  limit = match job {
+  limit = match sample {
     :times_x => 2 * n
     :product | :reciprocal | :trees => n * n + 4 * n
     :quotient => n * n + 4 * n
@@ -98,7 +98,7 @@ test "work grows no faster than promised" {
     :power_of_cubic => 6 * 3 * n + 8 * n
   }
 
-  expect limit / 2 <= cost(job, [n - 1]) <= limit
+  expect limit / 2 <= cost(sample, [n - 1]) <= limit
 }
 
 test "a power that's multiplied out takes at most two products for each bit of its exponent" {

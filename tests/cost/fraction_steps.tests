@@ -4,8 +4,8 @@
 import random
 import series { Series, Workspace }
 import tasks
-import ../rationals { Rational, Rationals }
-import ./helpers { exact_workspace, fraction }
+import series/rationals { Rational, Rationals }
+import ../helpers { exact_workspace, fraction }
 
 const terms = 80
 
