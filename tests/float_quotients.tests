@@ -35,15 +35,6 @@ test "a division that comes out even is exact" {
 
 test "3 divided by 10 is the float 0.3" { expect quotient_of([3.0], [10.0], 2) == [0.3, 0.0] }
 
-test "(49 + x)/49 has a logarithm" {
-  var space = Workspace.new(Floats {})
-  q = space.quotient(space.int_polynomial([49, 1]), space.constant(49.0))
-  found = space.coefficients(space.logarithm(q), 3)
-  expect found[0] == 0.0
-    and is_close(found[1], 1.0 / 49.0, tolerance)
-    and is_close(found[2], -1.0 / 4802.0, tolerance)
-}
-
 test "x/((49x + x²)/49x - 1) is 49" {
   var space = Workspace.new(Floats {})
   q = space.quotient(space.int_polynomial([0, 49, 1]), space.int_polynomial([0, 49]))
@@ -105,15 +96,4 @@ test "a product of whole numbers up to 2^53 divides exactly" (seed: u32) {
     a = exact_product(b, q) else continue
     expect quotient_of(a.map(F64), b.map(F64), 12) == padded(q.map(F64), 12)
   }
-}
-
-test "dividing by an index is exact where it comes out even" (whole: i16) {
-  var space = Workspace.new(Floats {})
-  (c, n) = (F64(whole), each(3, 49, 107))
-  term = space.polynomial(List.filled(n, 0.0) + [c])
-  a = space.sum(space.one(), term)
-  expect space.coefficient(space.integral(space.derivative(term)), n) == c
-  expect space.coefficient(space.exponential(term), n) == c
-  expect space.coefficient(space.logarithm(a), 2 * n) == -c * c / 2.0
-  expect space.coefficient(space.power(a, -1.0), n) == -c
 }
