@@ -1,7 +1,54 @@
+import series { Series, Workspace }
 import sim
 import tasks
+import ../rationals { Rationals }
 import ./helpers { exact_workspace, fraction, shown }
 
+// Each call that takes a handle, by how many it takes.
+table Call     | handle_count: Int {
+  sum          | 2
+  difference   | 2
+  product      | 2
+  quotient     | 2
+  composition  | 2
+  define       | 2
+  negation     | 1
+  reciprocal   | 1
+  reversion    | 1
+  derivative   | 1
+  integral     | 1
+  exponential  | 1
+  logarithm    | 1
+  power        | 1
+  coefficient  | 1
+  coefficients | 1
+  known_count  | 1
+}
+
+// A call that takes one handle is given a.
+fn make(edit space: Workspace<Rationals>, call: Call, a: Series, b: Series) {
+  match call {
+    :sum => _ = space.sum(a, b)
+    :difference => _ = space.difference(a, b)
+    :product => _ = space.product(a, b)
+    :quotient => _ = space.quotient(a, b)
+    :composition => _ = space.composition(a, b)
+    :define => space.define(a, b)
+    :negation => _ = space.negation(a)
+    :reciprocal => _ = space.reciprocal(a)
+    :reversion => _ = space.reversion(a)
+    :derivative => _ = space.derivative(a)
+    :integral => _ = space.integral(a)
+    :exponential => _ = space.exponential(a)
+    :logarithm => _ = space.logarithm(a)
+    :power => _ = space.power(a, space.field.one())
+    :coefficient => _ = space.coefficient(a, 0)
+    :coefficients => _ = space.coefficients(a, 0)
+    :known_count => _ = space.known_count(a)
+  }
+}
+
+// The foreign handle has the number that a call's first hidden series would take.
 test "a handle whose number isn't in use is refused" {
   var space = exact_workspace(), other = exact_workspace()
   own = space.declare("S")
@@ -9,36 +56,16 @@ test "a handle whose number isn't in use is refused" {
   foreign = other.x()
 
   sim.allow_panics(1)
-  use = each(0..12)
+  call = each(Call.all)
+  (a, b) = if call.handle_count == 2 {
+    each((foreign, own), (own, foreign))
+  } else {
+    (foreign, own)
+  }
+
   expect tasks.isolated(() => {
     var copied = copy space
-    match use {
-      0 => _ = copied.sum(own, foreign)
-      1 => _ = copied.composition(foreign, own)
-      2 => copied.define(own, foreign)
-      3 => _ = copied.coefficients(foreign, 0)
-      4 => _ = copied.derivative(foreign)
-      5 => _ = copied.integral(foreign)
-      6 => _ = copied.exponential(foreign)
-      7 => _ = copied.logarithm(foreign)
-      8 => _ = copied.power(foreign, copied.field.one())
-      9 => _ = copied.quotient(foreign, own)
-      10 => _ = copied.quotient(own, foreign)
-      else => _ = copied.known_count(foreign)
-    }
-  }) fails tasks.StopReport { reason: :panic, .. }
-}
-
-test "a difference refuses a handle whose number would be the next in use" {
-  var other = exact_workspace(), space = exact_workspace()
-  _ = other.int_polynomial([7])
-  (eight, nine) = (other.int_polynomial([8]), space.int_polynomial([9]))
-
-  sim.allow_panics(1)
-  (a, b) = each((eight, nine), (nine, eight))
-  expect tasks.isolated(() => {
-    var copied = copy space
-    _ = copied.difference(a, b)
+    make(edit copied, call, a, b)
   }) fails tasks.StopReport { reason: :panic, .. }
 }
 
