@@ -1,6 +1,6 @@
 // Works out long series in a built program, and checks them against a closed form and an identity.
 
-import series { Workspace }
+import series { Series, Workspace }
 import series/fields { Floats, Residue, Residues }
 
 const prime: u32 = 998_244_353
@@ -21,6 +21,46 @@ fn catalan_numbers(field: Residues, count: Size) -> List<Residue> {
   }
 
   numbers
+}
+
+// T = 1 + xT², which is dense.
+fn binary_trees(edit space: Workspace<Residues>) -> Series {
+  t = space.declare("T")
+  space.define(t, space.sum(space.one(), space.product(space.x(), space.product(t, t))))
+  t
+}
+
+fn count_binary_trees() {
+  var space = Workspace.new(Residues.new(prime))
+  found = space.coefficients(binary_trees(edit space), quadratic_terms)
+  if found != catalan_numbers(space.field, quadratic_terms) { fail Mismatch { job: "trees" } }
+}
+
+fn multiply_by_reciprocal() {
+  var space = Workspace.new(Residues.new(prime))
+  t = binary_trees(edit space)
+  one = space.product(t, space.reciprocal(t))
+  if space.coefficients(one, quadratic_terms) != space.coefficients(space.one(), quadratic_terms) {
+    fail Mismatch { job: "reciprocal" }
+  }
+}
+
+fn undo_exponential() {
+  var space = Workspace.new(Residues.new(prime))
+  dense = space.difference(binary_trees(edit space), space.one())
+  undone = space.logarithm(space.exponential(dense))
+  if space.coefficients(undone, quadratic_terms) != space.coefficients(dense, quadratic_terms) {
+    fail Mismatch { job: "logarithm" }
+  }
+}
+
+fn compose_with_reversion() {
+  var space = Workspace.new(Residues.new(prime))
+  dense = space.difference(binary_trees(edit space), space.one())
+  x = space.composition(dense, space.reversion(dense))
+  if space.coefficients(x, cubic_terms) != space.coefficients(space.x(), cubic_terms) {
+    fail Mismatch { job: "reversion" }
+  }
 }
 
 fn count_labeled_trees() {
@@ -44,8 +84,7 @@ fn take_square_root() {
 // A dense series over x, and then a million terms with a short divisor, which takes linear work.
 fn divide() {
   var space = Workspace.new(Residues.new(prime))
-  (one, x, t) = (space.one(), space.x(), space.declare("T"))
-  space.define(t, space.sum(one, space.product(x, space.product(t, t))))
+  (one, x, t) = (space.one(), space.x(), binary_trees(edit space))
   shifted = space.quotient(space.difference(t, one), x)
   if space.coefficient(shifted, 10_000).value != 46_693_109 {
     fail Mismatch { job: "shifted trees" }
@@ -76,33 +115,12 @@ fn raise_floats(exponent: F64) {
 }
 
 fn main() {
-  for exponent in [1.0, 2.0, 7.0, 1000.0, 536_870_911.0, 1e9] { raise_floats(exponent) }
-  take_square_root()
+  count_binary_trees()
+  multiply_by_reciprocal()
+  undo_exponential()
+  compose_with_reversion()
   count_labeled_trees()
+  take_square_root()
   divide()
-
-  field = Residues.new(prime)
-  var space = Workspace.new(field)
-
-  t = space.declare("T")
-  space.define(t, space.sum(space.one(), space.product(space.x(), space.product(t, t))))
-  if space.coefficients(t, quadratic_terms) != catalan_numbers(field, quadratic_terms) {
-    fail Mismatch { job: "trees" }
-  }
-
-  one = space.product(t, space.reciprocal(t))
-  if space.coefficients(one, quadratic_terms) != space.coefficients(space.one(), quadratic_terms) {
-    fail Mismatch { job: "reciprocal" }
-  }
-
-  dense = space.difference(t, space.one())
-  undone = space.logarithm(space.exponential(dense))
-  if space.coefficients(undone, quadratic_terms) != space.coefficients(dense, quadratic_terms) {
-    fail Mismatch { job: "logarithm" }
-  }
-
-  x = space.composition(dense, space.reversion(dense))
-  if space.coefficients(x, cubic_terms) != space.coefficients(space.x(), cubic_terms) {
-    fail Mismatch { job: "reversion" }
-  }
+  for exponent in [1.0, 2.0, 7.0, 1000.0, 536_870_911.0, 1e9] { raise_floats(exponent) }
 }
