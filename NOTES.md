@@ -25,7 +25,7 @@ None.
 - If a coefficient is an error, so is every later one of its series.
 - A failed request spoils nothing. One that failed for want of a definition can succeed once that's given.
 - Names are only labels for errors, so two series may have the same one.
-- An unsuitable operand is blamed on the series that was built from it, such as the logarithm or the quotient.
+- An operand with the wrong constant term is reported from coefficient 0 on. The blame is on the series that was built from it, such as the logarithm.
 - A composition's inner series has to start with zero even if the outer one is a polynomial.
 - A zero index is an error even if what's to be divided is zero, and it's reported without asking the operand for any more.
 - A derivative's coefficient n needs its operand's coefficient n + 1 even where n + 1 is zero in the field.
